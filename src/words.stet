@@ -1,0 +1,113 @@
+// Turns text into the pieces that are set on a page. A piece is a word, or a part of a word that's
+// too long for a line.
+import unicode
+
+// What comes between a piece and the one before it.
+pub table Gap | spaces: Int | rows: Int {
+  // The piece is a later part of a long word.
+  joined      | 0           | 0
+  space       | 1           | 0
+  line        | 1           | 1
+  paragraph   | 1           | 2
+}
+
+pub data Piece {
+  text: Text,
+  width: Size,
+  gap: Gap,
+  // The width from the start of this piece to the end of its word.
+  word_width: Size,
+  ends_word: Bool,
+  is_heading: Bool,
+}
+
+// The words that share a paragraph, a heading or an item of a list.
+type Block { gap: Gap, is_heading: Bool, words: List<Text> }
+
+// Returns the pieces of an article, of which none is wider than `max_width`.
+pub fn of_article(text: Str, max_width: Size) -> List<Piece> {
+  var blocks = read_blocks(text)
+
+  // A heading with nothing below it would be alone at the bottom of any frame, so it's plain text.
+  for edit block in reverse blocks {
+    if not block.is_heading { break }
+    block.is_heading = false
+  }
+
+  blocks.flat_map(block => block.pieces(max_width))
+}
+
+fn read_blocks(text: Str) -> List<Block> {
+  var blocks = List<Block>(), is_in_paragraph = false
+  for line in text.replace("\r\n", "\n").replace("\r", "\n").lines() {
+    words = words_of(line)
+    if words.is_empty() {
+      is_in_paragraph = false
+    } else if words.size > 1 and line.starts_with("#") and words[0].trim_chars("#").is_empty() {
+      blocks.push(Block { gap: :paragraph, is_heading: true, words: copy words[1..] })
+      is_in_paragraph = false
+    } else if not is_in_paragraph {
+      blocks.push(Block { gap: :paragraph, is_heading: false, words })
+      is_in_paragraph = true
+    } else if words[0] is "-" | "*" | "•" {
+      blocks.push(Block { gap: :line, is_heading: false, words })
+    } else {
+      blocks[blocks.size - 1].words.append(words)
+    }
+  }
+
+  blocks
+}
+
+// A control character could move a printer or a terminal, so it's shown as a replacement mark. The
+// invisible marks that set the direction of text are left out.
+fn words_of(line: Str) -> List<Text> {
+  var printable = Text()
+  for char in line.chars {
+    if char.is_space() or not char.is_unsafe_to_print() {
+      printable.push_char(char)
+    } else if not unicode.is_default_ignorable(char) {
+      printable.push_char('\u{fffd}')
+    }
+  }
+
+  unicode.words(printable).map(word => "{word}")
+}
+
+fn Block.pieces(self, max_width: Size) -> List<Piece> {
+  var pieces = List<Piece>()
+  for word in @words {
+    parts = split_word(word, max_width)
+    var word_width = parts.sum(part => unicode.display_width(part))
+    for index, text in parts {
+      width = unicode.display_width(text)
+      gap: Gap = if index > 0 { :joined } else if pieces.is_empty() { @gap } else { :space }
+      ends_word = index == parts.size - 1
+      pieces.push(Piece { text, width, gap, word_width, ends_word, is_heading: @is_heading })
+      word_width -= width
+    }
+  }
+
+  pieces
+}
+
+// Splits a word between the characters that a person sees, or inside one that's wider than a line.
+fn split_word(word: Str, max_width: Size) -> List<Text> {
+  if unicode.display_width(word) <= max_width { return [word] }
+
+  var parts = List<Text>(), part = Text()
+  for grapheme in unicode.graphemes(word) {
+    units: List<Text> = if unicode.display_width(grapheme) <= max_width {
+      [grapheme]
+    } else {
+      grapheme.char_list().map(char => "{char}")
+    }
+
+    for unit in units {
+      if unicode.display_width(part + unit) > max_width { parts.push(replace(edit part, "")) }
+      part.add(unit)
+    }
+  }
+
+  parts + [part]
+}

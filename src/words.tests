@@ -1,0 +1,68 @@
+// Shows the pieces with their gaps. A heading's pieces are in brackets.
+fn outline(text: Str, max_width: Size = 24) -> Text {
+  var shown = Text()
+  for index, piece in of_article(text, max_width) {
+    gap = match piece.gap {
+      :joined => "+"
+      :space => " "
+      :line => " / "
+      :paragraph => " // "
+    }
+
+    if index > 0 { shown.add(gap) }
+    shown.add(if piece.is_heading { "[{piece.text}]" } else { piece.text })
+  }
+
+  shown
+}
+
+test "blank lines separate paragraphs, with any line ending" {
+  ending = each("\n", "\r\n", "\r")
+  expect outline("one  two\nthree\n \t\n\nfour\n".replace("\n", ending)) == "one two three // four"
+  expect outline("") == "" and outline(" \n\n") == ""
+}
+
+test "a heading is a line that starts with hashes and a space" {
+  expect outline("# Big news\nIt rained.\n## More\n\nAgain.")
+    == "[Big] [news] // It rained. // [More] // Again."
+  expect outline("#1 fan\n#\nat flat\n # 4") == "#1 fan # at flat # 4"
+}
+
+test "headings with nothing below them are plain text" {
+  expect outline("# Top\ntext\n# The\n# End\n\n") == "[Top] // text // The // End"
+}
+
+test "each item of a list starts a line" {
+  expect outline("Bring:\n- gloves and\n  a hat\n* tea") == "Bring: / - gloves and a hat / * tea"
+}
+
+test "a long word is split, and counts once" {
+  expect outline("see abcdefghij now", 4) == "see abcd+efgh+ij now"
+  expect of_article("abcdefghij", 4).map(piece => (piece.word_width, piece.ends_word))
+    == [(10, false), (6, false), (2, true)]
+  expect outline("日本語です", 5) == "日本+語で+す"
+  expect outline("cafe\u{301}s", 4) == "cafe\u{301}+s"
+}
+
+test "a byte-order mark isn't a word" { expect outline("\u{feff}# Hi\nyou") == "[Hi] // you" }
+
+test "control characters never reach the page" {
+  expect outline("a\x1b[2Jb\x0cc \u{202e}d") == "a\u{fffd}[2Jb c d"
+}
+
+test "no character is lost, and every piece fits" (chars: List<Char>, extra_width: u8) {
+  var text = Text()
+  for char in chars {
+    if char != '#' and not char.is_unsafe_to_print() { text.push_char(char) }
+  }
+
+  max_width = 2 + Int(extra_width) % 8
+  var words = List<Text>(), word = Text()
+  for piece in of_article(text, max_width) {
+    expect piece.width <= max_width and (piece.gap is :joined) == not word.is_empty()
+    word.add(piece.text)
+    if piece.ends_word { words.push(replace(edit word, "")) }
+  }
+
+  expect words == unicode.words(text.trim_prefix("\u{feff}")).map(each_word => "{each_word}")
+}
