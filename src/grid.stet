@@ -14,3 +14,34 @@ pub const page_rows = 58
 
 pub type Column = Int where 0 <= it < column_count
 pub type Row = Int where 0 <= it < page_rows
+
+// A page's number has to fit in a continuation line in the narrowest slot.
+pub const max_pages = 9999
+pub type Page = Int where 1 <= it <= max_pages
+
+pub type Across = Int where 0 <= it <= page_width
+pub type Down = Int where 0 <= it <= page_rows
+
+// A rectangle on a page. `right` and `bottom` are just outside it.
+pub data Area { page: Page, left: Across, right: Across, top: Down, bottom: Down }
+  where left < right and top < bottom
+
+// Some cells of one row. `right` is just past them.
+pub data Span { row: Row, left: Across, right: Across } where left <= right
+
+pub fn Area.width(self) -> Int { @right - @left }
+pub fn Area.height(self) -> Int { @bottom - @top }
+
+pub fn Area.overlaps(self, other: Area) -> Bool {
+  @page == other.page
+    and @left < other.right
+    and other.left < @right
+    and @top < other.bottom
+    and other.top < @bottom
+}
+
+pub fn Span.width(self) -> Int { @right - @left }
+
+pub fn Span.contains(self, inner: Span) -> Bool {
+  @row == inner.row and @left <= inner.left and inner.right <= @right
+}
