@@ -1,0 +1,88 @@
+// Articles, and the chains of frames that they flow through.
+part of issue
+
+// `file` is the name of the file that the text came from.
+pub type Article {
+  pub readonly file: Text,
+  pub readonly text: Text,
+  pub readonly pieces: List<Piece>,
+}
+
+// Long words are split for the narrowest frame, so that they can be set in any.
+pub fn Article.new(file: Str, text: Str) -> Article {
+  Article { file, text, pieces: words.of_article(text, column_width) }
+}
+
+// A chain of frames in reading order, and its article. Either may be missing. Since a chain is a
+// list, it can't loop or fork. The article is shared with the versions that are kept for undo.
+pub data Story { article: Frozen<Article>? = none, frames: List<Area> = [] }
+
+// Returns the story that a frame is in, and its position in the chain.
+pub fn Issue.locate(self, frame: Area) -> (Size, Size) {
+  for index, story in @stories {
+    if story.frames.find(frame) is some(position) { return (index, position) }
+  }
+
+  panic("callers only name frames that the issue has")
+}
+
+pub fn Issue.story_of(self, file: Str) -> Size? {
+  @stories.find_where(story => story.article is some(article) and article.file == file)
+}
+
+fn Issue.drop_empty_stories(edit self) {
+  @stories.retain(story => story.article is not none or not story.frames.is_empty())
+}
+
+// Puts the chain that starts at `next` straight after `frame`, ahead of any frames that follow it.
+pub fn Issue.link(edit self, frame: Area, next: Area) {
+  (story, position) = @locate(frame)
+  (other, next_position) = @locate(next)
+  if story == other { fail Refusal.same_chain }
+  if @stories[story].article is not none and @stories[other].article is not none {
+    fail Refusal.two_articles
+  }
+
+  if next_position > 0 { fail Refusal.already_continues }
+
+  Story { article, frames } = replace(edit @stories[other], Story {})
+  edit joined = @stories[story]
+  joined.frames = joined.frames[..position + 1] + frames + joined.frames[position + 1..]
+  if article is not none { joined.article = article }
+  @drop_empty_stories()
+}
+
+// The frames after this one become an empty chain of their own.
+pub fn Issue.break_after(edit self, frame: Area) {
+  (story, position) = @locate(frame)
+  if position + 1 == @stories[story].frames.size { fail Refusal.end_of_chain }
+  frames = @stories[story].frames.split_off(position + 1)
+  @stories.push(Story { frames })
+}
+
+// Adds an article with no frames, or replaces the text of the one that came from the same file.
+pub fn Issue.load(edit self, take article: Article) {
+  if @story_of(article.file) is some(story) {
+    @stories[story].article = Frozen.of(article)
+  } else {
+    @stories.push(Story { article: Frozen.of(article) })
+  }
+}
+
+// Moves a loaded article to this frame's chain. One that was there stays in the issue, with no
+// frames, so that its words are counted as overflow and don't just vanish.
+pub fn Issue.pour_into(edit self, file: Str, frame: Area) {
+  source = @story_of(file) else panic("callers load an article first")
+  (target, _) = @locate(frame)
+  article = @stories[source].article.take()
+  displaced = replace(edit @stories[target].article, article)
+  @stories.push(Story { article: displaced })
+  @drop_empty_stories()
+}
+
+// Takes an article out of the issue. Its frames stay, empty.
+pub fn Issue.unload(edit self, file: Str) {
+  story = @story_of(file) else return
+  @stories[story].article = none
+  @drop_empty_stories()
+}

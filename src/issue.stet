@@ -1,0 +1,90 @@
+// An issue of the newsletter: its pages, and what's placed on them. Frames never overlap, so a
+// frame is known by its area.
+part chains
+
+import ./grid { Area, Page, column_step, column_width, max_pages }
+import ./words { Piece }
+
+// Why a change wasn't made.
+pub table Refusal   | message: Str {
+  off_the_page      | "That would go off the page."
+  off_the_columns   | "A frame has to sit on the columns."
+  frame_in_the_way  | "Another frame is in the way."
+  too_many_pages    | "There's no room in a continuation line for a higher page number."
+  only_page         | "An issue needs at least one page."
+  page_in_use       | "Only an empty page can be removed."
+  same_chain        | "Those frames are in the same chain already."
+  already_continues | "That frame continues another. Break its chain first."
+  two_articles      | "Both chains have an article."
+  end_of_chain      | "Nothing follows this frame."
+}
+
+pub type Issue { pub readonly page_count: Page = 1, pub readonly stories: List<Story> = [] }
+  // Frames sit on the columns, on a page that the issue has.
+  claim every story in @stories {
+    every frame in story.frames { is_on_columns(frame) and frame.page <= @page_count }
+  }
+
+pub fn is_on_columns(area: Area) -> Bool {
+  area.left % column_step == 0 and area.right % column_step == column_width
+}
+
+pub fn Issue.new(page_count: Page = 1) -> Issue { Issue { page_count } }
+
+pub fn Issue.frames(self) -> List<Area> { @stories.flat_map(story => story.frames) }
+
+// Says why a frame can't be at `area`. The frame that's `moving` there isn't in its own way.
+fn Issue.frame_refusal(self, area: Area, moving: Area?) -> Refusal? {
+  if area.page > @page_count { return :off_the_page }
+  if not is_on_columns(area) { return :off_the_columns }
+  is_taken =
+    @stories.any(story => story.frames.any(frame => frame.overlaps(area) and frame != moving))
+  if is_taken { :frame_in_the_way } else { none }
+}
+
+// Adds an empty frame, in a chain of its own.
+pub fn Issue.add_frame(edit self, area: Area) {
+  if @frame_refusal(area, none) is some(refusal) { fail refusal }
+  @stories.push(Story { frames: [area] })
+}
+
+// Moves or resizes a frame. It keeps its place in its chain.
+pub fn Issue.reshape_frame(edit self, frame: Area, area: Area) {
+  if @frame_refusal(area, frame) is some(refusal) { fail refusal }
+  (story, position) = @locate(frame)
+  @stories[story].frames[position] = area
+}
+
+// The chain closes up around the frame. An article stays in the issue even if it has no frames
+// left.
+pub fn Issue.remove_frame(edit self, frame: Area) {
+  (story, position) = @locate(frame)
+  @stories[story].frames.remove(position)
+  @drop_empty_stories()
+}
+
+pub fn Issue.insert_page_after(edit self, page: Page) {
+  if @page_count == max_pages { fail Refusal.too_many_pages }
+  @page_count += 1
+  @stories = @stories.map(story => story.renumbered(page, 1))
+}
+
+pub fn Issue.remove_page(edit self, page: Page) {
+  require page <= @page_count
+
+  if @page_count == 1 { fail Refusal.only_page }
+  if @stories.any(story => story.frames.any(frame => frame.page == page)) {
+    fail Refusal.page_in_use
+  }
+
+  @page_count -= 1
+  @stories = @stories.map(story => story.renumbered(page, -1))
+}
+
+fn Story.renumbered(self, after: Page, change: Int) -> Story {
+  Story { ..self, frames: @frames.map(frame => renumbered(frame, after, change)) }
+}
+
+fn renumbered(area: Area, after: Page, change: Int) -> Area {
+  if area.page > after { Area { ..area, page: area.page + change } } else { area }
+}

@@ -1,0 +1,104 @@
+// A frame that's one column wide and ten rows tall.
+fn at(page: Page, column: grid.Column, top: grid.Row = 0) -> Area {
+  left = column * column_step
+  Area { page, left, right: left + column_width, top, bottom: top + 10 }
+}
+
+const a = at(1, 0)
+const b = at(1, 1)
+const c = at(2, 0)
+const d = at(2, 1)
+
+fn four_frames() -> Issue {
+  var issue = Issue.new(2)
+  for frame in [a, b, c, d] { issue.add_frame(frame) }
+  issue
+}
+
+fn Issue.put(edit self, file: Str, frame: Area) {
+  @load(Article(file, "words"))
+  @pour_into(file, frame)
+}
+
+// Shows each story as its file's name, a colon and its frames' letters.
+fn Issue.outline(self) -> Text {
+  stories = @stories.map(story => {
+    letters = story.frames.map(frame => ["a", "b", "c", "d", "?"][[a, b, c, d].find(frame) else 4])
+    "{story.article?.file else ""}:{letters.join("")}"
+  })
+
+  stories.sorted().join(" ")
+}
+
+test "a frame has to be on the columns, on a page, and clear of other frames" {
+  var issue = four_frames()
+  expect issue.add_frame(Area { ..at(1, 2), left: 55 }) fails :off_the_columns
+  expect issue.add_frame(Area { ..at(1, 2), right: 77 }) fails :off_the_columns
+  expect issue.add_frame(at(3, 0)) fails :off_the_page
+  expect issue.add_frame(at(1, 0, 9)) fails :frame_in_the_way
+  expect issue.reshape_frame(a, Area { ..a, right: b.right }) fails :frame_in_the_way
+  expect issue == four_frames()
+  expect issue.add_frame(at(1, 0, 10)) succeeds
+  expect issue.reshape_frame(b, at(1, 1, 1)) succeeds
+}
+
+test "a link puts a whole chain straight after a frame" {
+  var issue = four_frames()
+  issue.link(a, b)
+  issue.link(c, d)
+  issue.link(a, c)
+  expect issue.outline() == ":acdb"
+  issue.break_after(c)
+  expect issue.outline() == ":ac :db"
+  expect issue.break_after(c) fails :end_of_chain
+}
+
+test "a chain can't loop, fork or have two articles" {
+  var issue = four_frames()
+  issue.link(a, b)
+  issue.put("x", a)
+  issue.put("y", d)
+  expect issue.link(b, a) fails :same_chain
+  expect issue.link(a, a) fails :same_chain
+  expect issue.link(c, b) fails :already_continues
+  expect issue.link(b, d) fails :two_articles
+  issue.link(c, a)
+  expect issue.outline() == "x:cab y:d"
+}
+
+test "an article is in the issue once, until it's unloaded" {
+  var issue = four_frames()
+  issue.put("x", a)
+  issue.put("x", a)
+  issue.put("x", b)
+  expect issue.outline() == ":a :c :d x:b"
+  issue.put("y", b)
+  issue.remove_frame(b)
+  expect issue.outline() == ":a :c :d x: y:"
+  issue.unload("x")
+  expect issue.outline() == ":a :c :d y:"
+}
+
+test "a chain closes up when a frame is removed" {
+  var issue = four_frames()
+  issue.link(a, b)
+  issue.link(b, c)
+  issue.remove_frame(b)
+  issue.remove_frame(d)
+  expect issue.outline() == ":ac"
+}
+
+test "frames stay with their pages when a page is added or removed" {
+  var issue = four_frames()
+  issue.insert_page_after(1)
+  expect issue.page_count == 3 and issue.frames().map(frame => Int(frame.page)) == [1, 1, 3, 3]
+  expect issue.remove_page(3) fails :page_in_use
+  issue.remove_page(2)
+  expect issue == four_frames()
+}
+
+test "an issue has from 1 to 9,999 pages" {
+  var thin = Issue.new(), thick = Issue.new(max_pages)
+  expect thin.remove_page(1) fails :only_page
+  expect thick.insert_page_after(1) fails :too_many_pages
+}
