@@ -1,8 +1,9 @@
-// An issue of the newsletter: its pages, and what's placed on them. Frames never overlap, so a
-// frame is known by its area.
+// An issue of the newsletter: its pages, and what's placed on them. No two frames overlap, and
+// no two notices do, so each is known by its area.
 part chains
 
 import ./grid { Area, Page, column_step, column_width, max_pages }
+import ./notice { Notice }
 import ./words { Piece }
 
 // Why a change wasn't made.
@@ -10,6 +11,7 @@ pub table Refusal   | message: Str {
   off_the_page      | "That would go off the page."
   off_the_columns   | "A frame has to sit on the columns."
   frame_in_the_way  | "Another frame is in the way."
+  notice_in_the_way | "Another notice is in the way."
   too_many_pages    | "There's no room in a continuation line for a higher page number."
   only_page         | "An issue needs at least one page."
   page_in_use       | "Only an empty page can be removed."
@@ -19,11 +21,16 @@ pub table Refusal   | message: Str {
   end_of_chain      | "Nothing follows this frame."
 }
 
-pub type Issue { pub readonly page_count: Page = 1, pub readonly stories: List<Story> = [] }
+pub type Issue {
+  pub readonly page_count: Page = 1,
+  pub readonly stories: List<Story> = [],
+  pub readonly notices: List<Notice> = [],
+}
   // Frames sit on the columns, on a page that the issue has.
   claim every story in @stories {
     every frame in story.frames { is_on_columns(frame) and frame.page <= @page_count }
   }
+  claim every notice in @notices { notice.area.page <= @page_count }
 
 pub fn is_on_columns(area: Area) -> Bool {
   area.left % column_step == 0 and area.right % column_step == column_width
@@ -63,10 +70,32 @@ pub fn Issue.remove_frame(edit self, frame: Area) {
   @drop_empty_stories()
 }
 
+pub fn Issue.notice_at(self, area: Area) -> read Notice {
+  @notices.first_where(notice => notice.area == area)
+    else panic("callers only name notices that the issue has")
+}
+
+// Adds a notice, in place of the one at `replacing` if that's given. It can go on top of any frame.
+pub fn Issue.put_notice(edit self, take notice: Notice, replacing: Area? = none) {
+  if notice.area.page > @page_count { fail Refusal.off_the_page }
+  if @notices.any(other => other.area.overlaps(notice.area) and other.area != replacing) {
+    fail Refusal.notice_in_the_way
+  }
+
+  if @notices.find_where(other => other.area == replacing) is some(index) {
+    @notices[index] = notice
+  } else {
+    @notices.push(notice)
+  }
+}
+
+pub fn Issue.remove_notice(edit self, area: Area) { @notices.retain(notice => notice.area != area) }
+
 pub fn Issue.insert_page_after(edit self, page: Page) {
   if @page_count == max_pages { fail Refusal.too_many_pages }
   @page_count += 1
   @stories = @stories.map(story => story.renumbered(page, 1))
+  @notices = @notices.map(notice => notice.on_page(renumbered(notice.area, page, 1).page))
 }
 
 pub fn Issue.remove_page(edit self, page: Page) {
@@ -77,8 +106,11 @@ pub fn Issue.remove_page(edit self, page: Page) {
     fail Refusal.page_in_use
   }
 
+  if @notices.any(notice => notice.area.page == page) { fail Refusal.page_in_use }
+
   @page_count -= 1
   @stories = @stories.map(story => story.renumbered(page, -1))
+  @notices = @notices.map(notice => notice.on_page(renumbered(notice.area, page, -1).page))
 }
 
 fn Story.renumbered(self, after: Page, change: Int) -> Story {

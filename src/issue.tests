@@ -102,3 +102,26 @@ test "an issue has from 1 to 9,999 pages" {
   expect thin.remove_page(1) fails :only_page
   expect thick.insert_page_after(1) fails :too_many_pages
 }
+
+fn notice_on(area: Area) -> Notice { Notice.fit("Lost cat", area) else panic("it fits") }
+
+test "a notice can cover a frame, but not another notice" {
+  var issue = four_frames()
+  issue.put_notice(notice_on(a))
+  expect issue.put_notice(notice_on(at(1, 0, 9))) fails :notice_in_the_way
+  expect issue.put_notice(notice_on(at(3, 0))) fails :off_the_page
+  issue.put_notice(notice_on(at(1, 0, 9)), replacing: a)
+  expect issue.notices == [notice_on(at(1, 0, 9))]
+  issue.remove_notice(at(1, 0, 9))
+  expect issue == four_frames()
+}
+
+test "a notice stays with its page" {
+  var issue = Issue.new(2)
+  issue.put_notice(notice_on(c))
+  expect issue.remove_page(2) fails :page_in_use
+  issue.insert_page_after(1)
+  expect issue.notice_at(at(3, 0)).text == "Lost cat"
+  issue.remove_page(1)
+  expect issue.notices == [notice_on(c)]
+}

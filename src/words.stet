@@ -37,6 +37,18 @@ pub fn of_article(text: Str, max_width: Size) -> List<Piece> {
   blocks.flat_map(block => block.pieces(max_width))
 }
 
+// Returns the pieces of a notice, which has no headings, and keeps its lines as they were typed.
+pub fn of_notice(text: Str, max_width: Size) -> List<Piece> {
+  var pieces = List<Piece>(), gap = Gap.line
+  for line in text.lines() {
+    block = Block { gap, is_heading: false, words: words_of(line) }
+    pieces.append(block.pieces(max_width))
+    gap = if block.words.is_empty() { :paragraph } else { :line }
+  }
+
+  pieces
+}
+
 fn read_blocks(text: Str) -> List<Block> {
   var blocks = List<Block>(), is_in_paragraph = false
   for line in text.replace("\r\n", "\n").replace("\r", "\n").lines() {
