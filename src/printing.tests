@@ -1,0 +1,92 @@
+import ./grid { Area }
+import ./issue { Article, Issue }
+import ./notice { Notice }
+
+fn column(page: Page, bottom: Int) -> Area { Area { page, left: 0, right: 24, top: 0, bottom } }
+
+fn issue_with(text: Str, frames: [Area]) -> Issue {
+  var issue = Issue.new(frames.map(frame => frame.page).max() else 1)
+  issue.load(Article("fair.txt", text))
+  for index, frame in frames {
+    issue.add_frame(frame)
+    if index == 0 {
+      issue.pour_into("fair.txt", frame)
+    } else {
+      issue.link(frames[index - 1], frame)
+    }
+  }
+
+  issue
+}
+
+fn Issue.add_notice(edit self, text: Str, area: Area) {
+  @put_notice(Notice.fit(text, area) else panic("it fits"))
+}
+
+// The top of one page, or of the sheet after the last.
+fn top_of(issue: Issue, sheet: Int, rows: Int) -> List<Text> {
+  text = issue_text(Layout(issue))
+  text.split_text(form_feed).list()[sheet - 1].lines().first_items(rows).map(line => "{line}")
+}
+
+const fair = """
+  # Street fair
+  The fair returns to Elm Street on Saturday, with a band, a pie stall and races for the children.
+  """
+
+test "every page has sixty lines, and its number at the foot" {
+  blank = "\n".repeat(59) + " ".repeat(36)
+  expect issue_text(Layout(Issue.new(2))) == "{blank}- 1 -\n\x0c{blank}- 2 -\n"
+}
+
+test "an article continues on another page, and the lines follow when pages are added" {
+  var issue = issue_with(fair, [column(1, 5), column(2, 9)])
+  issue.insert_page_after(1)
+  expect top_of(issue, 1, 5) == [
+    "Street fair",
+    "========================",
+    "The fair returns to Elm",
+    "Street on Saturday, with",
+    "   (Continued on page 3)",
+  ]
+  expect top_of(issue, 3, 4)
+    == ["(Continued from page 1)", "a band, a pie stall and", "races for the children.", ""]
+}
+
+test "text and a heading's rule step around a notice" {
+  var issue = issue_with(fair, [Area { ..column(1, 9), right: 51 }])
+  issue.add_notice("Lost cat", Area { page: 1, left: 19, right: 32, top: 1, bottom: 2 })
+  expect top_of(issue, 1, 5) == [
+    "Street fair",
+    "================== +-----------+ ==================",
+    "The fair returns   | Lost cat  | to Elm Street on",
+    "Saturday, with a   +-----------+ band, a pie stall",
+    "and races for the children.",
+  ]
+}
+
+test "a continuation line is shortened to fit beside a notice, even for the last page" {
+  var issue = issue_with(fair, [column(9999, 4), column(9998, 4), column(1, 9)])
+  issue.add_notice("", Area { page: 9999, left: 13, right: 30, top: 3, bottom: 4 })
+  issue.add_notice("", Area { page: 9998, left: 13, right: 30, top: 0, bottom: 1 })
+  layout = Layout(issue)
+  expect page_text(layout, 9999).lines()[3].starts_with("  To p. 9998 +")
+  expect page_text(layout, 9998).lines()[0].starts_with("From p. 9999 +")
+}
+
+test "wide characters keep the columns straight" {
+  var issue = issue_with("日本語 cafe\u{301}", [column(1, 2)])
+  issue.add_notice("", Area { page: 1, left: 27, right: 39, top: 0, bottom: 1 })
+  expect top_of(issue, 1, 1) == ["日本語 cafe\u{301}{" ".repeat(16)}+----------+"]
+}
+
+test "words that don't fit are counted on a last sheet" {
+  var issue = issue_with(fair, [column(1, 3)])
+  issue.load(Article("note\x0c.txt", "Unplaced"))
+  expect top_of(issue, 2, 9) == [
+    "OVERFLOW: this issue isn't complete.",
+    "",
+    "fair.txt: 14 words left out",
+    "note\u{fffd}.txt: 1 word left out",
+  ]
+}
