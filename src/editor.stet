@@ -1,14 +1,103 @@
 // The state of the interface, and what the user can do to it. Nothing here knows about keys, the
-// screen or files.
-import ./grid { Column, Row, column_count, page_rows }
+// screen or files. A command that can't be done fails with a Refusal or a Hint, and changes
+// nothing.
+part shaping
+
+import ./grid { Area, Column, Page, Row, column_count, column_step, column_width, page_rows }
+import ./issue { Issue, Refusal }
+import ./layout { Layout }
 
 // The cursor is one column wide, since that's the narrowest that a frame can be.
-pub data Cursor { column: Column = 0, row: Row = 0 }
+pub data Cursor { page: Page = 1, column: Column = 0, row: Row = 0 }
 
-pub data Editor { cursor: Cursor = Cursor {} }
+pub fn Cursor.area(self) -> Area {
+  left = @column * column_step
+  Area { page: @page, left, right: left + column_width, top: @row, bottom: @row + 1 }
+}
+
+// Something on a page that can be selected.
+pub type Item = frame(Area)
+
+pub fn Item.area(self) -> Area {
+  match self {
+    :frame(area) => area
+  }
+}
+
+pub table Hint     | message: Str {
+  nothing_selected | "Put the cursor on a frame or a notice first."
+  smallest         | "It can't be any smaller."
+}
+
+pub type Tool = move | size
+
+// While an item is being shaped, `before` is what canceling goes back to.
+pub type Mode = browsing | shaping(Tool, before: Snapshot)
+
+pub type Snapshot { issue: Frozen<Issue>, cursor: Cursor, selected: Item? }
+
+pub type Editor {
+  // This is copied for every key, so it's shared.
+  pub readonly layout: Frozen<Layout>,
+  pub readonly cursor: Cursor = Cursor {},
+  pub readonly selected: Item? = none,
+  pub readonly mode: Mode = :browsing,
+  // What the last key did, or why it did nothing.
+  pub message: Text = "",
+}
+
+pub fn Editor.new(take issue: Issue) -> Editor {
+  var editor = Editor { layout: Frozen.of(Layout(issue)) }
+  editor.select_at_cursor()
+  editor
+}
+
+pub fn Editor.issue(self) -> read Issue { @layout.issue }
+
+fn Editor.snapshot(self) -> Snapshot {
+  Snapshot { issue: Frozen.of(@issue()), cursor: @cursor, selected: @selected }
+}
+
+fn Editor.restore(edit self, snapshot: Snapshot) {
+  @show(snapshot.issue.value)
+  (@cursor, @selected) = (snapshot.cursor, snapshot.selected)
+}
+
+// Every change to the issue comes through here, so the text is always flowed afresh.
+fn Editor.show(edit self, take issue: Issue) { @layout = Frozen.of(Layout(issue)) }
+
+fn Editor.change<E>(edit self, apply: fn(edit Issue) fails E) {
+  var issue = copy @issue()
+  apply(edit issue)
+  @show(issue)
+}
 
 // The cursor stops at the edges of the page.
 pub fn Editor.move_cursor(edit self, across: Int, down: Int) {
   @cursor.column = (@cursor.column + across).clamp(0, column_count - 1)
   @cursor.row = (@cursor.row + down).clamp(0, page_rows - 1)
+  @select_at_cursor()
+}
+
+fn Editor.frame_at_cursor(self) -> Area? {
+  @issue().frames().first_where(frame => frame.overlaps(@cursor.area()))
+}
+
+fn Editor.select_at_cursor(edit self) {
+  @selected = @frame_at_cursor().map(frame => Item.frame(frame))
+}
+
+// Selects an item, and puts the cursor at its top left.
+fn Editor.select(edit self, item: Item) {
+  area = item.area()
+  @selected = item
+  @cursor = Cursor { page: area.page, column: area.left / column_step, row: area.top }
+}
+
+pub fn Editor.remove_selected(edit self) {
+  match @selected else fail Hint.nothing_selected {
+    :frame(frame) => @change((edit issue) => issue.remove_frame(frame))
+  }
+
+  @select_at_cursor()
 }

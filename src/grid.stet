@@ -45,3 +45,17 @@ pub fn Span.width(self) -> Int { @right - @left }
 pub fn Span.contains(self, inner: Span) -> Bool {
   @row == inner.row and @left <= inner.left and inner.right <= @right
 }
+
+// Returns the area with these edges, or none if that's empty or isn't on the page.
+pub fn Area.between(page: Page, left: Int, right: Int, top: Int, bottom: Int) -> Area? {
+  if not (0 <= left < right <= page_width and 0 <= top < bottom <= page_rows) { return none }
+  Area { page, left, right, top, bottom }
+}
+
+pub fn Area.shifted(self, across: Int, down: Int) -> Area? {
+  Area.between(@page, @left + across, @right + across, @top + down, @bottom + down)
+}
+
+pub fn Area.stretched(self, across: Int, down: Int) -> Area? {
+  Area.between(@page, @left, @right + across, @top, @bottom + down)
+}

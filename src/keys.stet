@@ -1,18 +1,33 @@
 // What each key does on the page.
 import extra/term_ui as ui
 import extra/tui { Key }
-import ./editor { Editor }
+import ./editor { Editor, Hint, Mode }
+import ./grid { page_rows }
+import ./issue { Refusal }
 
-// How many steps an arrow takes while Shift is held.
+// How many rows Up and Down go while Shift is held.
 const long_stride = 5
 
-// The steps across and down that an arrow stands for.
-table direction(key: Key) -> (Int, Int)? {
-  :left  => (-1, 0)
-  :right => (1, 0)
-  :up    => (0, -1)
-  :down  => (0, 1)
-  else   => none
+// The keys that matter most in each mode, for the foot of the screen.
+pub table hints(mode: Mode) -> Str {
+  :browsing          => "f frame  m move  s size  x delete  q quit"
+  :shaping(:move, _) => "MOVE  arrows move it  s size  Enter done  Esc cancel"
+  :shaping(:size, _) => "SIZE  arrows stretch it  End to the bottom  m move  Enter done  Esc cancel"
+}
+
+// A direction, and how many steps to take in it.
+type Motion { across: Int = 0, down: Int = 0, steps: Int = 1 }
+
+table motion(key: Key, has_shift: Bool) -> Motion? {
+  :left  | _     => Motion { across: -1 }
+  :right | _     => Motion { across: 1 }
+  :up    | false => Motion { down: -1 }
+  :down  | false => Motion { down: 1 }
+  :up    | true  => Motion { down: -1, steps: long_stride }
+  :down  | true  => Motion { down: 1, steps: long_stride }
+  :home  | _     => Motion { down: -1, steps: page_rows }
+  :end   | _     => Motion { down: 1, steps: page_rows }
+  _      | _     => none
 }
 
 // Returns false if the event means nothing here.
@@ -20,12 +35,60 @@ pub fn handle(edit editor: Editor, event: tui.Event) -> Bool {
   :key(key, mods) = event else return false
   if mods is not :plain | :shift { return false }
 
-  if direction(key) is some((across, down)) {
-    stride = if mods is :shift { long_stride } else { 1 }
-    for _ in 0..stride { editor.move_cursor(across, down) }
-  } else if key is :char('q') {
-    ui.quit()
+  editor.message.clear()
+  press(edit editor, key, mods.has_shift) catch e {
+    editor.message = match e {
+      Refusal(refusal) => refusal.message
+      Hint(hint) => hint.message
+    }
   }
 
   true
+}
+
+fn press(edit editor: Editor, key: Key, has_shift: Bool) {
+  if motion(key, has_shift) is some(wanted) {
+    step(edit editor, wanted)
+
+    // A long stride goes as far as it can, and isn't a mistake if it stops short.
+    for _ in 1..wanted.steps {
+      step(edit editor, wanted) catch _ { break }
+    }
+
+    return
+  }
+
+  match editor.mode {
+    :browsing => press_while_browsing(edit editor, key)
+    :shaping(_, _) => press_while_shaping(edit editor, key)
+  }
+}
+
+fn step(edit editor: Editor, wanted: Motion) {
+  match editor.mode {
+    :browsing => editor.move_cursor(wanted.across, wanted.down)
+    :shaping(:move, _) => editor.move_selected(wanted.across, wanted.down)
+    :shaping(:size, _) => editor.resize_selected(wanted.across, wanted.down)
+  }
+}
+
+fn press_while_browsing(edit editor: Editor, key: Key) {
+  match key {
+    :char('f') => editor.draw_frame()
+    :char('m') => editor.use_tool(:move)
+    :char('s') => editor.use_tool(:size)
+    :char('x') | :delete => editor.remove_selected()
+    :char('q') => ui.quit()
+    else => {}
+  }
+}
+
+fn press_while_shaping(edit editor: Editor, key: Key) {
+  match key {
+    :char('m') => editor.use_tool(:move)
+    :char('s') => editor.use_tool(:size)
+    :enter => editor.finish()
+    :escape => editor.cancel()
+    else => {}
+  }
 }

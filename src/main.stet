@@ -7,6 +7,7 @@ import screen_io { ScreenIo }
 import terminal
 import extra/term_ui as ui
 import ./editor { Editor }
+import ./issue { Issue }
 import ./view
 
 // Lays out a newsletter.
@@ -35,7 +36,7 @@ fn run_on_screen(edit editor: Editor) -> ui.Ending {
 
 fn main() -> u8 {
   _ = cli.read<Options>("newsletter") catch e { return cli.report(e) }
-  var editor = Editor {}
+  var editor = Editor(Issue.new())
   ending = run_on_screen(edit editor) catch e {
     return io.report(1, "newsletter: can't use the terminal: {e}")
   }

@@ -1,19 +1,35 @@
 // Draws the page that the cursor is on, with the guides that aren't printed.
 import extra/tui { Style }
 import ./editor { Editor }
-import ./grid { column_count, column_step, column_width, page_rows, page_width }
+import ./grid { Area, column_count, column_step, column_width, page_rows, page_width }
+import ./layout { Ink, Mark }
+import ./printing
 
 const guide_style = Style { dim: true }
-const cursor_style = Style { color: :yellow, bold: true }
+const frame_style = Style { color: :blue }
+const selected_style = Style { color: :yellow, bold: true }
 
-// A cell on each side of the page holds the edges of frames and the cursor.
-pub const view_width = page_width + 2
+table ink_style(ink: Ink) -> Style {
+  :body         => Style {}
+  :heading      => Style { bold: true }
+  :continuation => Style { italic: true }
+  :notice       => Style { color: :magenta }
+}
 
-// The part of the screen that shows the page, and the cell of the page that's at its top left.
-type Window { screen: tui.Frame, left: Int, top: Int }
+// A cell on each side of the page holds the edges of frames.
+const margin = 1
+pub const view_width = page_width + 2 * margin
+const view_rows = page_rows + 2
 
-fn Window.put(edit self, left: Int, row: Int, text: Str, style: Style) {
-  @screen.put(left - @left, row - @top, text, style)
+// The whole page as it's shown. Its methods take the page's own coordinates.
+type Sheet { cells: tui.Frame }
+
+fn Sheet.put(edit self, left: Int, row: Int, text: Str, style: Style) {
+  @cells.put(margin + left, row, text, style)
+}
+
+fn Sheet.clear(edit self, area: Area) {
+  for row in area.top..area.bottom { @put(area.left, row, " ".repeat(area.width()), Style {}) }
 }
 
 // Returns the first cell to show, so that `focus` is as near to the middle as it can be.
@@ -22,23 +38,69 @@ fn scroll(focus: Int, shown: Int, total: Int) -> Int {
 }
 
 pub fn draw(edit screen: tui.Frame, editor: Editor) {
-  cursor_left = editor.cursor.column * column_step
-  var window = Window {
-    screen: tui.Frame.new((screen.columns, screen.rows)),
-    left: scroll(cursor_left + column_width / 2 + 1, screen.columns, view_width) - 1,
-    top: scroll(editor.cursor.row, screen.rows, page_rows),
-  }
-
-  draw_columns(edit window)
-  window.put(cursor_left - 1, editor.cursor.row, "▶", cursor_style)
-  screen = window.screen
+  cursor = editor.cursor.area()
+  left = scroll(margin + cursor.left + column_width / 2, screen.columns, view_width)
+  top = scroll(cursor.top, screen.rows, view_rows)
+  for row, runs in sheet_of(editor).cells.runs() { screen.put_row(-left, row - top, runs) }
 }
 
-fn draw_columns(edit window: Window) {
+fn sheet_of(editor: Editor) -> Sheet {
+  page = editor.cursor.page
+  marks = editor.layout.marks(page)
+  var sheet = Sheet { cells: tui.Frame.new((view_width, view_rows)) }
+  sheet.draw_columns()
+  for frame in editor.issue().frames() {
+    if frame.page == page { sheet.draw_frame(frame, editor) }
+  }
+
+  for mark in marks {
+    sheet.put(mark.span.left, mark.span.row, mark.text, ink_style(mark.ink))
+  }
+
+  sheet.put(0, view_rows - 1, printing.page_number_line(page), Style {})
+  if editor.mode is not :shaping(_, _) { sheet.draw_cursor(editor.cursor.area(), marks) }
+  sheet
+}
+
+fn Sheet.draw_columns(edit self) {
   for row in 0..page_rows {
     for column in 0..column_count {
-      window.put(column * column_step, row, "·", guide_style)
-      window.put(column * column_step + column_width - 1, row, "·", guide_style)
+      @put(column * column_step - 1, row, "·", guide_style)
+      @put(column * column_step + column_width, row, "·", guide_style)
     }
   }
+}
+
+// A frame's edges are brackets in the gutters, since its text uses every cell inside it.
+table edges(is_selected: Bool, is_top: Bool, is_bottom: Bool) -> (Str, Str) {
+  _     | true  | true  => ("[", "]")
+  false | true  | false => ("┌", "┐")
+  false | false | false => ("│", "│")
+  false | false | true  => ("└", "┘")
+  true  | true  | false => ("┏", "┓")
+  true  | false | false => ("┃", "┃")
+  true  | false | true  => ("┗", "┛")
+}
+
+fn Sheet.draw_frame(edit self, frame: Area, editor: Editor) {
+  is_selected = editor.selected == :frame(frame)
+  style = if is_selected { selected_style } else { frame_style }
+  @clear(frame)
+  for row in frame.top..frame.bottom {
+    (left, right) = edges(is_selected, row == frame.top, row == frame.bottom - 1)
+    @put(frame.left - 1, row, left, style)
+    @put(frame.right, row, right, style)
+  }
+}
+
+// The cursor is a bar in reverse video, so it hides no text.
+fn Sheet.draw_cursor(edit self, cursor: Area, marks: [Mark]) {
+  style = Style { reverse: true }
+  var bar = tui.Frame.new((column_width, 1))
+  bar.put(0, 0, " ".repeat(column_width), style)
+  for mark in marks {
+    if mark.span.row == cursor.top { bar.put(mark.span.left - cursor.left, 0, mark.text, style) }
+  }
+
+  @cells.put_frame(margin + cursor.left, cursor.top, bar)
 }

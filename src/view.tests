@@ -1,27 +1,80 @@
 // A Session runs the view with no terminal.
+import ./issue { Issue }
 
 const up = "\x1b[A"
 const down = "\x1b[B"
 const right = "\x1b[C"
+const left = "\x1b[D"
 const shift_down = "\x1b[1;2B"
+const home = "\x1b[H"
+const end = "\x1b[F"
+const enter = "\r"
+const escape = "\x1b"
 
-// Types the keys, and returns the lines on the screen.
-fn press(edit editor: Editor, typed: Str, size: (Int, Int) = (80, 24)) -> List<Text> {
+fn render(edit editor: Editor, typed: Str, size: (Int, Int)) -> tui.Frame {
   var session = ui.Session.new(size)
   session.send_keys(typed, uses_alt: false)
-  screen = session.render((edit provider) => with ui.View = edit provider { show(edit editor) })
-  screen.text().lines().map(line => "{line}")
+  session.render((edit provider) => with ui.View = edit provider { show(edit editor) })
 }
 
+// Types the keys, and returns the lines on the screen.
+fn press(edit editor: Editor, typed: Str) -> List<Text> {
+  render(edit editor, typed, (80, 24)).text().lines().map(line => "{line}")
+}
+
+fn after(typed: Str) -> Editor {
+  var editor = Editor(Issue.new())
+  _ = press(edit editor, typed)
+  editor
+}
+
+fn Editor.frames(self) -> List<Area> { @issue().frames() }
+
+const first = Area { page: 1, left: 0, right: 24, top: 0, bottom: 10 }
+
 test "the cursor moves by rows and columns, and stops at the edges" {
-  var editor = Editor {}
-  screen = press(edit editor, up + down + right.repeat(5))
+  editor = after(up + down + right.repeat(5))
   expect editor.cursor.column == 2 and editor.cursor.row == 1
-  expect screen[2].char_list().find('▶') == 54
 }
 
 test "the page scrolls to keep the cursor on a small screen" {
-  var editor = Editor {}
-  screen = press(edit editor, shift_down.repeat(20) + right + right, (30, 8))
-  expect editor.cursor.row == 57 and screen.any(line => line.contains("▶"))
+  var editor = Editor(Issue.new())
+  screen = render(edit editor, shift_down.repeat(20) + right + right, (30, 10))
+  expect editor.cursor.row == 57
+  expect screen.runs().any(row => row.any(run => run.style.reverse and run.text.size == 24))
+}
+
+test "a frame is drawn from the cursor, and stretches by whole columns" {
+  var editor = Editor(Issue.new())
+  screen = press(edit editor, "f" + right + up.repeat(7) + enter)
+  expect editor.frames() == [Area { ..first, right: 51, bottom: 3 }]
+  expect screen[1].starts_with("┏{" ".repeat(51)}┓") and screen[3].starts_with("┗")
+  expect screen[22] == "Frame: 2 columns, rows 1-3"
+}
+
+test "a frame stretches only as far as the page or the next frame" {
+  expect after("f" + end).frames() == [Area { ..first, bottom: 58 }]
+  expect after("f" + end + down).message == "That would go off the page."
+  expect after("f" + left).message == "It can't be any smaller."
+  expect after(shift_down + "f" + enter + home + "f" + down).message
+    == "Another frame is in the way."
+  expect after("f" + enter + "f").frames() == [first]
+}
+
+test "a frame moves by columns, and jumps over another" {
+  expect after("fm" + right + down).frames()
+    == [Area { ..first, left: 27, right: 51, top: 1, bottom: 11 }]
+  two = right + "f" + enter + home + left + "fm"
+  expect after(two + right).frames()[1] == Area { ..first, left: 54, right: 78 }
+  expect after(two + left).message == "That would go off the page."
+}
+
+test "Esc cancels all of a drawing or a move" {
+  expect after("f" + down + escape).frames() == []
+  expect after("f" + enter + "m" + right + "s" + down + escape).frames() == [first]
+}
+
+test "x deletes the frame at the cursor" {
+  expect after("f" + enter + "x").frames() == []
+  expect after("f" + enter + down + "x").frames() == [first]
 }

@@ -1,0 +1,92 @@
+// Drawing, moving and resizing. The text is flowed again at every step, and the steps are kept or
+// canceled together.
+part of editor
+
+// The height that a new frame starts at, if there's room.
+const first_height = 10
+
+// Frames go sideways a column at a time, which keeps them on the columns.
+fn Item.step(self) -> Int {
+  match self {
+    :frame(_) => column_step
+  }
+}
+
+// Puts an item at another area, and returns it as it is there.
+fn reshape(edit issue: Issue, item: Item, area: Area) -> Item {
+  match item {
+    :frame(frame) => {
+      issue.reshape_frame(frame, area)
+      :frame(area)
+    }
+  }
+}
+
+// Starts a frame at the cursor, for the user to stretch.
+pub fn Editor.draw_frame(edit self) {
+  var issue = copy @issue(), frame = @cursor.area()
+  issue.add_frame(frame)
+  while frame.height() < first_height {
+    taller = frame.stretched(0, 1) else break
+    issue.reshape_frame(frame, taller) catch _ { break }
+    frame = taller
+  }
+
+  @mode = :shaping(:size, @snapshot())
+  @show_shaped(issue, :frame(frame))
+}
+
+// Starts to move or resize the selected item, or changes from one to the other.
+pub fn Editor.use_tool(edit self, tool: Tool) {
+  item = @selected else fail Hint.nothing_selected
+  before = if @mode is :shaping(_, earlier) { earlier } else { @snapshot() }
+  @mode = :shaping(tool, before)
+  @follow(item)
+}
+
+// The cursor follows the edge that's moving, which keeps that on the screen.
+fn Editor.follow(edit self, item: Item) {
+  @select(item)
+  if @mode is :shaping(:size, _) { @cursor.row = item.area().bottom - 1 }
+}
+
+fn Editor.show_shaped(edit self, take issue: Issue, item: Item) {
+  @show(issue)
+  @follow(item)
+}
+
+// Moves the selected item by a step. It jumps over any others of its kind that are in the way.
+pub fn Editor.move_selected(edit self, across: Int, down: Int) {
+  require across != 0 or down != 0
+
+  item = @selected else fail Hint.nothing_selected
+  var issue = copy @issue(), area = item.area(), refusal = Refusal.off_the_page
+  loop {
+    area = area.shifted(across * item.step(), down) else fail refusal
+    moved = reshape(edit issue, item, area) catch obstacle {
+      refusal = obstacle
+      continue
+    }
+
+    return @show_shaped(issue, moved)
+  }
+}
+
+// Moves the right or the bottom edge of the selected item by a step.
+pub fn Editor.resize_selected(edit self, across: Int, down: Int) {
+  item = @selected else fail Hint.nothing_selected
+  area = item.area().stretched(across * item.step(), down) else {
+    if across < 0 or down < 0 { fail Hint.smallest }
+    fail Refusal.off_the_page
+  }
+
+  var issue = copy @issue()
+  resized = reshape(edit issue, item, area)
+  @show_shaped(issue, resized)
+}
+
+pub fn Editor.finish(edit self) { @mode = :browsing }
+
+pub fn Editor.cancel(edit self) {
+  if replace(edit @mode, :browsing) is :shaping(_, before) { @restore(before) }
+}
