@@ -3,7 +3,9 @@
 // nothing.
 part shaping
 
-import ./grid { Area, Column, Page, Row, column_count, column_step, column_width, page_rows }
+import ./grid {
+  Area, Column, Page, Row, column_count, column_step, column_width, page_rows, page_width,
+}
 import ./issue { Issue, Refusal }
 import ./layout { Layout }
 
@@ -27,7 +29,13 @@ pub fn Item.area(self) -> Area {
 pub table Hint     | message: Str {
   nothing_selected | "Put the cursor on a frame or a notice first."
   smallest         | "It can't be any smaller."
+  first_page       | "This is the first page."
+  last_page        | "This is the last page."
+  no_room          | "No page that way has room for it."
 }
+
+// Forward or backward.
+pub type Way = Int where it == 1 or it == -1
 
 pub type Tool = move | size
 
@@ -92,6 +100,53 @@ fn Editor.select(edit self, item: Item) {
   area = item.area()
   @selected = item
   @cursor = Cursor { page: area.page, column: area.left / column_step, row: area.top }
+}
+
+// Everything that can be selected, page by page and column by column.
+fn Editor.items(self) -> List<Item> {
+  items = @issue().frames().map(frame => Item.frame(frame))
+  items.sorted_by(item => reading_position(item.area()))
+}
+
+fn reading_position(area: Area) -> (Int, Int, Int) {
+  (area.page, area.left / column_step, area.top)
+}
+
+// Selects the next item if `way` is 1, or the previous one if it's -1. It goes round at the ends.
+pub fn Editor.select_next(edit self, way: Way) {
+  items = @items()
+  if items.is_empty() { return }
+  cursor = reading_position(@cursor.area())
+  passed = items.count(item => reading_position(item.area()) < cursor)
+  index = match items.find_where(item => item == @selected) {
+    some(current) => current + way
+    none => if way > 0 { passed } else { passed - 1 }
+  }
+
+  @select(items[index.floor_mod(items.size)])
+}
+
+pub fn Editor.turn_page(edit self, way: Way) {
+  page = @cursor.page + way
+  if page < 1 { fail Hint.first_page }
+  if page > @issue().page_count { fail Hint.last_page }
+  @cursor.page = page
+  @select_at_cursor()
+}
+
+// Adds a page after this one, and turns to it.
+pub fn Editor.add_page(edit self) {
+  page = @cursor.page
+  @change((edit issue) => issue.insert_page_after(page))
+  @cursor = Cursor { page: page + 1 }
+  @select_at_cursor()
+}
+
+pub fn Editor.remove_page(edit self) {
+  page = @cursor.page
+  @change((edit issue) => issue.remove_page(page))
+  @cursor.page = min(page, @issue().page_count)
+  @select_at_cursor()
 }
 
 pub fn Editor.remove_selected(edit self) {

@@ -10,8 +10,8 @@ const long_stride = 5
 
 // The keys that matter most in each mode, for the foot of the screen.
 pub table hints(mode: Mode) -> Str {
-  :browsing          => "f frame  m move  s size  x delete  q quit"
-  :shaping(:move, _) => "MOVE  arrows move it  s size  Enter done  Esc cancel"
+  :browsing          => "f frame  m move  s size  x delete  p page  q quit"
+  :shaping(:move, _) => "MOVE  arrows move it  [ ] to another page  s size  Enter done  Esc cancel"
   :shaping(:size, _) => "SIZE  arrows stretch it  End to the bottom  m move  Enter done  Esc cancel"
 }
 
@@ -59,7 +59,7 @@ fn press(edit editor: Editor, key: Key, has_shift: Bool) {
   }
 
   match editor.mode {
-    :browsing => press_while_browsing(edit editor, key)
+    :browsing => press_while_browsing(edit editor, key, has_shift)
     :shaping(_, _) => press_while_shaping(edit editor, key)
   }
 }
@@ -72,8 +72,13 @@ fn step(edit editor: Editor, wanted: Motion) {
   }
 }
 
-fn press_while_browsing(edit editor: Editor, key: Key) {
+fn press_while_browsing(edit editor: Editor, key: Key, has_shift: Bool) {
   match key {
+    :tab => editor.select_next(if has_shift { -1 } else { 1 })
+    :page_up | :char('[') => editor.turn_page(-1)
+    :page_down | :char(']') => editor.turn_page(1)
+    :char('p') => editor.add_page()
+    :char('P') => editor.remove_page()
     :char('f') => editor.draw_frame()
     :char('m') => editor.use_tool(:move)
     :char('s') => editor.use_tool(:size)
@@ -87,6 +92,8 @@ fn press_while_shaping(edit editor: Editor, key: Key) {
   match key {
     :char('m') => editor.use_tool(:move)
     :char('s') => editor.use_tool(:size)
+    :page_up | :char('[') => editor.carry_selected(-1)
+    :page_down | :char(']') => editor.carry_selected(1)
     :enter => editor.finish()
     :escape => editor.cancel()
     else => {}

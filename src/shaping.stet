@@ -72,6 +72,35 @@ pub fn Editor.move_selected(edit self, across: Int, down: Int) {
   }
 }
 
+// Moves the selected item to the nearest page in that direction that has room for it.
+pub fn Editor.carry_selected(edit self, way: Way) {
+  item = @selected else fail Hint.nothing_selected
+  var issue = copy @issue(), page = item.area().page + way
+  while 1 <= page <= issue.page_count {
+    for area in places_near(Area { ..item.area(), page }, item.step()) {
+      moved = reshape(edit issue, item, area) catch _ { continue }
+      return @show_shaped(issue, moved)
+    }
+
+    page += way
+  }
+
+  fail Hint.no_room
+}
+
+// Returns every place on its page that an area could be moved to, the nearest first.
+fn places_near(area: Area, step: Int) -> List<Area> {
+  var places = List<Area>()
+  for left in 0..page_width by step {
+    for top in 0..page_rows {
+      places.push(area.shifted(left - area.left, top - area.top) else break)
+    }
+  }
+
+  // A cell is about twice as tall as it's wide.
+  places.sorted_by(place => (place.left - area.left).abs() + 2 * (place.top - area.top).abs())
+}
+
 // Moves the right or the bottom edge of the selected item by a step.
 pub fn Editor.resize_selected(edit self, across: Int, down: Int) {
   item = @selected else fail Hint.nothing_selected

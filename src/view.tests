@@ -78,3 +78,33 @@ test "x deletes the frame at the cursor" {
   expect after("f" + enter + "x").frames() == []
   expect after("f" + enter + down + "x").frames() == [first]
 }
+
+const back_tab = "\x1b[Z"
+
+test "pages are added, turned and removed" {
+  var editor = Editor(Issue.new())
+  expect press(edit editor, "pp[")[0].starts_with("Page 2 of 3")
+  expect press(edit editor, "]]")[22] == "This is the last page."
+  expect press(edit editor, "P")[0].starts_with("Page 2 of 2")
+  expect press(edit editor, "f" + enter + "P")[22] == "Only an empty page can be removed."
+  expect press(edit editor, "[[")[22] == "This is the first page."
+}
+
+test "a frame is carried to the nearest free place on a page that has room" {
+  expect after("p[fm]").frames() == [Area { ..first, page: 2 }]
+  expect after("pf" + enter + "[" + home + "fm]").frames()[1]
+    == Area { ..first, page: 2, top: 10, bottom: 20 }
+
+  full = "pf" + right + right + end + enter
+  expect after(full + "p[[fm]").frames()[1] == Area { ..first, page: 3 }
+  expect after(full + "[fm]").message == "No page that way has room for it."
+}
+
+test "Tab goes round the frames of every page" {
+  expect after("\t").selected is none
+  two = "f" + enter + "pf" + enter
+  expect after(two + "\t").selected == :frame(first)
+  expect after(two + "\t\t").cursor.page == 2
+  expect after(two + "[" + end + "\t").cursor.page == 2
+  expect after(two + "[" + end + back_tab).selected == :frame(first)
+}
