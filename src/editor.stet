@@ -32,6 +32,8 @@ pub table Hint     | message: Str {
   first_page       | "This is the first page."
   last_page        | "This is the last page."
   no_room          | "No page that way has room for it."
+  nothing_to_undo  | "There's nothing to undo."
+  nothing_to_redo  | "There's nothing to redo."
 }
 
 // Forward or backward.
@@ -50,6 +52,8 @@ pub type Editor {
   pub readonly cursor: Cursor = Cursor {},
   pub readonly selected: Item? = none,
   pub readonly mode: Mode = :browsing,
+  past: List<Snapshot> = [],
+  undone: List<Snapshot> = [],
   // What the last key did, or why it did nothing.
   pub message: Text = "",
 }
@@ -74,10 +78,31 @@ fn Editor.restore(edit self, snapshot: Snapshot) {
 // Every change to the issue comes through here, so the text is always flowed afresh.
 fn Editor.show(edit self, take issue: Issue) { @layout = Frozen.of(Layout(issue)) }
 
+// Makes a change that can be undone.
 fn Editor.change<E>(edit self, apply: fn(edit Issue) fails E) {
   var issue = copy @issue()
   apply(edit issue)
+  before = @snapshot()
   @show(issue)
+  @remember(before)
+}
+
+fn Editor.remember(edit self, take before: Snapshot) {
+  if before.issue.value == @issue() { return }
+  @past.push(before)
+  @undone.clear()
+}
+
+pub fn Editor.undo(edit self) {
+  earlier = @past.pop() else fail Hint.nothing_to_undo
+  @undone.push(@snapshot())
+  @restore(earlier)
+}
+
+pub fn Editor.redo(edit self) {
+  later = @undone.pop() else fail Hint.nothing_to_redo
+  @past.push(@snapshot())
+  @restore(later)
 }
 
 // The cursor stops at the edges of the page.

@@ -10,7 +10,7 @@ const long_stride = 5
 
 // The keys that matter most in each mode, for the foot of the screen.
 pub table hints(mode: Mode) -> Str {
-  :browsing          => "f frame  m move  s size  x delete  p page  q quit"
+  :browsing          => "f frame  m move  s size  x delete  p page  u undo  q quit"
   :shaping(:move, _) => "MOVE  arrows move it  [ ] to another page  s size  Enter done  Esc cancel"
   :shaping(:size, _) => "SIZE  arrows stretch it  End to the bottom  m move  Enter done  Esc cancel"
 }
@@ -83,6 +83,8 @@ fn press_while_browsing(edit editor: Editor, key: Key, has_shift: Bool) {
     :char('m') => editor.use_tool(:move)
     :char('s') => editor.use_tool(:size)
     :char('x') | :delete => editor.remove_selected()
+    :char('u') => editor.undo()
+    :char('U') => editor.redo()
     :char('q') => ui.quit()
     else => {}
   }

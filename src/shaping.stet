@@ -114,7 +114,9 @@ pub fn Editor.resize_selected(edit self, across: Int, down: Int) {
   @show_shaped(issue, resized)
 }
 
-pub fn Editor.finish(edit self) { @mode = :browsing }
+pub fn Editor.finish(edit self) {
+  if replace(edit @mode, :browsing) is :shaping(_, before) { @remember(before) }
+}
 
 pub fn Editor.cancel(edit self) {
   if replace(edit @mode, :browsing) is :shaping(_, before) { @restore(before) }

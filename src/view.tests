@@ -108,3 +108,16 @@ test "Tab goes round the frames of every page" {
   expect after(two + "[" + end + "\t").cursor.page == 2
   expect after(two + "[" + end + back_tab).selected == :frame(first)
 }
+
+test "undo takes back a whole move, and returns to its page" {
+  moved = "f" + enter + "p[m" + right + down + "]" + enter
+  expect after(moved + "u").frames() == [first] and after(moved + "u").cursor.page == 1
+  expect after(moved + "uuu").issue() == Issue.new()
+  expect after(moved + "uuuu").message == "There's nothing to undo."
+  expect after(moved + "uuuUUU").issue() == after(moved).issue()
+}
+
+test "a new change ends what can be redone, and one that changes nothing doesn't" {
+  expect after("f" + enter + "upU").message == "There's nothing to redo."
+  expect after("f" + enter + "xum" + enter + "U").frames() == []
+}
