@@ -26,6 +26,8 @@ pub fn Issue.locate(self, frame: Area) -> (Size, Size) {
   panic("callers only name frames that the issue has")
 }
 
+pub fn Issue.articles(self) -> List<Frozen<Article>> { @stories.filter_map(story => story.article) }
+
 pub fn Issue.story_of(self, file: Str) -> Size? {
   @stories.find_where(story => story.article is some(article) and article.file == file)
 }

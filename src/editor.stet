@@ -1,12 +1,12 @@
 // The state of the interface, and what the user can do to it. Nothing here knows about keys, the
 // screen or files. A command that can't be done fails with a Refusal or a Hint, and changes
 // nothing.
-part shaping
+part placing, shaping
 
 import ./grid {
   Area, Column, Page, Row, column_count, column_step, column_width, page_rows, page_width,
 }
-import ./issue { Issue, Refusal }
+import ./issue { Article, Issue, Refusal }
 import ./layout { Layout }
 
 // The cursor is one column wide, since that's the narrowest that a frame can be.
@@ -65,6 +65,17 @@ pub fn Editor.new(take issue: Issue) -> Editor {
 }
 
 pub fn Editor.issue(self) -> read Issue { @layout.issue }
+
+// Runs a command, and shows the reason if it can't be done.
+pub fn Editor.attempt(edit self, command: fn(edit Editor) fails Refusal | Hint) {
+  @message.clear()
+  command(edit self) catch e {
+    @message = match e {
+      Refusal(refusal) => refusal.message
+      Hint(hint) => hint.message
+    }
+  }
+}
 
 fn Editor.snapshot(self) -> Snapshot {
   Snapshot { issue: Frozen.of(@issue()), cursor: @cursor, selected: @selected }

@@ -1,16 +1,15 @@
 // What each key does on the page.
 import extra/term_ui as ui
 import extra/tui { Key }
-import ./editor { Editor, Hint, Mode }
+import ./editor { Editor, Mode }
 import ./grid { page_rows }
-import ./issue { Refusal }
 
 // How many rows Up and Down go while Shift is held.
 const long_stride = 5
 
 // The keys that matter most in each mode, for the foot of the screen.
 pub table hints(mode: Mode) -> Str {
-  :browsing          => "f frame  m move  s size  x delete  p page  u undo  q quit"
+  :browsing          => "a article  f frame  m move  s size  x delete  p page  u undo  q quit"
   :shaping(:move, _) => "MOVE  arrows move it  [ ] to another page  s size  Enter done  Esc cancel"
   :shaping(:size, _) => "SIZE  arrows stretch it  End to the bottom  m move  Enter done  Esc cancel"
 }
@@ -35,14 +34,7 @@ pub fn handle(edit editor: Editor, event: tui.Event) -> Bool {
   :key(key, mods) = event else return false
   if mods is not :plain | :shift { return false }
 
-  editor.message.clear()
-  press(edit editor, key, mods.has_shift) catch e {
-    editor.message = match e {
-      Refusal(refusal) => refusal.message
-      Hint(hint) => hint.message
-    }
-  }
-
+  editor.attempt((edit current) => press(edit current, key, mods.has_shift))
   true
 }
 

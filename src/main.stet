@@ -1,4 +1,4 @@
-// newsletter
+// newsletter FOLDER
 //
 // Lays out a newsletter on the terminal.
 import cli
@@ -8,10 +8,12 @@ import terminal
 import extra/term_ui as ui
 import ./editor { Editor }
 import ./issue { Issue }
-import ./view
+import ./view { App }
 
-// Lays out a newsletter.
-data Options is cli.Cli {}
+// Lays out a newsletter from the .txt files in FOLDER.
+data Options { folder: cli.File }
+
+Options is cli.Cli { folder as "FOLDER" }
 
 // How long the program has to finish after a signal such as SIGTERM.
 const time_to_stop = 5s
@@ -20,13 +22,11 @@ const time_to_stop = 5s
 const screen_options = ui.Options { uses_mouse: false, uses_alt: false }
 
 // Takes over the terminal, runs the view until it ends, and then puts the terminal back.
-fn run_on_screen(edit editor: Editor) -> ui.Ending {
+fn run_on_screen(edit app: App) -> ui.Ending {
   (ending, received) = terminal.full_screen(time_to_stop, screen => with ScreenIo = screen.io() {
-    ui.run(
-      edit editor,
-      screen_options,
-      (edit draft, edit provider) => with ui.View = edit provider { view.show(edit draft) },
-    )
+    ui.run(edit app, screen_options, (edit draft, edit provider) => with ui.View = edit provider {
+      view.show(edit draft)
+    })
   })
 
   // If a signal stopped the program, it exits by that signal once main has returned.
@@ -35,9 +35,9 @@ fn run_on_screen(edit editor: Editor) -> ui.Ending {
 }
 
 fn main() -> u8 {
-  _ = cli.read<Options>("newsletter") catch e { return cli.report(e) }
-  var editor = Editor(Issue.new())
-  ending = run_on_screen(edit editor) catch e {
+  options = cli.read<Options>("newsletter") catch e { return cli.report(e) }
+  var app = App { editor: Editor(Issue.new()), home: options.folder.path() }
+  ending = run_on_screen(edit app) catch e {
     return io.report(1, "newsletter: can't use the terminal: {e}")
   }
 

@@ -24,6 +24,11 @@ fn reshape(edit issue: Issue, item: Item, area: Area) -> Item {
 
 // Starts a frame at the cursor, for the user to stretch.
 pub fn Editor.draw_frame(edit self) {
+  @draw_frame_and((edit _issue, _frame) => {})
+}
+
+// The same, where `connect` puts the new frame in a chain.
+fn Editor.draw_frame_and<E>(edit self, connect: fn(edit Issue, Area) fails E) {
   var issue = copy @issue(), frame = @cursor.area()
   issue.add_frame(frame)
   while frame.height() < first_height {
@@ -32,6 +37,7 @@ pub fn Editor.draw_frame(edit self) {
     frame = taller
   }
 
+  connect(edit issue, frame)
   @mode = :shaping(:size, @snapshot())
   @show_shaped(issue, :frame(frame))
 }

@@ -1,22 +1,71 @@
 // What the screen shows: a title bar, the page, a status line and the keys that work now.
 import extra/term_ui as ui
 import extra/tui { Style }
+import ./article_dialog
 import ./editor { Editor }
 import ./grid { Area, column_step }
+import ./issue { Issue }
 import ./keys
+import ./layout { Layout }
 import ./page_view
 
+pub type Dialog = articles(article_dialog.Picker)
+
+// `home` is the issue's folder.
+pub data App { editor: Editor, home: Path, dialog: Dialog? = none }
+
+const warning_style = Style { color: :red, bold: true, reverse: true }
+
 // This runs again after every event, so it changes the state only inside a handler.
-pub fn show(edit editor: Editor) {
-  title_bar(editor)
-  ui.canvas((edit screen) => page_view.draw(edit screen, editor))
-  status_line(editor)
-  ui.label(keys.hints(editor.mode), style: Style { dim: true })
-  ui.on_event(event => keys.handle(edit editor, event))
+pub fn show(edit app: App) {
+  title_bar(app.editor)
+  ui.canvas((edit screen) => page_view.draw(edit screen, app.editor))
+  status_line(app.editor)
+  ui.label(keys.hints(app.editor.mode), style: Style { dim: true })
+
+  if app.editor.mode is :browsing { app_keys(edit app) }
+  ui.on_event(event => keys.handle(edit app.editor, event))
+  show_dialog(edit app)
+}
+
+// The keys that need more than the editor: a dialog, or the folder.
+fn app_keys(edit app: App) {
+  if ui.is_pressed(:char('a')) {
+    app.dialog =
+      article_dialog.open(edit app.editor, app.home).map(picker => Dialog.articles(picker))
+  }
+}
+
+fn show_dialog(edit app: App) {
+  edit dialog = app.dialog else return
+  is_open = match edit dialog {
+    :articles(picker) => article_dialog.show(edit picker, edit app.editor, app.home)
+  }
+
+  if not is_open { app.dialog = none }
+}
+
+// The total comes first, so that it's there however narrow the screen is.
+fn overflow_warning(layout: Layout) -> Text? {
+  overflows = layout.overflows()
+  if overflows.is_empty() { return none }
+  total = overflows.sum(overflow => overflow.words)
+  files = overflows.map(overflow => "{overflow.file} {overflow.words.with_commas()}")
+  " OVERFLOW: {total.with_noun("word", "words")} ({files.join(", ")}) "
 }
 
 fn title_bar(editor: Editor) {
-  ui.label("Page {editor.cursor.page} of {editor.issue().page_count}", style: Style { bold: true })
+  ui.row(gap: 2, () => {
+    ui.label("Page {editor.cursor.page} of {editor.issue().page_count}", style: Style {
+      bold: true,
+    })
+
+    if overflow_warning(editor.layout) is some(warning) {
+      ui.label(warning, style: warning_style, width: :fill)
+    } else if not editor.issue().articles().is_empty() {
+      ui.label("Every word fits.", style: Style { color: :green })
+    }
+  })
 }
 
 fn status_line(editor: Editor) {
@@ -26,8 +75,19 @@ fn status_line(editor: Editor) {
 
   ui.label(match editor.selected {
     none => "Column {editor.cursor.column + 1}, row {editor.cursor.row + 1}"
-    some(:frame(frame)) => "Frame: {describe_size(frame)}"
+    some(:frame(frame)) => "{describe_frame(editor.issue(), frame)}: {describe_size(frame)}"
   })
+}
+
+fn describe_frame(issue: Issue, frame: Area) -> Text {
+  (index, position) = issue.locate(frame)
+  story = issue.stories[index]
+  place = if story.frames.size > 1 { " {position + 1} of {story.frames.size}" } else { "" }
+  if story.article is some(article) {
+    "Frame{place} for {article.file}"
+  } else {
+    "Empty frame{place}"
+  }
 }
 
 fn describe_size(frame: Area) -> Text {

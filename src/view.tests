@@ -1,5 +1,19 @@
 // A Session runs the view with no terminal.
-import ./issue { Issue }
+import system { FakeDisk }
+
+const fair =
+  "# Street fair\nThe fair returns to Elm Street on Saturday, with a band and a pie stall."
+
+fn june_folder() -> FakeDisk {
+  var disk = FakeDisk.new()
+  disk.files["june/fair.txt"] = copy fair.bytes
+  disk.files["june/hedges.TXT"] = copy "Please trim your hedges.".bytes
+  disk.files["june/photo.png"] = [0x89]
+  disk.files["june/word.txt"] = [0xff, 0xfe]
+  disk
+}
+
+with Fs, Disk, FileInfo, FileControl = june_folder()
 
 const up = "\x1b[A"
 const down = "\x1b[B"
@@ -11,21 +25,23 @@ const end = "\x1b[F"
 const enter = "\r"
 const escape = "\x1b"
 
-fn render(edit editor: Editor, typed: Str, size: (Int, Int)) -> tui.Frame {
+fn new_app() -> App { App { editor: Editor(Issue.new()), home: "june" } }
+
+fn render(edit app: App, typed: Str, size: (Int, Int)) -> tui.Frame {
   var session = ui.Session.new(size)
   session.send_keys(typed, uses_alt: false)
-  session.render((edit provider) => with ui.View = edit provider { show(edit editor) })
+  session.render((edit provider) => with ui.View = edit provider { show(edit app) })
 }
 
 // Types the keys, and returns the lines on the screen.
-fn press(edit editor: Editor, typed: Str) -> List<Text> {
-  render(edit editor, typed, (80, 24)).text().lines().map(line => "{line}")
+fn press(edit app: App, typed: Str) -> List<Text> {
+  render(edit app, typed, (80, 24)).text().lines().map(line => "{line}")
 }
 
 fn after(typed: Str) -> Editor {
-  var editor = Editor(Issue.new())
-  _ = press(edit editor, typed)
-  editor
+  var app = new_app()
+  _ = press(edit app, typed)
+  app.editor
 }
 
 fn Editor.frames(self) -> List<Area> { @issue().frames() }
@@ -38,18 +54,18 @@ test "the cursor moves by rows and columns, and stops at the edges" {
 }
 
 test "the page scrolls to keep the cursor on a small screen" {
-  var editor = Editor(Issue.new())
-  screen = render(edit editor, shift_down.repeat(20) + right + right, (30, 10))
-  expect editor.cursor.row == 57
+  var app = new_app()
+  screen = render(edit app, shift_down.repeat(20) + right + right, (30, 10))
+  expect app.editor.cursor.row == 57
   expect screen.runs().any(row => row.any(run => run.style.reverse and run.text.size == 24))
 }
 
 test "a frame is drawn from the cursor, and stretches by whole columns" {
-  var editor = Editor(Issue.new())
-  screen = press(edit editor, "f" + right + up.repeat(7) + enter)
-  expect editor.frames() == [Area { ..first, right: 51, bottom: 3 }]
+  var app = new_app()
+  screen = press(edit app, "f" + right + up.repeat(7) + enter)
+  expect app.editor.frames() == [Area { ..first, right: 51, bottom: 3 }]
   expect screen[1].starts_with("┏{" ".repeat(51)}┓") and screen[3].starts_with("┗")
-  expect screen[22] == "Frame: 2 columns, rows 1-3"
+  expect screen[22] == "Empty frame: 2 columns, rows 1-3"
 }
 
 test "a frame stretches only as far as the page or the next frame" {
@@ -82,12 +98,12 @@ test "x deletes the frame at the cursor" {
 const back_tab = "\x1b[Z"
 
 test "pages are added, turned and removed" {
-  var editor = Editor(Issue.new())
-  expect press(edit editor, "pp[")[0].starts_with("Page 2 of 3")
-  expect press(edit editor, "]]")[22] == "This is the last page."
-  expect press(edit editor, "P")[0].starts_with("Page 2 of 2")
-  expect press(edit editor, "f" + enter + "P")[22] == "Only an empty page can be removed."
-  expect press(edit editor, "[[")[22] == "This is the first page."
+  var app = new_app()
+  expect press(edit app, "pp[")[0].starts_with("Page 2 of 3")
+  expect press(edit app, "]]")[22] == "This is the last page."
+  expect press(edit app, "P")[0].starts_with("Page 2 of 2")
+  expect press(edit app, "f" + enter + "P")[22] == "Only an empty page can be removed."
+  expect press(edit app, "[[")[22] == "This is the first page."
 }
 
 test "a frame is carried to the nearest free place on a page that has room" {
@@ -120,4 +136,49 @@ test "undo takes back a whole move, and returns to its page" {
 test "a new change ends what can be redone, and one that changes nothing doesn't" {
   expect after("f" + enter + "upU").message == "There's nothing to redo."
   expect after("f" + enter + "xum" + enter + "U").frames() == []
+}
+
+fn Editor.overflow(self) -> Int { @layout.overflows().sum(overflow => overflow.words) }
+
+test "an article is poured into a new frame, and the warning counts down as that grows" {
+  var app = new_app()
+  listed = press(edit app, "a").join("\n")
+  expect listed.contains("fair.txt")
+    and listed.contains("hedges.TXT")
+    and not listed.contains("png")
+
+  screen = press(edit app, enter + up.repeat(7))
+  expect screen[0] == "Page 1 of 1   OVERFLOW: 10 words (fair.txt 10)"
+  expect screen[1].starts_with("┏Street fair ")
+    and screen[3].starts_with("┗The fair returns to Elm ")
+  expect press(edit app, down)[0].contains("OVERFLOW: 6 words")
+  expect press(edit app, down)[0] == "Page 1 of 1  Every word fits."
+  expect press(edit app, escape)[0] == "Page 1 of 1"
+}
+
+test "a second frame for an article continues it" {
+  var app = new_app()
+  screen = press(edit app, "a" + enter + up.repeat(6) + enter + "pa" + enter + enter)
+  expect screen[1].contains("(Continued from page 1)") and app.editor.overflow() == 0
+  expect screen[22] == "Frame 2 of 2 for fair.txt: 1 column, rows 1-10"
+}
+
+test "an article that loses its frames is counted, until it's taken out of the issue" {
+  placed = "f" + enter + "a" + enter
+  expect after(placed).overflow() == 0
+  expect after(placed + "x").overflow() == 17
+  expect after(placed + "a" + down + enter).overflow() == 17
+  expect after(placed + "xax" + escape).overflow() == 0
+}
+
+test "the warning stays in sight while a dialog is open" {
+  var app = new_app()
+  screen = press(edit app, "a" + enter + enter + "xa")
+  expect screen[0].contains("OVERFLOW: 17 words")
+  expect screen.any(line => line.contains("17 words over, not on a page"))
+}
+
+test "a file that can't be read is reported, and changes nothing" {
+  editor = after("a" + end + enter)
+  expect editor.message.starts_with("Can't read june/word.txt") and editor.issue() == Issue.new()
 }

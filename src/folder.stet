@@ -1,0 +1,19 @@
+// The issue's folder, which holds the articles as text files.
+import io
+import ./issue { Article }
+
+// Returns the names of the folder's text files, in order.
+pub fn article_files(folder: Path) -> List<Text> {
+  io.list(folder).filter_map(entry => {
+    is_text = entry.name.lower_ascii().ends_with(".txt") and not entry.name.starts_with(".")
+    if is_text and entry.stat.kind is not :folder { entry.name } else { none }
+  })
+}
+
+pub fn read_article(folder: Path, file: Str) -> Article {
+  path: Path = "{folder}/{file}"
+
+  // Reading a named pipe would freeze the screen.
+  if io.stat(path) is some(stat) and stat.kind is not :file { fail io.error(path, :not_file) }
+  Article(file, io.read_text(path))
+}
