@@ -26,14 +26,15 @@ pub fn Item.area(self) -> Area {
   }
 }
 
-pub table Hint     | message: Str {
-  nothing_selected | "Put the cursor on a frame or a notice first."
-  smallest         | "It can't be any smaller."
-  first_page       | "This is the first page."
-  last_page        | "This is the last page."
-  no_room          | "No page that way has room for it."
-  nothing_to_undo  | "There's nothing to undo."
-  nothing_to_redo  | "There's nothing to redo."
+pub table Hint      | message: Str {
+  nothing_selected  | "Put the cursor on a frame or a notice first."
+  no_frame_selected | "Put the cursor on a frame first."
+  smallest          | "It can't be any smaller."
+  first_page        | "This is the first page."
+  last_page         | "This is the last page."
+  no_room           | "No page that way has room for it."
+  nothing_to_undo   | "There's nothing to undo."
+  nothing_to_redo   | "There's nothing to redo."
 }
 
 // Forward or backward.
@@ -42,7 +43,7 @@ pub type Way = Int where it == 1 or it == -1
 pub type Tool = move | size
 
 // While an item is being shaped, `before` is what canceling goes back to.
-pub type Mode = browsing | shaping(Tool, before: Snapshot)
+pub type Mode = browsing | shaping(Tool, before: Snapshot) | linking(source: Area)
 
 pub type Snapshot { issue: Frozen<Issue>, cursor: Cursor, selected: Item? }
 
@@ -174,6 +175,10 @@ pub fn Editor.turn_page(edit self, way: Way) {
 pub fn Editor.add_page(edit self) {
   page = @cursor.page
   @change((edit issue) => issue.insert_page_after(page))
+  if @mode is :linking(source) and source.page > page {
+    @mode = :linking(Area { ..source, page: source.page + 1 })
+  }
+
   @cursor = Cursor { page: page + 1 }
   @select_at_cursor()
 }

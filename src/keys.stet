@@ -9,9 +9,10 @@ const long_stride = 5
 
 // The keys that matter most in each mode, for the foot of the screen.
 pub table hints(mode: Mode) -> Str {
-  :browsing          => "a article  f frame  m move  s size  x delete  p page  u undo  q quit"
+  :browsing          => "a article  f frame  m move  s size  l link  x delete  p page  u undo  q quit"
   :shaping(:move, _) => "MOVE  arrows move it  [ ] to another page  s size  Enter done  Esc cancel"
   :shaping(:size, _) => "SIZE  arrows stretch it  End to the bottom  m move  Enter done  Esc cancel"
+  :linking(_)        => "LINK  go to the next frame, or to room for a new one  Enter link  Esc cancel"
 }
 
 // A direction, and how many steps to take in it.
@@ -53,12 +54,13 @@ fn press(edit editor: Editor, key: Key, has_shift: Bool) {
   match editor.mode {
     :browsing => press_while_browsing(edit editor, key, has_shift)
     :shaping(_, _) => press_while_shaping(edit editor, key)
+    :linking(_) => press_while_linking(edit editor, key, has_shift)
   }
 }
 
 fn step(edit editor: Editor, wanted: Motion) {
   match editor.mode {
-    :browsing => editor.move_cursor(wanted.across, wanted.down)
+    :browsing | :linking(_) => editor.move_cursor(wanted.across, wanted.down)
     :shaping(:move, _) => editor.move_selected(wanted.across, wanted.down)
     :shaping(:size, _) => editor.resize_selected(wanted.across, wanted.down)
   }
@@ -66,19 +68,17 @@ fn step(edit editor: Editor, wanted: Motion) {
 
 fn press_while_browsing(edit editor: Editor, key: Key, has_shift: Bool) {
   match key {
-    :tab => editor.select_next(if has_shift { -1 } else { 1 })
-    :page_up | :char('[') => editor.turn_page(-1)
-    :page_down | :char(']') => editor.turn_page(1)
-    :char('p') => editor.add_page()
     :char('P') => editor.remove_page()
     :char('f') => editor.draw_frame()
     :char('m') => editor.use_tool(:move)
     :char('s') => editor.use_tool(:size)
+    :char('l') => editor.start_link()
+    :char('b') => editor.break_chain()
     :char('x') | :delete => editor.remove_selected()
     :char('u') => editor.undo()
     :char('U') => editor.redo()
     :char('q') => ui.quit()
-    else => {}
+    else => navigate(edit editor, key, has_shift)
   }
 }
 
@@ -90,6 +90,24 @@ fn press_while_shaping(edit editor: Editor, key: Key) {
     :page_down | :char(']') => editor.carry_selected(1)
     :enter => editor.finish()
     :escape => editor.cancel()
+    else => {}
+  }
+}
+
+fn press_while_linking(edit editor: Editor, key: Key, has_shift: Bool) {
+  match key {
+    :enter | :char('l') => editor.finish_link()
+    :escape => editor.cancel()
+    else => navigate(edit editor, key, has_shift)
+  }
+}
+
+fn navigate(edit editor: Editor, key: Key, has_shift: Bool) {
+  match key {
+    :tab => editor.select_next(if has_shift { -1 } else { 1 })
+    :page_up | :char('[') => editor.turn_page(-1)
+    :page_down | :char(']') => editor.turn_page(1)
+    :char('p') => editor.add_page()
     else => {}
   }
 }

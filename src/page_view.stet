@@ -7,6 +7,8 @@ import ./printing
 
 const guide_style = Style { dim: true }
 const frame_style = Style { color: :blue }
+const chain_style = Style { color: :cyan, bold: true }
+pub const warning_style = Style { color: :red, bold: true, reverse: true }
 const selected_style = Style { color: :yellow, bold: true }
 
 table ink_style(ink: Ink) -> Style {
@@ -49,8 +51,8 @@ fn sheet_of(editor: Editor) -> Sheet {
   marks = editor.layout.marks(page)
   var sheet = Sheet { cells: tui.Frame.new((view_width, view_rows)) }
   sheet.draw_columns()
-  for frame in editor.issue().frames() {
-    if frame.page == page { sheet.draw_frame(frame, editor) }
+  for index, story in editor.issue().stories {
+    sheet.draw_chain(story.frames, editor.layout.flows[index].overflow > 0, editor)
   }
 
   for mark in marks {
@@ -82,9 +84,33 @@ table edges(is_selected: Bool, is_top: Bool, is_bottom: Bool) -> (Str, Str) {
   true  | false | true  => ("┗", "┛")
 }
 
-fn Sheet.draw_frame(edit self, frame: Area, editor: Editor) {
-  is_selected = editor.selected == :frame(frame)
-  style = if is_selected { selected_style } else { frame_style }
+// Each frame of a chain has its number at its top left. The chain that's being worked on stands
+// out.
+fn Sheet.draw_chain(edit self, frames: [Area], overflows: Bool, editor: Editor) {
+  is_active =
+    frames.any(frame => editor.selected == :frame(frame) or editor.mode == :linking(frame))
+  for position, frame in frames {
+    if frame.page != editor.cursor.page { continue }
+    is_selected = editor.selected == :frame(frame)
+    style = if is_selected { selected_style } else if is_active { chain_style } else { frame_style }
+    @draw_frame(frame, is_selected, style)
+
+    number = "{position + 1}"
+    if frames.size > 1 and number.size <= frame.height() {
+      for offset, digit in number.char_list() {
+        @put(frame.left - 1, frame.top + offset, "{digit}", style)
+      }
+    }
+
+    if position + 1 < frames.size {
+      @put(frame.right, frame.bottom - 1, "»", style)
+    } else if overflows {
+      @put(frame.right, frame.bottom - 1, "+", warning_style)
+    }
+  }
+}
+
+fn Sheet.draw_frame(edit self, frame: Area, is_selected: Bool, style: Style) {
   @clear(frame)
   for row in frame.top..frame.bottom {
     (left, right) = edges(is_selected, row == frame.top, row == frame.bottom - 1)

@@ -14,8 +14,6 @@ pub type Dialog = articles(article_dialog.Picker)
 // `home` is the issue's folder.
 pub data App { editor: Editor, home: Path, dialog: Dialog? = none }
 
-const warning_style = Style { color: :red, bold: true, reverse: true }
-
 // This runs again after every event, so it changes the state only inside a handler.
 pub fn show(edit app: App) {
   title_bar(app.editor)
@@ -61,7 +59,7 @@ fn title_bar(editor: Editor) {
     })
 
     if overflow_warning(editor.layout) is some(warning) {
-      ui.label(warning, style: warning_style, width: :fill)
+      ui.label(warning, style: page_view.warning_style, width: :fill)
     } else if not editor.issue().articles().is_empty() {
       ui.label("Every word fits.", style: Style { color: :green })
     }

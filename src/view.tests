@@ -182,3 +182,37 @@ test "a file that can't be read is reported, and changes nothing" {
   editor = after("a" + end + enter)
   expect editor.message.starts_with("Can't read june/word.txt") and editor.issue() == Issue.new()
 }
+
+fn Editor.chains(self) -> List<List<Area>> { @issue().stories.map(story => story.frames) }
+
+const short_fair = "a" + enter + up.repeat(6) + enter + home
+
+test "text pours into a frame as soon as it's linked, and back when the chain is broken" {
+  var app = new_app()
+  screen = press(edit app, short_fair + right + "f" + enter + home + left)
+  expect screen[4].starts_with("┗Street on Saturday, with+")
+
+  linked = press(edit app, "l\t" + enter)
+  expect linked[1].starts_with("1Street fair             ┐ 2a band and a pie stall. ┓")
+  expect linked[4].starts_with("└Street on Saturday, with»") and app.editor.overflow() == 0
+  expect press(edit app, left + "b")[0].contains("OVERFLOW: 6 words")
+}
+
+test "a link to a free place draws a frame there, even on a new page" {
+  var app = new_app()
+  expect press(edit app, short_fair + "lp" + enter + enter + "[" + home)[4]
+    .contains("(Continued on page 2)")
+  expect after(short_fair + "l" + right + enter + escape).chains() == after(short_fair).chains()
+}
+
+test "a link survives a page that's added ahead of its first frame" {
+  expect after("pf" + enter + "l[p" + enter + enter).chains()
+    == [[Area { ..first, page: 3 }, Area { ..first, page: 2 }]]
+}
+
+test "a link that's refused says why, and another frame can be chosen" {
+  editor = after(short_fair + "l" + enter)
+  expect editor.message == "Those frames are in the same chain already."
+    and editor.mode is :linking(_)
+  expect after("l").message == "Put the cursor on a frame first."
+}
