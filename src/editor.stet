@@ -8,6 +8,7 @@ import ./grid {
 }
 import ./issue { Article, Issue, Refusal }
 import ./layout { Layout }
+import ./notice { Notice }
 
 // The cursor is one column wide, since that's the narrowest that a frame can be.
 pub data Cursor { page: Page = 1, column: Column = 0, row: Row = 0 }
@@ -18,11 +19,11 @@ pub fn Cursor.area(self) -> Area {
 }
 
 // Something on a page that can be selected.
-pub type Item = frame(Area)
+pub type Item = frame(Area) | notice(Area)
 
 pub fn Item.area(self) -> Area {
   match self {
-    :frame(area) => area
+    :frame(area) | :notice(area) => area
   }
 }
 
@@ -124,12 +125,10 @@ pub fn Editor.move_cursor(edit self, across: Int, down: Int) {
   @select_at_cursor()
 }
 
-fn Editor.frame_at_cursor(self) -> Area? {
-  @issue().frames().first_where(frame => frame.overlaps(@cursor.area()))
-}
-
+// A notice is on top, so it comes before a frame.
 fn Editor.select_at_cursor(edit self) {
-  @selected = @frame_at_cursor().map(frame => Item.frame(frame))
+  under = @items().filter(item => item.area().overlaps(@cursor.area()))
+  @selected = under.first_where(item => item is :notice(_)) else under.first()
 }
 
 // Selects an item, and puts the cursor at its top left.
@@ -139,9 +138,11 @@ fn Editor.select(edit self, item: Item) {
   @cursor = Cursor { page: area.page, column: area.left / column_step, row: area.top }
 }
 
-// Everything that can be selected, page by page and column by column.
+// Everything that can be selected, page by page and column by column. Only frames can be linked.
 fn Editor.items(self) -> List<Item> {
-  items = @issue().frames().map(frame => Item.frame(frame))
+  frames = @issue().frames().map(frame => Item.frame(frame))
+  notices = @issue().notices.map(notice => Item.notice(notice.area))
+  items = if @mode is :linking(_) { frames } else { frames + notices }
   items.sorted_by(item => reading_position(item.area()))
 }
 
@@ -193,6 +194,7 @@ pub fn Editor.remove_page(edit self) {
 pub fn Editor.remove_selected(edit self) {
   match @selected else fail Hint.nothing_selected {
     :frame(frame) => @change((edit issue) => issue.remove_frame(frame))
+    :notice(area) => @change((edit issue) => issue.remove_notice(area))
   }
 
   @select_at_cursor()

@@ -40,6 +40,10 @@ pub fn Area.overlaps(self, other: Area) -> Bool {
     and other.top < @bottom
 }
 
+pub fn Area.has(self, span: Span) -> Bool {
+  @top <= span.row < @bottom and @left <= span.left and span.right <= @right
+}
+
 pub fn Span.width(self) -> Int { @right - @left }
 
 pub fn Span.contains(self, inner: Span) -> Bool {

@@ -12,6 +12,7 @@ pub table Refusal   | message: Str {
   off_the_columns   | "A frame has to sit on the columns."
   frame_in_the_way  | "Another frame is in the way."
   notice_in_the_way | "Another notice is in the way."
+  notice_too_big    | "There's no room here for all of the notice's text."
   too_many_pages    | "There's no room in a continuation line for a higher page number."
   only_page         | "An issue needs at least one page."
   page_in_use       | "Only an empty page can be removed."

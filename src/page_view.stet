@@ -55,8 +55,14 @@ fn sheet_of(editor: Editor) -> Sheet {
     sheet.draw_chain(story.frames, editor.layout.flows[index].overflow > 0, editor)
   }
 
+  for notice in editor.issue().notices {
+    if notice.area.page == page { sheet.clear(notice.area) }
+  }
+
   for mark in marks {
-    sheet.put(mark.span.left, mark.span.row, mark.text, ink_style(mark.ink))
+    is_selected = editor.selected is some(:notice(area)) and area.has(mark.span)
+    style = if is_selected { selected_style } else { ink_style(mark.ink) }
+    sheet.put(mark.span.left, mark.span.row, mark.text, style)
   }
 
   sheet.put(0, view_rows - 1, printing.page_number_line(page), Style {})

@@ -4,6 +4,7 @@ part of editor
 // Pours an article into the chain of the frame at the cursor. If there's no frame there, this
 // starts one at the end of the article's own chain.
 pub fn Editor.place_article(edit self, take article: Article) {
+  if @selected is some(:notice(_)) { fail Hint.no_frame_selected }
   file = copy article.file
   if @selected is some(:frame(frame)) {
     return @change((edit issue) => {

@@ -9,6 +9,7 @@ const first_height = 10
 fn Item.step(self) -> Int {
   match self {
     :frame(_) => column_step
+    :notice(_) => 1
   }
 }
 
@@ -19,7 +20,39 @@ fn reshape(edit issue: Issue, item: Item, area: Area) -> Item {
       issue.reshape_frame(frame, area)
       :frame(area)
     }
+    :notice(was) => :notice(rewrite_notice(edit issue, was, issue.notice_at(was).text, area))
   }
+}
+
+// Returns the area that the notice takes, which depends on its text.
+fn rewrite_notice(edit issue: Issue, was: Area, text: Str, area: Area) -> Area {
+  changed = issue.notice_at(was).changed(text, area) else fail Refusal.notice_too_big
+  issue.put_notice(changed, replacing: was)
+  changed.area
+}
+
+// Puts a notice at the free place that's nearest to the cursor, for the user to move.
+pub fn Editor.add_notice(edit self, text: Str) {
+  sized =
+    Notice.fit(text, Area { ..@cursor.area(), top: 0, bottom: 1 }) else fail Refusal.notice_too_big
+  wanted = sized.area.shifted(0, min(@cursor.row, page_rows - sized.area.height()))
+    else panic("that's within the page")
+
+  var issue = copy @issue()
+  for area in places_near(wanted, 1) {
+    placed = Notice.fit(text, area) else panic("it fitted an area of this size")
+    issue.put_notice(placed) catch _ { continue }
+    @mode = :shaping(:move, @snapshot())
+    return @show_shaped(issue, :notice(area))
+  }
+
+  fail Refusal.notice_too_big
+}
+
+pub fn Editor.reword_notice(edit self, was: Area, text: Str) {
+  var area = was
+  @change((edit issue) => area = rewrite_notice(edit issue, was, text, was))
+  @select(:notice(area))
 }
 
 // Starts a frame at the cursor, for the user to stretch.
@@ -115,8 +148,11 @@ pub fn Editor.resize_selected(edit self, across: Int, down: Int) {
     fail Refusal.off_the_page
   }
 
+  if area.width() < notice.min_width { fail Hint.smallest }
+
   var issue = copy @issue()
   resized = reshape(edit issue, item, area)
+  if resized == item { fail Hint.smallest }
   @show_shaped(issue, resized)
 }
 

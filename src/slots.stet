@@ -1,5 +1,5 @@
 // Finds the room that notices leave in a frame. A slot is a stretch of one row that can hold text.
-import ./grid { Area, Row, Span }
+import ./grid { Area, Span }
 
 // Anything narrower would be a trickle of short words.
 pub const min_width = 12

@@ -7,9 +7,10 @@ import ./grid { Area, column_step }
 import ./issue { Issue }
 import ./keys
 import ./layout { Layout }
+import ./notice_dialog
 import ./page_view
 
-pub type Dialog = articles(article_dialog.Picker)
+pub type Dialog = articles(article_dialog.Picker) | notice(notice_dialog.Draft)
 
 // `home` is the issue's folder.
 pub data App { editor: Editor, home: Path, dialog: Dialog? = none }
@@ -32,12 +33,19 @@ fn app_keys(edit app: App) {
     app.dialog =
       article_dialog.open(edit app.editor, app.home).map(picker => Dialog.articles(picker))
   }
+
+  if ui.is_pressed(:char('n')) { app.dialog = :notice(notice_dialog.Draft {}) }
+  if app.editor.selected is some(:notice(area)) and ui.is_pressed(:enter) {
+    text = app.editor.issue().notice_at(area).text
+    app.dialog = :notice(notice_dialog.Draft { text, replacing: area })
+  }
 }
 
 fn show_dialog(edit app: App) {
   edit dialog = app.dialog else return
   is_open = match edit dialog {
     :articles(picker) => article_dialog.show(edit picker, edit app.editor, app.home)
+    :notice(draft) => notice_dialog.show(edit draft, edit app.editor)
   }
 
   if not is_open { app.dialog = none }
@@ -74,6 +82,7 @@ fn status_line(editor: Editor) {
   ui.label(match editor.selected {
     none => "Column {editor.cursor.column + 1}, row {editor.cursor.row + 1}"
     some(:frame(frame)) => "{describe_frame(editor.issue(), frame)}: {describe_size(frame)}"
+    some(:notice(area)) => "Notice: {area.width()} wide, rows {area.top + 1}-{area.bottom}"
   })
 }
 

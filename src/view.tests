@@ -216,3 +216,48 @@ test "a link that's refused says why, and another frame can be chosen" {
     and editor.mode is :linking(_)
   expect after("l").message == "Put the cursor on a frame first."
 }
+
+fn Editor.notices(self) -> List<Area> { @issue().notices.map(notice => notice.area) }
+
+const cat = Area { ..first, bottom: 3 }
+const lost_cat = "nLost cat" + enter
+
+test "text steps around a notice as that's moved" {
+  var app = new_app()
+  screen = press(edit app, "a" + enter + enter + home + lost_cat + right.repeat(16) + down + down)
+  expect screen[3].starts_with("│The fair        +----------------------+")
+  expect screen[4].starts_with("│returns to Elm  |       Lost cat       |")
+  expect press(edit app, escape)[3].starts_with("┃The fair returns to Elm ┃")
+}
+
+test "a new notice goes to the nearest free place" {
+  expect after(end + lost_cat).notices() == [Area { ..cat, top: 55, bottom: 58 }]
+  expect after(lost_cat + enter + lost_cat).notices() == [cat, Area { ..cat, top: 3, bottom: 6 }]
+}
+
+test "a notice can't be made smaller than its text" {
+  expect after(lost_cat + "s" + up).message == "It can't be any smaller."
+  narrow = after("nLost tabby cat" + enter + "s" + left.repeat(13))
+  expect narrow.notices() == [Area { ..cat, right: 12, bottom: 5 }]
+  expect narrow.message == "It can't be any smaller."
+}
+
+test "a notice is reworded, carried and deleted" {
+  var app = new_app()
+  screen = press(edit app, lost_cat + enter + enter + "\nReward" + enter)
+  expect screen[3].contains("Reward") and app.editor.notices() == [Area { ..cat, bottom: 4 }]
+  expect after("p[" + lost_cat + "]").notices() == [Area { ..cat, page: 2 }]
+  expect after("f" + enter + home + lost_cat + enter + "x").issue() == after("f").issue()
+}
+
+test "a notice that's too long stays in its dialog" {
+  var app = new_app()
+  screen = press(edit app, "n" + "a\n".repeat(57) + enter)
+  expect screen[22] == "There's no room here for all of the notice's text."
+  expect app.dialog is some(:notice(draft)) and draft.text.size == 114
+}
+
+test "Tab reaches a frame that a notice hides" {
+  hidden = "f" + home + enter + lost_cat + enter
+  expect after(hidden + "\t").selected == :frame(Area { ..first, bottom: 1 })
+}
