@@ -51,6 +51,8 @@ pub type Snapshot { issue: Frozen<Issue>, cursor: Cursor, selected: Item? }
 pub type Editor {
   // This is copied for every key, so it's shared.
   pub readonly layout: Frozen<Layout>,
+  // This goes up whenever the issue changes.
+  pub readonly revision: Int = 0,
   pub readonly cursor: Cursor = Cursor {},
   pub readonly selected: Item? = none,
   pub readonly mode: Mode = :browsing,
@@ -89,7 +91,10 @@ fn Editor.restore(edit self, snapshot: Snapshot) {
 }
 
 // Every change to the issue comes through here, so the text is always flowed afresh.
-fn Editor.show(edit self, take issue: Issue) { @layout = Frozen.of(Layout(issue)) }
+fn Editor.show(edit self, take issue: Issue) {
+  @layout = Frozen.of(Layout(issue))
+  @revision += 1
+}
 
 // Makes a change that can be undone.
 fn Editor.change<E>(edit self, apply: fn(edit Issue) fails E) {

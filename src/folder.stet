@@ -1,6 +1,7 @@
-// The issue's folder, which holds the articles as text files.
+// The issue's folder, which holds the articles as text files, and the layout in issue.json.
 import io
-import ./issue { Article }
+import ./issue { Article, Issue }
+import ./saved
 
 // Returns the names of the folder's text files, in order.
 pub fn article_files(folder: Path) -> List<Text> {
@@ -16,4 +17,17 @@ pub fn read_article(folder: Path, file: Str) -> Article {
   // Reading a named pipe would freeze the screen.
   if io.stat(path) is some(stat) and stat.kind is not :file { fail io.error(path, :not_file) }
   Article(file, io.read_text(path))
+}
+
+// A folder with no layout yet has an issue of one blank page.
+pub fn load_issue(folder: Path) -> Issue {
+  bytes = io.read("{folder}/issue.json") catch io.Error { reason: :missing, .. } {
+    return Issue.new()
+  }
+
+  saved.decode(bytes)
+}
+
+pub fn save_issue(folder: Path, issue: Issue) {
+  io.save("{folder}/issue.json", saved.encode(issue))
 }

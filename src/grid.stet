@@ -1,5 +1,6 @@
 // The size of a page, and its columns. Everything is measured in character cells, from 0 at the top
 // left.
+import json { Json }
 
 pub const column_count = 3
 pub const column_width = 24
@@ -25,6 +26,8 @@ pub type Down = Int where 0 <= it <= page_rows
 // A rectangle on a page. `right` and `bottom` are just outside it.
 pub data Area { page: Page, left: Across, right: Across, top: Down, bottom: Down }
   where left < right and top < bottom
+
+pub Area is Json
 
 // Some cells of one row. `right` is just past them.
 pub data Span { row: Row, left: Across, right: Across } where left <= right

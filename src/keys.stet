@@ -1,5 +1,4 @@
 // What each key does on the page.
-import extra/term_ui as ui
 import extra/tui { Key }
 import ./editor { Editor, Mode }
 import ./grid { page_rows }
@@ -77,7 +76,6 @@ fn press_while_browsing(edit editor: Editor, key: Key, has_shift: Bool) {
     :char('x') | :delete => editor.remove_selected()
     :char('u') => editor.undo()
     :char('U') => editor.redo()
-    :char('q') => ui.quit()
     else => navigate(edit editor, key, has_shift)
   }
 }

@@ -1,14 +1,16 @@
 // newsletter FOLDER
 //
-// Lays out a newsletter on the terminal.
+// Lays out a newsletter on the terminal. The layout is saved in FOLDER as it changes.
 import cli
 import io
 import screen_io { ScreenIo }
+import system
 import terminal
 import extra/term_ui as ui
-import ./editor { Editor }
-import ./issue { Issue }
-import ./view { App }
+import ./app { App }
+import ./folder
+import ./saved
+import ./view
 
 // Lays out a newsletter from the .txt files in FOLDER.
 data Options { folder: cli.File }
@@ -20,6 +22,8 @@ const time_to_stop = 5s
 
 // No key uses Alt, so Esc and a quick second key are two keys.
 const screen_options = ui.Options { uses_mouse: false, uses_alt: false }
+
+type Failure { message: LogLine }
 
 // Takes over the terminal, runs the view until it ends, and then puts the terminal back.
 fn run_on_screen(edit app: App) -> ui.Ending {
@@ -34,13 +38,45 @@ fn run_on_screen(edit app: App) -> ui.Ending {
   ending
 }
 
-fn main() -> u8 {
-  options = cli.read<Options>("newsletter") catch e { return cli.report(e) }
-  var app = App { editor: Editor(Issue.new()), home: options.folder.path() }
-  ending = run_on_screen(edit app) catch e {
-    return io.report(1, "newsletter: can't use the terminal: {e}")
+fn run(home: Path) -> ui.Ending {
+  // Two copies of the program would save over each other's work.
+  _lock = io.lock("{home}/", 0s) catch e {
+    if e.reason is :busy {
+      fail Failure { message: "that issue is open in another window" }
+    }
+
+    fail Failure { message: "can't open the folder: {e}" }
   }
 
+  issue = folder.load_issue(home) catch e {
+    fail Failure {
+      message: match e {
+        io.Error(problem) => "can't read the layout: {problem}"
+        saved.Damaged(damage) =>
+          "issue.json isn't a valid layout: {system.unquoted_line(damage.reason)}"
+      },
+    }
+  }
+
+  var app = App(issue, home)
+  ending = run_on_screen(edit app) catch e {
+    fail Failure { message: "can't use the terminal: {e}" }
+  }
+
+  app.save()
+  if app.save_error is some(reason) {
+    Console.print(saved.encode(app.editor.issue()))
+    fail Failure {
+      message: "can't save the layout, so it's printed above: {system.unquoted_line(reason)}",
+    }
+  }
+
+  ending
+}
+
+fn main() -> u8 {
+  options = cli.read<Options>("newsletter") catch e { return cli.report(e) }
+  ending = run(options.folder.path()) catch e { return io.report(1, "newsletter: {e.message}") }
   match ending {
     :quit => 0
     :interrupted => 130  // as a shell reports Ctrl-C

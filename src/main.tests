@@ -1,38 +1,120 @@
-// These tests run the real main on a fake terminal. Time is simulated, so waiting takes no time.
-import sockets { FakeSignals }
-import system { FakeDisk, FakeEnv, FakeLog, FakeStdin, FakeStdout }
-import unix { FakeTerminal }
-
-with Env = FakeEnv { vars: Map(), arguments: ["june"] },
-  Fs, Disk, FileInfo, FileControl = FakeDisk.new(),
-  Log = FakeLog.new(),
-  Signals = FakeSignals.new(),
-  Stdin = FakeStdin { input: [], stays_open: true },
-  Stdout, Console = FakeStdout.new(),
-  Terminal = FakeTerminal.new()
-
-test "q quits, and the terminal is put back" {
-  // If the q were lost, the program would rightly keep running.
-  run_as_written()
-  Stdin.after(2s, "q")
-  expect main() == 0 and Terminal.mode is :normal
-  expect Stdout.out.contains("Page 1")
+// These tests run the real main on a simulated machine, with a terminal.
+import extra/tui
+import server/scenarios {
+  HostProcess, becomes_true, read_file, run_command, set_disk_fault, start_command, wait,
+  write_file,
 }
 
-test "Ctrl-C isn't a success" {
-  run_as_written()
-  Stdin.after(1s, "\x03")
-  expect main() == 130
+const fair = "# Street fair\nThe fair returns to Elm Street on Saturday."
+
+fn in_june(story: fn()) {
+  scenarios.run(main, autostart: false, files: [("june/fair.txt", fair)], story)
 }
 
-test "the terminal is put back after SIGTERM" {
-  run_as_written()  // If the signal were lost, the program would rightly keep running.
-  Signals.after(1s, :term)
-  _ = main()
-  expect Terminal.mode is :normal and Signals.exit_signal == :term
+fn screen(program: HostProcess) -> Text {
+  var pane = tui.Pane.new(80, 24, 0)
+  _ = pane.push(program.terminal_output().bytes)
+  pane.frame(0).text()
 }
 
-test "it says so if there's no terminal" {
-  Terminal.attached = false
-  expect main() == 1 and Log.lines.any(line => line.contains("can't use the terminal"))
+// Types the keys, and waits for the screen to show the text.
+fn press(program: HostProcess, keys: Str, expected: Str) {
+  program.type_text(keys)
+  expect becomes_true(2s, () => screen(program).contains(expected))
+}
+
+fn open(expected: Str) -> HostProcess {
+  program = start_command("june", has_terminal: true)
+  expect becomes_true(2s, () => screen(program).contains(expected))
+  program
+}
+
+fn quit(program: HostProcess) {
+  program.type_text("q")
+  expect program.wait_for_exit(5s) == 0
+}
+
+test "the layout is there the next time, and the article's file is untouched" with scenarios {
+  in_june(() => {
+    first = open("Page 1 of 1")
+    press(first, "a\r\rnLost cat\r\rp", "Page 2 of 2")
+    quit(first)
+
+    second = open("Page 1 of 2")
+    expect screen(second).contains("Lost cat") and screen(second).contains("Street fair")
+    quit(second)
+    expect read_file("june/fair.txt") == fair
+  })
+}
+
+test "Ctrl-C and SIGTERM save, and a kill loses only the last moment" with scenarios {
+  in_june(() => {
+    first = open("Page 1 of 1")
+    first.type_text("p\x03")
+    expect first.wait_for_exit(5s) == 130
+
+    second = open("Page 1 of 2")
+    press(second, "p", "Page 2 of 3")
+    second.signal(:term)
+    _ = second.wait_for_exit(5s)
+
+    third = open("Page 1 of 3")
+    press(third, "p", "Page 2 of 4")
+    wait(1s)
+    third.signal(:kill)
+    _ = third.wait_for_exit(5s)
+    quit(open("Page 1 of 4"))
+  })
+}
+
+test "a second copy is turned away while the first is open" with scenarios {
+  in_june(() => {
+    first = open("Page 1 of 1")
+    second = start_command("june", has_terminal: true)
+    press(first, "p", "Page 2 of 2")
+    expect second.wait_for_exit(5s) == 1 and screen(second).contains("open in another window")
+    quit(first)
+    quit(open("Page 1 of 2"))
+  })
+}
+
+test "a full disk is reported, and the layout is saved once there's room" with scenarios {
+  in_june(() => {
+    program = open("Page 1 of 1")
+    set_disk_fault(:full)
+    press(program, "p", "NOT SAVED")
+    press(program, "q", "Ctrl-C leaves anyway")
+    set_disk_fault(:ok)
+    expect becomes_true(2s, () => not screen(program).contains("NOT SAVED"))
+    quit(program)
+    quit(open("Page 1 of 2"))
+  })
+}
+
+test "a layout that can't be saved is printed at the end" with scenarios {
+  in_june(() => {
+    program = open("Page 1 of 1")
+    set_disk_fault(:full)
+    program.type_text("p\x03")
+    expect program.wait_for_exit(5s) == 1 and screen(program).contains(`"pages": 2`)
+    set_disk_fault(:ok)
+  })
+}
+
+test "a damaged layout is left alone" with scenarios {
+  in_june(() => {
+    write_file("june/issue.json", "shopping list")
+    result = run_command("june")
+    expect result.exit_code == 1 and result.stderr.contains("issue.json isn't a valid layout")
+    expect read_file("june/issue.json") == "shopping list"
+  })
+}
+
+test "it says so if there's no folder or no terminal" with scenarios {
+  in_june(() => {
+    (arguments, complaint) =
+      each(("july", "can't open the folder"), ("june", "can't use the terminal"))
+    result = run_command(arguments)
+    expect result.exit_code == 1 and result.stderr.contains(complaint)
+  })
 }

@@ -1,6 +1,7 @@
 // What the screen shows: a title bar, the page, a status line and the keys that work now.
 import extra/term_ui as ui
 import extra/tui { Style }
+import ./app { App, Dialog }
 import ./article_dialog
 import ./editor { Editor }
 import ./grid { Area, column_step }
@@ -10,21 +11,25 @@ import ./layout { Layout }
 import ./notice_dialog
 import ./page_view
 
-pub type Dialog = articles(article_dialog.Picker) | notice(notice_dialog.Draft)
-
-// `home` is the issue's folder.
-pub data App { editor: Editor, home: Path, dialog: Dialog? = none }
+const save_interval = 500ms
 
 // This runs again after every event, so it changes the state only inside a handler.
 pub fn show(edit app: App) {
   title_bar(app.editor)
   ui.canvas((edit screen) => page_view.draw(edit screen, app.editor))
+  if app.save_error is some(reason) {
+    ui.label(" NOT SAVED: {reason} ", style: page_view.warning_style)
+  }
+
   status_line(app.editor)
   ui.label(keys.hints(app.editor.mode), style: Style { dim: true })
 
   if app.editor.mode is :browsing { app_keys(edit app) }
   ui.on_event(event => keys.handle(edit app.editor, event))
   show_dialog(edit app)
+
+  // A save that fails is tried again at the next beat.
+  if app.has_unsaved_changes() and ui.every("save", save_interval) { app.save() }
 }
 
 // The keys that need more than the editor: a dialog, or the folder.
@@ -38,6 +43,15 @@ fn app_keys(edit app: App) {
   if app.editor.selected is some(:notice(area)) and ui.is_pressed(:enter) {
     text = app.editor.issue().notice_at(area).text
     app.dialog = :notice(notice_dialog.Draft { text, replacing: area })
+  }
+
+  if ui.is_pressed(:char('q')) {
+    app.save()
+    if app.save_error is none {
+      ui.quit()
+    } else {
+      app.editor.message = "The layout isn't saved. Ctrl-C leaves anyway, and prints it."
+    }
   }
 }
 

@@ -25,7 +25,7 @@ const end = "\x1b[F"
 const enter = "\r"
 const escape = "\x1b"
 
-fn new_app() -> App { App { editor: Editor(Issue.new()), home: "june" } }
+fn new_app() -> App { App(Issue.new(), "june") }
 
 fn render(edit app: App, typed: Str, size: (Int, Int)) -> tui.Frame {
   var session = ui.Session.new(size)

@@ -1,0 +1,30 @@
+const example = """
+  \{"pages":2,"stories":[
+    \{"article":\{"file":"a.txt","text":"# Hi\\nthere"},"frames":[
+      \{"page":2,"left":0,"right":24,"top":0,"bottom":9},
+      \{"page":1,"left":27,"right":78,"top":0,"bottom":5}]},
+    \{"frames":[\{"page":1,"left":27,"right":51,"top":5,"bottom":8}]},
+    \{"article":\{"file":"b.txt","text":"Later"},"frames":[]}],
+  "notices":[\{"text":"Lost cat","area":\{"page":2,"left":3,"right":20,"top":1,"bottom":7}}]}
+  """
+
+test "an issue is written as it was read" {
+  issue = decode(example)
+  expect issue.stories.map(story => story.frames.size) == [2, 1, 0]
+  expect encode(issue) == json.pretty(json.encode(json.decode<SavedIssue>(example))) + "\n"
+}
+
+test "a file that breaks a rule is refused" {
+  (good, bad) = each(
+    (`"pages":2`, `"pages":1`),
+    (`"pages":2`, `"pages":10000`),
+    (`"right":24`, `"right":25`),
+    (`"bottom":9`, `"bottom":59`),
+    (`"bottom":9`, `"bottom":0`),
+    (`"top":5`, `"top":4`),
+    (`"right":20`, `"right":5`),
+    ("b.txt", "a.txt"),
+    (`"notices"`, `"later":1,"notices"`),
+  )
+  expect decode(example.replace(good, bad)) fails Damaged { .. }
+}
