@@ -4,6 +4,7 @@ import ./editor { Editor }
 import ./folder
 import ./issue { Issue }
 import ./notice_dialog
+import ./printing
 
 pub type Dialog = articles(article_dialog.Picker) | notice(notice_dialog.Draft)
 
@@ -30,4 +31,15 @@ pub fn App.save(edit self) {
   }
 
   (@saved_revision, @save_error) = (@editor.revision, none)
+}
+
+pub fn App.export(edit self) {
+  folder.save_pages(@home, printing.issue_text(@editor.layout)) catch e {
+    @editor.message = "Can't export: {e.unquoted()}"
+    return
+  }
+
+  pages = Int(@editor.issue().page_count).with_noun("page", "pages")
+  caution = if @editor.layout.overflows().is_empty() { "" } else { ", with an overflow warning" }
+  @editor.message = "Exported {pages} to {folder.export_name}{caution}."
 }

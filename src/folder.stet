@@ -1,4 +1,5 @@
-// The issue's folder, which holds the articles as text files, and the layout in issue.json.
+// The issue's folder, which holds the articles as text files, the layout in issue.json, and the
+// finished pages in export/.
 import io
 import ./issue { Article, Issue }
 import ./saved
@@ -30,4 +31,12 @@ pub fn load_issue(folder: Path) -> Issue {
 
 pub fn save_issue(folder: Path, issue: Issue) {
   io.save("{folder}/issue.json", saved.encode(issue))
+}
+
+pub const export_name = "export/issue.txt"
+
+// The pages have a folder of their own, so that they can't replace an article or be taken for one.
+pub fn save_pages(folder: Path, pages: Str) {
+  io.make_folders("{folder}/export")
+  io.save("{folder}/export/issue.txt", pages)
 }

@@ -45,6 +45,7 @@ fn app_keys(edit app: App) {
     app.dialog = :notice(notice_dialog.Draft { text, replacing: area })
   }
 
+  if ui.is_pressed(:char('e')) { app.export() }
   if ui.is_pressed(:char('q')) {
     app.save()
     if app.save_error is none {

@@ -261,3 +261,22 @@ test "Tab reaches a frame that a notice hides" {
   hidden = "f" + home + enter + lost_cat + enter
   expect after(hidden + "\t").selected == :frame(Area { ..first, bottom: 1 })
 }
+
+fn exported() -> Text { Fs.files["june/export/issue.txt"].utf8_lossy() }
+
+test "e exports the pages, and says if words are left out" {
+  expect after(short_fair + "e").message
+    == "Exported 1 page to export/issue.txt, with an overflow warning."
+  expect exported().starts_with("Street fair\n")
+    and exported().ends_with("fair.txt: 6 words left out\n")
+
+  expect after(short_fair + "lp" + enter + enter + "e").message
+    == "Exported 2 pages to export/issue.txt."
+  expect exported().contains("\x0c(Continued from page 1)\n")
+    and not exported().contains("OVERFLOW")
+}
+
+test "an export that fails says so" {
+  Fs.files["june/export"] = []
+  expect after("e").message.starts_with("Can't export: ")
+}
