@@ -2,7 +2,7 @@
 import ./article_dialog
 import ./editor { Editor }
 import ./folder
-import ./issue { Issue }
+import ./issue { Article, Issue }
 import ./notice_dialog
 import ./printing
 
@@ -42,4 +42,29 @@ pub fn App.export(edit self) {
   pages = Int(@editor.issue().page_count).with_noun("page", "pages")
   caution = if @editor.layout.overflows().is_empty() { "" } else { ", with an overflow warning" }
   @editor.message = "Exported {pages} to {folder.export_name}{caution}."
+}
+
+// Takes up any edits to the articles' files. An article whose file can't be read keeps its text.
+pub fn App.reread_articles(edit self) {
+  var edited = List<Article>(), unreadable = List<Text>()
+  for article in @editor.issue().articles() {
+    latest = folder.read_article(@home, article.file) catch _ {
+      unreadable.push(article.file)
+      continue
+    }
+
+    if latest.text != article.text { edited.push(latest) }
+  }
+
+  var reports = List<Text>()
+  if not unreadable.is_empty() {
+    reports.push("Can't read {unreadable.join(", ")}, so the earlier text is kept.")
+  }
+
+  if not edited.is_empty() {
+    reports.push("Took up the edits to {edited.map(article => article.file).join(", ")}.")
+    @editor.update_articles(edited)
+  }
+
+  @editor.message = reports.join(" ")
 }

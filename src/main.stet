@@ -59,6 +59,7 @@ fn run(home: Path) -> ui.Ending {
   }
 
   var app = App(issue, home)
+  app.reread_articles()
   ending = run_on_screen(edit app) catch e {
     fail Failure { message: "can't use the terminal: {e}" }
   }

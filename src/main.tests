@@ -118,3 +118,19 @@ test "it says so if there's no folder or no terminal" with scenarios {
     expect result.exit_code == 1 and result.stderr.contains(complaint)
   })
 }
+
+test "the articles are read again at the start, and one whose file has gone is kept"
+    with scenarios {
+  in_june(() => {
+    first = open("Page 1 of 1")
+    press(first, "a\r\r", "Street fair")
+    quit(first)
+    write_file("june/fair.txt", "The fair is off.")
+    quit(open("The fair is off."))
+
+    scenarios.remove_file("june/fair.txt")
+    last = open("Can't read fair.txt, so the earlier text is kept.")
+    expect screen(last).contains("The fair is off.")
+    quit(last)
+  })
+}

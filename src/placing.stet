@@ -24,6 +24,10 @@ pub fn Editor.place_article(edit self, take article: Article) {
   })
 }
 
+pub fn Editor.update_articles(edit self, articles: [Article]) {
+  @change((edit issue) => for article in articles { issue.load(article) })
+}
+
 pub fn Editor.remove_article(edit self, file: Str) { @change((edit issue) => issue.unload(file)) }
 
 // Starts to choose the frame that the selected one's text goes on to.

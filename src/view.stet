@@ -45,6 +45,11 @@ fn app_keys(edit app: App) {
     app.dialog = :notice(notice_dialog.Draft { text, replacing: area })
   }
 
+  if ui.is_pressed(:char('r')) {
+    app.reread_articles()
+    if app.editor.message.is_empty() { app.editor.message = "No article's file has changed." }
+  }
+
   if ui.is_pressed(:char('e')) { app.export() }
   if ui.is_pressed(:char('q')) {
     app.save()

@@ -280,3 +280,12 @@ test "an export that fails says so" {
   Fs.files["june/export"] = []
   expect after("e").message.starts_with("Can't export: ")
 }
+
+test "r takes up edits to the files, and that can be undone" {
+  var app = new_app()
+  expect press(edit app, short_fair + "r")[22] == "No article's file has changed."
+  Fs.files["june/fair.txt"] = copy "The fair is off.".bytes
+  screen = press(edit app, "r")
+  expect screen[1].contains("The fair is off.") and screen[22] == "Took up the edits to fair.txt."
+  expect press(edit app, "u")[1].contains("Street fair")
+}
