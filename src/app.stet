@@ -6,7 +6,7 @@ import ./issue { Article, Issue }
 import ./notice_dialog
 import ./printing
 
-pub type Dialog = articles(article_dialog.Picker) | notice(notice_dialog.Draft)
+pub type Dialog = articles(article_dialog.Picker) | notice(notice_dialog.Draft) | help
 
 pub type App {
   pub editor: Editor,

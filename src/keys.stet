@@ -8,7 +8,7 @@ const long_stride = 5
 
 // The keys that matter most in each mode, for the foot of the screen.
 pub table hints(mode: Mode) -> Str {
-  :browsing          => "a article  f frame  n notice  m move  s size  l link  e export  q quit"
+  :browsing          => "a article  f frame  n notice  m move  s size  l link  e export  ? keys  q quit"
   :shaping(:move, _) => "MOVE  arrows move it  [ ] to another page  s size  Enter done  Esc cancel"
   :shaping(:size, _) => "SIZE  arrows stretch it  End to the bottom  m move  Enter done  Esc cancel"
   :linking(_)        => "LINK  go to the next frame, or to room for a new one  Enter link  Esc cancel"

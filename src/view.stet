@@ -5,6 +5,7 @@ import ./app { App, Dialog }
 import ./article_dialog
 import ./editor { Editor }
 import ./grid { Area, column_step }
+import ./help
 import ./issue { Issue }
 import ./keys
 import ./layout { Layout }
@@ -12,11 +13,17 @@ import ./notice_dialog
 import ./page_view
 
 const save_interval = 500ms
+const min_sidebar_width = 28
 
 // This runs again after every event, so it changes the state only inside a handler.
 pub fn show(edit app: App) {
   title_bar(app.editor)
-  ui.canvas((edit screen) => page_view.draw(edit screen, app.editor))
+  ui.with_size((columns, _) => ui.row(height: :fill, gap: 1, () => {
+    width = min(columns, page_view.view_width)
+    ui.canvas(width: :fixed(width), (edit screen) => page_view.draw(edit screen, app.editor))
+    if columns - width >= min_sidebar_width { sidebar(app.editor.layout) }
+  }))
+
   if app.save_error is some(reason) {
     ui.label(" NOT SAVED: {reason} ", style: page_view.warning_style)
   }
@@ -50,6 +57,7 @@ fn app_keys(edit app: App) {
     if app.editor.message.is_empty() { app.editor.message = "No article's file has changed." }
   }
 
+  if ui.is_pressed(:char('?')) { app.dialog = :help }
   if ui.is_pressed(:char('e')) { app.export() }
   if ui.is_pressed(:char('q')) {
     app.save()
@@ -66,6 +74,7 @@ fn show_dialog(edit app: App) {
   is_open = match edit dialog {
     :articles(picker) => article_dialog.show(edit picker, edit app.editor, app.home)
     :notice(draft) => notice_dialog.show(edit draft, edit app.editor)
+    :help => help.show()
   }
 
   if not is_open { app.dialog = none }
@@ -91,6 +100,22 @@ fn title_bar(editor: Editor) {
     } else if not editor.issue().articles().is_empty() {
       ui.label("Every word fits.", style: Style { color: :green })
     }
+  })
+}
+
+// A wide screen has room to keep the articles and the keys in sight.
+fn sidebar(layout: Layout) {
+  ui.column(width: :fill, () => {
+    ui.panel("Articles", () => {
+      articles = layout.issue.articles().sorted_by(article => article.file)
+      if articles.is_empty() { ui.label("Press a to place one.") }
+      for article in articles {
+        ui.label(article.file, style: Style { bold: true })
+        ui.label("  {article_dialog.status(layout, article.file)}")
+      }
+    })
+
+    ui.panel("Keys", () => help.list_keys())
   })
 }
 

@@ -289,3 +289,12 @@ test "r takes up edits to the files, and that can be undone" {
   expect screen[1].contains("The fair is off.") and screen[22] == "Took up the edits to fair.txt."
   expect press(edit app, "u")[1].contains("Street fair")
 }
+
+test "? lists the keys, and so does a wide screen" {
+  var app = new_app()
+  expect press(edit app, "?").any(line => line.contains("link a frame onward, or break after it"))
+  expect not press(edit app, escape).any(line => line.contains("link a frame"))
+
+  wide = render(edit app, short_fair, (132, 40)).text()
+  expect wide.contains("link a frame onward") and wide.contains("6 words over, page 1")
+}
