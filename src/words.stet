@@ -83,7 +83,11 @@ fn words_of(line: Str) -> List<Text> {
     }
   }
 
-  unicode.words(printable).map(word => "{word}")
+  // Pasted text often has a line with only a zero-width space. If that were a word, it could be all
+  // that follows a heading.
+  visible =
+    unicode.words(printable).filter(word => not word.char_list().all(unicode.is_default_ignorable))
+  visible.map(word => "{word}")
 }
 
 fn Block.pieces(self, max_width: Size) -> List<Piece> {

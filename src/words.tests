@@ -46,6 +46,10 @@ test "a long word is split, and counts once" {
 
 test "a byte-order mark isn't a word" { expect outline("\u{feff}# Hi\nyou") == "[Hi] // you" }
 
+test "an invisible word isn't a word" {
+  expect outline("# Hi\n\u{200b}\n\nyou \u{200b} two") == "[Hi] // you two"
+}
+
 test "control characters never reach the page" {
   expect outline("a\x1b[2Jb\x0cc \u{202e}d") == "a\u{fffd}[2Jb c d"
 }
@@ -64,5 +68,7 @@ test "no character is lost, and every piece fits" (chars: List<Char>, extra_widt
     if piece.ends_word { words.push(replace(edit word, "")) }
   }
 
-  expect words == unicode.words(text.trim_prefix("\u{feff}")).map(each_word => "{each_word}")
+  written = unicode.words(text.trim_prefix("\u{feff}")).map(each_word => "{each_word}")
+  expect words
+    == written.filter(each_word => not each_word.char_list().all(unicode.is_default_ignorable))
 }
