@@ -5,6 +5,8 @@ import ./editor { Editor }
 import ./folder
 import ./layout { Layout }
 
+const columns = [ui.TableColumn { title: "File" }, ui.TableColumn { title: "In this issue" }]
+
 pub data Picker { files: List<Text>, selected: Size = 0 }
 
 // An article stays on the list if its file has gone, so that it can still be placed or removed.
@@ -26,18 +28,13 @@ pub fn open(edit editor: Editor, home: Path) -> Picker? {
 // Returns false once the dialog is closed.
 pub fn show(edit picker: Picker, edit editor: Editor, home: Path) -> Bool {
   var is_open = true
-  ui.dialog("articles", "Articles", width: :at_most(76), () => {
-    columns = [
-      ui.TableColumn { title: "File" },
-      ui.TableColumn { title: "In this issue", width: :fixed(38) },
-    ]
+  ui.dialog("articles", "Articles", width: :fixed(76), () => {
     height: ui.Length = :fixed(min(picker.files.size + 1, 14))
     picker.selected = ui.table_list(
       "files",
       columns,
       picker.files.size,
       picker.selected,
-      width: :fixed(72),
       height: height,
       (row, column) => {
         file = picker.files[row]

@@ -80,7 +80,7 @@ fn show_dialog(edit app: App) {
   if not is_open { app.dialog = none }
 }
 
-// The total comes first, so that it's there however narrow the screen is.
+// The total comes first, so that a narrow screen cuts off only the files' names.
 fn overflow_warning(layout: Layout) -> Text? {
   overflows = layout.overflows()
   if overflows.is_empty() { return none }

@@ -298,3 +298,9 @@ test "? lists the keys, and so does a wide screen" {
   wide = render(edit app, short_fair, (132, 40)).text()
   expect wide.contains("link a frame onward") and wide.contains("6 words over, page 1")
 }
+
+test "a narrow screen still shows the files' names and the overflow" {
+  var app = new_app()
+  screen = render(edit app, short_fair + "a", (40, 12)).text()
+  expect screen.contains("hedges.TXT") and screen.contains("OVERFLOW: 6 words")
+}
