@@ -134,3 +134,15 @@ test "the articles are read again at the start, and one whose file has gone is k
     quit(last)
   })
 }
+
+test "a power cut leaves a layout that opens, with what was saved before it" with scenarios {
+  in_june(() => {
+    first = open("Page 1 of 1")
+    press(first, "a\r\r", "Street fair")
+    wait(1s)
+    first.type_text("p")
+    wait(1ms * each(499, 500, 501, 502, 505, 510))
+    scenarios.power_loss()
+    quit(open("Street fair"))
+  })
+}

@@ -1,5 +1,9 @@
 // A Session runs the view with no terminal.
+import random
 import system { FakeDisk }
+import ./printing
+import ./proofreader
+import ./saved
 
 const fair =
   "# Street fair\nThe fair returns to Elm Street on Saturday, with a band and a pie stall."
@@ -183,6 +187,11 @@ test "a file that can't be read is reported, and changes nothing" {
   expect editor.message.starts_with("Can't read june/word.txt") and editor.issue() == Issue.new()
 }
 
+test "a folder with no articles says so" {
+  Fs.files.retain((name, _) => name == "june/photo.png")
+  expect after("a").message == "There are no .txt files in june"
+}
+
 fn Editor.chains(self) -> List<List<Area>> { @issue().stories.map(story => story.frames) }
 
 const short_fair = "a" + enter + up.repeat(6) + enter + home
@@ -303,4 +312,84 @@ test "a narrow screen still shows the files' names and the overflow" {
   var app = new_app()
   screen = render(edit app, short_fair + "a", (40, 12)).text()
   expect screen.contains("hedges.TXT") and screen.contains("OVERFLOW: 6 words")
+}
+
+// Whole commands, so that random play gets somewhere, and single keys, so that it also goes astray.
+const moves: List<Text> = [
+  up,
+  down,
+  left,
+  right,
+  shift_down,
+  shift_down + shift_down,
+  home,
+  end,
+  enter,
+  enter,
+  escape,
+  "\t",
+  back_tab,
+  "[",
+  "]",
+  "f",
+  "m",
+  "s",
+  "l",
+  "b",
+  "x",
+  "p",
+  "P",
+  "u",
+  "U",
+  "?",
+  "a" + enter,
+  "a" + down + enter,
+  "a" + enter + up.repeat(7) + enter + down,
+  "ax" + escape,
+  "l" + right + enter,
+  "lp" + enter,
+  "l\t" + enter,
+  "nJumble sale at noon" + enter,
+]
+
+// The page on the screen has to have every character of the printed one, in the same place.
+fn expect_screen_matches_print(edit app: App) {
+  screen = render(edit app, "", (80, 63)).text().lines().map(line => line.char_list())
+  sheets = printing.issue_text(app.editor.layout).split('\x0c').map(sheet => "{sheet}")
+  for row, line in sheets[app.editor.cursor.page - 1].lines() {
+    for across, char in line.char_list() {
+      expect char == ' ' or screen[row + 1][across + 1] == char
+    }
+  }
+
+  warning = "OVERFLOW: {app.editor.overflow().with_commas()} word"
+  expect screen[0].map(char => "{char}").join("").contains(warning) == (app.editor.overflow() > 0)
+}
+
+test "the rules hold whatever keys are pressed, and all of it can be undone" (seed: u64) {
+  set_time_limit(120s)
+  var rng = random.new(seed), app = new_app()
+  for file in ["fair.txt", "hedges.TXT"] {
+    Fs.files["june/{file}"] = proofreader.made_up_article(edit rng, 120).into_bytes()
+  }
+
+  for _ in 0..5 {
+    var typed = Text()
+    for _ in 0..12 { typed.add(moves[rng.below(moves.size)]) }
+    _ = press(edit app, typed)
+    if app.dialog is not none { _ = press(edit app, escape) }
+
+    issue = app.editor.issue()
+    proofreader.proofread(issue)
+    expect printing.issue_text(Layout(saved.decode(saved.encode(issue))))
+      == printing.issue_text(app.editor.layout)
+    expect_screen_matches_print(edit app)
+  }
+
+  app.editor.cancel()
+  loop {
+    app.editor.undo() catch _ { break }
+  }
+
+  expect app.editor.issue() == Issue.new()
 }

@@ -42,6 +42,9 @@ test "a long word is split, and counts once" {
     == [(10, false), (6, false), (2, true)]
   expect outline("日本語です", 5) == "日本+語で+す"
   expect outline("cafe\u{301}s", 4) == "cafe\u{301}+s"
+
+  // one grapheme, six cells wide
+  expect outline("\u{1100}".repeat(3), 4) == "\u{1100}\u{1100}+\u{1100}"
 }
 
 test "a byte-order mark isn't a word" { expect outline("\u{feff}# Hi\nyou") == "[Hi] // you" }
