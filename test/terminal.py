@@ -1,0 +1,36 @@
+# Runs the built program, PROGRAM, on a terminal of its own.
+import fcntl
+import os
+import pty
+import select
+import struct
+import termios
+
+DOWN, UP, ENTER = "\x1b[B", "\x1b[A", "\r"
+
+
+def play(folder, keys):
+    """Types the keys, which have to end by quitting, and returns all that the program drew."""
+    pid, terminal = pty.fork()
+    if pid == 0:
+        fcntl.ioctl(0, termios.TIOCSWINSZ, struct.pack("HHHH", 24, 80, 0, 0))
+        os.execv(os.environ["PROGRAM"], ["newsletter", folder])
+
+    drawn = b""
+    while True:
+        if not select.select([terminal], [], [], 120)[0]:
+            os.kill(pid, 9)
+            raise SystemExit(f"it stopped answering after {drawn[-500:]}")
+        try:
+            output = os.read(terminal, 65536)
+        except OSError:  # The program has closed the terminal.
+            output = b""
+        if not output:
+            break
+        drawn += output
+        if keys and b"Page 1" in drawn:
+            os.write(terminal, keys.encode())
+            keys = ""
+
+    assert os.waitpid(pid, 0)[1] == 0, drawn[-500:]
+    return drawn.decode()
