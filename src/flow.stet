@@ -31,8 +31,11 @@ type NoRoomForNote { frame: Size }
 
 spec fn word_count(pieces: [Piece]) -> Int { pieces.count(piece => piece.ends_word) }
 
+// The claims don't use `Portion.end`, so that a slip there would fail them.
+spec fn next_piece(portion: Portion) -> Int { portion.first + portion.spots.size }
+
 spec fn end_of(portions: [Portion]) -> Int {
-  if portions.size == 0 { 0 } else { portions[portions.size - 1].end() }
+  if portions.size == 0 { 0 } else { next_piece(portions[portions.size - 1]) }
 }
 
 // The portion holds some text, which is in its frame's slots and clear of its continuation lines.
@@ -52,15 +55,15 @@ spec fn is_in_its_frame(portion: Portion, pieces: [Piece], rooms: [Room]) -> Boo
 }
 
 spec fn ends_in_body_text(portion: Portion, pieces: [Piece]) -> Bool {
-  0 < portion.end() <= pieces.size
-    and pieces[portion.end() - 1].ends_word
-    and not pieces[portion.end() - 1].is_heading
+  0 < next_piece(portion) <= pieces.size
+    and pieces[next_piece(portion) - 1].ends_word
+    and not pieces[next_piece(portion) - 1].is_heading
 }
 
 // Each portion is in a later frame than the one before it, and starts where that one stopped.
 spec fn is_in_order(portions: [Portion]) -> Bool {
   (portions.size == 0 or portions[0].first == 0) and every k in 1..portions.size {
-    portions[k].first == portions[k - 1].end() and portions[k].frame > portions[k - 1].frame
+    portions[k].first == next_piece(portions[k - 1]) and portions[k].frame > portions[k - 1].frame
   }
 }
 

@@ -34,6 +34,8 @@ pub type Issue {
   claim every notice in @notices { notice.area.page <= @page_count }
 
 pub fn is_on_columns(area: Area) -> Bool {
+  claim result == (area.left is 0 | 27 | 54 and area.right is 24 | 51 | 78)
+
   area.left % column_step == 0 and area.right % column_step == column_width
 }
 
