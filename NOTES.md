@@ -13,3 +13,30 @@
 4. Nothing is printed on top of anything else: text stays inside its frame, and clear of notices.
 5. Frames always sit on the columns, and on the page.
 6. My layout is there when I come back, and my article files are never changed.
+
+## Other rules
+- A heading is printed with a rule below it, and stays with at least one line of its text. So a frame
+  can't hold only a headline; use a notice for a banner. Headings at the very end of an article are
+  set as plain text.
+- A word that's wider than a column is split across lines, with no hyphen, but never across frames.
+- Control characters are printed as a replacement mark. Marks that set the direction of text, and
+  words that are wholly invisible, are left out.
+- Text runs on both sides of a notice, a cell away from it, wherever at least 12 cells are left.
+- A continuation line takes a frame's top or bottom row, and is shortened where that's narrow. It
+  skips frames that hold no text. Text that just overflows gets none.
+- A frame stays empty if it has no room for both some text and the continuation lines that it needs.
+- An issue has at most 9,999 pages, so that a page's number fits the narrowest continuation line.
+- Frames can't overlap frames, and notices can't overlap notices. One that's moved jumps over the
+  other, and one that's stretched stops at it.
+- A notice's text is centered, and its box grows to hold it. The box is at least 12 cells wide.
+- A link puts the chosen frame's whole chain straight after the selected frame. The chosen frame has
+  to be the first of its chain, and only one of the two chains may have an article.
+- An article is in the issue once. Drawing another frame for it extends its chain, and pouring it
+  into another chain moves it there. If it has no frames, all its words count as overflow until it's
+  taken out of the issue.
+- An export with overflow goes ahead, and ends with an extra sheet that counts the missing words.
+- Articles are read again at each start. If a file can't be read, the copy in issue.json is used, and
+  the status line says so.
+- The layout is saved within half a second of a change, and on leaving. If it can't be, the screen
+  says so and `q` stays. Ctrl-C then leaves, and prints the layout. Undo doesn't outlast a run.
+- Only one copy of the program can have a folder open.
