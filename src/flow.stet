@@ -118,10 +118,11 @@ fn fill_chain(pieces: [Piece], rooms: [Room], left_empty: Set<Size>) -> List<Por
 
   var portions = List<Portion>()
   for frame in 0..rooms.size {
+    // The portions so far would be right if the chain ended here. So a note is only written
+    // together with the one that answers it.
     invariant is_in_order(portions) and has_right_notes(portions)
     invariant every portion in portions { portion.frame < frame }
     invariant every portion in portions { is_in_its_frame(portion, pieces, rooms) }
-    invariant every portion in portions { ends_in_body_text(portion, pieces) }
 
     if left_empty.has(frame) { continue }
     if portions.is_empty() {

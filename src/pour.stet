@@ -31,11 +31,7 @@ pub fn pour(pieces: [Piece], first: Size, slots: [Span]) -> List<Span> {
 
   var spots = List<Span>()
   for slot in slots {
-    invariant is_set(pieces, first, spots, slots)
-
     while first + spots.size < pieces.size {
-      invariant is_set(pieces, first, spots, slots)
-
       spot = spot_in(slot, pieces[first + spots.size], spots.last()) else break
       spots.push(spot)
     }

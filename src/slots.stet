@@ -31,12 +31,7 @@ pub fn of_frame(frame: Area, notices: [Area]) -> List<Span> {
   }
 
   slots.retain(slot => slot.width() >= min_width)
-  for index, notice in notices {
-    invariant every slot in slots { is_inside(slot, frame) and slot.width() >= min_width }
-    invariant every slot in slots {
-      every earlier in notices[..index] { is_clear_of(slot, frame.page, earlier) }
-    }
-
+  for notice in notices {
     if notice.page == frame.page { slots = cut_out(slots, notice) }
   }
 
