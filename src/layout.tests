@@ -1,6 +1,7 @@
 import random
 import ./issue { Article }
-import ./proofreader { made_up_article, proofread }
+import ./manuscript { made_up_article }
+import ./proofreader { proofread }
 
 // Most of these are short, since that's where headings and continuation lines compete for room.
 fn random_frame(edit rng: random.Rng) -> Area {
@@ -22,7 +23,8 @@ fn random_notice(edit rng: random.Rng) -> Notice? {
   top = rng.below(40)
   right = min(left + 12 + rng.below(25), 78)
   area = Area { page: 1 + rng.below(3), left, right, top, bottom: top + 1 + rng.below(10) }
-  Notice.fit("Jumble sale at the community hall", area)
+  word_count = rng.below(7)
+  Notice.fit(made_up_article(edit rng, word_count), area)
 }
 
 fn random_issue(edit rng: random.Rng) -> Issue {

@@ -1,27 +1,32 @@
 // Checks an issue's rules as a proofreader would, from the printed pages and the articles' own
-// text. It uses none of the code that splits, places or counts words. The text has to be ASCII.
-import random
+// text. It uses none of the code that splits, places or counts words.
+import unicode
 import ./grid { Area }
 import ./issue { Issue, Story }
 import ./layout { Layout }
+import ./manuscript { Word }
+import ./notice { Notice }
 import ./printing
 
-type Word { text: Text, is_heading: Bool }
+// What each cell of a row shows. The second cell of a wide character is empty.
+pub type Cells = List<Text>
 
-// What a frame shows, apart from its blank lines and rules.
-type Clipping { page: Int, words: List<Text>, came_from: Int?, goes_to: Int? }
+// Some cells of one row of a page.
+data Stretch { row: Int, left: Int, right: Int }
+
+// Printed text with no space in it: a word, or a line of a long one.
+data Part { text: Text, row: Int, left: Int }
+
+// What a frame shows. `rules` are the stretches that are filled with "=".
+type Clipping { page: Int, parts: List<Part>, rules: List<Stretch>, came_from: Int?, goes_to: Int? }
 
 pub fn proofread(issue: Issue) {
-  layout = Layout(issue)
-  sheets = printing.issue_text(layout).split('\x0c').map(sheet => "{sheet}")
-  var pages = sheets[..issue.page_count].map(sheet => cells_of(sheet))
-  warning = sheets[issue.page_count..].join("")
+  sheets = printing.issue_text(Layout(issue)).split('\x0c').map(sheet => "{sheet}")
+  var pages = sheets[..issue.page_count].map(sheet => rows_of(sheet))
 
   for notice in issue.notices {
     expect issue.notices.count(other => share_a_cell(other.area, notice.area)) == 1
-    inside =
-      cut_out(edit pages, notice.area).join("").replace("+", "").replace("-", "").replace("|", "")
-    expect inside.words().list().join("") == notice.text.words().list().join("")
+    check_notice(cut_out(edit pages, notice.area), notice)
   }
 
   for frame in issue.frames() {
@@ -29,15 +34,20 @@ pub fn proofread(issue: Issue) {
     expect [0, 27, 54].has(frame.left) and [24, 51, 78].has(frame.right)
   }
 
+  var warnings = List<Text>()
   for story in issue.stories {
     article = story.article else continue
-    missing = check_story(edit pages, story, manuscript(article.text))
-    expect warning.contains("\n{article.file}: ") == (missing > 0)
-    expect missing == 0 or warning.contains("\n{article.file}: {missing.with_commas()} word")
+    missing = check_story(edit pages, story, manuscript.words_of_article(article.text), issue)
+    if missing > 0 {
+      warnings.push("{article.file}: {missing.with_noun("word", "words")} left out\n")
+    }
   }
 
+  warning = "OVERFLOW: this issue isn't complete.\n\n{warnings.join("")}"
+  expect sheets[issue.page_count..] == if warnings.is_empty() { [] } else { [warning] }
+
   // Nothing is printed outside the notices and the articles' frames.
-  expect pages.all(page => page.all(row => row.is_blank()))
+  expect pages.all(page => page.all(row => row.all(cell => cell == " ")))
 }
 
 fn share_a_cell(a: Area, b: Area) -> Bool {
@@ -46,58 +56,83 @@ fn share_a_cell(a: Area, b: Area) -> Bool {
     and max(a.top, b.top) < min(a.bottom, b.bottom)
 }
 
-fn cells_of(sheet: Str) -> List<Text> {
-  lines = sheet.lines()
-  expect lines.size == 60 and lines.all(line => line.size <= 78)
-  lines[..58].map(line => line.pad_end(78))
+pub fn cells_of(line: Str, width: Size) -> Cells {
+  var cells = Cells()
+  for grapheme in unicode.graphemes(line) {
+    cells.push(grapheme)
+    if grapheme.size > 1 and unicode.display_width(grapheme) == 2 { cells.push("") }
+  }
+
+  expect cells.size <= width
+  cells.grow_to(width, " ")
+  cells
+}
+
+fn rows_of(sheet: Str) -> List<Cells> {
+  rows = sheet.lines().map(line => cells_of(line, 78))
+  expect rows.size == 60
+  copy rows[..58]
 }
 
 // Returns the rows of an area, and blanks them on the page.
-fn cut_out(edit pages: List<List<Text>>, area: Area) -> List<Text> {
-  var rows = List<Text>()
+fn cut_out(edit pages: List<List<Cells>>, area: Area) -> List<Cells> {
+  var rows = List<Cells>()
   for row in area.top..area.bottom {
-    edit line = pages[area.page - 1][row]
-    rows.push(line[area.left..area.right])
-    line = "{line[..area.left]}{" ".repeat(area.right - area.left)}{line[area.right..]}"
+    edit cells = pages[area.page - 1][row]
+    rows.push(copy cells[area.left..area.right])
+    for across in area.left..area.right { cells[across] = " " }
   }
 
   rows
 }
 
-fn manuscript(text: Str) -> List<Word> {
-  var words = List<Word>()
-  for line in text.lines() {
-    is_heading = line.starts_with("# ")
-    for word in line.trim_prefix("# ").words() { words.push(Word { text: word, is_heading }) }
+fn check_notice(rows: [Cells], notice: Notice) {
+  edge = "+{"-".repeat(notice.area.right - notice.area.left - 2)}+"
+  expect rows[0].join("") == edge and rows[rows.size - 1].join("") == edge
+
+  var inside = Text()
+  for row in rows[1..rows.size - 1] {
+    expect row[0] == "|" and row[row.size - 1] == "|"
+    inside.add(row[1..row.size - 1].join("").replace(" ", ""))
   }
 
-  words
+  expect inside == manuscript.words_of(notice.text.trim_prefix("\u{feff}")).join("")
+}
+
+// Returns the stretches of a frame that can hold text: those of at least 12 cells that are a cell
+// away from every notice.
+fn room_in(frame: Area, issue: Issue) -> List<Stretch> {
+  var room = List<Stretch>()
+  for row in frame.top..frame.bottom {
+    beside = issue.notices
+      .map(notice => notice.area)
+      .filter(area => area.page == frame.page and area.top <= row < area.bottom)
+    var left: Int = frame.left
+    for across in frame.left..=frame.right {
+      if across == frame.right or beside.any(area => area.left - 1 <= across <= area.right) {
+        if across - left >= 12 { room.push(Stretch { row, left, right: across }) }
+        left = across + 1
+      }
+    }
+  }
+
+  room
 }
 
 // Returns how many of the words aren't printed.
-fn check_story(edit pages: List<List<Text>>, story: Story, words: [Word]) -> Int {
-  var clippings = List<Clipping>()
+fn check_story(edit pages: List<List<Cells>>, story: Story, words: [Word], issue: Issue) -> Int {
+  var clippings = List<Clipping>(), read = 0
   for frame in story.frames {
-    clipping = read_frame(frame.page, cut_out(edit pages, frame))
-    if clipping.words.is_empty() {
-      expect clipping.came_from is none and clipping.goes_to is none
+    clipping = read_frame(frame, cut_out(edit pages, frame))
+    if clipping.parts.is_empty() {
+      expect clipping.came_from is none and clipping.goes_to is none and clipping.rules.is_empty()
     } else {
+      read += check_words(clipping, words[read..], room_in(frame, issue))
       clippings.push(clipping)
     }
   }
 
-  var read = 0
   for index, clipping in clippings {
-    // A long word may be split across lines, but not across frames.
-    var word = Text()
-    for part in clipping.words {
-      word.add(part)
-      expect read < words.size and words[read].text.starts_with(word)
-      if word == words[read].text { (word, read) = ("", read + 1) }
-    }
-
-    expect word.is_empty()
-    expect not words[read - 1].is_heading or words[read..].all(later => later.is_heading)
     expect clipping.came_from == other_page(clipping, clippings.get(index - 1))
     expect clipping.goes_to == other_page(clipping, clippings.get(index + 1))
   }
@@ -105,44 +140,60 @@ fn check_story(edit pages: List<List<Text>>, story: Story, words: [Word]) -> Int
   words.size - read
 }
 
+// Checks that the frame shows the first of these words, and returns how many.
+fn check_words(clipping: Clipping, words: [Word], room: [Stretch]) -> Int {
+  var read = 0, word = Text(), ruled_rows = List<Int>()
+  for part in clipping.parts {
+    word.add(part.text)
+    expect read < words.size and words[read].text.starts_with(word)
+    if word != words[read].text { continue }
+    if words[read].is_heading and words[read + 1].opens is :paragraph {
+      ruled_rows.push(part.row + 1)
+    }
+
+    (word, read) = ("", read + 1)
+  }
+
+  // A long word may be split across lines, but not across frames.
+  expect word.is_empty()
+  expect not words[read - 1].is_heading
+  expect clipping.rules == room.filter(stretch => ruled_rows.has(stretch.row))
+  read
+}
+
 fn other_page(clipping: Clipping, neighbor: Clipping?) -> Int? {
   page = (try neighbor).page
   if page == clipping.page { none } else { page }
 }
 
-fn read_frame(page: Int, rows: [Text]) -> Clipping {
-  var lines = rows.map(row => row.replace("=", "")).filter(row => not row.is_blank())
-  came_from =
-    page_named(lines.first() else "", ["(Continued from page ", "(From page ", "From p. "])
-  if came_from is not none { lines.remove(0) }
-  goes_to = page_named(lines.last() else "", ["(Continued on page ", "(To page ", "To p. "])
-  if goes_to is not none { _ = lines.pop() }
-  Clipping { page, words: lines.join(" ").words().map(word => "{word}"), came_from, goes_to }
-}
+fn read_frame(frame: Area, rows: [Cells]) -> Clipping {
+  var parts = List<Part>(), rules = List<Stretch>()
+  for down, cells in rows {
+    var left: Int = frame.left
+    for run in cells.split_where(cell => cell == " ") {
+      (text, row) = (run.join(""), frame.top + down)
+      if text.starts_with("=") {
+        expect text == "=".repeat(run.size)
+        rules.push(Stretch { row, left, right: left + run.size })
+      } else if not text.is_empty() {
+        parts.push(Part { text, row, left })
+      }
 
-fn page_named(line: Str, openings: [Str]) -> Int? {
-  for opening in openings {
-    if line.trim().strip_prefix(opening) is some(rest) { return rest.trim_suffix(")").to_int() }
+      left += run.size + 1
+    }
   }
 
-  none
+  (top, bottom) = (parts.first()?.row, parts.last()?.row)
+  came_from = take_line(edit parts, top, ["(Continued from page ", "(From page ", "From p. "])
+  goes_to = take_line(edit parts, bottom, ["(Continued on page ", "(To page ", "To p. "])
+  Clipping { page: frame.page, parts, rules, came_from, goes_to }
 }
 
-// Makes up an article in which no two words are alike. Some are headings, and some are too long for
-// a column.
-pub fn made_up_article(edit rng: random.Rng, word_count: Int) -> Text {
-  var text = Text()
-  for number in 0..word_count {
-    text.add(match rng.below(24) {
-      0 => "\n\n"
-      1 | 2 => "\n# "
-      3..=8 => "\n"
-      else => " "
-    })
-
-    padding = if rng.below(20) == 0 { rng.below(70) } else { rng.below(7) }
-    text.add("w{number}{"x".repeat(padding)}")
-  }
-
-  text
+// If a row is a continuation line, this takes it out and returns the page that it names.
+fn take_line(edit parts: List<Part>, row: Int?, openings: [Str]) -> Int? {
+  line = parts.filter(part => part.row == row).map(part => part.text).join(" ")
+  opening = try openings.first_where(wording => line.starts_with(wording))
+  page = try line[opening.size..].trim_suffix(")").to_int()
+  parts.retain(part => part.row != row)
+  page
 }

@@ -1,6 +1,7 @@
 // A Session runs the view with no terminal.
 import random
 import system { FakeDisk }
+import ./manuscript
 import ./printing
 import ./proofreader
 import ./saved
@@ -354,23 +355,23 @@ const moves: List<Text> = [
 
 // The page on the screen has to have every character of the printed one, in the same place.
 fn expect_screen_matches_print(edit app: App) {
-  screen = render(edit app, "", (80, 63)).text().lines().map(line => line.char_list())
+  screen = render(edit app, "", (80, 63)).text().lines().map(line => proofreader.cells_of(line, 80))
   sheets = printing.issue_text(app.editor.layout).split('\x0c').map(sheet => "{sheet}")
   for row, line in sheets[app.editor.cursor.page - 1].lines() {
-    for across, char in line.char_list() {
-      expect char == ' ' or screen[row + 1][across + 1] == char
+    for across, cell in proofreader.cells_of(line, 78) {
+      expect cell == " " or screen[row + 1][across + 1] == cell
     }
   }
 
   warning = "OVERFLOW: {app.editor.overflow().with_commas()} word"
-  expect screen[0].map(char => "{char}").join("").contains(warning) == (app.editor.overflow() > 0)
+  expect screen[0].join("").contains(warning) == (app.editor.overflow() > 0)
 }
 
 test "the rules hold whatever keys are pressed, and all of it can be undone" (seed: u64) {
   set_time_limit(120s)
   var rng = random.new(seed), app = new_app()
   for file in ["fair.txt", "hedges.TXT"] {
-    Fs.files["june/{file}"] = proofreader.made_up_article(edit rng, 120).into_bytes()
+    Fs.files["june/{file}"] = manuscript.made_up_article(edit rng, 120).into_bytes()
   }
 
   for _ in 0..5 {

@@ -1,0 +1,81 @@
+// Makes up articles, and reads them as README.md and NOTES.md say to, without src/words.stet.
+import random
+import unicode
+
+// What a word is the first of, if anything.
+pub type Opening = nothing | item | paragraph
+
+pub data Word { text: Text, opens: Opening, is_heading: Bool }
+
+pub fn words_of_article(text: Str) -> List<Word> {
+  var words = List<Word>(), is_after_break = true
+  for line in text.trim_prefix("\u{feff}").replace("\r\n", "\n").split_in(ascii_set("\r\n")) {
+    var written = words_of(line)
+    first = written.first() else {
+      is_after_break = true
+      continue
+    }
+
+    is_heading = line.starts_with("#") and first == "#".repeat(first.size) and written.size > 1
+    var opens: Opening = if first is "-" | "*" | "•" { :item } else { :nothing }
+    if is_heading or is_after_break { opens = :paragraph }
+    if is_heading { written.remove(0) }
+    for word in written {
+      words.push(Word { text: word, opens: replace(edit opens, :nothing), is_heading })
+    }
+
+    is_after_break = is_heading
+  }
+
+  // Headings at the very end are plain text.
+  for edit word in reverse words {
+    if not word.is_heading { break }
+    word.is_heading = false
+  }
+
+  words
+}
+
+// Of the characters that aren't printed as they are, this knows the ones that the tests use.
+pub fn words_of(text: Str) -> List<Text> {
+  printed = text.replace("\u{202e}", "").replace("\x1b", "\u{fffd}")
+  unicode.words(printed).filter(word => word != "\u{200b}").map(word => "{word}")
+}
+
+// These take one cell or two, and from one character to five.
+const letters = [
+  "x",
+  "é",
+  "e\u{301}",
+  "日",
+  "👍🏽",
+  "👨\u{200d}👩\u{200d}👧",
+  "\x1b",
+  "x\u{202e}",
+  "#",
+]
+
+// Makes up an article in which no two words are alike, apart from bullets. It has every kind of
+// line and of line ending, and some words that are too long for a column.
+pub fn made_up_article(edit rng: random.Rng, word_count: Int) -> Text {
+  var text: Text = if rng.below(4) == 0 { "\u{feff}" } else { "" }
+  for number in 0..word_count {
+    ending = ["\n", "\n", "\r\n", "\r"][rng.below(4)]
+    text.add(match rng.below(48) {
+      0 | 1 => "{ending}{["", " \t", "\u{200b}"][rng.below(3)]}{ending}"
+      2..=5 => "{ending}{"#".repeat(1 + rng.below(3))} "
+      6..=8 => "{ending}{["-", "*", "•", "  -"][rng.below(4)]} "
+      9..=18 => "{ending}"
+      19 => "{["\t", "\u{a0}", " \u{200b} ", "\x0c"][rng.below(4)]}"
+      else => " "
+    })
+
+    text.add("w{number}")
+    is_ascii = rng.below(3) > 0
+    for _ in 0..if rng.below(20) == 0 { rng.below(70) } else { rng.below(7) } {
+      text.add(if is_ascii { "x" } else { letters[rng.below(letters.size)] })
+    }
+  }
+
+  text
+}
