@@ -1,61 +1,10 @@
 import random
-import ./issue { Article }
-import ./manuscript { made_up_article }
 import ./proofreader { proofread }
-
-// Most of these are short, since that's where headings and continuation lines compete for room.
-fn random_frame(edit rng: random.Rng) -> Area {
-  first = rng.below(3)
-  last = first + rng.below(3 - first)
-  top = rng.below(30)
-  height = 1 + rng.below(if rng.below(2) == 0 { 5 } else { 20 })
-  Area {
-    page: 1 + rng.below(3),
-    left: first * 27,
-    right: last * 27 + 24,
-    top,
-    bottom: top + height,
-  }
-}
-
-fn random_notice(edit rng: random.Rng) -> Notice? {
-  left = rng.below(60)
-  top = rng.below(40)
-  right = min(left + 12 + rng.below(25), 78)
-  area = Area { page: 1 + rng.below(3), left, right, top, bottom: top + 1 + rng.below(10) }
-  word_count = rng.below(7)
-  Notice.fit(made_up_article(edit rng, word_count), area)
-}
-
-fn random_issue(edit rng: random.Rng) -> Issue {
-  var issue = Issue.new(3)
-  for file in ["a.txt", "b.txt"] {
-    word_count = rng.below(250)
-    issue.load(Article(file, made_up_article(edit rng, word_count)))
-    var previous: Area? = none
-    for _ in 0..rng.below(14) {
-      frame = random_frame(edit rng)
-      issue.add_frame(frame) catch :frame_in_the_way { continue }
-      if previous is some(before) {
-        issue.link(before, frame)
-      } else {
-        issue.pour_into(file, frame)
-      }
-
-      previous = frame
-    }
-  }
-
-  for _ in 0..rng.below(10) {
-    issue.put_notice(random_notice(edit rng) else continue) catch :notice_in_the_way { continue }
-  }
-
-  issue
-}
+import ./random_issues { random_issue }
 
 test "the printed pages keep every rule" (seed: u64) {
   var rng = random.new(seed)
-  proofread(random_issue(edit rng))
+  _ = proofread(random_issue(edit rng))
 }
 
 test "nothing overflows once the chain has a blank page to go on to" (seed: u64) {

@@ -2,7 +2,7 @@
 // text. It uses none of the code that splits, places or counts words.
 import unicode
 import ./grid { Area }
-import ./issue { Issue, Story }
+import ./issue { Article, Issue }
 import ./layout { Layout }
 import ./manuscript { Word }
 import ./notice { Notice }
@@ -20,7 +20,11 @@ data Part { text: Text, row: Int, left: Int }
 // What a frame shows. `rules` are the stretches that are filled with "=".
 type Clipping { page: Int, parts: List<Part>, rules: List<Stretch>, came_from: Int?, goes_to: Int? }
 
-pub fn proofread(issue: Issue) {
+// The pages that an article's frames print it on, in order, and how many words they leave out.
+pub data Finding { file: Text, pages: List<Int>, missing: Int }
+
+// Returns a finding for each article.
+pub fn proofread(issue: Issue) -> List<Finding> {
   sheets = printing.issue_text(Layout(issue)).split('\x0c').map(sheet => "{sheet}")
   var pages = sheets[..issue.page_count].map(sheet => rows_of(sheet))
 
@@ -34,20 +38,20 @@ pub fn proofread(issue: Issue) {
     expect [0, 27, 54].has(frame.left) and [24, 51, 78].has(frame.right)
   }
 
-  var warnings = List<Text>()
+  var findings = List<Finding>()
   for story in issue.stories {
-    article = story.article else continue
-    missing = check_story(edit pages, story, manuscript.words_of_article(article.text), issue)
-    if missing > 0 {
-      warnings.push("{article.file}: {missing.with_noun("word", "words")} left out\n")
-    }
+    findings.push(check_story(edit pages, story.article else continue, story.frames, issue))
   }
 
+  warnings = findings
+    .filter(found => found.missing > 0)
+    .map(found => "{found.file}: {found.missing.with_noun("word", "words")} left out\n")
   warning = "OVERFLOW: this issue isn't complete.\n\n{warnings.join("")}"
   expect sheets[issue.page_count..] == if warnings.is_empty() { [] } else { [warning] }
 
   // Nothing is printed outside the notices and the articles' frames.
   expect pages.all(page => page.all(row => row.all(cell => cell == " ")))
+  findings
 }
 
 fn share_a_cell(a: Area, b: Area) -> Bool {
@@ -119,10 +123,15 @@ fn room_in(frame: Area, issue: Issue) -> List<Stretch> {
   room
 }
 
-// Returns how many of the words aren't printed.
-fn check_story(edit pages: List<List<Cells>>, story: Story, words: [Word], issue: Issue) -> Int {
+fn check_story(
+  edit pages: List<List<Cells>>,
+  article: Article,
+  frames: [Area],
+  issue: Issue,
+) -> Finding {
+  words = manuscript.words_of_article(article.text)
   var clippings = List<Clipping>(), read = 0
-  for frame in story.frames {
+  for frame in frames {
     clipping = read_frame(frame, cut_out(edit pages, frame))
     if clipping.parts.is_empty() {
       expect clipping.came_from is none and clipping.goes_to is none and clipping.rules.is_empty()
@@ -137,7 +146,9 @@ fn check_story(edit pages: List<List<Cells>>, story: Story, words: [Word], issue
     expect clipping.goes_to == other_page(clipping, clippings.get(index + 1))
   }
 
-  words.size - read
+  var printed_on = clippings.map(clipping => clipping.page)
+  printed_on.dedup()
+  Finding { file: article.file, pages: printed_on, missing: words.size - read }
 }
 
 // Checks that the frame shows the first of these words, and returns how many.

@@ -3,7 +3,8 @@ import random
 import system { FakeDisk }
 import ./manuscript
 import ./printing
-import ./proofreader
+import ./proofreader { Cells, Finding, cells_of, proofread }
+import ./random_issues { random_issue }
 import ./saved
 
 const fair =
@@ -208,6 +209,19 @@ test "text pours into a frame as soon as it's linked, and back when the chain is
   expect press(edit app, left + "b")[0].contains("OVERFLOW: 6 words")
 }
 
+test "one word too many is shown on the top line, at the end of the chain and in the lists" {
+  Fs.files["june/fair.txt"] = copy "Streetfair2027Saturday ".repeat(3).bytes
+  var app = new_app()
+  typed = "a" + enter + home + enter + "l" + right + enter + home + enter
+  screen = render(edit app, typed, (132, 40))
+  lines = screen.text().lines()
+  expect lines[0] == "Page 1 of 1   OVERFLOW: 1 word (fair.txt 1)"
+  expect lines[1].starts_with("1Streetfair2027Saturday  » 2Streetfair2027Saturday  +")
+  expect screen.runs()[1].any(run => run.text == "+" and run.style.color == :red)
+  expect screen.text().contains("1 word over, page 1")
+  expect press(edit app, "a").any(line => line.contains("1 word over, page 1"))
+}
+
 test "a link to a free place draws a frame there, even on a new page" {
   var app = new_app()
   expect press(edit app, short_fair + "lp" + enter + enter + "[" + home)[4]
@@ -353,18 +367,84 @@ const moves: List<Text> = [
   "nJumble sale at noon" + enter,
 ]
 
-// The page on the screen has to have every character of the printed one, in the same place.
-fn expect_screen_matches_print(edit app: App) {
-  screen = render(edit app, "", (80, 63)).text().lines().map(line => proofreader.cells_of(line, 80))
-  sheets = printing.issue_text(app.editor.layout).split('\x0c').map(sheet => "{sheet}")
-  for row, line in sheets[app.editor.cursor.page - 1].lines() {
-    for across, cell in proofreader.cells_of(line, 78) {
-      expect cell == " " or screen[row + 1][across + 1] == cell
+// The page on the screen has to have every character of the printed one, in the same place, and
+// no other text in its frames.
+fn expect_page_matches_print(screen: [Cells], editor: Editor) {
+  sheets = printing.issue_text(editor.layout).split('\x0c').map(sheet => "{sheet}")
+  for row, line in sheets[editor.cursor.page - 1].lines() {
+    frames = editor.frames()
+      .filter(frame => frame.page == editor.cursor.page and frame.top <= row < frame.bottom)
+    for across, cell in cells_of(line, 78) {
+      if cell != " " or frames.any(frame => frame.left <= across < frame.right) {
+        expect screen[row + 1][across + 1] == cell
+      }
     }
   }
+}
 
-  warning = "OVERFLOW: {app.editor.overflow().with_commas()} word"
-  expect screen[0].join("").contains(warning) == (app.editor.overflow() > 0)
+// At a frame's bottom right, "»" means that another follows, and "+" that words are left over.
+fn expect_right_corners(screen: [Cells], editor: Editor, findings: [Finding]) {
+  for story in editor.issue().stories {
+    overflows = findings.any(found => found.file == story.article?.file and found.missing > 0)
+    for position, frame in story.frames {
+      is_hidden = editor.notices().any(area => {
+        area.page == frame.page
+          and area.top < frame.bottom <= area.bottom
+          and area.left <= frame.right < area.right
+      })
+
+      if frame.page != editor.cursor.page or is_hidden { continue }
+      corner = screen[frame.bottom][frame.right + 1]
+      is_last = position == story.frames.size - 1
+      expect (corner == "»") == not is_last
+      expect (corner == "+") == (is_last and overflows)
+    }
+  }
+}
+
+fn expect_right_warning(title: Str, findings: [Finding]) {
+  missing = findings.sum(found => found.missing)
+  files = findings.filter(found => found.missing > 0).map(found => "{found.file} {found.missing}")
+  warning = "OVERFLOW: {missing.with_noun("word", "words")} ({files.join(", ")})"
+  expect if missing > 0 { title.contains(warning) } else { not title.contains("OVERFLOW") }
+  expect title.contains("Every word fits.") == (missing == 0 and not findings.is_empty())
+}
+
+// The list beside the page has a line with each article's file, and one that says where it is.
+fn expect_right_list(screen: [Cells], findings: [Finding]) {
+  lines = screen.map(cells => "{cells[81..].join("").replace("│", "").trim()}")
+  for Finding { file, pages, missing } in findings {
+    over: Text = if missing > 0 { "{missing.with_noun("word", "words")} over, " } else { "" }
+    numbers = pages.map(page => "{page}").join(", ")
+    place: Text = match pages.size {
+      0 => "not on a page"
+      1 => "page {numbers}"
+      else => "pages {numbers}"
+    }
+
+    expect lines.find(file) is some(row) and lines[row + 1] == over + place
+  }
+}
+
+// Proofreads the issue, and compares the screen with what that finds.
+fn expect_screen_matches_print(edit app: App) {
+  findings = proofread(app.editor.issue())
+  screen = render(edit app, "", (150, 63)).text().lines().map(line => cells_of(line, 150))
+  expect_page_matches_print(screen, app.editor)
+  expect_right_corners(screen, app.editor, findings)
+  expect_right_warning(screen[0].join(""), findings)
+  expect_right_list(screen, findings)
+}
+
+test "the screen shows the printed page and every overflow, wherever the cursor is" (seed: u64) {
+  set_time_limit(120s)
+  var rng = random.new(seed), app = App(random_issue(edit rng), "june")
+  frames = app.editor.frames()
+  if frames.is_empty() { return }
+  frame = frames[rng.below(frames.size)]
+  for _ in 1..frame.page { app.editor.turn_page(1) }
+  app.editor.move_cursor(rng.below(3), frame.top + rng.below(frame.height()))
+  expect_screen_matches_print(edit app)
 }
 
 test "the rules hold whatever keys are pressed, and all of it can be undone" (seed: u64) {
@@ -381,7 +461,6 @@ test "the rules hold whatever keys are pressed, and all of it can be undone" (se
     if app.dialog is not none { _ = press(edit app, escape) }
 
     issue = app.editor.issue()
-    proofreader.proofread(issue)
     expect printing.issue_text(Layout(saved.decode(saved.encode(issue))))
       == printing.issue_text(app.editor.layout)
     expect_screen_matches_print(edit app)
