@@ -25,6 +25,8 @@
 - A continuation line takes a frame's top or bottom row, and is shortened where that's narrow. It
   skips frames that hold no text. Text that just overflows gets none.
 - A frame stays empty if it has no room for both some text and the continuation lines that it needs.
+  One with no room for a "Continued on" line gives way to the next frame that has, unless that's on
+  the same page and can still take the text that follows, such as a heading.
 - An issue has at most 9,999 pages, so that a page's number fits the narrowest continuation line.
 - Frames can't overlap frames, and notices can't overlap notices. One that's moved jumps over the
   other, and one that's stretched stops at it.

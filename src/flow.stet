@@ -1,6 +1,6 @@
 // Flows an article through a chain of frames, and writes the continuation lines between pages.
 import ./grid { Page, Span }
-import ./pour { is_set }
+import ./pour { can_end_frame, is_set }
 import ./words { Piece }
 
 // A frame, as the text sees it.
@@ -25,9 +25,6 @@ pub fn Portion.end(self) -> Int { @first + @spots.size }
 
 // `overflow` counts the words that no frame holds.
 pub data Flow { portions: List<Portion>, overflow: Size }
-
-// A frame is too small for both some text and the line that says where the text continues.
-type NoRoomForNote { frame: Size }
 
 spec fn word_count(pieces: [Piece]) -> Int { pieces.count(piece => piece.ends_word) }
 
@@ -94,96 +91,183 @@ pub fn flow(pieces: [Piece], rooms: [Room]) -> Flow {
   // Continuation lines name the right page.
   claim has_right_notes(result.portions)
 
-  // Whether a frame needs a note depends on the frames after it. So one that turns out to have no
-  // room for its note is left empty, and the text is flowed again without it.
-  var left_empty = Set<Size>()
-  loop {
-    portions = fill_chain(pieces, rooms, left_empty) catch too_small {
-      left_empty.add(too_small.frame)
-      continue
-    }
+  portions = fill_chain(pieces, rooms)
+  end = portions.last()?.end() else 0
+  Flow { portions, overflow: pieces[end..].count(piece => piece.ends_word) }
+}
 
-    end = portions.last()?.end() else 0
-    return Flow { portions, overflow: pieces[end..].count(piece => piece.ends_word) }
+// The portions would be right if the chain ended with them.
+spec fn is_sound(portions: [Portion], pieces: [Piece], rooms: [Room]) -> Bool {
+  is_in_order(portions) and has_right_notes(portions) and every portion in portions {
+    is_in_its_frame(portion, pieces, rooms) and ends_in_body_text(portion, pieces)
   }
 }
 
-fn fill_chain(pieces: [Piece], rooms: [Room], left_empty: Set<Size>) -> List<Portion> {
-  claim if succeeds { is_in_order(result) and has_right_notes(result) }
-  claim if succeeds {
-    every portion in result {
-      is_in_its_frame(portion, pieces, rooms) and ends_in_body_text(portion, pieces)
+// Whether a frame needs a note at its bottom depends on the frames after it. So one that has no
+// room for a note is passed over at first. It's filled later, if the text goes on to a frame on the
+// same page or has nowhere better to go.
+fn fill_chain(pieces: [Piece], rooms: [Room]) -> List<Portion> {
+  claim is_sound(result, pieces, rooms)
+
+  // The frames from `passed` on are the ones that have been passed over.
+  var portions = List<Portion>(), passed: Size = 0
+  for frame in 0..rooms.size {
+    invariant is_sound(portions, pieces, rooms) and passed <= frame
+    invariant portions.size == 0 or portions[portions.size - 1].frame < passed
+
+    if (portions.last()?.end() else 0) == pieces.size { return portions }
+    var run = fill_page(pieces, rooms, portions, passed, frame)
+
+    // The frames that were passed over may have brought this one a heading that it can't hold.
+    if not leads_on(run, frame, pieces, rooms) {
+      run = fill_page(pieces, rooms, portions, frame, frame)
+    }
+
+    if leads_on(run, frame, pieces, rooms) {
+      join(edit portions, run, pieces, rooms)
+      passed = frame + 1
     }
   }
 
-  var portions = List<Portion>()
-  for frame in 0..rooms.size {
-    // The portions so far would be right if the chain ended here. So a note is only written
-    // together with the one that answers it.
-    invariant is_in_order(portions) and has_right_notes(portions)
-    invariant every portion in portions { portion.frame < frame }
-    invariant every portion in portions { is_in_its_frame(portion, pieces, rooms) }
-
-    if left_empty.has(frame) { continue }
-    if portions.is_empty() {
-      portions.push(fill(pieces, 0, rooms, frame, none, none) else continue)
-      continue
+  if (portions.last()?.end() else 0) == pieces.size { return portions }
+  for frame in reverse passed..rooms.size {
+    run = fill_page(pieces, rooms, portions, passed, frame)
+    if not run.is_empty() {
+      join(edit portions, run, pieces, rooms)
+      return portions
     }
-
-    last = portions[portions.size - 1]
-    if last.end() == pieces.size { break }
-    page = rooms[frame].page
-    if last.page == page {
-      portions.push(fill(pieces, last.end(), rooms, frame, none, none) else continue)
-      continue
-    }
-
-    // The last frame gives up its bottom line to the note, but only if this one takes some text.
-    shortened = fill(pieces, last.first, rooms, last.frame, last.came_from?.page, page)
-      else fail NoRoomForNote { frame: last.frame }
-    next = fill(pieces, shortened.end(), rooms, frame, last.page, none) else continue
-    portions[portions.size - 1] = shortened
-    portions.push(next)
   }
 
   portions
 }
 
-// Fills one frame, with a note in its top or bottom row for each page that's given. Returns none if
-// no text fits.
-fn fill(
+// Whether the run reaches this frame, and there either ends the article or has room for a note.
+fn leads_on(run: [Portion], frame: Size, pieces: [Piece], rooms: [Room]) -> Bool {
+  last = run.last() else return false
+  last.frame == frame
+    and (last.end() == pieces.size or end_above_note(last, pieces, rooms) is not none)
+}
+
+// Returns where the portion would end if it gave up its frame's bottom row to a note, or none if
+// that would leave it no text.
+fn end_above_note(portion: Portion, pieces: [Piece], rooms: [Room]) -> Size? {
+  bottom = try rooms[portion.frame].slots.last()
+  above = portion.spots.find_where(spot => spot.row >= bottom.row) else portion.spots.size
+  kept = try pieces[portion.first..portion.first + above].find_last_where(can_end_frame)
+  portion.first + kept + 1
+}
+
+// The run is on one page, and takes up the text from the last of the portions.
+spec fn can_follow(run: [Portion], portions: [Portion], pieces: [Piece], rooms: [Room]) -> Bool {
+  (every portion in run {
+    is_in_its_frame(portion, pieces, rooms)
+      and ends_in_body_text(portion, pieces)
+      and portion.goes_to is none
+  })
+    and (every k in 1..run.size { continues_on_page(run[k - 1], run[k]) })
+    and (run.size == 0
+      or if portions.size == 0 {
+        run[0].first == 0 and run[0].came_from is none
+      } else {
+        continues_on_page(portions[portions.size - 1], run[0])
+          or continues_elsewhere(portions[portions.size - 1], run[0], pieces, rooms)
+      })
+}
+
+spec fn continues_on_page(before: Portion, after: Portion) -> Bool {
+  after.frame > before.frame
+    and after.page == before.page
+    and after.first == next_piece(before)
+    and after.came_from is none
+}
+
+spec fn continues_elsewhere(
+  before: Portion,
+  after: Portion,
   pieces: [Piece],
-  first: Size,
   rooms: [Room],
-  frame: Size,
-  from_page: Page?,
-  to_page: Page?,
-) -> Portion? {
+) -> Bool {
+  after.frame > before.frame
+    and after.page != before.page
+    and end_above_note(before, pieces, rooms) == after.first
+    and after.came_from?.page == before.page
+}
+
+// Pours the text that follows `portions` through the frames from `start` to `stop` that are on the
+// same page as `stop`. Such a run has no portion for a frame in which no text fits.
+fn fill_page(
+  pieces: [Piece],
+  rooms: [Room],
+  portions: [Portion],
+  start: Size,
+  stop: Size,
+) -> List<Portion> {
+  require start <= stop < rooms.size
+  proved require is_sound(portions, pieces, rooms)
+  proved require portions.size == 0 or portions[portions.size - 1].frame < start
+  claim can_follow(result, portions, pieces, rooms)
+
+  page = rooms[stop].page
+  var first: Size = 0, from_page: Page? = none
+  if portions.last() is some(last) {
+    first = last.end()
+    if last.page != page {
+      first = end_above_note(last, pieces, rooms) else return []
+      from_page = last.page
+    }
+  }
+
+  var run = List<Portion>()
+  for frame in start..stop + 1 {
+    invariant can_follow(run, portions, pieces, rooms)
+    invariant every portion in run { portion.frame < frame and portion.page == page }
+
+    if rooms[frame].page != page { continue }
+    portion = if run.last() is some(last) {
+      fill(pieces, last.end(), rooms, frame, none)
+    } else {
+      fill(pieces, first, rooms, frame, from_page)
+    }
+
+    run.push(portion else continue)
+  }
+
+  run
+}
+
+// Adds a run to the portions. A note is only written here, together with the one that answers it.
+fn join(edit portions: List<Portion>, take run: List<Portion>, pieces: [Piece], rooms: [Room]) {
+  require not run.is_empty()
+  proved require is_sound(portions, pieces, rooms) and can_follow(run, portions, pieces, rooms)
+  claim is_sound(portions, pieces, rooms)
+  claim portions.last() == (old run).last()
+
+  if edit portions.last() is some(last) and last.page != run[0].page {
+    slots = rooms[last.frame].slots
+    last.spots.truncate(run[0].first - last.first)
+    last.goes_to = Note { slot: slots[slots.size - 1], page: run[0].page }
+  }
+
+  portions.append(run)
+}
+
+// Fills one frame, with a note in its top row if a page is given. Returns none if no text fits.
+fn fill(pieces: [Piece], first: Size, rooms: [Room], frame: Size, from_page: Page?) -> Portion? {
   require first <= pieces.size and frame < rooms.size
   claim if result is some(portion) {
     portion.first == first
       and portion.frame == frame
       and portion.came_from?.page == from_page
-      and portion.goes_to?.page == to_page
+      and portion.goes_to is none
       and is_in_its_frame(portion, pieces, rooms)
       and ends_in_body_text(portion, pieces)
   }
 
   room = rooms[frame]
   top = try room.slots.first()
-  bottom = try room.slots.last()
-  text_slots = room.slots.filter(slot => {
-    (from_page is none or top.row < slot.row) and (to_page is none or slot.row < bottom.row)
-  })
-
+  text_slots = room.slots.filter(slot => from_page is none or top.row < slot.row)
   spots = pour.pour(pieces, first, text_slots)
   if spots.is_empty() { return none }
-  Portion {
-    frame,
-    page: room.page,
-    first,
-    spots,
-    came_from: from_page.map(page => Note { slot: top, page }),
-    goes_to: to_page.map(page => Note { slot: bottom, page }),
-  }
+  came_from = from_page.map(page => Note { slot: top, page })
+  Portion { frame, page: room.page, first, spots, came_from, goes_to: none }
 }

@@ -1,3 +1,5 @@
+import random
+
 // A frame whose lines each hold one of the test's words.
 fn room(page: Page, lines: Int) -> Room {
   Room { page, slots: List.filled_by(lines, row => Span { row, left: 0, right: 2 }) }
@@ -59,4 +61,61 @@ test "a heading that can't stay with its text is counted with it" {
 test "a long word is wholly in one frame, or counted once" {
   expect flowed("a bbccd e", [room(1, 3), room(1, 3)]) == (["a", "bbccd"], 1)
   expect flowed("a bbccd e", [room(1, 3)]) == (["a"], 2)
+}
+
+test "a frame isn't left empty for a note that it turns out not to need" {
+  expect flowed(letters, [room(1, 1), room(2, 0)]) == (["a", ""], 5)
+  expect flowed(letters, [room(1, 3), room(1, 1), room(2, 1)]) == (["abc", "d", ""], 2)
+  expect flowed(letters, [room(1, 3), room(1, 1), room(2, 2), room(1, 9)])
+    == (["abc", "d", "", "ef"], 0)
+}
+
+test "a frame with no room for a note doesn't push a heading into one that's too small for it" {
+  expect flowed("a\n# H\nb", [room(1, 1), room(1, 2), room(2, 9)]) == (["", "a>2", "<1Hb"], 0)
+}
+
+// Holds a chain to NOTES.md's rule on empty frames. Each word takes a line, so room is easy to
+// count.
+fn expect_no_room_is_wasted(word_count: Int, rooms: [Room]) {
+  portions = flow(words.of_article("a ".repeat(word_count), 2), rooms).portions
+  for frame, tried in rooms {
+    before = portions.last_where(portion => portion.frame < frame)
+    after = portions.first_where(portion => portion.frame > frame)
+    needs_top = before is some(earlier) and earlier.page != tried.page
+    needs_bottom = after is some(later) and later.page != tried.page
+    words_left = word_count - (before?.end() else 0)
+    lines = tried.slots.size - Int(needs_top)
+    if portions.first_where(portion => portion.frame == frame) is some(portion) {
+      expect portion.spots.size == min(words_left, lines - Int(needs_bottom))
+    } else if needs_top and before is some(earlier) and not has_line_to_spare(earlier, rooms) {
+      // The frame before can't point here. It has to give way to one that can carry the text on.
+      expect words_left == 0 or tried.slots.size < 3
+    } else {
+      expect words_left == 0 or lines - Int(needs_bottom) < 1
+    }
+  }
+}
+
+fn has_line_to_spare(portion: Portion, rooms: [Room]) -> Bool {
+  rooms[portion.frame].slots.size >= 2 + Int(portion.came_from is not none)
+}
+
+test "in every chain of four small frames, one stays empty only if it has no room" {
+  set_time_limit(120s)
+  choices = List.filled_by(12, index => room(1 + index / 4, index % 4))
+  first = choices[each(0..4)]
+  word_count = each(1, 2, 3, 5, 13)
+  for second in choices {
+    for third in choices {
+      for fourth in choices {
+        expect_no_room_is_wasted(word_count, [first, second, third, fourth])
+      }
+    }
+  }
+}
+
+test "in a longer chain, a frame stays empty only if it has no room" (seed: u64) {
+  var rng = random.new(seed), rooms = List<Room>()
+  for _ in 0..rng.below(14) { rooms.push(room(1 + rng.below(3), rng.below(5))) }
+  expect_no_room_is_wasted(rng.below(20), rooms)
 }

@@ -42,7 +42,7 @@ pub fn pour(pieces: [Piece], first: Size, slots: [Span]) -> List<Span> {
   spots
 }
 
-fn can_end_frame(piece: Piece) -> Bool { piece.ends_word and not piece.is_heading }
+pub fn can_end_frame(piece: Piece) -> Bool { piece.ends_word and not piece.is_heading }
 
 // Returns where the piece goes in this slot, or none if it has to go in a later one.
 fn spot_in(slot: Span, piece: Piece, previous: Span?) -> Span? {
