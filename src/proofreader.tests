@@ -7,15 +7,10 @@ import ./layout { Layout }
 import ./manuscript { Word }
 import ./notice { Notice }
 import ./printing
+import ./typesetter { Part, Setting, Stretch }
 
 // What each cell of a row shows. The second cell of a wide character is empty.
 pub type Cells = List<Text>
-
-// Some cells of one row of a page.
-data Stretch { row: Int, left: Int, right: Int }
-
-// Printed text with no space in it: a word, or a line of a long one.
-data Part { text: Text, row: Int, left: Int }
 
 // What a frame shows. `rules` are the stretches that are filled with "=".
 type Clipping { page: Int, parts: List<Part>, rules: List<Stretch>, came_from: Int?, goes_to: Int? }
@@ -38,9 +33,10 @@ pub fn proofread(issue: Issue) -> List<Finding> {
     expect [0, 27, 54].has(frame.left) and [24, 51, 78].has(frame.right)
   }
 
+  notices = issue.notices.map(notice => notice.area)
   var findings = List<Finding>()
   for story in issue.stories {
-    findings.push(check_story(edit pages, story.article else continue, story.frames, issue))
+    findings.push(check_story(edit pages, story.article else continue, story.frames, notices))
   }
 
   warnings = findings
@@ -103,53 +99,48 @@ fn check_notice(rows: [Cells], notice: Notice) {
   expect inside == manuscript.words_of(notice.text.trim_prefix("\u{feff}")).join("")
 }
 
-// Returns the stretches of a frame that can hold text: those of at least 12 cells that are a cell
-// away from every notice.
-fn room_in(frame: Area, issue: Issue) -> List<Stretch> {
-  var room = List<Stretch>()
-  for row in frame.top..frame.bottom {
-    beside = issue.notices
-      .map(notice => notice.area)
-      .filter(area => area.page == frame.page and area.top <= row < area.bottom)
-    var left: Int = frame.left
-    for across in frame.left..=frame.right {
-      if across == frame.right or beside.any(area => area.left - 1 <= across <= area.right) {
-        if across - left >= 12 { room.push(Stretch { row, left, right: across }) }
-        left = across + 1
-      }
-    }
-  }
-
-  room
-}
+// A frame of a chain: its room, what it shows, and how many words the frames before it show.
+type Link { room: List<Stretch>, shows: Clipping, first: Size }
 
 fn check_story(
   edit pages: List<List<Cells>>,
   article: Article,
   frames: [Area],
-  issue: Issue,
+  notices: [Area],
 ) -> Finding {
   words = manuscript.words_of_article(article.text)
-  var clippings = List<Clipping>(), read = 0
+  var chain = List<Link>(), read = 0
   for frame in frames {
-    clipping = read_frame(frame, cut_out(edit pages, frame))
-    if clipping.parts.is_empty() {
-      expect clipping.came_from is none and clipping.goes_to is none and clipping.rules.is_empty()
+    shows = read_frame(frame, cut_out(edit pages, frame))
+    link = Link { room: typesetter.room_in(frame, notices), shows, first: read }
+    if link.has_text() {
+      read += check_words(link.shows, words[read..], link.room)
+      check_is_full(link, words)
     } else {
-      read += check_words(clipping, words[read..], room_in(frame, issue))
-      clippings.push(clipping)
+      expect link.shows.came_from is none
+        and link.shows.goes_to is none
+        and link.shows.rules.is_empty()
+    }
+
+    chain.push(link)
+  }
+
+  for position, link in chain {
+    if link.has_text() {
+      expect link.shows.came_from == other_page(link, chain[..position].last_where(Link.has_text))
+      expect link.shows.goes_to
+        == other_page(link, chain[position + 1..].first_where(Link.has_text))
+    } else {
+      check_had_no_room(chain, position, words)
     }
   }
 
-  for index, clipping in clippings {
-    expect clipping.came_from == other_page(clipping, clippings.get(index - 1))
-    expect clipping.goes_to == other_page(clipping, clippings.get(index + 1))
-  }
-
-  var printed_on = clippings.map(clipping => clipping.page)
+  var printed_on = chain.filter(Link.has_text).map(link => link.shows.page)
   printed_on.dedup()
   Finding { file: article.file, pages: printed_on, missing: words.size - read }
 }
+
+fn Link.has_text(self) -> Bool { not @shows.parts.is_empty() }
 
 // Checks that the frame shows the first of these words, and returns how many.
 fn check_words(clipping: Clipping, words: [Word], room: [Stretch]) -> Int {
@@ -172,9 +163,70 @@ fn check_words(clipping: Clipping, words: [Word], room: [Stretch]) -> Int {
   read
 }
 
-fn other_page(clipping: Clipping, neighbor: Clipping?) -> Int? {
-  page = (try neighbor).page
-  if page == clipping.page { none } else { page }
+fn other_page(link: Link, neighbor: Link?) -> Int? {
+  page = (try neighbor).shows.page
+  if page == link.shows.page { none } else { page }
+}
+
+// What the frame would print, with a "Continued on" line or without one.
+fn Link.setting(self, words: [Word], goes_on: Bool) -> Setting {
+  typesetter.set(words[@first..], @room, @shows.came_from is not none, goes_on)
+}
+
+// Whether the frame could hold the end of the article, or some text and a "Continued on" line.
+fn Link.leads_on(self, words: [Word]) -> Bool {
+  @first + @setting(words, false).count == words.size or @setting(words, true).count > 0
+}
+
+// The frame as it would start if the text came to it straight from `before`.
+fn Link.following(self, before: Link?, words: [Word]) -> Link {
+  came_from = other_page(self, before)
+  first = before.map(link => link.first + link.setting(words, came_from is not none).count) else 0
+  Link { room: @room, shows: Clipping { ..@shows, came_from }, first }
+}
+
+fn check_is_full(link: Link, words: [Word]) {
+  goes_on = link.shows.goes_to is not none
+  expect link.shows.parts == link.setting(words, goes_on).parts
+
+  // No article continues just because the line that says so took the room for its end.
+  expect not goes_on or link.first + link.setting(words, false).count < words.size
+}
+
+// Holds an empty frame to NOTES.md's rule on when a frame stays empty.
+fn check_had_no_room(chain: [Link], position: Size, words: [Word]) {
+  empty = chain[position]
+  before = chain[..position].last_where(Link.has_text)
+  if before is some(link) {
+    if link.first + link.setting(words, false).count == words.size { return }
+    if link.shows.page != empty.shows.page and not link.leads_on(words) {
+      // That frame can't point here, so it would have given way if this one could lead on.
+      source =
+        chain[..position].last_where(earlier => earlier.has_text() and earlier.leads_on(words))
+      expect not empty.following(source, words).leads_on(words)
+      return
+    }
+  }
+
+  tried = empty.following(before, words)
+  if tried.setting(words, false).count == 0 { return }
+
+  // It has room for text. So it has to lack room for a "Continued on" line, and to need one.
+  after = chain[position..].find_where(Link.has_text).map(offset => position + offset)
+  expect not tried.leads_on(words) and after is not none
+  next = after else return
+  if chain[next].shows.page != empty.shows.page { return }
+
+  // The text goes on within its page, so filling the empty frames there has to leave it stuck.
+  var last = copy before
+  for link in chain[(chain[..position].find_last_where(Link.has_text) else -1) + 1..next] {
+    filled = link.following(last, words)
+    if link.shows.page == empty.shows.page and filled.setting(words, false).count > 0 {
+      last = filled
+    }
+  }
+
+  expect not chain[next].following(last, words).leads_on(words)
 }
 
 fn read_frame(frame: Area, rows: [Cells]) -> Clipping {

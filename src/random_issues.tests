@@ -6,11 +6,11 @@ import ./manuscript { made_up_article }
 import ./notice { Notice }
 
 // Most of these are short, since that's where headings and continuation lines compete for room.
-fn random_frame(edit rng: random.Rng) -> Area {
+fn random_frame(edit rng: random.Rng, tallest: Int) -> Area {
   first = rng.below(3)
   last = first + rng.below(3 - first)
   top = rng.below(30)
-  height = 1 + rng.below(if rng.below(2) == 0 { 5 } else { 20 })
+  height = 1 + rng.below(if rng.below(2) == 0 { 5 } else { tallest })
   Area {
     page: 1 + rng.below(3),
     left: first * 27,
@@ -29,14 +29,14 @@ fn random_notice(edit rng: random.Rng) -> Notice? {
   Notice.fit(made_up_article(edit rng, word_count), area)
 }
 
-pub fn random_issue(edit rng: random.Rng) -> Issue {
+pub fn random_issue(edit rng: random.Rng, tallest: Int = 20) -> Issue {
   var issue = Issue.new(3)
   for file in ["a.txt", "b.txt"] {
     word_count = rng.below(250)
     issue.load(Article(file, made_up_article(edit rng, word_count)))
     var previous: Area? = none
     for _ in 0..rng.below(14) {
-      frame = random_frame(edit rng)
+      frame = random_frame(edit rng, tallest)
       issue.add_frame(frame) catch :frame_in_the_way { continue }
       if previous is some(before) {
         issue.link(before, frame)
