@@ -19,6 +19,13 @@ pub data Story { article: Frozen<Article>? = none, frames: List<Area> = [] }
 
 // Returns the story that a frame is in, and its position in the chain.
 pub fn Issue.locate(self, frame: Area) -> (Size, Size) {
+  // It's the one place where the issue has that frame.
+  claim every index, story in @stories {
+    every position, other in story.frames { (other == frame) == (result == (index, position)) }
+  }
+
+  claim result.0 < @stories.size and result.1 < @stories[result.0].frames.size
+
   for index, story in @stories {
     if story.frames.find(frame) is some(position) { return (index, position) }
   }

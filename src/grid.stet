@@ -35,6 +35,15 @@ pub data Span { row: Row, left: Across, right: Across } where left <= right
 pub fn Area.width(self) -> Int { @right - @left }
 pub fn Area.height(self) -> Int { @bottom - @top }
 
+// The two have no cell in common.
+pub spec fn are_apart(a: Area, b: Area) -> Bool {
+  a.page != b.page
+    or a.right <= b.left
+    or b.right <= a.left
+    or a.bottom <= b.top
+    or b.bottom <= a.top
+}
+
 pub fn Area.overlaps(self, other: Area) -> Bool {
   @page == other.page
     and @left < other.right

@@ -2,7 +2,7 @@
 // no two notices do, so each is known by its area.
 part chains
 
-import ./grid { Area, Page, column_step, column_width, max_pages }
+import ./grid { Area, Page, are_apart, column_step, column_width, max_pages }
 import ./notice { Notice }
 import ./words { Piece }
 
@@ -32,6 +32,27 @@ pub type Issue {
     every frame in story.frames { is_on_columns(frame) and frame.page <= @page_count }
   }
   claim every notice in @notices { notice.area.page <= @page_count }
+
+  // No two frames share a cell, and no two notices do.
+  claim every story in @stories { are_all_apart(story.frames) }
+  claim every later in 0..@stories.size {
+    every earlier in 0..later { keep_apart(@stories[earlier].frames, @stories[later].frames) }
+  }
+  claim every later in 0..@notices.size {
+    every earlier in 0..later { are_apart(@notices[earlier].area, @notices[later].area) }
+  }
+
+pub spec fn are_all_apart(frames: [Area]) -> Bool {
+  every later in 0..frames.size {
+    every earlier in 0..later { are_apart(frames[earlier], frames[later]) }
+  }
+}
+
+pub spec fn keep_apart(chain: [Area], other: [Area]) -> Bool {
+  every frame in chain {
+    every other_frame in other { are_apart(frame, other_frame) }
+  }
+}
 
 pub fn is_on_columns(area: Area) -> Bool {
   claim result == (area.left is 0 | 27 | 54 and area.right is 24 | 51 | 78)
