@@ -69,8 +69,22 @@ pub fn Issue.break_after(edit self, frame: Area) {
   @stories.push(Story { frames })
 }
 
+spec fn keeps_other_articles(before: [Story], after: [Story], file: Str) -> Bool {
+  every story in before {
+    if story.article is some(article) and article.file != file {
+      any kept in after { kept.article == story.article }
+    }
+  }
+}
+
 // Adds an article with no frames, or replaces the text of the one that came from the same file.
 pub fn Issue.load(edit self, take article: Article) {
+  claim any story in @stories {
+    story.article is some(loaded) and loaded.value == old article
+  }
+
+  claim keeps_other_articles(old @stories, @stories, (old article).file)
+
   if @story_of(article.file) is some(story) {
     @stories[story].article = Frozen.of(article)
   } else {
@@ -91,6 +105,8 @@ pub fn Issue.pour_into(edit self, file: Str, frame: Area) {
 
 // Takes an article out of the issue. Its frames stay, empty.
 pub fn Issue.unload(edit self, file: Str) {
+  claim keeps_other_articles(old @stories, @stories, file)
+
   story = @story_of(file) else return
   @stories[story].article = none
   @drop_empty_stories()

@@ -42,6 +42,22 @@ pub type Issue {
     every earlier in 0..later { are_apart(@notices[earlier].area, @notices[later].area) }
   }
 
+  // An article is in the issue once.
+  claim every later in 0..@stories.size {
+    every earlier in 0..later { not tell_the_same(@stories[earlier], @stories[later]) }
+  }
+
+  // No change to the frames, the chains or the pages loses an article or alters its text.
+  claim every method except [load, unload] {
+    every story in old @stories {
+      story.article is none or any kept in @stories { kept.article == story.article }
+    }
+  }
+
+spec fn tell_the_same(a: Story, b: Story) -> Bool {
+  a.article is some(article) and b.article is some(other) and article.file == other.file
+}
+
 pub spec fn are_all_apart(frames: [Area]) -> Bool {
   every later in 0..frames.size {
     every earlier in 0..later { are_apart(frames[earlier], frames[later]) }
