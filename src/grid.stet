@@ -56,7 +56,11 @@ pub fn Area.has(self, span: Span) -> Bool {
   @top <= span.row < @bottom and @left <= span.left and span.right <= @right
 }
 
-pub fn Span.width(self) -> Int { @right - @left }
+pub fn Span.width(self) -> Int {
+  claim @left + result == @right
+
+  @right - @left
+}
 
 pub fn Span.contains(self, inner: Span) -> Bool {
   @row == inner.row and @left <= inner.left and inner.right <= @right

@@ -18,12 +18,36 @@ pub spec fn is_clear_of(span: Span, page: Int, notice: Area) -> Bool {
     or notice.right < span.left
 }
 
-// Returns the frame's slots in reading order.
-pub fn of_frame(frame: Area, notices: [Area]) -> List<Span> {
-  claim every slot in result { is_inside(slot, frame) and slot.width() >= min_width }
-  claim every slot in result {
-    every notice in notices { is_clear_of(slot, frame.page, notice) }
+// Text can go in these cells.
+pub spec fn is_free(span: Span, frame: Area, notices: [Area]) -> Bool {
+  is_inside(span, frame) and every notice in notices { is_clear_of(span, frame.page, notice) }
+}
+
+pub spec fn comes_before(span: Span, later: Span) -> Bool {
+  span.row < later.row or (span.row == later.row and span.right < later.left)
+}
+
+pub spec fn are_in_reading_order(slots: [Span]) -> Bool {
+  every later in 0..slots.size {
+    every earlier in 0..later { comes_before(slots[earlier], slots[later]) }
   }
+}
+
+pub spec fn has_room_for(slots: [Span], span: Span) -> Bool {
+  any slot in slots { slot.contains(span) }
+}
+
+// The slots are all of the frame's free stretches that are wide enough, and nothing else.
+pub spec fn are_slots_of(slots: [Span], frame: Area, notices: [Area]) -> Bool {
+  are_in_reading_order(slots)
+    and (every slot in slots { is_free(slot, frame, notices) and slot.width() >= min_width })
+    and (every span: Span {
+      if is_free(span, frame, notices) and span.width() >= min_width { has_room_for(slots, span) }
+    })
+}
+
+pub fn of_frame(frame: Area, notices: [Area]) -> List<Span> {
+  claim are_slots_of(result, frame, notices)
 
   var slots = List<Span>()
   for row in frame.top..frame.bottom {
@@ -43,6 +67,14 @@ fn cut_out(slots: [Span], notice: Area) -> List<Span> {
   claim every part in result { part.width() >= min_width or slots.has(part) }
   claim every part in result { is_clear_of(part, notice.page, notice) }
   claim every part in result { slots.any(slot => slot.contains(part)) }
+  claim if are_in_reading_order(slots) { are_in_reading_order(result) }
+  claim every span: Span {
+    if has_room_for(slots, span)
+        and is_clear_of(span, notice.page, notice)
+        and span.width() >= min_width {
+      has_room_for(result, span)
+    }
+  }
 
   var parts = List<Span>()
   for slot in slots {
