@@ -1,0 +1,256 @@
+// Chooses the frames of a chain that get text, and fills them.
+part of flow
+
+// The portions would be right if the chain ended with them.
+spec fn is_sound(portions: [Portion], pieces: [Piece], rooms: [Room]) -> Bool {
+  is_in_order(portions)
+    and has_right_notes(portions)
+    and every portion in portions { is_well_filled(portion, pieces, rooms) }
+}
+
+spec fn is_well_filled(portion: Portion, pieces: [Piece], rooms: [Room]) -> Bool {
+  is_in_its_frame(portion, pieces, rooms)
+    and ends_in_body_text(portion, pieces)
+    and is_full(portion, pieces, rooms)
+}
+
+// Whether a frame needs a note at its bottom depends on the frames after it. So one that has no
+// room for a note is passed over at first. It's filled later, if the text goes on to a frame on the
+// same page or has nowhere better to go.
+fn fill_chain(pieces: [Piece], rooms: [Room]) -> List<Portion> {
+  proved require are_all_in_reading_order(rooms)
+  claim is_sound(result, pieces, rooms)
+  claim wastes_no_frame(result, pieces, rooms)
+
+  // The frames from `passed` on are the ones that have been passed over.
+  var portions = List<Portion>(), passed: Size = 0
+  for frame in 0..rooms.size {
+    invariant is_sound(portions, pieces, rooms) and passed <= frame
+    invariant portions.size == 0 or portions[portions.size - 1].frame < passed
+    invariant portions.size == 0 or can_lead_on(portions[portions.size - 1], pieces, rooms)
+    invariant every earlier in 0..frame {
+      if is_roomy(rooms[earlier], pieces) { has_text(earlier, portions) }
+    }
+
+    if (portions.last()?.end() else 0) == pieces.size { return portions }
+    var run = fill_page(pieces, rooms, portions, passed, frame)
+
+    // The frames that were passed over may have brought this one a heading that it can't hold.
+    if not leads_on(run, frame, pieces, rooms) {
+      run = fill_page(pieces, rooms, portions, frame, frame)
+    }
+
+    if leads_on(run, frame, pieces, rooms) {
+      join(edit portions, run, pieces, rooms)
+      passed = frame + 1
+    }
+  }
+
+  if (portions.last()?.end() else 0) == pieces.size { return portions }
+  for frame in reverse passed..rooms.size {
+    run = fill_page(pieces, rooms, portions, passed, frame)
+    if not run.is_empty() {
+      join(edit portions, run, pieces, rooms)
+      return portions
+    }
+  }
+
+  portions
+}
+
+// The portion could stop at `end`, above its frame's bottom row.
+spec fn can_stop_at(end: Int, portion: Portion, pieces: [Piece], rooms: [Room]) -> Bool {
+  portion.frame < rooms.size
+    and portion.first < end <= next_piece(portion) <= pieces.size
+    and pieces[end - 1].ends_word
+    and not pieces[end - 1].is_heading
+    and rooms[portion.frame].slots.last() is some(bottom)
+    and every k in 0..end - portion.first { portion.spots[k].row < bottom.row }
+}
+
+spec fn is_last_stop(end: Int, portion: Portion, pieces: [Piece], rooms: [Room]) -> Bool {
+  can_stop_at(end, portion, pieces, rooms) and every later in end + 1..=next_piece(portion) {
+    not can_stop_at(later, portion, pieces, rooms)
+  }
+}
+
+spec fn has_room_for_note(portion: Portion, pieces: [Piece], rooms: [Room]) -> Bool {
+  any end in 0..=pieces.size { can_stop_at(end, portion, pieces, rooms) }
+}
+
+spec fn can_lead_on(portion: Portion, pieces: [Piece], rooms: [Room]) -> Bool {
+  next_piece(portion) == pieces.size or has_room_for_note(portion, pieces, rooms)
+}
+
+// Whether the run reaches this frame, and there either ends the article or has room for a note.
+fn leads_on(run: [Portion], frame: Size, pieces: [Piece], rooms: [Room]) -> Bool {
+  claim result
+    == (run.size > 0
+      and run[run.size - 1].frame == frame
+      and can_lead_on(run[run.size - 1], pieces, rooms))
+
+  last = run.last() else return false
+  last.frame == frame
+    and (last.end() == pieces.size or end_above_note(last, pieces, rooms) is not none)
+}
+
+// Returns where the portion would end if it gave up its frame's bottom row to a note, or none if
+// that would leave it no text.
+fn end_above_note(portion: Portion, pieces: [Piece], rooms: [Room]) -> Size? {
+  require portion.frame < rooms.size and portion.end() <= pieces.size
+  claim (result is not none) == has_room_for_note(portion, pieces, rooms)
+  claim if result is some(end) { is_last_stop(end, portion, pieces, rooms) }
+
+  bottom = try rooms[portion.frame].slots.last()
+  above = portion.spots.find_where(spot => spot.row >= bottom.row) else portion.spots.size
+  kept = try pieces[portion.first..portion.first + above].find_last_where(can_end_frame)
+  portion.first + kept + 1
+}
+
+// The run is on one page, and takes up the text from the last of the portions.
+spec fn can_follow(run: [Portion], portions: [Portion], pieces: [Piece], rooms: [Room]) -> Bool {
+  (every portion in run {
+    is_well_filled(portion, pieces, rooms) and portion.goes_to is none
+  })
+    and (every k in 1..run.size { continues_on_page(run[k - 1], run[k]) })
+    and (run.size == 0
+      or if portions.size == 0 {
+        run[0].first == 0 and run[0].came_from is none
+      } else {
+        continues_on_page(portions[portions.size - 1], run[0])
+          or continues_elsewhere(portions[portions.size - 1], run[0], pieces, rooms)
+      })
+}
+
+spec fn continues_on_page(before: Portion, after: Portion) -> Bool {
+  after.frame > before.frame
+    and after.page == before.page
+    and after.first == next_piece(before)
+    and after.came_from is none
+}
+
+spec fn continues_elsewhere(
+  before: Portion,
+  after: Portion,
+  pieces: [Piece],
+  rooms: [Room],
+) -> Bool {
+  after.frame > before.frame
+    and after.page != before.page
+    and is_last_stop(after.first, before, pieces, rooms)
+    and after.came_from?.page == before.page
+}
+
+// Pours the text that follows `portions` through the frames from `start` to `stop` that are on the
+// same page as `stop`. Such a run has no portion for a frame in which no text fits.
+fn fill_page(
+  pieces: [Piece],
+  rooms: [Room],
+  portions: [Portion],
+  start: Size,
+  stop: Size,
+) -> List<Portion> {
+  require start <= stop < rooms.size
+  proved require are_all_in_reading_order(rooms) and is_sound(portions, pieces, rooms)
+  proved require portions.size == 0 or portions[portions.size - 1].frame < start
+  claim can_follow(result, portions, pieces, rooms)
+
+  // A roomy frame always takes the text.
+  claim if start == stop
+      and is_roomy(rooms[stop], pieces)
+      and end_of(portions) < pieces.size
+      and (portions.size == 0 or has_room_for_note(portions[portions.size - 1], pieces, rooms)) {
+    result.size == 1 and result[0].frame == stop and has_room_for_note(result[0], pieces, rooms)
+  }
+
+  page = rooms[stop].page
+  var first: Size = 0, from_page: Page? = none
+  if portions.last() is some(last) {
+    first = last.end()
+    if last.page != page {
+      first = end_above_note(last, pieces, rooms) else return []
+      from_page = last.page
+    }
+  }
+
+  var run = List<Portion>()
+  for frame in start..stop + 1 {
+    invariant can_follow(run, portions, pieces, rooms)
+    invariant every portion in run { portion.frame < frame and portion.page == page }
+
+    if rooms[frame].page != page { continue }
+    portion = if run.last() is some(last) {
+      fill(pieces, last.end(), rooms, frame, none)
+    } else {
+      fill(pieces, first, rooms, frame, from_page)
+    }
+
+    run.push(portion else continue)
+  }
+
+  run
+}
+
+// Adds a run to the portions. A note is only written here, together with the one that answers it.
+fn join(edit portions: List<Portion>, take run: List<Portion>, pieces: [Piece], rooms: [Room]) {
+  require not run.is_empty()
+  proved require is_sound(portions, pieces, rooms) and can_follow(run, portions, pieces, rooms)
+  claim is_sound(portions, pieces, rooms)
+  claim portions.last() == (old run).last()
+  claim every portion in old portions { has_text(portion.frame, portions) }
+
+  if edit portions.last() is some(last) and last.page != run[0].page {
+    last.hand_on_to(run[0], pieces, rooms)
+  }
+
+  portions.append(run)
+}
+
+// Gives up the frame's bottom row to a note, and the text from there on to `next`.
+fn Portion.hand_on_to(edit self, next: Portion, pieces: [Piece], rooms: [Room]) {
+  proved require is_well_filled(self, pieces, rooms) and @goes_to is none
+  proved require is_last_stop(next.first, self, pieces, rooms)
+  claim is_well_filled(self, pieces, rooms)
+  claim next_piece(self) == next.first and @goes_to?.page == next.page
+
+  spec before = self
+  bottom = rooms[@frame].slots.last() else panic("a frame that holds text has a slot")
+  @spots.truncate(next.first - @first)
+  @goes_to = Note { slot: bottom, page: next.page }
+  prove is_in_its_frame(self, pieces, rooms)
+  prove every other: List<Span> {
+    if is_whole_setting(pieces, @first, other, rooms[@frame].slots)
+        and are_between_notes(other, self) {
+      is_as_tight(@spots, other)
+    }
+  } by {
+    prove are_between_notes(other, before)
+    prove is_as_tight(before.spots, other)
+    prove can_stop_at(@first + other.size, before, pieces, rooms)
+  }
+}
+
+// Fills one frame, with a note in its top row if a page is given. Returns none if no text fits.
+fn fill(pieces: [Piece], first: Size, rooms: [Room], frame: Size, from_page: Page?) -> Portion? {
+  require first <= pieces.size and frame < rooms.size
+  proved require are_in_reading_order(rooms[frame].slots)
+  claim if has_room_at(first, pieces, rooms[frame].slots) {
+    result is some(portion) and has_room_for_note(portion, pieces, rooms)
+  }
+
+  claim if result is some(portion) {
+    portion.first == first
+      and portion.frame == frame
+      and portion.came_from?.page == from_page
+      and portion.goes_to is none
+      and is_well_filled(portion, pieces, rooms)
+  }
+
+  room = rooms[frame]
+  top = try room.slots.first()
+  text_slots = room.slots.filter(slot => from_page is none or top.row < slot.row)
+  spots = pour.pour(pieces, first, text_slots)
+  if spots.is_empty() { return none }
+  came_from = from_page.map(page => Note { slot: top, page })
+  Portion { frame, page: room.page, first, spots, came_from, goes_to: none }
+}
