@@ -1,19 +1,6 @@
 // Chooses the frames of a chain that get text, and fills them.
 part of flow
 
-// The portions would be right if the chain ended with them.
-spec fn is_sound(portions: [Portion], pieces: [Piece], rooms: [Room]) -> Bool {
-  is_in_order(portions)
-    and has_right_notes(portions)
-    and every portion in portions { is_well_filled(portion, pieces, rooms) }
-}
-
-spec fn is_well_filled(portion: Portion, pieces: [Piece], rooms: [Room]) -> Bool {
-  is_in_its_frame(portion, pieces, rooms)
-    and ends_in_body_text(portion, pieces)
-    and is_full(portion, pieces, rooms)
-}
-
 // Whether a frame needs a note at its bottom depends on the frames after it. So one that has no
 // room for a note is passed over at first. It's filled later, if the text goes on to a frame on the
 // same page or has nowhere better to go.

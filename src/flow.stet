@@ -124,6 +124,31 @@ spec fn name_each_other(before: Portion, after: Portion) -> Bool {
   }
 }
 
+// The portions would be right if the chain ended with them.
+spec fn is_sound(portions: [Portion], pieces: [Piece], rooms: [Room]) -> Bool {
+  is_in_order(portions)
+    and has_right_notes(portions)
+    and every portion in portions { is_well_filled(portion, pieces, rooms) }
+}
+
+spec fn is_well_filled(portion: Portion, pieces: [Piece], rooms: [Room]) -> Bool {
+  is_in_its_frame(portion, pieces, rooms)
+    and ends_in_body_text(portion, pieces)
+    and is_full(portion, pieces, rooms)
+}
+
+// The number of words after the last one that the portions hold.
+pub spec fn words_left(portions: [Portion], pieces: [Piece]) -> Int {
+  word_count(pieces) - word_count(pieces[..end_of(portions).clamp(0, pieces.size)])
+}
+
+// All that `flow` claims, for the types that keep a Flow.
+pub spec fn is_flow_of(flowed: Flow, pieces: [Piece], rooms: [Room]) -> Bool {
+  is_sound(flowed.portions, pieces, rooms)
+    and wastes_no_frame(flowed.portions, pieces, rooms)
+    and flowed.overflow == words_left(flowed.portions, pieces)
+}
+
 pub fn flow(pieces: [Piece], rooms: [Room]) -> Flow {
   proved require are_all_in_reading_order(rooms)
 

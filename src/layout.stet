@@ -1,10 +1,10 @@
 // An issue with its articles flowed, and what that puts on each page. The screen and the export
 // both draw these marks, so they can't disagree.
-import ./flow { Flow, Note, Portion, Room }
+import ./flow { Flow, Note, Portion, Room, is_flow_of, words_left }
 import ./grid { Area, Page, Span }
-import ./issue { Issue }
+import ./issue { Issue, Story }
 import ./notice { Notice }
-import ./slots
+import ./slots { are_slots_of }
 import ./words { Piece }
 
 pub type Ink = body | heading | continuation | notice
@@ -15,24 +15,81 @@ pub data Mark { span: Span, text: Text, ink: Ink }
 // The number of an article's words that no frame holds.
 pub data Overflow { file: Text, words: Size }
 
-// `flows` has one flow for each of the issue's stories.
-pub type Layout { pub readonly issue: Issue, pub readonly flows: List<Flow> }
+// `rooms` and `flows` have an item for each of the issue's stories.
+pub type Layout {
+  pub readonly issue: Issue,
+  rooms: List<List<Room>>,
+  pub readonly flows: List<Flow>,
+}
+  claim @rooms.size == @issue.stories.size and @flows.size == @issue.stories.size
 
-pub fn Layout.new(take issue: Issue) -> Layout {
-  notices = notice_areas(issue)
-  flows = issue.stories.map(story => {
-    article = story.article else return Flow { portions: [], overflow: 0 }
-    rooms =
-      story.frames.map(frame => Room { page: frame.page, slots: slots.of_frame(frame, notices) })
-    flow.flow(article.pieces, rooms)
-  })
+  // Each article is flowed through its own frames, and around all of the issue's notices.
+  claim every index, story in @issue.stories {
+    are_rooms_of(@rooms[index], story.frames, @issue.notices.map(notice => notice.area))
+  }
+  claim every index, story in @issue.stories { is_laid_out(story, @rooms[index], @flows[index]) }
 
-  Layout { issue, flows }
+spec fn are_rooms_of(rooms: [Room], frames: [Area], notices: [Area]) -> Bool {
+  rooms.size == frames.size and every position, frame in frames {
+    rooms[position].page == frame.page and are_slots_of(rooms[position].slots, frame, notices)
+  }
 }
 
-fn notice_areas(issue: Issue) -> List<Area> { issue.notices.map(notice => notice.area) }
+spec fn is_laid_out(story: Story, rooms: [Room], flowed: Flow) -> Bool {
+  match story.article {
+    some(article) => is_flow_of(flowed, article.pieces, rooms)
+    none => flowed.portions.size == 0 and flowed.overflow == 0
+  }
+}
+
+pub fn Layout.new(take issue: Issue) -> Layout {
+  claim result.issue == old issue
+
+  notices = issue.notices.map(notice => notice.area)
+  var rooms = List<List<Room>>(), flows = List<Flow>()
+  for story in issue.stories {
+    chain = rooms_of(story.frames, notices)
+    flows.push(match story.article {
+      some(article) => flow.flow(article.pieces, chain)
+      none => Flow { portions: [], overflow: 0 }
+    })
+
+    rooms.push(chain)
+  }
+
+  Layout { issue, rooms, flows }
+}
+
+fn rooms_of(frames: [Area], notices: [Area]) -> List<Room> {
+  claim are_rooms_of(result, frames, notices)
+
+  frames.map(frame => Room { page: frame.page, slots: slots.of_frame(frame, notices) })
+}
+
+// The overflow has the story's file, and the number of its words that no frame holds.
+spec fn reports(overflow: Overflow, story: Story, flowed: Flow) -> Bool {
+  story.article is some(article)
+    and overflow.file == article.file
+    and overflow.words == words_left(flowed.portions, article.pieces)
+}
 
 pub fn Layout.overflows(self) -> List<Overflow> {
+  // Each article that has words left over is listed once, with their number, and no other is.
+  claim every index, story in @issue.stories {
+    if story.article is some(article) and words_left(@flows[index].portions, article.pieces) > 0 {
+      any overflow in result { reports(overflow, story, @flows[index]) }
+    }
+  }
+
+  claim every overflow in result {
+    overflow.words > 0
+      and any index, story in @issue.stories { reports(overflow, story, @flows[index]) }
+  }
+
+  claim every later in 0..result.size {
+    every earlier in 0..later { result[earlier].file != result[later].file }
+  }
+
   var overflows = List<Overflow>()
   for index, story in @issue.stories {
     if story.article is some(article) and @flows[index].overflow > 0 {
@@ -49,7 +106,7 @@ pub fn Layout.marks(self, page: Page) -> List<Mark> {
     article = story.article else continue
     for portion in @flows[index].portions {
       if portion.page != page { continue }
-      frame_slots = slots.of_frame(story.frames[portion.frame], notice_areas(@issue))
+      frame_slots = @rooms[index][portion.frame].slots
       marks.append(text_marks(portion, article.pieces))
       marks.append(heading_rules(portion, article.pieces, frame_slots))
       if portion.came_from is some(note) { marks.push(came_from_mark(note)) }
