@@ -39,7 +39,7 @@ spec fn end_of(portions: [Portion]) -> Int {
 }
 
 // The portion holds some text, which is in its frame's slots and clear of its continuation lines.
-spec fn is_in_its_frame(portion: Portion, pieces: [Piece], rooms: [Room]) -> Bool {
+pub spec fn is_in_its_frame(portion: Portion, pieces: [Piece], rooms: [Room]) -> Bool {
   portion.frame < rooms.size
     and portion.page == rooms[portion.frame].page
     and portion.spots.size > 0

@@ -2,11 +2,11 @@
 // both draw these marks, so they can't disagree.
 part marks
 
-import ./flow { Flow, Note, Portion, Room, is_flow_of, words_left }
+import ./flow { Flow, Note, Portion, Room, is_flow_of, is_in_its_frame, words_left }
 import ./grid { Area, Page, Span }
 import ./issue { Issue, Story }
 import ./notice { Notice }
-import ./slots { are_slots_of }
+import ./slots { are_slots_of, has_room_for, is_free, is_inside }
 import ./words { Piece }
 
 // The number of an article's words that no frame holds.

@@ -6,18 +6,134 @@ pub type Ink = body | heading | continuation | notice
 // Some text, and the cells that it's printed in.
 pub data Mark { span: Span, text: Text, ink: Ink }
 
+// The mark is this piece, at this spot.
+spec fn prints(mark: Mark, piece: Piece, spot: Span) -> Bool {
+  mark.span == spot and mark.text == piece.text
+}
+
+spec fn print_all(marks: [Mark], pieces: [Piece], first: Int, spots: [Span]) -> Bool {
+  0 <= first <= pieces.size - spots.size and every k, spot in spots {
+    any mark in marks { prints(mark, pieces[first + k], spot) }
+  }
+}
+
+spec fn prints_one_of(mark: Mark, pieces: [Piece], first: Int, spots: [Span]) -> Bool {
+  0 <= first <= pieces.size - spots.size
+    and any k, spot in spots { prints(mark, pieces[first + k], spot) }
+}
+
+spec fn says_came_from(mark: Mark, note: Note?) -> Bool {
+  note is some(Note { slot, page })
+    and slot.contains(mark.span)
+    and mark.span.width() == mark.text.size
+    and (mark.text == "(Continued from page {page})"
+      or mark.text == "(From page {page})"
+      or mark.text == "From p. {page}")
+}
+
+spec fn says_goes_to(mark: Mark, note: Note?) -> Bool {
+  note is some(Note { slot, page })
+    and slot.contains(mark.span)
+    and mark.span.width() == mark.text.size
+    and (mark.text == "(Continued on page {page})"
+      or mark.text == "(To page {page})"
+      or mark.text == "To p. {page}")
+}
+
+// Whether a row is the one below the last line of a heading.
+spec fn is_below_heading(row: Int, portion: Portion, pieces: [Piece]) -> Bool {
+  portion.first + portion.spots.size <= pieces.size and any k in 1..portion.spots.size {
+    pieces[portion.first + k - 1].is_heading
+      and pieces[portion.first + k].gap is :paragraph
+      and row == portion.spots[k - 1].row + 1
+  }
+}
+
+spec fn is_rule(mark: Mark) -> Bool {
+  mark.text.size == mark.span.width() and every byte in mark.text.bytes { byte == '=' }
+}
+
+// The marks have all of the portion's words, rules and continuation lines.
+spec fn show_portion(marks: [Mark], portion: Portion, pieces: [Piece], slots: [Span]) -> Bool {
+  print_all(marks, pieces, portion.first, portion.spots)
+    and (every slot in slots {
+      if is_below_heading(slot.row, portion, pieces) {
+        any mark in marks { mark.span == slot and is_rule(mark) }
+      }
+    })
+    and (portion.came_from is none or any mark in marks { says_came_from(mark, portion.came_from) })
+    and (portion.goes_to is none or any mark in marks { says_goes_to(mark, portion.goes_to) })
+}
+
+spec fn is_of_portion(mark: Mark, portion: Portion, pieces: [Piece]) -> Bool {
+  prints_one_of(mark, pieces, portion.first, portion.spots)
+    or (is_rule(mark) and is_below_heading(mark.span.row, portion, pieces))
+    or says_came_from(mark, portion.came_from)
+    or says_goes_to(mark, portion.goes_to)
+}
+
+spec fn show_story(marks: [Mark], page: Int, story: Story, rooms: [Room], flowed: Flow) -> Bool {
+  if story.article is some(article) {
+    every portion in flowed.portions {
+      if portion.page == page {
+        portion.frame < rooms.size
+          and show_portion(marks, portion, article.pieces, rooms[portion.frame].slots)
+      }
+    }
+  }
+}
+
+// The mark is a part of the story's text, inside the frame that holds it and clear of the notices.
+spec fn is_of_story(mark: Mark, page: Int, story: Story, flowed: Flow, notices: [Area]) -> Bool {
+  story.article is some(article) and any portion in flowed.portions {
+    is_of_portion(mark, portion, article.pieces)
+      and portion.frame < story.frames.size
+      and story.frames[portion.frame].page == page
+      and is_free(mark.span, story.frames[portion.frame], notices)
+  }
+}
+
+// The mark is one of the notice's words, or on its border.
+spec fn is_of_notice(mark: Mark, notice: Notice) -> Bool {
+  is_inside(mark.span, notice.area)
+    and (prints_one_of(mark, notice.pieces, 0, notice.spots)
+      or mark.span.row == notice.area.top
+      or mark.span.row == notice.area.bottom - 1
+      or mark.span.right == notice.area.left + 1
+      or mark.span.left == notice.area.right - 1)
+}
+
 pub fn Layout.marks(self, page: Page) -> List<Mark> {
+  // All that belongs on the page is there.
+  claim every index, story in @issue.stories {
+    show_story(result, page, story, @rooms[index], @flows[index])
+  }
+
+  claim every notice in @issue.notices {
+    if notice.area.page == page { print_all(result, notice.pieces, 0, notice.spots) }
+  }
+
+  // Nothing else is.
+  claim every mark in result {
+    (any index, story in @issue.stories {
+      is_of_story(mark, page, story, @flows[index], @issue.notices.map(notice => notice.area))
+    }) or (any notice in @issue.notices { notice.area.page == page and is_of_notice(mark, notice) })
+  }
+
+  spec notices = @issue.notices.map(notice => notice.area)
   var marks = List<Mark>()
   for index, story in @issue.stories {
-    article = story.article else continue
-    for portion in @flows[index].portions {
-      if portion.page != page { continue }
-      frame_slots = @rooms[index][portion.frame].slots
-      marks.append(text_marks(portion, article.pieces))
-      marks.append(heading_rules(portion, article.pieces, frame_slots))
-      if portion.came_from is some(note) { marks.push(came_from_mark(note)) }
-      if portion.goes_to is some(note) { marks.push(goes_to_mark(note)) }
+    invariant every done in 0..index {
+      show_story(marks, page, @issue.stories[done], @rooms[done], @flows[done])
     }
+
+    invariant every mark in marks {
+      any done in 0..index {
+        is_of_story(mark, page, @issue.stories[done], @flows[done], notices)
+      }
+    }
+
+    marks.append(@story_marks(index, page))
   }
 
   for notice in @issue.notices {
@@ -27,7 +143,49 @@ pub fn Layout.marks(self, page: Page) -> List<Mark> {
   marks
 }
 
+fn Layout.story_marks(self, index: Size, page: Page) -> List<Mark> {
+  require index < @issue.stories.size
+  claim show_story(result, page, @issue.stories[index], @rooms[index], @flows[index])
+  claim every mark in result {
+    is_of_story(
+      mark,
+      page,
+      @issue.stories[index],
+      @flows[index],
+      @issue.notices.map(notice => notice.area),
+    )
+  }
+
+  article = @issue.stories[index].article else return []
+  var marks = List<Mark>()
+  for portion in @flows[index].portions {
+    if portion.page == page {
+      marks.append(portion_marks(portion, article.pieces, @rooms[index]))
+    }
+  }
+
+  marks
+}
+
+fn portion_marks(portion: Portion, pieces: [Piece], rooms: [Room]) -> List<Mark> {
+  proved require is_in_its_frame(portion, pieces, rooms)
+  claim show_portion(result, portion, pieces, rooms[portion.frame].slots)
+  claim every mark in result {
+    is_of_portion(mark, portion, pieces) and has_room_for(rooms[portion.frame].slots, mark.span)
+  }
+
+  var marks = text_marks(portion, pieces)
+  marks.append(heading_rules(portion, pieces, rooms[portion.frame].slots))
+  if portion.came_from is some(note) { marks.push(came_from_mark(note)) }
+  if portion.goes_to is some(note) { marks.push(goes_to_mark(note)) }
+  marks
+}
+
 fn text_marks(portion: Portion, pieces: [Piece]) -> List<Mark> {
+  require portion.end() <= pieces.size
+  claim result.size == portion.spots.size
+  claim every k, mark in result { prints(mark, pieces[portion.first + k], portion.spots[k]) }
+
   List.filled_by(portion.spots.size, index => {
     piece = pieces[portion.first + index]
     ink: Ink = if piece.is_heading { :heading } else { :body }
@@ -37,6 +195,19 @@ fn text_marks(portion: Portion, pieces: [Piece]) -> List<Mark> {
 
 // Plain text has no bold, so a rule fills the blank row below each heading.
 fn heading_rules(portion: Portion, pieces: [Piece], frame_slots: [Span]) -> List<Mark> {
+  require portion.end() <= pieces.size
+  claim every slot in frame_slots {
+    if is_below_heading(slot.row, portion, pieces) {
+      any rule in result { rule.span == slot }
+    }
+  }
+
+  claim every rule in result {
+    is_rule(rule)
+      and frame_slots.has(rule.span)
+      and is_below_heading(rule.span.row, portion, pieces)
+  }
+
   var rules = List<Mark>()
   for index in 1..portion.spots.size {
     at = portion.first + index
@@ -52,6 +223,8 @@ fn heading_rules(portion: Portion, pieces: [Piece], frame_slots: [Span]) -> List
 }
 
 fn came_from_mark(note: Note) -> Mark {
+  claim says_came_from(result, note)
+
   page = note.page
   text = first_that_fits(
     ["(Continued from page {page})", "(From page {page})", "From p. {page}"],
@@ -61,6 +234,8 @@ fn came_from_mark(note: Note) -> Mark {
 }
 
 fn goes_to_mark(note: Note) -> Mark {
+  claim says_goes_to(result, note)
+
   page = note.page
   text =
     first_that_fits(["(Continued on page {page})", "(To page {page})", "To p. {page}"], note.slot)
@@ -73,6 +248,9 @@ fn first_that_fits(wordings: [Text], slot: Span) -> Text {
 }
 
 fn notice_marks(notice: Notice) -> List<Mark> {
+  claim print_all(result, notice.pieces, 0, notice.spots)
+  claim every mark in result { is_of_notice(mark, notice) }
+
   Area { left, right, top, bottom, .. } = notice.area
   edge = "+{"-".repeat(right - left - 2)}+"
   var marks = List<Mark>()
