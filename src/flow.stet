@@ -171,3 +171,10 @@ pub fn flow(pieces: [Piece], rooms: [Room]) -> Flow {
   end = portions.last()?.end() else 0
   Flow { portions, overflow: pieces[end..].count(piece => piece.ends_word) }
 }
+
+pub proof fn frames_go_forward(portions: [Portion]) {
+  require is_in_order(portions)
+  claim every later in 0..portions.size {
+    every earlier in 0..later { portions[earlier].frame < portions[later].frame }
+  }
+}

@@ -44,6 +44,10 @@ pub spec fn are_apart(a: Area, b: Area) -> Bool {
     or b.bottom <= a.top
 }
 
+pub spec fn share_no_cell(a: Span, b: Span) -> Bool {
+  a.row != b.row or a.right <= b.left or b.right <= a.left
+}
+
 pub fn Area.overlaps(self, other: Area) -> Bool {
   @page == other.page
     and @left < other.right

@@ -3,10 +3,11 @@
 part marks
 
 import ./flow { Flow, Note, Portion, Room, is_flow_of, is_in_its_frame, words_left }
-import ./grid { Area, Page, Span }
+import ./grid { Area, Page, Span, share_no_cell }
 import ./issue { Issue, Story }
 import ./notice { Notice }
-import ./slots { are_slots_of, has_room_for, is_free, is_inside }
+import ./pour { is_set }
+import ./slots { are_in_reading_order, are_slots_of, has_room_for, is_free, is_inside }
 import ./words { Piece }
 
 // The number of an article's words that no frame holds.

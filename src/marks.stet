@@ -103,6 +103,16 @@ spec fn is_of_notice(mark: Mark, notice: Notice) -> Bool {
       or mark.span.left == notice.area.right - 1)
 }
 
+spec fn is_outside(span: Span, area: Area) -> Bool {
+  not area.top <= span.row < area.bottom or span.right <= area.left or area.right <= span.left
+}
+
+spec fn never_overlap(marks: [Mark]) -> Bool {
+  every later in 0..marks.size {
+    every earlier in 0..later { share_no_cell(marks[earlier].span, marks[later].span) }
+  }
+}
+
 pub fn Layout.marks(self, page: Page) -> List<Mark> {
   // All that belongs on the page is there.
   claim every index, story in @issue.stories {
@@ -120,9 +130,13 @@ pub fn Layout.marks(self, page: Page) -> List<Mark> {
     }) or (any notice in @issue.notices { notice.area.page == page and is_of_notice(mark, notice) })
   }
 
+  // Nothing is printed on top of anything else, so no word is there twice.
+  claim never_overlap(result)
+
   spec notices = @issue.notices.map(notice => notice.area)
   var marks = List<Mark>()
   for index, story in @issue.stories {
+    invariant never_overlap(marks)
     invariant every done in 0..index {
       show_story(marks, page, @issue.stories[done], @rooms[done], @flows[done])
     }
@@ -136,7 +150,14 @@ pub fn Layout.marks(self, page: Page) -> List<Mark> {
     marks.append(@story_marks(index, page))
   }
 
-  for notice in @issue.notices {
+  for index, notice in @issue.notices {
+    invariant never_overlap(marks)
+    invariant every mark in marks {
+      every later in @issue.notices[index..] {
+        later.area.page != page or is_outside(mark.span, later.area)
+      }
+    }
+
     if notice.area.page == page { marks.append(notice_marks(notice)) }
   }
 
@@ -145,6 +166,7 @@ pub fn Layout.marks(self, page: Page) -> List<Mark> {
 
 fn Layout.story_marks(self, index: Size, page: Page) -> List<Mark> {
   require index < @issue.stories.size
+  claim never_overlap(result)
   claim show_story(result, page, @issue.stories[index], @rooms[index], @flows[index])
   claim every mark in result {
     is_of_story(
@@ -158,7 +180,17 @@ fn Layout.story_marks(self, index: Size, page: Page) -> List<Mark> {
 
   article = @issue.stories[index].article else return []
   var marks = List<Mark>()
-  for portion in @flows[index].portions {
+  spec frames = @issue.stories[index].frames
+  spec portions = @flows[index].portions
+  proof flow.frames_go_forward(portions)
+  for done, portion in @flows[index].portions {
+    invariant never_overlap(marks)
+    invariant every mark in marks {
+      any earlier in portions[..done] {
+        earlier.page == page and is_inside(mark.span, frames[earlier.frame])
+      }
+    }
+
     if portion.page == page {
       marks.append(portion_marks(portion, article.pieces, @rooms[index]))
     }
@@ -169,13 +201,22 @@ fn Layout.story_marks(self, index: Size, page: Page) -> List<Mark> {
 
 fn portion_marks(portion: Portion, pieces: [Piece], rooms: [Room]) -> List<Mark> {
   proved require is_in_its_frame(portion, pieces, rooms)
+  proved require are_in_reading_order(rooms[portion.frame].slots)
+  claim never_overlap(result)
   claim show_portion(result, portion, pieces, rooms[portion.frame].slots)
   claim every mark in result {
     is_of_portion(mark, portion, pieces) and has_room_for(rooms[portion.frame].slots, mark.span)
   }
 
+  proof pour.set_text_goes_forward(pieces, portion.first, portion.spots, rooms[portion.frame].slots)
   var marks = text_marks(portion, pieces)
+  prove never_overlap(marks)
   marks.append(heading_rules(portion, pieces, rooms[portion.frame].slots))
+  prove never_overlap(marks)
+  prove every mark in marks {
+    portion.spots[0].row <= mark.span.row <= portion.spots[portion.spots.size - 1].row
+  }
+
   if portion.came_from is some(note) { marks.push(came_from_mark(note)) }
   if portion.goes_to is some(note) { marks.push(goes_to_mark(note)) }
   marks
@@ -196,10 +237,17 @@ fn text_marks(portion: Portion, pieces: [Piece]) -> List<Mark> {
 // Plain text has no bold, so a rule fills the blank row below each heading.
 fn heading_rules(portion: Portion, pieces: [Piece], frame_slots: [Span]) -> List<Mark> {
   require portion.end() <= pieces.size
+  proved require are_in_reading_order(frame_slots)
+    and is_set(pieces, portion.first, portion.spots, frame_slots)
+  claim never_overlap(result)
   claim every slot in frame_slots {
     if is_below_heading(slot.row, portion, pieces) {
       any rule in result { rule.span == slot }
     }
+  }
+
+  claim every rule in result {
+    every spot in portion.spots { spot.row != rule.span.row }
   }
 
   claim every rule in result {
@@ -208,11 +256,22 @@ fn heading_rules(portion: Portion, pieces: [Piece], frame_slots: [Span]) -> List
       and is_below_heading(rule.span.row, portion, pieces)
   }
 
+  proof pour.set_text_goes_forward(pieces, portion.first, portion.spots, frame_slots)
   var rules = List<Mark>()
   for index in 1..portion.spots.size {
+    invariant never_overlap(rules)
+    invariant every rule in rules { rule.span.row < portion.spots[index - 1].row }
+
     at = portion.first + index
     if not (pieces[at - 1].is_heading and pieces[at].gap is :paragraph) { continue }
-    for slot in frame_slots {
+    for done, slot in frame_slots {
+      invariant never_overlap(rules)
+      invariant every rule in rules {
+        rule.span.row < portion.spots[index - 1].row
+          or (rule.span.row == portion.spots[index - 1].row + 1
+            and frame_slots[..done].has(rule.span))
+      }
+
       if slot.row == portion.spots[index - 1].row + 1 {
         rules.push(Mark { span: slot, text: "=".repeat(slot.width()), ink: :heading })
       }
@@ -248,6 +307,7 @@ fn first_that_fits(wordings: [Text], slot: Span) -> Text {
 }
 
 fn notice_marks(notice: Notice) -> List<Mark> {
+  claim never_overlap(result)
   claim print_all(result, notice.pieces, 0, notice.spots)
   claim every mark in result { is_of_notice(mark, notice) }
 
@@ -255,6 +315,8 @@ fn notice_marks(notice: Notice) -> List<Mark> {
   edge = "+{"-".repeat(right - left - 2)}+"
   var marks = List<Mark>()
   for row in top..bottom {
+    invariant never_overlap(marks) and every mark in marks { mark.span.row < row }
+
     if row == top or row == bottom - 1 {
       marks.push(Mark { span: Span { row, left, right }, text: edge, ink: :notice })
     } else {
@@ -264,6 +326,11 @@ fn notice_marks(notice: Notice) -> List<Mark> {
   }
 
   for index, span in notice.spots {
+    invariant never_overlap(marks)
+    invariant every mark in marks {
+      every later in index..notice.spots.size { share_no_cell(mark.span, notice.spots[later]) }
+    }
+
     marks.push(Mark { span, text: notice.pieces[index].text, ink: :notice })
   }
 

@@ -1,6 +1,6 @@
 // A boxed notice. Its box grows to hold its text, so a notice never overflows.
-import ./grid { Area, Page, Span, page_rows }
-import ./pour
+import ./grid { Across, Area, Page, Span, page_rows }
+import ./pour { go_forward }
 import ./words { Piece }
 
 // The border and a blank cell, on each side of the text.
@@ -16,11 +16,17 @@ pub type Notice {
   // Where each piece is printed.
   pub readonly spots: List<Span>,
 }
+  claim @area.width() >= min_width
+
   // Every word of a notice is inside its border.
   claim @spots.size == @pieces.size
   claim every spot in @spots {
     @area.top < spot.row < @area.bottom - 1 and @area.left < spot.left and spot.right < @area.right
   }
+
+  // The words are in reading order, and each has cells of its own.
+  claim go_forward(@spots)
+  claim every k, spot in @spots { spot.width() == @pieces[k].width }
 
 // Returns a notice at `area`, extended downward if its text needs that. Returns none if it's too
 // narrow, or would run off the page.
@@ -32,6 +38,7 @@ pub fn Notice.fit(text: Str, area: Area) -> Notice? {
   slots = List.filled_by(page_rows, row => Span { row, left, right })
   set = pour.pour(pieces, 0, slots)
   if set.size < pieces.size { return none }
+  proof pour.set_text_goes_forward(pieces, 0, set, slots)
 
   rows = (set.map(spot => spot.row).max() else 0) + 1
   bottom = max(area.bottom, area.top + rows + 2)
@@ -40,12 +47,23 @@ pub fn Notice.fit(text: Str, area: Area) -> Notice? {
   // The text is centered both ways.
   top = area.top + (bottom - area.top - rows) / 2
   spots = set.map(spot => {
-    row_end = set.last_where(other => other.row == spot.row)?.right else spot.right
-    shift = (right - max(row_end, spot.right)) / 2
+    shift = (right - row_end(set, spot.row)) / 2
     Span { row: top + spot.row, left: spot.left + shift, right: spot.right + shift }
   })
 
   Notice { text, area: Area { ..area, bottom }, pieces, spots }
+}
+
+// Returns where the text on a row ends.
+fn row_end(spots: [Span], row: Int) -> Across {
+  proved require go_forward(spots)
+  claim every spot in spots {
+    if spot.row == row { spot.right <= result }
+  }
+
+  claim result == 0 or any spot in spots { spot.right == result }
+
+  spots.last_where(spot => spot.row == row)?.right else 0
 }
 
 // Returns the notice with other text or at another area. A box that was only as tall as its text

@@ -14,6 +14,21 @@ pub spec fn is_set(pieces: [Piece], first: Int, spots: [Span], slots: [Span]) ->
     and (every k in 1..spots.size { reads_after(spots[k - 1], spots[k], pieces[first + k]) })
 }
 
+// Each spot is on a lower row than all of those before it, or to their right.
+pub spec fn go_forward(spots: [Span]) -> Bool {
+  every later in 0..spots.size {
+    every earlier in 0..later {
+      spots[earlier].row < spots[later].row
+        or (spots[earlier].row == spots[later].row and spots[earlier].right <= spots[later].left)
+    }
+  }
+}
+
+pub proof fn set_text_goes_forward(pieces: [Piece], first: Int, spots: [Span], slots: [Span]) {
+  require is_set(pieces, first, spots, slots)
+  claim go_forward(spots)
+}
+
 // A word is only split if it starts a line.
 pub spec fn sits_in(slot: Span, spot: Span, piece: Piece) -> Bool {
   slot.contains(spot)
