@@ -12,6 +12,9 @@ import ./folder
 import ./saved
 import ./view
 
+// Only the layout and the export are ever written, so the articles' files stay as they are.
+claim never uses files except [files.read, io.lock, folder.save_issue, folder.save_pages]
+
 // Lays out a newsletter from the .txt files in FOLDER.
 data Options { folder: cli.File }
 

@@ -300,6 +300,18 @@ test "e exports the pages, and says if words are left out" {
     and not exported().contains("OVERFLOW")
 }
 
+test "saving and exporting write their two files and no other, whatever an article is called" {
+  for file in ["export.txt", "issue.txt"] { Fs.files["june/{file}"] = copy fair.bytes }
+  before = copy Fs.files
+  var app = new_app()
+  _ = press(edit app, "a" + enter + enter + "pa" + down.repeat(3) + enter + enter + "reax" + escape)
+  app.save()
+  expect app.editor.issue().articles().map(article => article.file) == ["issue.txt"]
+  expect Fs.files.swap_remove("june/issue.json") is not none
+  expect Fs.files.swap_remove("june/export/issue.txt") is not none
+  expect Fs.files == before
+}
+
 test "an export that fails says so" {
   Fs.files["june/export"] = []
   expect after("e").message.starts_with("Can't export: ")
