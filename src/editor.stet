@@ -61,6 +61,11 @@ pub type Editor {
   // What the last key did, or why it did nothing.
   pub message: Text = "",
 }
+  // The layout is only saved if the revision has moved, so every change has to move it. `attempt`
+  // just runs the commands that this covers.
+  claim every method except [attempt] {
+    @revision > old @revision or (@revision == old @revision and @layout.issue == old @layout.issue)
+  }
 
 pub fn Editor.new(take issue: Issue) -> Editor {
   var editor = Editor { layout: Frozen.of(Layout(issue)) }

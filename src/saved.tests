@@ -1,3 +1,6 @@
+import random
+import ./random_issues { random_issue }
+
 const example = """
   \{"pages":2,"stories":[
     \{"article":\{"file":"a.txt","text":"# Hi\\nthere"},"frames":[
@@ -27,4 +30,10 @@ test "a file that breaks a rule is refused" {
     (`"notices"`, `"later":1,"notices"`),
   )
   expect decode(example.replace(good, bad)) fails Damaged { .. }
+}
+
+test "any issue is read back as it was" (seed: u64) {
+  var rng = random.new(seed)
+  issue = random_issue(edit rng)
+  expect decode(encode(issue)) == issue
 }

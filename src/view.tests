@@ -1,11 +1,11 @@
 // A Session runs the view with no terminal.
 import random
 import system { FakeDisk }
+import ./folder
 import ./manuscript
 import ./printing
 import ./proofreader { Cells, Finding, cells_of, proofread }
 import ./random_issues { random_issue }
-import ./saved
 
 const fair =
   "# Street fair\nThe fair returns to Elm Street on Saturday, with a band and a pie stall."
@@ -324,6 +324,10 @@ test "r takes up edits to the files, and that can be undone" {
   screen = press(edit app, "r")
   expect screen[1].contains("The fair is off.") and screen[22] == "Took up the edits to fair.txt."
   expect press(edit app, "u")[1].contains("Street fair")
+
+  // This edit leaves the file the same size.
+  Fs.files["june/fair.txt"] = fair.replace("Street fair", "Street fete").into_bytes()
+  expect press(edit app, "r")[1].contains("Street fete")
 }
 
 test "? lists the keys, and so does a wide screen" {
@@ -459,6 +463,11 @@ test "the screen shows the printed page and every overflow, wherever the cursor 
   expect_screen_matches_print(edit app)
 }
 
+fn expect_is_saved(edit app: App) {
+  app.save()
+  expect folder.load_issue(app.home) == app.editor.issue()
+}
+
 test "the rules hold whatever keys are pressed, and all of it can be undone" (seed: u64) {
   set_time_limit(120s)
   var rng = random.new(seed), app = new_app()
@@ -472,10 +481,8 @@ test "the rules hold whatever keys are pressed, and all of it can be undone" (se
     _ = press(edit app, typed)
     if app.dialog is not none { _ = press(edit app, escape) }
 
-    issue = app.editor.issue()
-    expect printing.issue_text(Layout(saved.decode(saved.encode(issue))))
-      == printing.issue_text(app.editor.layout)
     expect_screen_matches_print(edit app)
+    expect_is_saved(edit app)
   }
 
   app.editor.cancel()
@@ -484,4 +491,5 @@ test "the rules hold whatever keys are pressed, and all of it can be undone" (se
   }
 
   expect app.editor.issue() == Issue.new()
+  expect_is_saved(edit app)
 }
