@@ -54,6 +54,15 @@ pub type Issue {
     }
   }
 
+  // A frame only moves or goes when it's asked to, or when the pages are renumbered.
+  claim every method except [reshape_frame, remove_frame, insert_page_after, remove_page] {
+    every story in old @stories {
+      every frame in story.frames {
+        any kept in @stories { kept.frames.has(frame) }
+      }
+    }
+  }
+
 spec fn tell_the_same(a: Story, b: Story) -> Bool {
   a.article is some(article) and b.article is some(other) and article.file == other.file
 }
@@ -131,7 +140,30 @@ pub fn Issue.put_notice(edit self, take notice: Notice, replacing: Area? = none)
 
 pub fn Issue.remove_notice(edit self, area: Area) { @notices.retain(notice => notice.area != area) }
 
+// Everything is where it was on its page, and the pages after `after` have moved by `change`.
+spec fn is_renumbered(now: Issue, was: Issue, after: Int, change: Int) -> Bool {
+  now.page_count == was.page_count + change
+    and now.stories.size == was.stories.size
+    and now.notices.size == was.notices.size
+    and (every index, story in was.stories {
+      now.stories[index].frames.size == story.frames.size
+        and every position, frame in story.frames {
+          stays_on_its_page(now.stories[index].frames[position], frame, after, change)
+        }
+    })
+    and (every index, notice in was.notices {
+      stays_on_its_page(now.notices[index].area, notice.area, after, change)
+    })
+}
+
+spec fn stays_on_its_page(now: Area, was: Area, after: Int, change: Int) -> Bool {
+  (now.left, now.right, now.top, now.bottom) == (was.left, was.right, was.top, was.bottom)
+    and now.page == was.page + if was.page > after { change } else { 0 }
+}
+
 pub fn Issue.insert_page_after(edit self, page: Page) {
+  claim if succeeds { is_renumbered(self, old self, page, 1) }
+
   if @page_count == max_pages { fail Refusal.too_many_pages }
   @page_count += 1
   @stories = @stories.map(story => story.renumbered(page, 1))
@@ -140,6 +172,7 @@ pub fn Issue.insert_page_after(edit self, page: Page) {
 
 pub fn Issue.remove_page(edit self, page: Page) {
   require page <= @page_count
+  claim if succeeds { is_renumbered(self, old self, page, -1) }
 
   if @page_count == 1 { fail Refusal.only_page }
   if @stories.any(story => story.frames.any(frame => frame.page == page)) {

@@ -21,7 +21,7 @@ pub data Finding { file: Text, pages: List<Int>, missing: Int }
 // Returns a finding for each article.
 pub fn proofread(issue: Issue) -> List<Finding> {
   sheets = printing.issue_text(Layout(issue)).split('\x0c').map(sheet => "{sheet}")
-  var pages = sheets[..issue.page_count].map(sheet => rows_of(sheet))
+  var pages = List.filled_by(issue.page_count, index => rows_of(sheets[index], index + 1))
 
   for notice in issue.notices {
     expect issue.notices.count(other => share_a_cell(other.area, notice.area)) == 1
@@ -68,9 +68,10 @@ pub fn cells_of(line: Str, width: Size) -> Cells {
   cells
 }
 
-fn rows_of(sheet: Str) -> List<Cells> {
+// A continuation line is only right if the page that it names has that number at its foot.
+fn rows_of(sheet: Str, page: Int) -> List<Cells> {
   rows = sheet.lines().map(line => cells_of(line, 78))
-  expect rows.size == 60
+  expect rows.size == 60 and (rows[58] + rows[59]).join("").trim() == "- {page} -"
   copy rows[..58]
 }
 

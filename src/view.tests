@@ -281,6 +281,18 @@ test "a notice that's too long stays in its dialog" {
   expect app.dialog is some(:notice(draft)) and draft.text.size == 114
 }
 
+test "Esc drops a notice that's being typed" {
+  var app = new_app()
+  _ = press(edit app, "nLost cat" + escape)
+  expect app.dialog is none and app.editor.issue() == Issue.new()
+}
+
+test "an article can't be poured into a notice" {
+  editor = after(lost_cat + enter + "a" + enter)
+  expect editor.message == "Put the cursor on a frame first."
+    and editor.issue() == after(lost_cat).issue()
+}
+
 test "Tab reaches a frame that a notice hides" {
   hidden = "f" + home + enter + lost_cat + enter
   expect after(hidden + "\t").selected == :frame(Area { ..first, bottom: 1 })
@@ -398,22 +410,39 @@ fn expect_page_matches_print(screen: [Cells], editor: Editor) {
   }
 }
 
+fn Editor.has_notice_at(self, row: Int, across: Int) -> Bool {
+  @notices().any(
+    area => area.page == @cursor.page
+      and area.top <= row < area.bottom
+      and area.left <= across < area.right
+  )
+}
+
 // At a frame's bottom right, "»" means that another follows, and "+" that words are left over.
 fn expect_right_corners(screen: [Cells], editor: Editor, findings: [Finding]) {
   for story in editor.issue().stories {
     overflows = findings.any(found => found.file == story.article?.file and found.missing > 0)
     for position, frame in story.frames {
-      is_hidden = editor.notices().any(area => {
-        area.page == frame.page
-          and area.top < frame.bottom <= area.bottom
-          and area.left <= frame.right < area.right
-      })
-
+      is_hidden = editor.has_notice_at(frame.bottom - 1, frame.right)
       if frame.page != editor.cursor.page or is_hidden { continue }
       corner = screen[frame.bottom][frame.right + 1]
       is_last = position == story.frames.size - 1
       expect (corner == "»") == not is_last
       expect (corner == "+") == (is_last and overflows)
+    }
+  }
+}
+
+// A frame in a chain has its number down its left edge, if it's tall enough.
+fn expect_right_numbers(screen: [Cells], editor: Editor) {
+  for chain in editor.chains().filter(frames => frames.size > 1) {
+    for position, frame in chain {
+      digits = cells_of("{position + 1}", "{position + 1}".size)
+      if frame.page != editor.cursor.page or digits.size > frame.height() { continue }
+      for offset, digit in digits {
+        row = frame.top + offset
+        expect screen[row + 1][frame.left] == digit or editor.has_notice_at(row, frame.left - 1)
+      }
     }
   }
 }
@@ -448,6 +477,7 @@ fn expect_screen_matches_print(edit app: App) {
   screen = render(edit app, "", (150, 63)).text().lines().map(line => cells_of(line, 150))
   expect_page_matches_print(screen, app.editor)
   expect_right_corners(screen, app.editor, findings)
+  expect_right_numbers(screen, app.editor)
   expect_right_warning(screen[0].join(""), findings)
   expect_right_list(screen, findings)
 }
