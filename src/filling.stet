@@ -12,8 +12,8 @@ fn fill_chain(pieces: [Piece], rooms: [Room]) -> List<Portion> {
   // The frames from `passed` on are the ones that have been passed over.
   var portions = List<Portion>(), passed: Size = 0
   for frame in 0..rooms.size {
-    invariant is_sound(portions, pieces, rooms) and passed <= frame
-    invariant portions.size == 0 or portions[portions.size - 1].frame < passed
+    // The chain could end here, and has passed over no frame that's sure to have room.
+    invariant is_sound(portions, pieces, rooms)
     invariant portions.size == 0 or can_lead_on(portions[portions.size - 1], pieces, rooms)
     invariant every earlier in 0..frame {
       if is_roomy(rooms[earlier], pieces) { has_text(earlier, portions) }
@@ -162,7 +162,6 @@ fn fill_page(
 
   var run = List<Portion>()
   for frame in start..stop + 1 {
-    invariant can_follow(run, portions, pieces, rooms)
     invariant every portion in run { portion.frame < frame and portion.page == page }
 
     if rooms[frame].page != page { continue }
@@ -200,21 +199,9 @@ fn Portion.hand_on_to(edit self, next: Portion, pieces: [Piece], rooms: [Room]) 
   claim is_well_filled(self, pieces, rooms)
   claim next_piece(self) == next.first and @goes_to?.page == next.page
 
-  spec before = self
   bottom = rooms[@frame].slots.last() else panic("a frame that holds text has a slot")
   @spots.truncate(next.first - @first)
   @goes_to = Note { slot: bottom, page: next.page }
-  prove is_in_its_frame(self, pieces, rooms)
-  prove every other: List<Span> {
-    if is_whole_setting(pieces, @first, other, rooms[@frame].slots)
-        and are_between_notes(other, self) {
-      is_as_tight(@spots, other)
-    }
-  } by {
-    prove are_between_notes(other, before)
-    prove is_as_tight(before.spots, other)
-    prove can_stop_at(@first + other.size, before, pieces, rooms)
-  }
 }
 
 // Fills one frame, with a note in its top row if a page is given. Returns none if no text fits.

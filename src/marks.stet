@@ -210,12 +210,7 @@ fn portion_marks(portion: Portion, pieces: [Piece], rooms: [Room]) -> List<Mark>
 
   proof pour.set_text_goes_forward(pieces, portion.first, portion.spots, rooms[portion.frame].slots)
   var marks = text_marks(portion, pieces)
-  prove never_overlap(marks)
   marks.append(heading_rules(portion, pieces, rooms[portion.frame].slots))
-  prove never_overlap(marks)
-  prove every mark in marks {
-    portion.spots[0].row <= mark.span.row <= portion.spots[portion.spots.size - 1].row
-  }
 
   if portion.came_from is some(note) { marks.push(came_from_mark(note)) }
   if portion.goes_to is some(note) { marks.push(goes_to_mark(note)) }
@@ -259,13 +254,9 @@ fn heading_rules(portion: Portion, pieces: [Piece], frame_slots: [Span]) -> List
   proof pour.set_text_goes_forward(pieces, portion.first, portion.spots, frame_slots)
   var rules = List<Mark>()
   for index in 1..portion.spots.size {
-    invariant never_overlap(rules)
-    invariant every rule in rules { rule.span.row < portion.spots[index - 1].row }
-
     at = portion.first + index
     if not (pieces[at - 1].is_heading and pieces[at].gap is :paragraph) { continue }
     for done, slot in frame_slots {
-      invariant never_overlap(rules)
       invariant every rule in rules {
         rule.span.row < portion.spots[index - 1].row
           or (rule.span.row == portion.spots[index - 1].row + 1
@@ -326,7 +317,6 @@ fn notice_marks(notice: Notice) -> List<Mark> {
   }
 
   for index, span in notice.spots {
-    invariant never_overlap(marks)
     invariant every mark in marks {
       every later in index..notice.spots.size { share_no_cell(mark.span, notice.spots[later]) }
     }

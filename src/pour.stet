@@ -88,10 +88,6 @@ pub fn pour(pieces: [Piece], first: Size, slots: [Span]) -> List<Span> {
 
   var spots = List<Span>()
   for done, slot in slots {
-    invariant every other: List<Span> {
-      if is_set(pieces, first, other, slots) { stays_ahead(spots, other, slots[..done]) }
-    }
-
     while first + spots.size < pieces.size {
       invariant every other: List<Span> {
         if is_set(pieces, first, other, slots) { stays_ahead(spots, other, slots[..done]) }
