@@ -18,6 +18,8 @@
 - A heading is printed with a rule below it, and stays with at least one line of its text. So a frame
   can't hold only a headline; use a notice for a banner. Headings at the very end of an article are
   set as plain text.
+- An item of a list may start with `*` or `•` as well as `-`. A frame never ends in an item's bullet,
+  so that alone doesn't count as a line of a heading's text.
 - A word that's wider than a column is split across lines, with no hyphen, but never across frames.
 - Control characters are printed as a replacement mark. Marks that set the direction of text, and
   words that are wholly invisible, are left out.

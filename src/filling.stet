@@ -49,8 +49,7 @@ fn fill_chain(pieces: [Piece], rooms: [Room]) -> List<Portion> {
 spec fn can_stop_at(end: Int, portion: Portion, pieces: [Piece], rooms: [Room]) -> Bool {
   portion.frame < rooms.size
     and portion.first < end <= next_piece(portion) <= pieces.size
-    and pieces[end - 1].ends_word
-    and not pieces[end - 1].is_heading
+    and ends_body_word(pieces[end - 1])
     and rooms[portion.frame].slots.last() is some(bottom)
     and every k in 0..end - portion.first { portion.spots[k].row < bottom.row }
 }

@@ -2,7 +2,7 @@
 part filling
 
 import ./grid { Page, Span }
-import ./pour { can_end_frame, is_as_tight, is_set, is_whole_setting }
+import ./pour { can_end_frame, ends_body_word, is_as_tight, is_set, is_whole_setting }
 import ./slots { are_in_reading_order }
 import ./words { Piece }
 
@@ -97,9 +97,7 @@ spec fn are_all_in_reading_order(rooms: [Room]) -> Bool {
 }
 
 spec fn ends_in_body_text(portion: Portion, pieces: [Piece]) -> Bool {
-  0 < next_piece(portion) <= pieces.size
-    and pieces[next_piece(portion) - 1].ends_word
-    and not pieces[next_piece(portion) - 1].is_heading
+  0 < next_piece(portion) <= pieces.size and ends_body_word(pieces[next_piece(portion) - 1])
 }
 
 // Each portion is in a later frame than the one before it, and starts where that one stopped.

@@ -36,6 +36,12 @@ pub fn words_of_article(text: Str) -> List<Word> {
   words
 }
 
+// Whether the first of these words is a heading's, or a bullet that has an item after it.
+pub fn stays_with_next(words: [Word]) -> Bool {
+  is_bullet = words[0].opens is not :nothing and words[0].text is "-" | "*" | "•"
+  words[0].is_heading or (is_bullet and words.get(1)?.opens == :nothing)
+}
+
 // Of the characters that aren't printed as they are, this knows the ones that the tests use.
 pub fn words_of(text: Str) -> List<Text> {
   printed = text.replace("\u{202e}", "").replace("\x1b", "\u{fffd}")

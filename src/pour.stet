@@ -52,8 +52,12 @@ pub spec fn reads_after(before: Span, spot: Span, piece: Piece) -> Bool {
 pub spec fn is_whole_setting(pieces: [Piece], first: Int, spots: [Span], slots: [Span]) -> Bool {
   is_set(pieces, first, spots, slots)
     and spots.size > 0
-    and pieces[first + spots.size - 1].ends_word
-    and not pieces[first + spots.size - 1].is_heading
+    and ends_body_word(pieces[first + spots.size - 1])
+}
+
+// A bullet doesn't count, since it could be all that follows a heading.
+pub spec fn ends_body_word(piece: Piece) -> Bool {
+  piece.ends_word and not piece.is_heading and not piece.is_bullet
 }
 
 // The spots hold all that the others do, and none of it on a lower row.
@@ -77,9 +81,8 @@ pub fn pour(pieces: [Piece], first: Size, slots: [Span]) -> List<Span> {
   proved require are_in_reading_order(slots)
   claim is_set(pieces, first, result, slots)
 
-  // A frame never ends in a heading, or in the middle of a word.
-  claim if result.size > 0 { not pieces[first + result.size - 1].is_heading }
-  claim if result.size > 0 { pieces[first + result.size - 1].ends_word }
+  // A frame never ends in a heading or a bullet, or in the middle of a word.
+  claim if result.size > 0 { ends_body_word(pieces[first + result.size - 1]) }
 
   // There's no way to fit more in.
   claim every other: List<Span> {
@@ -103,7 +106,9 @@ pub fn pour(pieces: [Piece], first: Size, slots: [Span]) -> List<Span> {
   spots
 }
 
-pub fn can_end_frame(piece: Piece) -> Bool { piece.ends_word and not piece.is_heading }
+pub fn can_end_frame(piece: Piece) -> Bool {
+  piece.ends_word and not piece.is_heading and not piece.is_bullet
+}
 
 // Returns where the piece goes in this slot, or none if it has to go in a later one.
 fn spot_in(slot: Span, piece: Piece, previous: Span?) -> Span? {

@@ -46,6 +46,15 @@ test "a heading stays only if a line of its text does" {
     == ["a.......", blank, "Head....", blank, "b......."]
 }
 
+test "a bullet isn't enough text to stay with a heading" {
+  text = "# Links\n- abcdefgh"
+  expect poured(text, [blank, blank, blank]) == [blank, blank, blank]
+  expect poured(text, [blank, blank, blank, blank]) == ["Links...", blank, "-.......", "abcdefgh"]
+
+  // A dash with no item after it is just a word.
+  expect poured("a -\n-", [blank, blank]) == ["a.-.....", "-......."]
+}
+
 test "headings in a row move on together" {
   expect poured("# One\n# Two\nb", [blank, blank, blank, blank]) == [blank, blank, blank, blank]
 }

@@ -159,7 +159,7 @@ fn check_words(clipping: Clipping, words: [Word], room: [Stretch]) -> Int {
 
   // A long word may be split across lines, but not across frames.
   expect word.is_empty()
-  expect not words[read - 1].is_heading
+  expect not manuscript.stays_with_next(words[read - 1..])
   expect clipping.rules == room.filter(stretch => ruled_rows.has(stretch.row))
   read
 }

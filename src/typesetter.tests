@@ -1,7 +1,7 @@
 // A slow, plain model of how text fills one frame, written from NOTES.md.
 import unicode
 import ./grid { Area }
-import ./manuscript { Word }
+import ./manuscript { Word, stays_with_next }
 
 // Some cells of one row of a page.
 pub data Stretch { row: Int, left: Int, right: Int }
@@ -40,7 +40,7 @@ pub fn set(words: [Word], room: [Stretch], has_top_line: Bool, has_bottom_line: 
   var parts = List<Part>(), kept_parts = 0, kept_words = 0
   for index, word in words {
     if not set_word(word, edit free, edit parts) { break }
-    if not word.is_heading { (kept_parts, kept_words) = (parts.size, index + 1) }
+    if not stays_with_next(words[index..]) { (kept_parts, kept_words) = (parts.size, index + 1) }
   }
 
   parts.truncate(kept_parts)

@@ -19,6 +19,8 @@ pub data Piece {
   word_width: Size,
   ends_word: Bool,
   is_heading: Bool,
+  // The piece is the dash or the dot that starts an item, and some of the item follows it.
+  is_bullet: Bool,
 }
 
 // The words that share a paragraph, a heading or an item of a list.
@@ -61,7 +63,7 @@ fn read_blocks(text: Str) -> List<Block> {
     } else if not is_in_paragraph {
       blocks.push(Block { gap: :paragraph, is_heading: false, words })
       is_in_paragraph = true
-    } else if words[0] is "-" | "*" | "•" {
+    } else if marks_item(words[0]) {
       blocks.push(Block { gap: :line, is_heading: false, words })
     } else {
       blocks[blocks.size - 1].words.append(words)
@@ -70,6 +72,8 @@ fn read_blocks(text: Str) -> List<Block> {
 
   blocks
 }
+
+fn marks_item(word: Str) -> Bool { word is "-" | "*" | "•" }
 
 // A control character could move a printer or a terminal, so it's shown as a replacement mark. The
 // invisible marks that set the direction of text are left out.
@@ -93,13 +97,23 @@ fn words_of(line: Str) -> List<Text> {
 fn Block.pieces(self, max_width: Size) -> List<Piece> {
   var pieces = List<Piece>()
   for word in @words {
+    is_bullet = pieces.is_empty() and @words.size > 1 and marks_item(word)
     parts = split_word(word, max_width)
     var word_width = parts.sum(part => unicode.display_width(part))
     for index, text in parts {
       width = unicode.display_width(text)
       gap: Gap = if index > 0 { :joined } else if pieces.is_empty() { @gap } else { :space }
       ends_word = index == parts.size - 1
-      pieces.push(Piece { text, width, gap, word_width, ends_word, is_heading: @is_heading })
+      pieces.push(Piece {
+        text,
+        width,
+        gap,
+        word_width,
+        ends_word,
+        is_heading: @is_heading,
+        is_bullet,
+      })
+
       word_width -= width
     }
   }
