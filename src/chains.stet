@@ -105,6 +105,10 @@ pub fn Issue.pour_into(edit self, file: Str, frame: Area) {
 
 // Takes an article out of the issue. Its frames stay, empty.
 pub fn Issue.unload(edit self, file: Str) {
+  claim every story in @stories {
+    if story.article is some(article) { article.file != file }
+  }
+
   claim keeps_other_articles(old @stories, @stories, file)
 
   story = @story_of(file) else return

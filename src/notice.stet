@@ -16,7 +16,7 @@ pub type Notice {
   // Where each piece is printed.
   pub readonly spots: List<Span>,
 }
-  claim @area.width() >= min_width
+  claim @area.right - @area.left >= min_width
 
   // Every word of a notice is inside its border.
   claim @spots.size == @pieces.size
