@@ -32,6 +32,8 @@
 - An issue has at most 9,999 pages, so that a page's number fits the narrowest continuation line.
 - Frames can't overlap frames, and notices can't overlap notices. One that's moved jumps over the
   other, and one that's stretched stops at it.
+- A notice hides the edges of the frames under it, and so may hide a red `+`. The top line still
+  warns.
 - A notice's text is centered, and its box grows to hold it. The box is at least 12 cells wide.
 - A link puts the chosen frame's whole chain straight after the selected frame. The chosen frame has
   to be the first of its chain, and only one of the two chains may have an article.
