@@ -1,4 +1,5 @@
 // A Session runs the view with no terminal.
+import io
 import random
 import system { FakeDisk }
 import ./folder
@@ -322,6 +323,25 @@ test "saving and exporting write their two files and no other, whatever an artic
   expect Fs.files.swap_remove("june/issue.json") is not none
   expect Fs.files.swap_remove("june/export/issue.txt") is not none
   expect Fs.files == before
+}
+
+test "a folder that's renamed while it's open isn't made again under its old name" {
+  var app = new_app()
+  io.rename("june", "summer")
+  _ = press(edit app, "pe")
+  app.save()
+  expect not io.exists("june")
+  expect press(edit app, "").any(line => line.contains("NOT SAVED"))
+}
+
+test "the layout isn't saved over another issue that has taken the folder's name" {
+  var app = new_app()
+  io.rename("june", "summer")
+  io.make_folders("june")
+  io.save("june/issue.json", "another layout")
+  _ = press(edit app, "p")
+  app.save()
+  expect io.read_text("june/issue.json") == "another layout"
 }
 
 test "an export that fails says so" {
