@@ -543,3 +543,34 @@ test "the rules hold whatever keys are pressed, and all of it can be undone" (se
   expect app.editor.issue() == Issue.new()
   expect_is_saved(edit app)
 }
+
+test "whatever takes the open folder's name is neither read nor written" (seed: u64) {
+  set_time_limit(120s)
+  var rng = random.new(seed), app = new_app()
+  _ = press(edit app, short_fair)
+  io.rename("june", "summer")
+
+  // In its place there's nothing, an empty folder, or a folder with some of the same files.
+  if rng.below(4) > 0 {
+    io.make_folders("june/{["export", "photos"][rng.below(2)]}")
+    for file in ["fair.txt", "hedges.TXT", "issue.json", "stranger.txt"] {
+      if rng.below(2) == 0 { io.save("june/{file}", "stranger") }
+    }
+  }
+
+  (files, is_taken) = (copy Fs.files, io.exists("june"))
+  for _ in 0..6 {
+    typed = moves[rng.below(moves.size)] + ["e", "r", "a", "a" + end + enter][rng.below(4)]
+    expect not press(edit app, typed).any(line => line.contains("stranger"))
+    _ = press(edit app, escape)
+    app.save()
+    expect press(edit app, "").any(line => line.contains("NOT SAVED"))
+    expect Fs.files == files and io.exists("june") == is_taken
+  }
+
+  // Nothing is lost if the folder gets its name back.
+  io.remove_tree("june")
+  io.rename("summer", "june")
+  expect_is_saved(edit app)
+  expect app.save_error is none
+}
