@@ -46,3 +46,5 @@
 - The layout is saved within half a second of a change, and on leaving. If it can't be, the screen
   says so and `q` stays. Ctrl-C then leaves, and prints the layout. Undo doesn't outlast a run.
 - Only one copy of the program can have a folder open.
+- If the folder is moved or replaced while it's open, nothing is read, saved or exported until it has
+  its name back, and the screen says so.

@@ -1,7 +1,7 @@
 // The editor together with its folder, and the dialog that's open over it.
 import ./article_dialog
 import ./editor { Editor }
-import ./folder
+import ./folder { Home }
 import ./issue { Article, Issue }
 import ./notice_dialog
 import ./printing
@@ -10,8 +10,7 @@ pub type Dialog = articles(article_dialog.Picker) | notice(notice_dialog.Draft) 
 
 pub type App {
   pub editor: Editor,
-  // The issue's folder.
-  pub readonly home: Path,
+  pub readonly home: Home,
   pub dialog: Dialog? = none,
   saved_revision: Int = 0,
   // Why the last save failed, if it did.
@@ -19,7 +18,7 @@ pub type App {
 }
 
 // `issue` is the one that the folder holds.
-pub fn App.new(take issue: Issue, take home: Path) -> App { App { editor: Editor(issue), home } }
+pub fn App.new(take issue: Issue, take home: Home) -> App { App { editor: Editor(issue), home } }
 
 pub fn App.has_unsaved_changes(self) -> Bool { @editor.revision != @saved_revision }
 

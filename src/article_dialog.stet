@@ -2,7 +2,7 @@
 import extra/term_ui as ui
 import extra/tui { Style }
 import ./editor { Editor }
-import ./folder
+import ./folder { Home }
 import ./layout { Layout }
 
 const columns = [ui.TableColumn { title: "File" }, ui.TableColumn { title: "In this issue" }]
@@ -10,7 +10,7 @@ const columns = [ui.TableColumn { title: "File" }, ui.TableColumn { title: "In t
 pub data Picker { files: List<Text>, selected: Size = 0 }
 
 // An article stays on the list if its file has gone, so that it can still be placed or removed.
-pub fn open(edit editor: Editor, home: Path) -> Picker? {
+pub fn open(edit editor: Editor, home: Home) -> Picker? {
   var files = folder.article_files(home) catch e {
     editor.message = "Can't list the articles: {e.unquoted()}"
     return none
@@ -18,7 +18,7 @@ pub fn open(edit editor: Editor, home: Path) -> Picker? {
 
   for article in editor.issue().articles() { files.push_unique(article.file) }
   if files.is_empty() {
-    editor.message = "There are no .txt files in {home.display()}"
+    editor.message = "There are no .txt files in {home.name()}"
     return none
   }
 
@@ -26,7 +26,7 @@ pub fn open(edit editor: Editor, home: Path) -> Picker? {
 }
 
 // Returns false once the dialog is closed.
-pub fn show(edit picker: Picker, edit editor: Editor, home: Path) -> Bool {
+pub fn show(edit picker: Picker, edit editor: Editor, home: Home) -> Bool {
   var is_open = true
   ui.dialog("articles", "Articles", width: :fixed(76), () => {
     height: ui.Length = :fixed(min(picker.files.size + 1, 14))
@@ -62,7 +62,7 @@ pub fn show(edit picker: Picker, edit editor: Editor, home: Path) -> Bool {
   is_open
 }
 
-fn place(edit editor: Editor, home: Path, file: Str) {
+fn place(edit editor: Editor, home: Home, file: Str) {
   article = if editor.issue().articles().first_where(loaded => loaded.file == file)
       is some(loaded) {
     loaded.value

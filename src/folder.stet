@@ -4,16 +4,33 @@ import io
 import ./issue { Article, Issue }
 import ./saved
 
+// The folder that was opened. It can be renamed while the program runs, and another can take its
+// name, so its path alone isn't enough.
+pub type Home { opened_at: Path, identity: io.Stat }
+
+pub fn Home.new(take path: Path) -> Home {
+  identity = io.stat(path) else fail io.error(path, :missing)
+  Home { opened_at: path, identity }
+}
+
+pub fn Home.name(self) -> Text { @opened_at.display() }
+
+// Fails if the path no longer leads to this folder.
+fn Home.path(self) -> Path {
+  if io.stat(@opened_at) is some(stat) and stat.is_same_file(@identity) { return @opened_at }
+  fail io.Error { path: "{@name()} (moved or replaced)", reason: :missing }
+}
+
 // Returns the names of the folder's text files, in order.
-pub fn article_files(folder: Path) -> List<Text> {
-  io.list(folder).filter_map(entry => {
+pub fn article_files(home: Home) -> List<Text> {
+  io.list(home.path()).filter_map(entry => {
     is_text = entry.name.lower_ascii().ends_with(".txt") and not entry.name.starts_with(".")
     if is_text and entry.stat.kind is not :folder { entry.name } else { none }
   })
 }
 
-pub fn read_article(folder: Path, file: Str) -> Article {
-  path: Path = "{folder}/{file}"
+pub fn read_article(home: Home, file: Str) -> Article {
+  path: Path = "{home.path()}/{file}"
 
   // Reading a named pipe would freeze the screen.
   if io.stat(path) is some(stat) and stat.kind is not :file { fail io.error(path, :not_file) }
@@ -21,7 +38,8 @@ pub fn read_article(folder: Path, file: Str) -> Article {
 }
 
 // A folder with no layout yet has an issue of one blank page.
-pub fn load_issue(folder: Path) -> Issue {
+pub fn load_issue(home: Home) -> Issue {
+  folder = home.path()
   bytes = io.read("{folder}/issue.json") catch io.Error { reason: :missing, .. } {
     return Issue.new()
   }
@@ -29,14 +47,15 @@ pub fn load_issue(folder: Path) -> Issue {
   saved.decode(bytes)
 }
 
-pub fn save_issue(folder: Path, issue: Issue) {
-  io.save("{folder}/issue.json", saved.encode(issue))
+pub fn save_issue(home: Home, issue: Issue) {
+  io.save("{home.path()}/issue.json", saved.encode(issue))
 }
 
 pub const export_name = "export/issue.txt"
 
 // The pages have a folder of their own, so that they can't replace an article or be taken for one.
-pub fn save_pages(folder: Path, pages: Str) {
+pub fn save_pages(home: Home, pages: Str) {
+  folder = home.path()
   io.make_folders("{folder}/export")
   io.save("{folder}/export/issue.txt", pages)
 }

@@ -8,7 +8,7 @@ import system
 import terminal
 import extra/term_ui as ui
 import ./app { App }
-import ./folder
+import ./folder { Home }
 import ./saved
 import ./view
 
@@ -41,9 +41,9 @@ fn run_on_screen(edit app: App) -> ui.Ending {
   ending
 }
 
-fn run(home: Path) -> ui.Ending {
+fn run(path: Path) -> ui.Ending {
   // Two copies of the program would save over each other's work.
-  _lock = io.lock("{home}/", 0s) catch e {
+  _lock = io.lock("{path}/", 0s) catch e {
     if e.reason is :busy {
       fail Failure { message: "that issue is open in another window" }
     }
@@ -51,6 +51,7 @@ fn run(home: Path) -> ui.Ending {
     fail Failure { message: "can't open the folder: {e}" }
   }
 
+  home = Home(path) catch e { fail Failure { message: "can't open the folder: {e}" } }
   issue = folder.load_issue(home) catch e {
     fail Failure {
       message: match e {

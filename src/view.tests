@@ -2,7 +2,7 @@
 import io
 import random
 import system { FakeDisk }
-import ./folder
+import ./folder { Home }
 import ./manuscript
 import ./printing
 import ./proofreader { Cells, Finding, cells_of, proofread }
@@ -32,7 +32,7 @@ const end = "\x1b[F"
 const enter = "\r"
 const escape = "\x1b"
 
-fn new_app() -> App { App(Issue.new(), "june") }
+fn new_app() -> App { App(Issue.new(), Home("june")) }
 
 fn render(edit app: App, typed: Str, size: (Int, Int)) -> tui.Frame {
   var session = ui.Session.new(size)
@@ -504,7 +504,7 @@ fn expect_screen_matches_print(edit app: App) {
 
 test "the screen shows the printed page and every overflow, wherever the cursor is" (seed: u64) {
   set_time_limit(120s)
-  var rng = random.new(seed), app = App(random_issue(edit rng), "june")
+  var rng = random.new(seed), app = App(random_issue(edit rng), Home("june"))
   frames = app.editor.frames()
   if frames.is_empty() { return }
   frame = frames[rng.below(frames.size)]
