@@ -1,4 +1,5 @@
 // A Session runs the view with no terminal.
+import file_details
 import io
 import random
 import system { FakeDisk }
@@ -342,6 +343,20 @@ test "the layout isn't saved over another issue that has taken the folder's name
   _ = press(edit app, "p")
   app.save()
   expect io.read_text("june/issue.json") == "another layout"
+}
+
+test "an export doesn't follow a link to an article" {
+  Fs.files["june/issue.txt"] = copy fair.bytes
+  if each(true, false) {
+    file_details.make_symlink(".", "june/export")
+  } else {
+    io.make_folders("june/export")
+    file_details.make_symlink("../issue.txt", "june/export/issue.txt")
+  }
+
+  message = after("e").message
+  expect io.read_text("june/issue.txt") == fair
+  expect message.starts_with("Can't export: ")
 }
 
 test "an export that fails says so" {
