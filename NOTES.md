@@ -41,6 +41,7 @@
   into another chain moves it there. If it has no frames, all its words count as overflow until it's
   taken out of the issue.
 - An export with overflow goes ahead, and ends with an extra sheet that counts the missing words.
+- An export is refused if export or export/issue.txt is a link, since that could lead to an article.
 - Articles are read again at each start. If a file can't be read, the copy in issue.json is used, and
   the status line says so.
 - The layout is saved within half a second of a change, and on leaving. If it can't be, the screen

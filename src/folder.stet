@@ -54,8 +54,9 @@ pub fn save_issue(home: Home, issue: Issue) {
 pub const export_name = "export/issue.txt"
 
 // The pages have a folder of their own, so that they can't replace an article or be taken for one.
+// A link could lead back to an article, so this uses a Folder, which follows none.
 pub fn save_pages(home: Home, pages: Str) {
-  folder = home.path()
-  io.make_folders("{folder}/export")
-  io.save("{folder}/export/issue.txt", pages)
+  folder = io.Folder.open_to_edit(home.path())
+  folder.make_folders("export")
+  folder.save(export_name, pages)
 }
