@@ -135,6 +135,22 @@ test "the articles are read again at the start, and one whose file has gone is k
   })
 }
 
+test "one undo too many doesn't bring back the text that an article had in the last run"
+    with scenarios {
+  in_june(() => {
+    first = open("Page 1 of 1")
+    press(first, "a\r\r", "Street fair")
+    quit(first)
+    write_file("june/fair.txt", "The fair is off.")
+
+    second = open("Took up the edits to fair.txt.")
+    press(second, "puue", "Exported 1 page")
+    expect read_file("june/export/issue.txt") is some(pages) and pages.contains("The fair is off.")
+    quit(second)
+    expect read_file("june/issue.json") is some(layout) and layout.contains("The fair is off.")
+  })
+}
+
 test "a power cut leaves a layout that opens, with what was saved before it" with scenarios {
   in_june(() => {
     first = open("Page 1 of 1")
