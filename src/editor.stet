@@ -116,6 +116,10 @@ fn Editor.remember(edit self, take before: Snapshot) {
   @undone.clear()
 }
 
+pub spec fn has_no_history(editor: Editor) -> Bool {
+  editor.past.size == 0 and editor.undone.size == 0
+}
+
 pub fn Editor.undo(edit self) {
   earlier = @past.pop() else fail Hint.nothing_to_undo
   @undone.push(@snapshot())

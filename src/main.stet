@@ -8,6 +8,7 @@ import system
 import terminal
 import extra/term_ui as ui
 import ./app { App }
+import ./editor { has_no_history }
 import ./folder { Home }
 import ./saved
 import ./view
@@ -30,6 +31,9 @@ type Failure { message: LogLine }
 
 // Takes over the terminal, runs the view until it ends, and then puts the terminal back.
 fn run_on_screen(edit app: App) -> ui.Ending {
+  // Undo only takes back what the user has done in this run.
+  proved require has_no_history(app.editor)
+
   (ending, received) = terminal.full_screen(time_to_stop, screen => with ScreenIo = screen.io() {
     ui.run(edit app, screen_options, (edit draft, edit provider) => with ui.View = edit provider {
       view.show(edit draft)
