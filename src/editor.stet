@@ -120,6 +120,12 @@ pub spec fn has_no_history(editor: Editor) -> Bool {
   editor.past.size == 0 and editor.undone.size == 0
 }
 
+pub fn Editor.forget_history(edit self) {
+  claim has_no_history(self)
+
+  (@past, @undone) = ([], [])
+}
+
 pub fn Editor.undo(edit self) {
   earlier = @past.pop() else fail Hint.nothing_to_undo
   @undone.push(@snapshot())

@@ -68,6 +68,7 @@ fn run(path: Path) -> ui.Ending {
 
   var app = App(issue, home)
   app.reread_articles()
+  app.editor.forget_history()
   ending = run_on_screen(edit app) catch e {
     fail Failure { message: "can't use the terminal: {e}" }
   }
