@@ -49,6 +49,11 @@ test "a long word is split, and counts once" {
 
 test "a byte-order mark isn't a word" { expect outline("\u{feff}# Hi\nyou") == "[Hi] // you" }
 
+test "a heading is still one where two files were joined, each with its byte-order mark" {
+  expect outline("\u{feff}# One\r\ntext\r\n\r\n\u{feff}# Two\r\n\r\nmore\r\n")
+    == "[One] // text // [Two] // more"
+}
+
 test "an invisible word isn't a word" {
   expect outline("# Hi\n\u{200b}\n\nyou \u{200b} two") == "[Hi] // you two"
 }
