@@ -1,3 +1,5 @@
+import random
+
 // Shows the pieces with their gaps. A heading's pieces are in brackets.
 fn outline(text: Str, max_width: Size = 24) -> Text {
   var shown = Text()
@@ -56,6 +58,26 @@ test "a heading is still one where two files were joined, each with its byte-ord
 
 test "an invisible word isn't a word" {
   expect outline("# Hi\n\u{200b}\n\nyou \u{200b} two") == "[Hi] // you two"
+}
+
+test "two texts that look the same are read the same" (seed: u64) {
+  invisible = ["\u{feff}", "\u{200b}", "\u{200e}", "\u{2060}"]
+  parts = ["\n", "\n", "\n#", "\n# ", "\n-", "\n• ", " ", " ", "#", "a", "a"]
+  var rng = random.new(seed), plain = Text(), pasted = Text()
+  for _ in 0..30 {
+    for char in parts[rng.below(parts.size)].chars {
+      if rng.below(4) == 0 { pasted.add(invisible[rng.below(invisible.size)]) }
+      plain.push_char(char)
+      pasted.push_char(char)
+    }
+  }
+
+  var pieces = of_article(pasted, 24)
+  for edit piece in pieces {
+    for mark in invisible { piece.text = piece.text.replace(mark, "") }
+  }
+
+  expect pieces == of_article(plain, 24)
 }
 
 test "control characters never reach the page" {
