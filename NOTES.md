@@ -22,7 +22,8 @@
   so that alone doesn't count as a line of a heading's text.
 - A word that's wider than a column is split across lines, with no hyphen, but never across frames.
 - Control characters are printed as a replacement mark. Marks that set the direction of text, and
-  words that are wholly invisible, are left out.
+  words that are wholly invisible, are left out. Invisible characters beside a `#` or a bullet don't
+  stop it from counting.
 - Text runs on both sides of a notice, a cell away from it, wherever at least 12 cells are left.
 - A continuation line takes a frame's top or bottom row, and is shortened where that's narrow. It
   skips frames that hold no text. Text that just overflows gets none.

@@ -57,7 +57,7 @@ fn read_blocks(text: Str) -> List<Block> {
     words = words_of(line)
     if words.is_empty() {
       is_in_paragraph = false
-    } else if words.size > 1 and line.starts_with("#") and words[0].trim_chars("#").is_empty() {
+    } else if words.size > 1 and marks_heading(words[0]) and visible(line).starts_with("#") {
       blocks.push(Block { gap: :paragraph, is_heading: true, words: copy words[1..] })
       is_in_paragraph = false
     } else if not is_in_paragraph {
@@ -73,7 +73,20 @@ fn read_blocks(text: Str) -> List<Block> {
   blocks
 }
 
-fn marks_item(word: Str) -> Bool { word is "-" | "*" | "•" }
+fn marks_heading(word: Str) -> Bool { visible(word).trim_chars("#").is_empty() }
+
+fn marks_item(word: Str) -> Bool { visible(word) is "-" | "*" | "•" }
+
+// Pasted or joined text has characters that nobody can see, such as a byte-order mark. They mustn't
+// change how it's read.
+fn visible(text: Str) -> Text {
+  var seen = Text()
+  for char in text.chars {
+    if not unicode.is_default_ignorable(char) { seen.push_char(char) }
+  }
+
+  seen
+}
 
 // A control character could move a printer or a terminal, so it's shown as a replacement mark. The
 // invisible marks that set the direction of text are left out.
@@ -89,9 +102,7 @@ fn words_of(line: Str) -> List<Text> {
 
   // Pasted text often has a line with only a zero-width space. If that were a word, it could be all
   // that follows a heading.
-  visible =
-    unicode.words(printable).filter(word => not word.char_list().all(unicode.is_default_ignorable))
-  visible.map(word => "{word}")
+  unicode.words(printable).filter(word => not visible(word).is_empty()).map(word => "{word}")
 }
 
 fn Block.pieces(self, max_width: Size) -> List<Piece> {
