@@ -74,6 +74,20 @@ test "a continuation line is shortened to fit beside a notice, even for the last
   expect page_text(layout, 9998).lines()[0].starts_with("From p. 9999 +")
 }
 
+test "a heading doesn't end a frame with only a number, a dash or an ornament below it" {
+  text = each(
+    "1. https://example.org/neighborhood/garden",
+    "- \n- bikes",
+    "•\n\nbikes",
+    "------\n\nbikes",
+    "\u{2800}\n\nbikes",
+  )
+
+  issue = issue_with("Intro.\n# Wanted\n{text}\n\nAsk Rosa.", [column(1, 6), column(2, 9)])
+  expect top_of(issue, 1, 6) == ["Intro.", "", "", "", "", "   (Continued on page 2)"]
+  expect top_of(issue, 2, 2) == ["(Continued from page 1)", "Wanted"]
+}
+
 test "wide characters keep the columns straight" {
   var issue = issue_with("日本語 cafe\u{301}", [column(1, 2)])
   issue.add_notice("", Area { page: 1, left: 27, right: 39, top: 0, bottom: 1 })
