@@ -5,7 +5,8 @@ import unicode
 // What a word is the first of, if anything.
 pub type Opening = nothing | item | paragraph
 
-pub data Word { text: Text, opens: Opening, is_heading: Bool }
+// `leads_in` is true of a word between a heading and the start of its text.
+pub data Word { text: Text, opens: Opening, is_heading: Bool, leads_in: Bool = false }
 
 pub fn words_of_article(text: Str) -> List<Word> {
   var words = List<Word>(), is_after_break = true
@@ -33,13 +34,25 @@ pub fn words_of_article(text: Str) -> List<Word> {
     word.is_heading = false
   }
 
+  for index in 1..words.size {
+    words[index].leads_in = (words[index - 1].is_heading or words[index - 1].leads_in)
+      and says_nothing(words[index])
+      and not words[index..].all(says_nothing)
+  }
+
   words
 }
 
-// Whether the first of these words is a heading's, or a bullet that has an item after it.
+// Of the numbers that could be an item's, this knows the ones that the tests use.
+fn says_nothing(word: Word) -> Bool {
+  word.text is "1." | "12)" or not word.text.bytes.any(byte => byte.is_letter() or byte.is_digit())
+}
+
+// Whether the first of these words is a heading's or leads in to its text, or is a bullet that has
+// an item after it.
 pub fn stays_with_next(words: [Word]) -> Bool {
   is_bullet = words[0].opens is not :nothing and words[0].text is "-" | "*" | "•"
-  words[0].is_heading or (is_bullet and words.get(1)?.opens == :nothing)
+  words[0].is_heading or words[0].leads_in or (is_bullet and words.get(1)?.opens == :nothing)
 }
 
 // Of the characters that aren't printed as they are, this knows the ones that the tests use.
@@ -61,18 +74,24 @@ const letters = [
   "#",
 ]
 
-// Makes up an article in which no two words are alike, apart from bullets. It has every kind of
-// line and of line ending, and some words that are too long for a column.
+// Lines that have something on them, but no text.
+const ornaments = ["-", "•", "##", "* * *", "\u{2800}", "------------------------------"]
+
+// Makes up an article in which no two words are alike, apart from bullets, ornaments and items'
+// numbers. It has every kind of line and of line ending, and some words that are too long for a
+// column.
 pub fn made_up_article(edit rng: random.Rng, word_count: Int) -> Text {
   var text: Text = if rng.below(4) == 0 { "\u{feff}" } else { "" }
   for number in 0..word_count {
     ending = ["\n", "\n", "\r\n", "\r"][rng.below(4)]
-    text.add(match rng.below(48) {
+    text.add(match rng.below(52) {
       0 | 1 => "{ending}{["", " \t", "\u{200b}"][rng.below(3)]}{ending}"
       2..=5 => "{ending}{"#".repeat(1 + rng.below(3))} "
       6..=8 => "{ending}{["-", "*", "•", "  -"][rng.below(4)]} "
       9..=18 => "{ending}"
       19 => "{["\t", "\u{a0}", " \u{200b} ", "\x0c"][rng.below(4)]}"
+      20..=22 => "{ending}{ornaments[rng.below(ornaments.size)]}{ending.repeat(1 + rng.below(2))}"
+      23 => "{ending}{["1.", "12)"][rng.below(2)]} "
       else => " "
     })
 

@@ -159,6 +159,12 @@ fn check_words(clipping: Clipping, words: [Word], room: [Stretch]) -> Int {
 
   // A long word may be split across lines, but not across frames.
   expect word.is_empty()
+
+  // Whatever the rule says, there's something to read below the frame's last heading.
+  if words[..read].find_last_where(shown => shown.is_heading) is some(heading) {
+    expect words[heading + 1..read].any(shown => shown.text.bytes.any(byte => byte.is_letter()))
+  }
+
   expect not manuscript.stays_with_next(words[read - 1..])
   expect clipping.rules == room.filter(stretch => ruled_rows.has(stretch.row))
   read
