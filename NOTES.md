@@ -18,8 +18,10 @@
 - A heading is printed with a rule below it, and stays with at least one line of its text. So a frame
   can't hold only a headline; use a notice for a banner. Headings at the very end of an article are
   set as plain text.
-- An item of a list may start with `*` or `•` as well as `-`. A frame never ends in an item's bullet,
-  so that alone doesn't count as a line of a heading's text.
+- A heading's text starts at its first word with a letter or a digit, other than an item's number
+  such as `1.` or `2)`. Bullets, rows of dashes and the like that come first move with the heading.
+- An item of a list may start with `*` or `•` as well as `-`. A frame never ends between a bullet and
+  its item's first word.
 - A word that's wider than a column is split across lines, with no hyphen, but never across frames.
 - Control characters are printed as a replacement mark. Marks that set the direction of text, and
   words that are wholly invisible, are left out. Invisible characters beside a `#` or a bullet don't

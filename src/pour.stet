@@ -55,9 +55,9 @@ pub spec fn is_whole_setting(pieces: [Piece], first: Int, spots: [Span], slots: 
     and ends_body_word(pieces[first + spots.size - 1])
 }
 
-// A bullet doesn't count, since it could be all that follows a heading.
+// A lead-in, such as a bullet, doesn't count, since it could be all that follows a heading.
 pub spec fn ends_body_word(piece: Piece) -> Bool {
-  piece.ends_word and not piece.is_heading and not piece.is_bullet
+  piece.ends_word and not piece.is_heading and not piece.is_lead_in
 }
 
 // The spots hold all that the others do, and none of it on a lower row.
@@ -81,7 +81,7 @@ pub fn pour(pieces: [Piece], first: Size, slots: [Span]) -> List<Span> {
   proved require are_in_reading_order(slots)
   claim is_set(pieces, first, result, slots)
 
-  // A frame never ends in a heading or a bullet, or in the middle of a word.
+  // A frame never ends in a heading or a lead-in, or in the middle of a word.
   claim if result.size > 0 { ends_body_word(pieces[first + result.size - 1]) }
 
   // There's no way to fit more in.
@@ -107,7 +107,7 @@ pub fn pour(pieces: [Piece], first: Size, slots: [Span]) -> List<Span> {
 }
 
 pub fn can_end_frame(piece: Piece) -> Bool {
-  piece.ends_word and not piece.is_heading and not piece.is_bullet
+  piece.ends_word and not piece.is_heading and not piece.is_lead_in
 }
 
 // Returns where the piece goes in this slot, or none if it has to go in a later one.

@@ -19,8 +19,9 @@ pub data Piece {
   word_width: Size,
   ends_word: Bool,
   is_heading: Bool,
-  // The piece is the dash or the dot that starts an item, and some of the item follows it.
-  is_bullet: Bool,
+  // The piece only leads in to text that follows it. It's an item's bullet, or it comes between a
+  // heading and the start of that heading's text.
+  is_lead_in: Bool,
 }
 
 // The words that share a paragraph, a heading or an item of a list.
@@ -36,7 +37,31 @@ pub fn of_article(text: Str, max_width: Size) -> List<Piece> {
     block.is_heading = false
   }
 
-  blocks.flat_map(block => block.pieces(max_width))
+  var pieces = blocks.flat_map(block => block.pieces(max_width))
+  mark_lead_ins(edit pieces)
+  pieces
+}
+
+// A heading would look just as alone with only a row of dashes or an item's number below it.
+fn mark_lead_ins(edit pieces: List<Piece>) {
+  last_text = pieces.find_last_where(piece => is_text(piece.text)) else return
+  var is_after_heading = false
+  for edit piece in pieces[..last_text] {
+    if piece.is_heading {
+      is_after_heading = true
+    } else if is_after_heading and not is_text(piece.text) {
+      piece.is_lead_in = true
+    } else {
+      is_after_heading = false
+    }
+  }
+}
+
+// Whether a word has a letter, or is a number that couldn't be an item's, as "1." and "2)" could.
+fn is_text(word: Str) -> Bool {
+  chars = visible(word).char_list()
+  chars.any(unicode.is_letter)
+    or (chars.any(unicode.is_digit) and chars.last() is not some('.' | ')'))
 }
 
 // Returns the pieces of a notice, which has no headings, and keeps its lines as they were typed.
@@ -122,7 +147,7 @@ fn Block.pieces(self, max_width: Size) -> List<Piece> {
         word_width,
         ends_word,
         is_heading: @is_heading,
-        is_bullet,
+        is_lead_in: is_bullet,
       })
 
       word_width -= width

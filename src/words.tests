@@ -34,6 +34,18 @@ test "headings with nothing below them are plain text" {
   expect outline("# Top\ntext\n# The\n# End\n\n") == "[Top] // text // The // End"
 }
 
+test "a heading's text starts at a word or a number, but not at an item's number" {
+  (text, lead_ins) = each(
+    ("# H\n* * *\n\n1. go - now", "* * * 1."),
+    ("# H\n---\n## Sub\n2) 日本", "--- 2)"),
+    ("# Winners\n17 204 311 - well done", ""),
+    ("No heading\n\n1. go", ""),
+    ("# Nothing else follows\n---", ""),
+  )
+  marked = of_article(text, 24).filter(piece => piece.is_lead_in)
+  expect marked.map(piece => piece.text).join(" ") == lead_ins
+}
+
 test "each item of a list starts a line" {
   expect outline("Bring:\n- gloves and\n  a hat\n* tea") == "Bring: / - gloves and a hat / * tea"
 }
