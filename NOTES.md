@@ -4,7 +4,23 @@
 - The brief doesn't say how big a page is. It's 78 characters by 60 lines, with three columns, so
   that it fits across an 80-column terminal and down a sheet of paper.
 - The brief doesn't say how a text file marks a heading. Here it's a line that starts with `#` and a
-  space.
+  space, even in the middle of a paragraph, as where "Flat # 4" wraps before the `#`. Should a heading
+  need a blank line above it?
+- An article may end in a heading, with no text after it. That's set as plain text, or as a heading
+  if an ornament follows, and either can be the last thing in a frame. Should it be left out and
+  counted as overflow instead?
+- Chinese, Japanese and Thai have no spaces, so a whole paragraph is one word. If no frame can hold
+  it, it and the rest of the article overflow, however many frames are linked. Should such text break
+  between characters?
+- Numbered lists, addresses and verse run together as a paragraph. Should "1." start a line, as "-"
+  does?
+- The export prints each article as it was last read. If its file has changed since, or `r` has been
+  undone, nothing says so. Should `e` read the files again, or warn?
+- A notice can hide a frame's red `+`, though the top line still warns. Should the `+` move?
+- Esc, while a new notice is being moved into place, drops it with its text, and can't be undone.
+  Should it go back to the dialog?
+- If another program replaces issue.json while the folder is open, as a sync service might, the next
+  change saves over it. Should saving stop and say so?
 
 ## Rules that must always hold
 1. Every word of an article appears once and in order, or is counted in a visible overflow warning.
@@ -22,6 +38,7 @@
   such as `1.` or `2)`. Bullets, rows of dashes and the like that come first move with the heading.
 - An item of a list may start with `*` or `•` as well as `-`. A frame never ends between a bullet and
   its item's first word.
+- A line ends in LF, CR or both. Unicode's other separators, and a no-break space, are plain spaces.
 - A word that's wider than a column is split across lines, with no hyphen, but never across frames.
 - Control characters are printed as a replacement mark. Marks that set the direction of text, and
   words that are wholly invisible, are left out. Invisible characters beside a `#` or a bullet don't
@@ -35,8 +52,7 @@
 - An issue has at most 9,999 pages, so that a page's number fits the narrowest continuation line.
 - Frames can't overlap frames, and notices can't overlap notices. One that's moved jumps over the
   other, and one that's stretched stops at it.
-- A notice hides the edges of the frames under it, and so may hide a red `+`. The top line still
-  warns.
+- A notice hides the edges of the frames under it.
 - A notice's text is centered, and its box grows to hold it. The box is at least 12 cells wide.
 - A link puts the chosen frame's whole chain straight after the selected frame. The chosen frame has
   to be the first of its chain, and only one of the two chains may have an article.

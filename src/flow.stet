@@ -161,7 +161,7 @@ pub fn flow(pieces: [Piece], rooms: [Room]) -> Flow {
   // Continuation lines name the right page.
   claim has_right_notes(result.portions)
 
-  // Words don't overflow while there's room for them.
+  // A frame that has text is full, and a roomy one isn't passed over.
   claim every portion in result.portions { is_full(portion, pieces, rooms) }
   claim wastes_no_frame(result.portions, pieces, rooms)
 

@@ -13,7 +13,7 @@ import ./folder { Home }
 import ./saved
 import ./view
 
-// Only the layout and the export are ever written, so the articles' files stay as they are.
+// Files are only written to save the layout or to export. Which files those are is only tested.
 claim never uses files except [files.read, io.lock, folder.save_issue, folder.save_pages]
 
 // Lays out a newsletter from the .txt files in FOLDER.
