@@ -314,6 +314,46 @@ test "e exports the pages, and says if words are left out" {
     and not exported().contains("OVERFLOW")
 }
 
+const spring_fair = "# Spring Fair\n\nThe fair is on May 3."
+
+// The article just fills its frame of three rows.
+fn app_with_spring_fair() -> App {
+  io.save("june/fair.txt", spring_fair)
+  var app = new_app()
+  _ = press(edit app, "a" + enter + up.repeat(7) + enter)
+  app
+}
+
+test "e takes up a correction, as one step to undo" {
+  var app = app_with_spring_fair()
+  io.save("june/fair.txt", spring_fair.replace("May 3", "May 10"))
+  screen = press(edit app, "e")
+  expect screen[3].contains("The fair is on May 10.")
+  expect exported().contains("The fair is on May 10.")
+  expect screen[22] == "Exported 1 page to export/issue.txt. Changed: fair.txt."
+
+  expect press(edit app, "e")[22] == "Exported 1 page to export/issue.txt."
+  expect press(edit app, "u")[3].contains("The fair is on May 3.")
+  expect press(edit app, "e")[3].contains("The fair is on May 10.")
+  expect exported().contains("The fair is on May 10.")
+}
+
+test "e tells of an edit and of the overflow that it makes" {
+  var app = app_with_spring_fair()
+  io.save("june/fair.txt", spring_fair + "\n\nBring a chair.")
+  screen = press(edit app, "e")
+  expect screen[0].contains("OVERFLOW: 3 words")
+  expect exported().ends_with("fair.txt: 3 words left out\n")
+  expect screen[22] == "Exported 1 page (overflow). Changed: fair.txt."
+}
+
+test "e exports the earlier text of a file that can't be read, and says so" {
+  var app = app_with_spring_fair()
+  io.remove("june/fair.txt")
+  expect press(edit app, "e")[22] == "Exported 1 page to export/issue.txt. Can't read fair.txt."
+  expect exported().contains("The fair is on May 3.")
+}
+
 test "saving and exporting write their two files and no other, whatever an article is called" {
   for file in ["export.txt", "issue.txt"] { Fs.files["june/{file}"] = copy fair.bytes }
   before = copy Fs.files
