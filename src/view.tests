@@ -3,7 +3,9 @@ import file_details
 import io
 import random
 import system { FakeDisk }
+import unicode
 import ./folder { Home }
+import ./issue { Article }
 import ./manuscript
 import ./printing
 import ./proofreader { Cells, Finding, cells_of, proofread }
@@ -628,4 +630,67 @@ test "whatever takes the open folder's name is neither read nor written" (seed: 
   io.rename("summer", "june")
   expect_is_saved(edit app)
   expect app.save_error is none
+}
+
+// A message gives the files' names or their number after the label, if there are any.
+fn expect_tells_of(message: Str, label: Str, files: [Text]) {
+  names = files.join(", ").replace("\t", "\u{fffd}")
+  if files.is_empty() {
+    expect not message.contains(label)
+  } else if not message.contains("{label} {names}.") {
+    count = files.size.with_noun("file", "files")
+    expect message.contains("{label} {count}.")
+    expect unicode.display_width(message.replace("{label} {count}.", "{label} {names}.")) > 80
+  }
+}
+
+test "an export has each article as its file reads, or says that it couldn't be read" (seed: u64) {
+  set_time_limit(120s)
+  var rng = random.new(seed), issue = Issue.new([1, 12][rng.below(2)])
+  for column in 0..3 {
+    file = "{column}{["x", "日", "\t"][rng.below(3)].repeat(rng.below(20))}.txt"
+    frame = Area { ..first, left: 27 * column, right: 27 * column + 24 }
+    issue.load(Article(file, "Draft"))
+    issue.add_frame(frame)
+    issue.pour_into(file, frame)
+    io.save("june/{file}", "Draft")
+  }
+
+  var app = App(issue, Home("june"))
+  for _ in 0..4 {
+    for article in issue.articles() {
+      path: Path = "june/{article.file}"
+      match rng.below(6) {
+        0 => io.remove(path)
+        1 => io.save(path, [0xff])
+        2 | 3 => io.save(path, manuscript.made_up_article(edit rng, 12))
+        else => {}
+      }
+    }
+
+    _ = press(edit app, ["", "", "r", "ru", "u", "U", "p", "eu"][rng.below(8)])
+    before = copy app.editor.issue()
+    var wanted = copy before, changed = List<Text>(), unreadable = List<Text>()
+    for article in before.articles() {
+      text = io.read_text("june/{article.file}") catch _ {
+        unreadable.push(article.file)
+        continue
+      }
+
+      if text != article.text { changed.push(article.file) }
+      wanted.load(Article(article.file, text))
+    }
+
+    message = press(edit app, "e")[22]
+    expect app.editor.issue() == wanted and exported() == printing.issue_text(Layout(wanted))
+    expect message == app.editor.message
+      and message.starts_with("Exported {wanted.page_count} page")
+    expect message.contains("overflow") == exported().contains("OVERFLOW")
+    expect_tells_of(message, "Changed:", changed)
+    expect_tells_of(message, "Can't read", unreadable)
+    if not changed.is_empty() {
+      _ = press(edit app, "u")
+      expect app.editor.issue() == before
+    }
+  }
 }
