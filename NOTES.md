@@ -14,8 +14,6 @@
   between characters?
 - Numbered lists, addresses and verse run together as a paragraph. Should "1." start a line, as "-"
   does?
-- The export prints each article as it was last read. If its file has changed since, or `r` has been
-  undone, nothing says so. Should `e` read the files again, or warn?
 - A notice can hide a frame's red `+`, though the top line still warns. Should the `+` move?
 - Esc, while a new notice is being moved into place, drops it with its text, and can't be undone.
   Should it go back to the dialog?
@@ -29,6 +27,7 @@
 4. Nothing is printed on top of anything else: text stays inside its frame, and clear of notices.
 5. Frames always sit on the columns, and on the page.
 6. My layout is there when I come back, and my article files are never changed.
+7. An export has each article as its file then reads, or tells me that a file couldn't be read.
 
 ## Other rules
 - A heading is printed with a rule below it, and stays with at least one line of its text. So a frame
@@ -59,6 +58,10 @@
 - An article is in the issue once. Drawing another frame for it extends its chain, and pouring it
   into another chain moves it there. If it has no frames, all its words count as overflow until it's
   taken out of the issue.
+- Edits that `r` or `e` takes up are one step to undo, even if the export then fails. A file that
+  can't be read keeps its earlier text, and the export goes ahead.
+- An export's message fits 80 columns. To make room it leaves out the export's path, then counts the
+  changed files in place of naming them, and then those that couldn't be read.
 - An export with overflow goes ahead, and ends with an extra sheet that counts the missing words.
 - An export is refused if export or export/issue.txt is a link, since that could lead to an article.
 - Articles are read again at each start. If a file can't be read, the copy in issue.json is used, and

@@ -5,6 +5,7 @@ import ./folder { Home }
 import ./issue { Article, Issue }
 import ./notice_dialog
 import ./printing
+import ./reports { Reading }
 
 pub type Dialog = articles(article_dialog.Picker) | notice(notice_dialog.Draft) | help
 
@@ -32,19 +33,20 @@ pub fn App.save(edit self) {
   (@saved_revision, @save_error) = (@editor.revision, none)
 }
 
+// The articles are read again first, so that the pages have any corrections.
 pub fn App.export(edit self) {
+  reading = @reread_articles()
   folder.save_pages(@home, printing.issue_text(@editor.layout)) catch e {
-    @editor.message = "Can't export: {e.unquoted()}"
+    @editor.message = reports.of_failed_export(e.unquoted(), reading)
     return
   }
 
-  pages = Int(@editor.issue().page_count).with_noun("page", "pages")
-  caution = if @editor.layout.overflows().is_empty() { "" } else { ", with an overflow warning" }
-  @editor.message = "Exported {pages} to {folder.export_name}{caution}."
+  has_overflow = not @editor.layout.overflows().is_empty()
+  @editor.message = reports.of_export(@editor.issue().page_count, has_overflow, reading)
 }
 
 // Takes up any edits to the articles' files. An article whose file can't be read keeps its text.
-pub fn App.reread_articles(edit self) {
+pub fn App.reread_articles(edit self) -> Reading {
   var edited = List<Article>(), unreadable = List<Text>()
   for article in @editor.issue().articles() {
     latest = folder.read_article(@home, article.file) catch _ {
@@ -55,15 +57,6 @@ pub fn App.reread_articles(edit self) {
     if latest.text != article.text { edited.push(latest) }
   }
 
-  var reports = List<Text>()
-  if not unreadable.is_empty() {
-    reports.push("Can't read {unreadable.join(", ")}, so the earlier text is kept.")
-  }
-
-  if not edited.is_empty() {
-    reports.push("Took up the edits to {edited.map(article => article.file).join(", ")}.")
-    @editor.update_articles(edited)
-  }
-
-  @editor.message = reports.join(" ")
+  if not edited.is_empty() { @editor.update_articles(edited) }
+  Reading { changed: edited.map(article => article.file), unreadable }
 }

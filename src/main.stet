@@ -10,6 +10,7 @@ import extra/term_ui as ui
 import ./app { App }
 import ./editor { has_no_history }
 import ./folder { Home }
+import ./reports
 import ./saved
 import ./view
 
@@ -67,7 +68,8 @@ fn run(path: Path) -> ui.Ending {
   }
 
   var app = App(issue, home)
-  app.reread_articles()
+  reading = app.reread_articles()
+  app.editor.message = reports.of_reading(reading)
   app.editor.forget_history()
   ending = run_on_screen(edit app) catch e {
     fail Failure { message: "can't use the terminal: {e}" }

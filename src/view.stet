@@ -11,6 +11,7 @@ import ./keys
 import ./layout { Layout }
 import ./notice_dialog
 import ./page_view
+import ./reports
 
 const save_interval = 500ms
 const min_sidebar_width = 28
@@ -53,7 +54,8 @@ fn app_keys(edit app: App) {
   }
 
   if ui.is_pressed(:char('r')) {
-    app.reread_articles()
+    reading = app.reread_articles()
+    app.editor.message = reports.of_reading(reading)
     if app.editor.message.is_empty() { app.editor.message = "No article's file has changed." }
   }
 

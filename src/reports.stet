@@ -1,0 +1,63 @@
+// What the status line says once the articles have been read again, or the pages exported.
+import printf
+import unicode
+import ./folder { export_name }
+import ./grid { Page }
+
+// The files whose text had changed when they were read again, and those that couldn't be read.
+pub data Reading { changed: List<Text> = [], unreadable: List<Text> = [] }
+
+// This is empty if there's nothing to tell.
+pub fn of_reading(reading: Reading) -> Text {
+  var sentences = List<Text>()
+  if not reading.unreadable.is_empty() {
+    sentences.push("Can't read {reading.unreadable.join(", ")}, so the earlier text is kept.")
+  }
+
+  if not reading.changed.is_empty() {
+    sentences.push("Took up the edits to {reading.changed.join(", ")}.")
+  }
+
+  sentences.join(" ")
+}
+
+// All of an export's report has to show on a screen this wide.
+const screen_width = 80
+
+fn room_beside(text: Str) -> Int { screen_width - unicode.display_width(text) }
+
+pub fn of_export(page_count: Page, has_overflow: Bool, reading: Reading) -> Text {
+  exported = "Exported {Int(page_count).with_noun("page", "pages")}"
+  brief = "{exported}{if has_overflow { " (overflow)" } else { "" }}."
+  full =
+    "{exported} to {export_name}{if has_overflow { ", with an overflow warning" } else { "" }}."
+  files = reading.files_within(room_beside(brief))
+  if room_beside(full + files) >= 0 { full + files } else { brief + files }
+}
+
+// A reason starts with a path, so that's the end that is cut.
+pub fn of_failed_export(reason: Str, reading: Reading) -> Text {
+  files = reading.files_within(room_beside("Can't export: {reason}."))
+  "Can't export: {unicode.truncate_start(reason, room_beside("Can't export: .{files}"))}.{files}"
+}
+
+// Names the files, or counts them where their names need more room. It matters more which couldn't
+// be read.
+fn Reading.files_within(self, room: Int) -> Text {
+  var files = Text()
+  for unreadable in wordings("Can't read", @unreadable) {
+    for changed in wordings("Changed:", @changed) {
+      files = unreadable + changed
+      if unicode.display_width(files) <= room { return files }
+    }
+  }
+
+  files
+}
+
+// Returns a sentence that names the files, and then one that counts them.
+fn wordings(label: Str, files: [Text]) -> List<Text> {
+  if files.is_empty() { return [""] }
+  names = printf.replace_control_chars(files.join(", "))
+  [" {label} {names}.", " {label} {files.size.with_noun("file", "files")}."]
+}
