@@ -162,3 +162,60 @@ test "a power cut leaves a layout that opens, with what was saved before it" wit
     quit(open("Street fair"))
   })
 }
+
+fn layout_of(pages: Int) -> Text { `{"pages":` + "{pages}" + `,"stories":[],"notices":[]}` }
+
+fn has_saved(pages: Int) -> Bool {
+  read_file("june/issue.json") is some(layout) and layout.contains("\"pages\": {pages},")
+}
+
+test "what another program puts in issue.json is kept, and the screen names the copy"
+    with scenarios {
+  in_june(() => {
+    write_file("june/issue.json", layout_of(1))
+    program = open("Page 1 of 1")
+    write_file("june/issue.json", layout_of(4))
+    press(program, "p", "issue-replaced-1.json")
+    expect has_saved(2) and read_file("june/issue-replaced-1.json") == layout_of(4)
+
+    write_file("june/issue.json", "junk")
+    press(program, "p", "issue-replaced-2.json")
+    expect has_saved(3) and read_file("june/issue-replaced-2.json") == "junk"
+    expect read_file("june/issue-replaced-1.json") == layout_of(4)
+    quit(program)
+  })
+}
+
+test "a copy that's made on leaving is named after the screen closes" with scenarios {
+  in_june(() => {
+    program = open("Page 1 of 1")
+    write_file("june/issue.json", layout_of(4))
+    press(program, "p", "Page 2 of 2")
+    match each("q", "\x03", "SIGTERM") {
+      "SIGTERM" => program.signal(:term)
+      key => program.type_text(key)
+    }
+
+    _ = program.wait_for_exit(5s)
+    expect has_saved(2) and read_file("june/issue-replaced-1.json") == layout_of(4)
+    expect screen(program).contains("issue-replaced-1.json")
+    expect not screen(program).contains("Page 2 of 2")
+  })
+}
+
+test "no copy is made of the same bytes, or of a missing issue.json" with scenarios {
+  in_june(() => {
+    write_file("june/issue.json", layout_of(1))
+    program = open("Page 1 of 1")
+    scenarios.remove_file("june/issue.json")
+    write_file("june/issue.json", layout_of(1))
+    program.type_text("p")
+    expect becomes_true(2s, () => has_saved(2))
+
+    scenarios.remove_file("june/issue.json")
+    program.type_text("p")
+    expect becomes_true(2s, () => has_saved(3))
+    quit(program)
+    expect read_file("june/issue-replaced-1.json") is none
+  })
+}
