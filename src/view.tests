@@ -694,3 +694,57 @@ test "an export has each article as its file reads, or says that it couldn't be 
     }
   }
 }
+
+fn copy_name(number: Int) -> Text { "issue-replaced-{number}.json" }
+
+test "a save keeps whatever another program has written, even if the disk fails" (seed: u64) {
+  set_time_limit(120s)
+  var rng = random.new(seed), app = new_app(), mine = List<List<u8>>()
+  for number in 1..=3 {
+    if rng.below(3) == 0 { io.save("june/{copy_name(number)}", "an earlier copy") }
+  }
+
+  for round in 0..5 {
+    // It may be an older layout of mine, or differ from the last only by a space.
+    choices: List<List<u8>> = [[], [0xff, u8(round)], concat([mine.last() else [], " "])] + mine
+    match rng.below(4) {
+      0 => io.remove("june/issue.json")
+      1 | 2 => io.save("june/issue.json", choices[rng.below(choices.size)])
+      else => {}
+    }
+
+    var wanted = copy Fs.files
+    theirs = wanted.get("june/issue.json").map(bytes => copy bytes)
+    is_replaced = theirs is not none and theirs != mine.last()
+
+    // One step of the save may fail. Another change may come before it's tried again.
+    has_fault = rng.below(2) == 0
+    if has_fault { Fs.failing_changes = [rng.below(14)] }
+    _ = press(edit app, "p")
+    app.save()
+    Fs.failing_changes = []
+    if is_replaced { expect Fs.files.any((_, bytes) => bytes == theirs) }
+    expect press(edit app, "").any(line => line.contains("NOT SAVED")) == app.has_unsaved_changes()
+    _ = press(edit app, ["", "p"][rng.below(2)])
+    expect_is_saved(edit app)
+
+    if is_replaced and theirs is some(bytes) {
+      var number = 1
+      while wanted.has("june/{copy_name(number)}") { number += 1 }
+      wanted["june/{copy_name(number)}"] = bytes
+
+      // A copy that couldn't be synced might not last, so it's made again.
+      var next = number + 1
+      while wanted.has("june/{copy_name(next)}") { next += 1 }
+      if has_fault and Fs.files.has("june/{copy_name(next)}") {
+        (wanted["june/{copy_name(next)}"], number) = (bytes, next)
+      }
+
+      expect press(edit app, "").any(line => line.contains(copy_name(number)))
+    }
+
+    mine.push(io.read("june/issue.json"))
+    wanted["june/issue.json"] = mine[round]
+    expect Fs.files == wanted
+  }
+}
