@@ -17,8 +17,9 @@
 - A notice can hide a frame's red `+`, though the top line still warns. Should the `+` move?
 - Esc, while a new notice is being moved into place, drops it with its text, and can't be undone.
   Should it go back to the dialog?
-- If another program replaces issue.json while the folder is open, as a sync service might, the next
-  change saves over it. Should saving stop and say so?
+- If another program replaces issue.json after the last change has been saved, leaving saves nothing.
+  The next run then opens the other layout, and there's no copy of mine, though rule 6 says that it's
+  there when I come back. Should leaving save mine again, and keep the other as a copy?
 
 ## Rules that must always hold
 1. Every word of an article appears once and in order, or is counted in a visible overflow warning.
@@ -28,6 +29,7 @@
 5. Frames always sit on the columns, and on the page.
 6. My layout is there when I come back, and my article files are never changed.
 7. An export has each article as its file then reads, or tells me that a file couldn't be read.
+8. Saving never destroys a layout that it finds someone else has put there.
 
 ## Other rules
 - A heading is printed with a rule below it, and stays with at least one line of its text. So a frame
@@ -68,6 +70,9 @@
   the status line says so.
 - The layout is saved within half a second of a change, and on leaving. If it can't be, the screen
   says so and `q` stays. Ctrl-C then leaves, and prints the layout. Undo doesn't outlast a run.
+- If issue.json is there but can't be read, it's left alone, and the screen says NOT SAVED.
+- The screen names the latest copy of a replaced issue.json for the rest of the run, on a line of its
+  own. All of that run's copies are named after the screen closes.
 - Only one copy of the program can have a folder open.
 - If the folder is moved or replaced while it's open, nothing is read, saved or exported until it has
   its name back, and the screen says so.

@@ -25,7 +25,7 @@ pub fn App.has_unsaved_changes(self) -> Bool { @editor.revision != @saved_revisi
 
 pub fn App.save(edit self) {
   if not @has_unsaved_changes() { return }
-  folder.save_issue(@home, @editor.issue()) catch e {
+  folder.save_issue(edit @home, @editor.issue()) catch e {
     @save_error = "{e.unquoted()}"
     return
   }

@@ -6,7 +6,16 @@ import ./saved
 
 // The folder that was opened. It can be renamed while the program runs, and another can take its
 // name, so its path alone isn't enough.
-pub type Home { opened_at: Path, identity: io.Stat }
+pub type Home {
+  opened_at: Path,
+  identity: io.Stat,
+  // What the program last read or wrote in issue.json. It's shared, as every key copies a Home.
+  known: Frozen<List<u8>>? = none,
+  // What it last tried to write there. A save that fails may still have replaced the file.
+  attempted: Frozen<List<u8>>? = none,
+  // The files in which this run has kept what other programs put in issue.json.
+  pub readonly copies: List<Text> = [],
+}
 
 pub fn Home.new(take path: Path) -> Home {
   identity = io.stat(path) else fail io.error(path, :missing)
@@ -29,26 +38,71 @@ pub fn article_files(home: Home) -> List<Text> {
   })
 }
 
+// Reading a named pipe would freeze the screen.
+fn refuse_unless_file(path: Path) {
+  if io.stat(path) is some(stat) and stat.kind is not :file { fail io.error(path, :not_file) }
+}
+
 pub fn read_article(home: Home, file: Str) -> Article {
   path: Path = "{home.path()}/{file}"
-
-  // Reading a named pipe would freeze the screen.
-  if io.stat(path) is some(stat) and stat.kind is not :file { fail io.error(path, :not_file) }
+  refuse_unless_file(path)
   Article(file, io.read_text(path))
 }
 
-// A folder with no layout yet has an issue of one blank page.
-pub fn load_issue(home: Home) -> Issue {
-  folder = home.path()
-  bytes = io.read("{folder}/issue.json") catch io.Error { reason: :missing, .. } {
-    return Issue.new()
-  }
-
-  saved.decode(bytes)
+// Returns none if there's no issue.json.
+fn read_layout(folder: Path) -> List<u8>? {
+  path: Path = "{folder}/issue.json"
+  refuse_unless_file(path)
+  io.read(path) catch io.Error { reason: :missing, .. } { return none }
 }
 
-pub fn save_issue(home: Home, issue: Issue) {
-  io.save("{home.path()}/issue.json", saved.encode(issue))
+// A folder with no layout yet has an issue of one blank page.
+pub fn load_issue(edit home: Home) -> Issue {
+  bytes = read_layout(home.path()) else return Issue.new()
+  issue = saved.decode(bytes)
+  home.known = Frozen.of(bytes)
+  issue
+}
+
+pub fn save_issue(edit home: Home, issue: Issue) {
+  // Whatever issue.json is found to hold is the program's own, or has been saved in a new file.
+  claim before io.save(_, _) {
+    last read_layout returned found
+      and if found is some(bytes) {
+        (old home).is_own(bytes) or io.save_new(data: bytes) returned _
+      }
+  }
+
+  folder = home.path()
+  mine = Frozen.of(saved.encode(issue).into_bytes())
+  if read_layout(folder) is some(bytes) {
+    if not home.is_own(bytes) { home.copies.push(keep_copy(folder, bytes)) }
+    home.known = Frozen.of(bytes)
+  }
+
+  home.attempted = mine
+  io.save("{folder}/issue.json", mine.value)
+  home.known = mine
+}
+
+fn Home.is_own(self, bytes: [u8]) -> Bool {
+  (@known is some(known) and known.value == bytes)
+    or (@attempted is some(attempted) and attempted.value == bytes)
+}
+
+// Returns the copy's name, which has the first number that's free.
+fn keep_copy(folder: Path, bytes: [u8]) -> Text {
+  var number = 1
+  loop {
+    name = "issue-replaced-{number}.json"
+    path: Path = "{folder}/{name}"
+    if not io.exists(path) {
+      io.save_new(path, bytes, wait: 0s)
+      return name
+    }
+
+    number += 1
+  }
 }
 
 pub const export_name = "export/issue.txt"

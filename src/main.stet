@@ -56,8 +56,8 @@ fn run(path: Path) -> ui.Ending {
     fail Failure { message: "can't open the folder: {e}" }
   }
 
-  home = Home(path) catch e { fail Failure { message: "can't open the folder: {e}" } }
-  issue = folder.load_issue(home) catch e {
+  var home = Home(path) catch e { fail Failure { message: "can't open the folder: {e}" } }
+  issue = folder.load_issue(edit home) catch e {
     fail Failure {
       message: match e {
         io.Error(problem) => "can't read the layout: {problem}"
@@ -76,6 +76,10 @@ fn run(path: Path) -> ui.Ending {
   }
 
   app.save()
+
+  // The screen may have closed too soon to name a copy, or for her to read it.
+  for name in app.home.copies { io.print_error("newsletter: {reports.of_copy(name)}") }
+
   if app.save_error is some(reason) {
     Console.print(saved.encode(app.editor.issue()))
     fail Failure {

@@ -1,4 +1,4 @@
-// What the status line says once the articles have been read again, or the pages exported.
+// What the user is told once the articles have been read again, a copy made or the pages exported.
 import printf
 import unicode
 import ./folder { export_name }
@@ -20,6 +20,8 @@ pub fn of_reading(reading: Reading) -> Text {
 
   sentences.join(" ")
 }
+
+pub fn of_copy(name: Str) -> Text { "Another program's issue.json was kept as {name}." }
 
 // All of an export's report has to show on a screen this wide.
 const screen_width = 80

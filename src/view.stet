@@ -25,6 +25,11 @@ pub fn show(edit app: App) {
     if columns - width >= min_sidebar_width { sidebar(app.editor.layout) }
   }))
 
+  // A save comes between keys, so on the status line this could be gone before it was read.
+  if app.home.copies.last() is some(name) {
+    ui.label(reports.of_copy(name), style: Style { color: :yellow })
+  }
+
   if app.save_error is some(reason) {
     ui.label(" NOT SAVED: {reason} ", style: page_view.warning_style)
   }

@@ -572,7 +572,8 @@ test "the screen shows the printed page and every overflow, wherever the cursor 
 
 fn expect_is_saved(edit app: App) {
   app.save()
-  expect folder.load_issue(app.home) == app.editor.issue()
+  var next_run = Home("june")
+  expect folder.load_issue(edit next_run) == app.editor.issue()
 }
 
 test "the rules hold whatever keys are pressed, and all of it can be undone" (seed: u64) {
@@ -747,4 +748,40 @@ test "a save keeps whatever another program has written, even if the disk fails"
     wanted["june/issue.json"] = mine[round]
     expect Fs.files == wanted
   }
+}
+
+test "issue.json is left alone until it can be read and its copy can be made" {
+  var app = new_app()
+  io.save("june/issue.json", "another layout")
+  Fs.denied = [each("june/issue.json", "june/issue-replaced-1.json")]
+  _ = press(edit app, "p")
+  app.save()
+  expect press(edit app, "").any(line => line.contains("NOT SAVED"))
+  expect Fs.files["june/issue.json"] == "another layout".bytes
+
+  Fs.denied = []
+  expect_is_saved(edit app)
+  expect io.read_text("june/issue-replaced-1.json") == "another layout"
+}
+
+test "a copy's name isn't free if a folder or a link has it" {
+  var app = new_app()
+  io.make_folders("june/issue-replaced-1.json")
+  file_details.make_symlink("fair.txt", "june/issue-replaced-2.json")
+  file_details.make_symlink("../nowhere", "june/issue-replaced-3.json")
+  io.save("june/issue.json", "another layout")
+  _ = press(edit app, "p")
+  expect_is_saved(edit app)
+  expect io.read_text("june/issue-replaced-4.json") == "another layout"
+  expect io.read_text("june/fair.txt") == fair
+}
+
+test "the screen goes on naming the copy, beside any other message" {
+  var app = app_with_spring_fair()
+  io.save("june/issue.json", "another layout")
+  _ = press(edit app, "pe")
+  app.save()
+  report = "Another program's issue.json was kept as issue-replaced-1.json."
+  expect press(edit app, "")[21..23] == [report, "Exported 2 pages to export/issue.txt."]
+  expect press(edit app, down)[21] == report
 }
