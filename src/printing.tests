@@ -88,6 +88,20 @@ test "a heading doesn't end a frame with only a number, a dash or an ornament be
   expect top_of(issue, 2, 2) == ["(Continued from page 1)", "Wanted"]
 }
 
+test "the items of a numbered list start lines, but a wrapped sentence runs on" {
+  steps: List<Text> = ["Steps:", "1. Mix", "2. Bake", "3) Eat"]
+  expect top_of(issue_with(steps.join("\n"), [column(1, 12)]), 1, 5) == steps + [""]
+  expect top_of(issue_with("The fair is on May\n10. Bring a chair.", [column(1, 12)]), 1, 2)
+    == ["The fair is on May 10.", "Bring a chair."]
+}
+
+test "an item's number stays in the frame of its first word" {
+  frames = [column(1, 2), Area { ..column(1, 15), top: 5 }]
+  rows = top_of(issue_with("Steps:\n1. https://example.org/a/very/long/address", frames), 1, 9)
+  expect rows[..2] == ["Steps:", ""]
+  expect rows[5..] == ["1.", "https://example.org/a/ve", "ry/long/address", ""]
+}
+
 test "wide characters keep the columns straight" {
   var issue = issue_with("日本語 cafe\u{301}", [column(1, 2)])
   issue.add_notice("", Area { page: 1, left: 27, right: 39, top: 0, bottom: 1 })
