@@ -6,7 +6,28 @@ import unicode
 pub type Opening = nothing | item | paragraph
 
 // `leads_in` is true of a word between a heading and the start of its text.
-pub data Word { text: Text, opens: Opening, is_heading: Bool, leads_in: Bool = false }
+pub data Word {
+  text: Text,
+  opens: Opening,
+  is_heading: Bool,
+  is_item_number: Bool,
+  leads_in: Bool = false,
+}
+
+// The words that look like an item's number in the tests, with the number that each is, if any.
+const numbers: List<(Text, Int?)> = [
+  ("1.", 1),
+  ("1)", 1),
+  ("001.", 1),
+  ("0.", 0),
+  ("2.", 2),
+  ("12)", 12),
+  ("999.", 999),
+  ("0001.", none),
+  ("2027.", none),
+  ("(1)", none),
+  ("1.)", none),
+]
 
 pub fn words_of_article(text: Str) -> List<Word> {
   var words = List<Word>(), is_after_break = true
@@ -20,9 +41,22 @@ pub fn words_of_article(text: Str) -> List<Word> {
     is_heading = line.starts_with("#") and first == "#".repeat(first.size) and written.size > 1
     var opens: Opening = if first is "-" | "*" | "•" { :item } else { :nothing }
     if is_heading or is_after_break { opens = :paragraph }
+
+    number = if written.size > 1 { numbers.first_where(known => known.0 == first)?.1 } else { none }
+    paragraph = words[(words.find_last_where(word => word.opens is :paragraph) else 0)..]
+    is_item = number is not none
+      and (opens is :paragraph or number == 1 or paragraph.any(word => word.is_item_number))
+    if is_item and opens is :nothing { opens = :item }
+
     if is_heading { written.remove(0) }
-    for word in written {
-      words.push(Word { text: word, opens: replace(edit opens, :nothing), is_heading })
+    for index, word in written {
+      is_item_number = is_item and index == 0
+      words.push(Word {
+        text: word,
+        opens: replace(edit opens, :nothing),
+        is_heading,
+        is_item_number,
+      })
     }
 
     is_after_break = is_heading
@@ -43,16 +77,19 @@ pub fn words_of_article(text: Str) -> List<Word> {
   words
 }
 
-// Of the numbers that could be an item's, this knows the ones that the tests use.
 fn says_nothing(word: Word) -> Bool {
-  word.text is "1." | "12)" or not word.text.bytes.any(byte => byte.is_letter() or byte.is_digit())
+  numbers.any(known => known.0 == word.text)
+    or not word.text.bytes.any(byte => byte.is_letter() or byte.is_digit())
 }
 
-// Whether the first of these words is a heading's or leads in to its text, or is a bullet that has
-// an item after it.
+// Whether the first of these words is a heading's or leads in to its text, or is a number or a
+// bullet that has an item after it.
 pub fn stays_with_next(words: [Word]) -> Bool {
   is_bullet = words[0].opens is not :nothing and words[0].text is "-" | "*" | "•"
-  words[0].is_heading or words[0].leads_in or (is_bullet and words.get(1)?.opens == :nothing)
+  words[0].is_heading
+    or words[0].leads_in
+    or words[0].is_item_number
+    or (is_bullet and words.get(1)?.opens == :nothing)
 }
 
 // Of the characters that aren't printed as they are, this knows the ones that the tests use.
@@ -75,7 +112,7 @@ const letters = [
 ]
 
 // Lines that have something on them, but no text.
-const ornaments = ["-", "•", "##", "* * *", "\u{2800}", "------------------------------"]
+const ornaments = ["-", "•", "##", "* * *", "\u{2800}", "1.", "------------------------------"]
 
 // Makes up an article in which no two words are alike, apart from bullets, ornaments and items'
 // numbers. It has every kind of line and of line ending, and some words that are too long for a
@@ -84,14 +121,14 @@ pub fn made_up_article(edit rng: random.Rng, word_count: Int) -> Text {
   var text: Text = if rng.below(4) == 0 { "\u{feff}" } else { "" }
   for number in 0..word_count {
     ending = ["\n", "\n", "\r\n", "\r"][rng.below(4)]
-    text.add(match rng.below(52) {
+    text.add(match rng.below(56) {
       0 | 1 => "{ending}{["", " \t", "\u{200b}"][rng.below(3)]}{ending}"
       2..=5 => "{ending}{"#".repeat(1 + rng.below(3))} "
       6..=8 => "{ending}{["-", "*", "•", "  -"][rng.below(4)]} "
       9..=18 => "{ending}"
       19 => "{["\t", "\u{a0}", " \u{200b} ", "\x0c"][rng.below(4)]}"
       20..=22 => "{ending}{ornaments[rng.below(ornaments.size)]}{ending.repeat(1 + rng.below(2))}"
-      23 => "{ending}{["1.", "12)"][rng.below(2)]} "
+      23..=27 => "{ending}{["", "", " "][rng.below(3)]}{numbers[rng.below(numbers.size)].0} "
       else => " "
     })
 

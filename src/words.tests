@@ -74,7 +74,7 @@ test "an invisible word isn't a word" {
 
 test "two texts that look the same are read the same" (seed: u64) {
   invisible = ["\u{feff}", "\u{200b}", "\u{200e}", "\u{2060}"]
-  parts = ["\n", "\n", "\n#", "\n# ", "\n-", "\n• ", " ", " ", "#", "a", "a"]
+  parts = ["\n", "\n", "\n#", "\n# ", "\n-", "\n• ", "\n1. ", "\n2)", " ", " ", "#", "a", "a"]
   var rng = random.new(seed), plain = Text(), pasted = Text()
   for _ in 0..30 {
     for char in parts[rng.below(parts.size)].chars {
