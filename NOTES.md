@@ -12,8 +12,6 @@
 - Chinese, Japanese and Thai have no spaces, so a whole paragraph is one word. If no frame can hold
   it, it and the rest of the article overflow, however many frames are linked. Should such text break
   between characters?
-- Numbered lists, addresses and verse run together as a paragraph. Should "1." start a line, as "-"
-  does?
 - A notice can hide a frame's red `+`, though the top line still warns. Should the `+` move?
 - Esc, while a new notice is being moved into place, drops it with its text, and can't be undone.
   Should it go back to the dialog?
@@ -37,13 +35,16 @@
   set as plain text.
 - A heading's text starts at its first word with a letter or a digit, other than an item's number
   such as `1.` or `2)`. Bullets, rows of dashes and the like that come first move with the heading.
-- An item of a list may start with `*` or `•` as well as `-`. A frame never ends between a bullet and
-  its item's first word.
+- An item of a list may start with `*` or `•` as well as `-`. A frame never ends between an item's
+  bullet or number and its first word.
+- An item's number has the digits 0 to 9, and `01.` counts as number 1. It's printed as typed, and
+  counts as a word. A notice has no numbered items.
+- Other lines of a paragraph run together, even an address or verse.
 - A line ends in LF, CR or both. Unicode's other separators, and a no-break space, are plain spaces.
 - A word that's wider than a column is split across lines, with no hyphen, but never across frames.
 - Control characters are printed as a replacement mark. Marks that set the direction of text, and
-  words that are wholly invisible, are left out. Invisible characters beside a `#` or a bullet don't
-  stop it from counting.
+  words that are wholly invisible, are left out. Invisible characters beside a `#`, a bullet or an
+  item's number don't stop it from counting.
 - Text runs on both sides of a notice, a cell away from it, wherever at least 12 cells are left.
 - A continuation line takes a frame's top or bottom row, and is shortened where that's narrow. It
   skips frames that hold no text. Text that just overflows gets none.

@@ -19,13 +19,14 @@ pub data Piece {
   word_width: Size,
   ends_word: Bool,
   is_heading: Bool,
-  // The piece only leads in to text that follows it. It's an item's bullet, or it comes between a
-  // heading and the start of that heading's text.
+  // The piece only leads in to text that follows it. It's an item's bullet or number, or it comes
+  // between a heading and the start of that heading's text.
   is_lead_in: Bool,
 }
 
-// The words that share a paragraph, a heading or an item of a list.
-type Block { gap: Gap, is_heading: Bool, words: List<Text> }
+// The words that share a paragraph, a heading or an item of a list. If it `is_numbered`, the first
+// is the item's number.
+type Block { gap: Gap, is_heading: Bool, is_numbered: Bool = false, words: List<Text> }
 
 // Returns the pieces of an article, of which none is wider than `max_width`.
 pub fn of_article(text: Str, max_width: Size) -> List<Piece> {
@@ -77,17 +78,29 @@ pub fn of_notice(text: Str, max_width: Size) -> List<Piece> {
 }
 
 fn read_blocks(text: Str) -> List<Block> {
-  var blocks = List<Block>(), is_in_paragraph = false
+  var blocks = List<Block>(), is_in_paragraph = false, has_numbered_item = false
   for line in text.replace("\r\n", "\n").replace("\r", "\n").lines() {
     words = words_of(line)
+    number = leading_number(words)
     if words.is_empty() {
       is_in_paragraph = false
     } else if words.size > 1 and marks_heading(words[0]) and visible(line).starts_with("#") {
       blocks.push(Block { gap: :paragraph, is_heading: true, words: copy words[1..] })
       is_in_paragraph = false
     } else if not is_in_paragraph {
-      blocks.push(Block { gap: :paragraph, is_heading: false, words })
+      has_numbered_item = number is not none
+      blocks.push(Block {
+        gap: :paragraph,
+        is_heading: false,
+        is_numbered: has_numbered_item,
+        words,
+      })
+
       is_in_paragraph = true
+    } else if number == 1 or (number is not none and has_numbered_item) {
+      // Any other number may just be where a sentence was wrapped.
+      blocks.push(Block { gap: :line, is_heading: false, is_numbered: true, words })
+      has_numbered_item = true
     } else if marks_item(words[0]) {
       blocks.push(Block { gap: :line, is_heading: false, words })
     } else {
@@ -101,6 +114,14 @@ fn read_blocks(text: Str) -> List<Block> {
 fn marks_heading(word: Str) -> Bool { visible(word).trim_chars("#").is_empty() }
 
 fn marks_item(word: Str) -> Bool { visible(word) is "-" | "*" | "•" }
+
+// Returns the number that a line starts with, as in "1. Mix" or "12) Eat", if a word follows it.
+fn leading_number(words: [Text]) -> Int? {
+  if words.size < 2 { return none }
+  first = visible(words[0])
+  digits = try (first.strip_suffix(".") else first.strip_suffix(")"))
+  if digits.size <= 3 { digits.parse_digits(10) } else { none }
+}
 
 // Pasted or joined text has characters that nobody can see, such as a byte-order mark. They mustn't
 // change how it's read.
@@ -133,7 +154,7 @@ fn words_of(line: Str) -> List<Text> {
 fn Block.pieces(self, max_width: Size) -> List<Piece> {
   var pieces = List<Piece>()
   for word in @words {
-    is_bullet = pieces.is_empty() and @words.size > 1 and marks_item(word)
+    is_lead_in = pieces.is_empty() and @words.size > 1 and (@is_numbered or marks_item(word))
     parts = split_word(word, max_width)
     var word_width = parts.sum(part => unicode.display_width(part))
     for index, text in parts {
@@ -147,7 +168,7 @@ fn Block.pieces(self, max_width: Size) -> List<Piece> {
         word_width,
         ends_word,
         is_heading: @is_heading,
-        is_lead_in: is_bullet,
+        is_lead_in,
       })
 
       word_width -= width

@@ -39,7 +39,7 @@ test "a heading's text starts at a word or a number, but not at an item's number
     ("# H\n* * *\n\n1. go - now", "* * * 1."),
     ("# H\n---\n## Sub\n2) 日本", "--- 2)"),
     ("# Winners\n17 204 311 - well done", ""),
-    ("No heading\n\n1. go", ""),
+    ("No heading\n\n1.\ngo", ""),
     ("# Nothing else follows\n---", ""),
   )
   marked = of_article(text, 24).filter(piece => piece.is_lead_in)
@@ -48,6 +48,27 @@ test "a heading's text starts at a word or a number, but not at an item's number
 
 test "each item of a list starts a line" {
   expect outline("Bring:\n- gloves and\n  a hat\n* tea") == "Bring: / - gloves and a hat / * tea"
+}
+
+test "a numbered line is an item if it opens a paragraph, is number 1 or follows a numbered item" {
+  (text, shown, numbers) = each(
+    ("No heading\n\n1. go", "No heading // 1. go", "1."),
+    ("7) a\nb\n- c\n  3. d", "7) a b / - c / 3. d", "7) - 3."),
+    ("a\n2. b\n001. c\n999) d", "a 2. b / 001. c / 999) d", "001. 999)"),
+    ("- a\n2. b", "- a 2. b", "-"),
+    ("1. a\n\nb\n2. c", "1. a // b 2. c", "1."),
+    ("1. a\n# H\nb\n2. c", "1. a // [H] // b 2. c", "1."),
+    ("# 1. H\n2. a\n3. b", "[1.] [H] // 2. a / 3. b", "2. 3."),
+    ("1.\na\n2. b\n1. \u{200b}", "1. a 2. b 1.", ""),
+    ("1. a\n2027. b\n+2. c\n. d\n2.e f\n2 g\n٢. h", "1. a 2027. b +2. c . d 2.e f 2 g ٢. h", "1."),
+  )
+  expect outline(text) == shown
+  marked = of_article(text, 24).filter(piece => piece.is_lead_in)
+  expect marked.map(piece => piece.text).join(" ") == numbers
+}
+
+test "a notice has no numbered items" {
+  expect not of_notice("Steps:\n1. Mix\n2) Bake", 8).any(piece => piece.is_lead_in)
 }
 
 test "a long word is split, and counts once" {
