@@ -291,6 +291,25 @@ test "Esc drops a notice that's being typed" {
   expect app.dialog is none and app.editor.issue() == Issue.new()
 }
 
+test "Esc while a new notice is being placed goes back to its text" {
+  var app = new_app()
+  screen = press(edit app, "nLost cat\n555 0100" + enter + down + escape)
+  expect app.dialog is some(:notice(_)) and app.editor.issue() == Issue.new()
+  expect screen.any(line => line.contains("Lost cat"))
+  expect screen.any(line => line.contains("555 0100"))
+
+  _ = press(edit app, enter + enter)
+  expect app.editor.issue().notices.map(notice => notice.text) == ["Lost cat\n555 0100"]
+  _ = press(edit app, "u")
+  expect app.editor.issue() == Issue.new()
+}
+
+test "Esc while an existing notice is being moved just puts it back" {
+  var app = new_app()
+  _ = press(edit app, lost_cat + enter + each("m", "s") + down + escape)
+  expect app.dialog is none and app.editor.notices() == [cat]
+}
+
 test "an article can't be poured into a notice" {
   editor = after(lost_cat + enter + "a" + enter)
   expect editor.message == "Put the cursor on a frame first."
