@@ -804,3 +804,43 @@ test "the screen goes on naming the copy, beside any other message" {
   expect press(edit app, "")[21..23] == [report, "Exported 2 pages to export/issue.txt."]
   expect press(edit app, down)[21] == report
 }
+
+// The issue after an undo and after a redo, either of which may be refused.
+fn Editor.neighbors(self) -> (Issue, Issue) {
+  var earlier = copy self, later = copy self
+  earlier.undo() catch _ {}
+  later.redo() catch _ {}
+  (earlier.issue(), later.issue())
+}
+
+test "no key loses a new notice's text while it's being placed" (seed: u64) {
+  set_time_limit(120s)
+  var rng = random.new(seed), app = new_app(), typed = "pp["
+  for _ in 0..6 { typed.add(moves[rng.below(moves.size)]) }
+  _ = press(edit app, typed + escape.repeat(3) + ["", "u"][rng.below(2)])
+  before = copy app.editor
+
+  var text = Text()
+  for _ in 0..rng.below(8) { text.add(["Lost", " ", "\n", "日本", "1. "][rng.below(5)]) }
+  _ = press(edit app, "n" + text)
+
+  keys = moves.filter(move => not move.contains(enter) and not move.contains(escape))
+  for _ in 0..2 {
+    typed = enter
+    for _ in 0..rng.below(6) {
+      typed.add((keys + ["n", "e", "q"])[rng.below(keys.size + 3)])
+    }
+
+    _ = press(edit app, typed)
+    expect app.editor.issue().notices.size == before.issue().notices.size + 1
+
+    // Some terminals tell Shift-Esc from Esc, and it does the same.
+    _ = press(edit app, [escape, "\x1b[27;2u"][rng.below(2)])
+    expect app.dialog == :notice(notice_dialog.Draft { text })
+    expect app.editor.issue() == before.issue() and app.editor.cursor == before.cursor
+    expect app.editor.mode is :browsing and app.editor.neighbors() == before.neighbors()
+  }
+
+  _ = press(edit app, escape)
+  expect app.dialog is none and app.editor.issue() == before.issue()
+}
