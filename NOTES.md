@@ -13,8 +13,6 @@
   it, it and the rest of the article overflow, however many frames are linked. Should such text break
   between characters?
 - A notice can hide a frame's red `+`, though the top line still warns. Should the `+` move?
-- Esc, while a new notice is being moved into place, drops it with its text, and can't be undone.
-  Should it go back to the dialog?
 - If another program replaces issue.json after the last change has been saved, leaving saves nothing.
   The next run then opens the other layout, and there's no copy of mine, though rule 6 says that it's
   there when I come back. Should leaving save mine again, and keep the other as a copy?
@@ -54,6 +52,8 @@
 - An issue has at most 9,999 pages, so that a page's number fits the narrowest continuation line.
 - Frames can't overlap frames, and notices can't overlap notices. One that's moved jumps over the
   other, and one that's stretched stops at it.
+- Esc while a new notice is being moved or sized leaves the issue as it was before `n`, and reopens
+  the dialog with its text. Esc in the dialog drops the text.
 - A notice hides the edges of the frames under it.
 - A notice's text is centered, and its box grows to hold it. The box is at least 12 cells wide.
 - A link puts the chosen frame's whole chain straight after the selected frame. The chosen frame has

@@ -49,6 +49,15 @@ pub fn Editor.add_notice(edit self, text: Str) {
   fail Refusal.notice_too_big
 }
 
+// Returns the text of the notice that's being shaped, if it's a new one, which canceling would
+// drop.
+pub fn Editor.new_notice_text(self) -> Text? {
+  :shaping(_, before) = @mode else return none
+  some(:notice(area)) = @selected else return none
+  if before.issue.notices.size == @issue().notices.size { return none }
+  @issue().notice_at(area).text
+}
+
 pub fn Editor.reword_notice(edit self, was: Area, text: Str) {
   var area = was
   @change((edit issue) => area = rewrite_notice(edit issue, was, text, was))

@@ -38,11 +38,22 @@ pub fn show(edit app: App) {
   ui.label(keys.hints(app.editor.mode), style: Style { dim: true })
 
   if app.editor.mode is :browsing { app_keys(edit app) }
-  ui.on_event(event => keys.handle(edit app.editor, event))
+  ui.on_event(event => page_key(edit app, event))
   show_dialog(edit app)
 
   // A save that fails is tried again at the next beat.
   if app.has_unsaved_changes() and ui.every("save", save_interval) { app.save() }
+}
+
+// Esc takes a new notice off the page, so its text goes back to the dialog.
+fn page_key(edit app: App, event: tui.Event) -> Bool {
+  typed = app.editor.new_notice_text()
+  is_handled = keys.handle(edit app.editor, event)
+  if is_handled and event is :key(:escape, _) and typed is some(text) {
+    app.dialog = :notice(notice_dialog.Draft { text })
+  }
+
+  is_handled
 }
 
 // The keys that need more than the editor: a dialog, or the folder.
