@@ -1,25 +1,13 @@
 # Notes
 
 ## Open questions
-- The brief doesn't say how big a page is. It's 78 characters by 60 lines, with three columns, so
-  that it fits across an 80-column terminal and down a sheet of paper.
-- The brief doesn't say how a text file marks a heading. Here it's a line that starts with `#` and a
-  space, even in the middle of a paragraph, as where "Flat # 4" wraps before the `#`. Should a heading
-  need a blank line above it?
-- An article may end in a heading, with no text after it. That's set as plain text, or as a heading
-  if an ornament follows, and either can be the last thing in a frame. Should it be left out and
-  counted as overflow instead?
-- Chinese, Japanese and Thai have no spaces, so a whole paragraph is one word. If no frame can hold
-  it, it and the rest of the article overflow, however many frames are linked. Should such text break
-  between characters?
-- A notice can hide a frame's red `+`, though the top line still warns. Should the `+` move?
 - If another program replaces issue.json after the last change has been saved, leaving saves nothing.
   The next run then opens the other layout, and there's no copy of mine, though rule 6 says that it's
   there when I come back. Should leaving save mine again, and keep the other as a copy?
 
 ## Rules that must always hold
 1. Every word of an article appears once and in order, or is counted in a visible overflow warning.
-2. A heading is never left alone at the bottom of a frame.
+2. A heading is never left alone at the bottom of a frame, unless its article has no text after it.
 3. Continuation lines always name the right page.
 4. Nothing is printed on top of anything else: text stays inside its frame, and clear of notices.
 5. Frames always sit on the columns, and on the page.
@@ -28,9 +16,12 @@
 8. Saving never destroys a layout that it finds someone else has put there.
 
 ## Other rules
+- A page is 78 characters by 60 lines, with three columns.
+- `# ` starts a heading on any line, even within a paragraph.
+- A heading with no text after it in its article is printed, and may end a frame. It's set as plain
+  text, or as a heading if an ornament follows.
 - A heading is printed with a rule below it, and stays with at least one line of its text. So a frame
-  can't hold only a headline; use a notice for a banner. Headings at the very end of an article are
-  set as plain text.
+  can't hold only a headline; use a notice for a banner.
 - A heading's text starts at its first word with a letter or a digit, other than an item's number
   such as `1.` or `2)`. Bullets, rows of dashes and the like that come first move with the heading.
 - An item of a list may start with `*` or `•` as well as `-`. A frame never ends between an item's
@@ -40,6 +31,7 @@
 - Other lines of a paragraph run together, even an address or verse.
 - A line ends in LF, CR or both. Unicode's other separators, and a no-break space, are plain spaces.
 - A word that's wider than a column is split across lines, with no hyphen, but never across frames.
+- Text with no spaces, such as Chinese, is one word, and needs one frame that holds it.
 - Control characters are printed as a replacement mark. Marks that set the direction of text, and
   words that are wholly invisible, are left out. Invisible characters beside a `#`, a bullet or an
   item's number don't stop it from counting.
@@ -54,7 +46,7 @@
   other, and one that's stretched stops at it.
 - Esc while a new notice is being moved or sized leaves the issue as it was before `n`, and reopens
   the dialog with its text. Esc in the dialog drops the text.
-- A notice hides the edges of the frames under it.
+- A notice hides the edges of the frames under it, and may hide the red `+`. The top line still warns.
 - A notice's text is centered, and its box grows to hold it. The box is at least 12 cells wide.
 - A link puts the chosen frame's whole chain straight after the selected frame. The chosen frame has
   to be the first of its chain, and only one of the two chains may have an article.

@@ -102,6 +102,17 @@ test "an item's number stays in the frame of its first word" {
   expect rows[5..] == ["1.", "https://example.org/a/ve", "ry/long/address", ""]
 }
 
+test "a heading with no text after it is printed, and may end a frame" {
+  expect top_of(issue_with("Intro.\n# The end", [column(1, 3)]), 1, 3) == ["Intro.", "", "The end"]
+}
+
+test "text with no spaces is one word, which needs one frame that holds it" {
+  text = "日本語".repeat(10)
+  expect top_of(issue_with(text, [column(1, 3)]), 1, 3).join("") == text
+  linked = issue_with(text, [column(1, 2), Area { ..column(1, 4), top: 2 }])
+  expect top_of(linked, 2, 3)[2] == "fair.txt: 1 word left out"
+}
+
 test "wide characters keep the columns straight" {
   var issue = issue_with("日本語 cafe\u{301}", [column(1, 2)])
   issue.add_notice("", Area { page: 1, left: 27, right: 39, top: 0, bottom: 1 })

@@ -316,6 +316,12 @@ test "an article can't be poured into a notice" {
     and editor.issue() == after(lost_cat).issue()
 }
 
+test "the top line still warns when a notice hides the red +" {
+  var app = new_app()
+  screen = press(edit app, short_fair + lost_cat + right.repeat(16) + down + down + enter)
+  expect screen[0].contains("OVERFLOW") and screen[4].contains("|       Lost cat       |")
+}
+
 test "Tab reaches a frame that a notice hides" {
   hidden = "f" + home + enter + lost_cat + enter
   expect after(hidden + "\t").selected == :frame(Area { ..first, bottom: 1 })
