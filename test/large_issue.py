@@ -1,6 +1,6 @@
 #!/usr/bin/env python3
 # Flows 250,000 words through 1,500 linked frames of an issue with the most pages that one can have,
-# edits it and reads the export back.
+# edits it and reads the export back. The article and issue.json both change while it's open.
 import json
 import re
 from pathlib import Path
@@ -17,9 +17,21 @@ frames = [
 story = {"article": {"file": "long.txt", "text": text}, "frames": frames}
 Path("big").mkdir()
 Path("big/long.txt").write_text(text)
-Path("big/issue.json").write_text(json.dumps({"pages": 9999, "stories": [story], "notices": []}))
+layout = json.dumps({"pages": 9999, "stories": [story], "notices": []})
+Path("big/issue.json").write_text(layout)
 
-play("big", "s" + UP * 20 + ENTER + "eq")
+
+def change_files():
+    words[0] = "w999999"
+    Path("big/long.txt").write_text(text.replace("w0", words[0], 1))
+    Path("big/issue.json").write_text(layout + "\n")
+
+
+drawn = play("big", "s" + UP * 20 + ENTER + "eq", change_files)
+
+assert "issue-replaced-1.json" in drawn.splitlines()[-1]
+assert Path("big/issue-replaced-1.json").read_text() == layout + "\n"
+assert not Path("big/issue-replaced-2.json").exists()
 
 *pages, warning = Path("big/export/issue.txt").read_text().split("\f")
 assert len(pages) == 9999

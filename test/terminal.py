@@ -9,8 +9,10 @@ import termios
 DOWN, UP, ENTER = "\x1b[B", "\x1b[A", "\r"
 
 
-def play(folder, keys):
-    """Types the keys, which have to end by quitting, and returns all that the program drew."""
+def play(folder, keys, once_open=lambda: None):
+    """Types the keys, which have to end by quitting, and returns all that the program drew.
+
+    It calls `once_open` just before it types."""
     pid, terminal = pty.fork()
     if pid == 0:
         fcntl.ioctl(0, termios.TIOCSWINSZ, struct.pack("HHHH", 24, 80, 0, 0))
@@ -29,6 +31,7 @@ def play(folder, keys):
             break
         drawn += output
         if keys and b"Page 1" in drawn:
+            once_open()
             os.write(terminal, keys.encode())
             keys = ""
 
