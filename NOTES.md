@@ -1,19 +1,24 @@
 # Notes
 
 ## Open questions
-- If another program replaces issue.json after the last change has been saved, leaving saves nothing.
-  The next run then opens the other layout, and there's no copy of mine, though rule 6 says that it's
-  there when I come back. Should leaving save mine again, and keep the other as a copy?
+- An article that's nothing but a heading can't have text below its headline. As in a wide frame, it's
+  printed as plain text, so it runs down the columns. Should it go across them, as a banner?
 
 ## Rules that must always hold
 1. Every word of an article appears once and in order, or is counted in a visible overflow warning.
-2. A heading is never left alone at the bottom of a frame, unless its article has no text after it.
+   A frame in columns is read from its headline, and then down each column in turn.
+2. A heading is never left alone at the bottom of a frame or a column, unless its article has no text
+   after it. A headline always has text below it in its frame.
 3. Continuation lines always name the right page.
 4. Nothing is printed on top of anything else: text stays inside its frame, and clear of notices.
 5. Frames always sit on the columns, and on the page.
-6. My layout is there when I come back, and my article files are never changed.
+6. My layout is there when I come back, and my article files are never changed. The exception is that
+   leaving with no change to save writes nothing, even if issue.json has been replaced.
 7. An export has each article as its file then reads, or tells me that a file couldn't be read.
 8. Saving never destroys a layout that it finds someone else has put there.
+9. Leveling never moves a word to another frame, or into the overflow.
+10. After a `t` that isn't refused, the article ends in that frame, and wouldn't if the frame were any
+    shorter.
 
 ## Other rules
 - A page is 78 characters by 60 lines, with three columns.
@@ -41,6 +46,15 @@
 - A frame stays empty if it has no room for both some text and the continuation lines that it needs.
   One with no room for a "Continued on" line gives way to the next frame that has, unless that's on
   the same page and can still take the text that follows, such as a heading.
+- Text treats each column of a frame in columns as a linked frame, so the rules above hold for each.
+- Whether a frame is in columns stays with it, whatever is done to it, its chain or the pages. New
+  frames are wide, and so are those of older layouts.
+- A headline goes across a frame in columns only where its article starts. All the columns start on
+  the row below its rule, even if a notice hides the rule. If none would hold text, the frame stays
+  empty, and the headline moves on with its text.
+- A frame is leveled only if the article ends in it. It's set just as it would be at the least height
+  at which every frame of its chain would hold the same words.
+- `c` and `t` do nothing while a link is being chosen. A `t` on a frame that fits already is no change.
 - An issue has at most 9,999 pages, so that a page's number fits the narrowest continuation line.
 - Frames can't overlap frames, and notices can't overlap notices. One that's moved jumps over the
   other, and one that's stretched stops at it.
