@@ -13,24 +13,37 @@ pub fn Article.new(file: Str, text: Str) -> Article {
   Article { file, text, pieces: words.of_article(text, column_width) }
 }
 
+// Text runs across the whole of a wide frame, and down each of the page's columns in turn in a
+// frame that's in columns.
+pub data Frame { area: Area, is_in_columns: Bool = false }
+
 // A chain of frames in reading order, and its article. Either may be missing. Since a chain is a
 // list, it can't loop or fork. The article is shared with the versions that are kept for undo.
-pub data Story { article: Frozen<Article>? = none, frames: List<Area> = [] }
+pub data Story { article: Frozen<Article>? = none, frames: List<Frame> = [] }
+
+pub fn Story.areas(self) -> List<Area> { @frames.map(frame => frame.area) }
 
 // Returns the story that a frame is in, and its position in the chain.
 pub fn Issue.locate(self, frame: Area) -> (Size, Size) {
   // It's the one place where the issue has that frame.
   claim every index, story in @stories {
-    every position, other in story.frames { (other == frame) == (result == (index, position)) }
+    every position, other in story.frames { (other.area == frame) == (result == (index, position)) }
   }
 
   claim result.0 < @stories.size and result.1 < @stories[result.0].frames.size
 
   for index, story in @stories {
-    if story.frames.find(frame) is some(position) { return (index, position) }
+    if story.frames.find_where(other => other.area == frame) is some(position) {
+      return (index, position)
+    }
   }
 
   panic("callers only name frames that the issue has")
+}
+
+pub fn Issue.frame_at(self, area: Area) -> Frame {
+  (story, position) = @locate(area)
+  @stories[story].frames[position]
 }
 
 pub fn Issue.articles(self) -> List<Frozen<Article>> { @stories.filter_map(story => story.article) }

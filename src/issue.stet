@@ -29,7 +29,7 @@ pub type Issue {
 }
   // Frames sit on the columns, on a page that the issue has.
   claim every story in @stories {
-    every frame in story.frames { is_on_columns(frame) and frame.page <= @page_count }
+    every frame in story.frames { is_on_columns(frame.area) and frame.area.page <= @page_count }
   }
   claim every notice in @notices { notice.area.page <= @page_count }
 
@@ -54,8 +54,14 @@ pub type Issue {
     }
   }
 
-  // A frame only moves or goes when it's asked to, or when the pages are renumbered.
-  claim every method except [reshape_frame, remove_frame, insert_page_after, remove_page] {
+  // A frame only changes or goes when it's asked to, or when the pages are renumbered.
+  claim every method except [
+    reshape_frame,
+    switch_columns,
+    remove_frame,
+    insert_page_after,
+    remove_page,
+  ] {
     every story in old @stories {
       every frame in story.frames {
         any kept in @stories { kept.frames.has(frame) }
@@ -67,15 +73,15 @@ spec fn tell_the_same(a: Story, b: Story) -> Bool {
   a.article is some(article) and b.article is some(other) and article.file == other.file
 }
 
-pub spec fn are_all_apart(frames: [Area]) -> Bool {
+pub spec fn are_all_apart(frames: [Frame]) -> Bool {
   every later in 0..frames.size {
-    every earlier in 0..later { are_apart(frames[earlier], frames[later]) }
+    every earlier in 0..later { are_apart(frames[earlier].area, frames[later].area) }
   }
 }
 
-pub spec fn keep_apart(chain: [Area], other: [Area]) -> Bool {
+pub spec fn keep_apart(chain: [Frame], other: [Frame]) -> Bool {
   every frame in chain {
-    every other_frame in other { are_apart(frame, other_frame) }
+    every other_frame in other { are_apart(frame.area, other_frame.area) }
   }
 }
 
@@ -87,28 +93,51 @@ pub fn is_on_columns(area: Area) -> Bool {
 
 pub fn Issue.new(page_count: Page = 1) -> Issue { Issue { page_count } }
 
-pub fn Issue.frames(self) -> List<Area> { @stories.flat_map(story => story.frames) }
+pub fn Issue.frames(self) -> List<Area> { @stories.flat_map(story => story.areas()) }
 
 // Says why a frame can't be at `area`. The frame that's `moving` there isn't in its own way.
 fn Issue.frame_refusal(self, area: Area, moving: Area?) -> Refusal? {
   if area.page > @page_count { return :off_the_page }
   if not is_on_columns(area) { return :off_the_columns }
-  is_taken =
-    @stories.any(story => story.frames.any(frame => frame.overlaps(area) and frame != moving))
+  is_taken = @stories.any(
+    story => story.frames.any(frame => frame.area.overlaps(area) and frame.area != moving)
+  )
   if is_taken { :frame_in_the_way } else { none }
 }
 
-// Adds an empty frame, in a chain of its own.
+// Adds an empty, wide frame, in a chain of its own.
 pub fn Issue.add_frame(edit self, area: Area) {
   if @frame_refusal(area, none) is some(refusal) { fail refusal }
-  @stories.push(Story { frames: [area] })
+  @stories.push(Story { frames: [Frame { area }] })
 }
 
-// Moves or resizes a frame. It keeps its place in its chain.
+// Each chain has the same frames in the same order, but for the one that was `was` and is `now`.
+spec fn replaces(after: [Story], before: [Story], was: Frame, now: Frame) -> Bool {
+  after.size == before.size and every index, story in before {
+    after[index].frames.size == story.frames.size and every position, frame in story.frames {
+      after[index].frames[position] == if frame == was { now } else { frame }
+    }
+  }
+}
+
+// Moves or resizes a frame. It keeps its place in its chain, and stays wide or in columns.
 pub fn Issue.reshape_frame(edit self, frame: Area, area: Area) {
+  spec was = (old self).frame_at(frame)
+  claim if succeeds { replaces(@stories, old @stories, was, Frame { ..was, area }) }
+
   if @frame_refusal(area, frame) is some(refusal) { fail refusal }
   (story, position) = @locate(frame)
-  @stories[story].frames[position] = area
+  @stories[story].frames[position].area = area
+}
+
+// Puts a wide frame in columns, or makes one that's in columns wide.
+pub fn Issue.switch_columns(edit self, frame: Area) {
+  spec was = (old self).frame_at(frame)
+  claim replaces(@stories, old @stories, was, Frame { ..was, is_in_columns: not was.is_in_columns })
+
+  (story, position) = @locate(frame)
+  edit switched = @stories[story].frames[position]
+  switched.is_in_columns = not switched.is_in_columns
 }
 
 // The chain closes up around the frame. An article stays in the issue even if it has no frames
@@ -148,7 +177,8 @@ spec fn is_renumbered(now: Issue, was: Issue, after: Int, change: Int) -> Bool {
     and (every index, story in was.stories {
       now.stories[index].frames.size == story.frames.size
         and every position, frame in story.frames {
-          stays_on_its_page(now.stories[index].frames[position], frame, after, change)
+          stays_on_its_page(now.stories[index].frames[position].area, frame.area, after, change)
+            and now.stories[index].frames[position].is_in_columns == frame.is_in_columns
         }
     })
     and (every index, notice in was.notices {
@@ -175,7 +205,7 @@ pub fn Issue.remove_page(edit self, page: Page) {
   claim if succeeds { is_renumbered(self, old self, page, -1) }
 
   if @page_count == 1 { fail Refusal.only_page }
-  if @stories.any(story => story.frames.any(frame => frame.page == page)) {
+  if @stories.any(story => story.frames.any(frame => frame.area.page == page)) {
     fail Refusal.page_in_use
   }
 
@@ -187,7 +217,8 @@ pub fn Issue.remove_page(edit self, page: Page) {
 }
 
 fn Story.renumbered(self, after: Page, change: Int) -> Story {
-  Story { ..self, frames: @frames.map(frame => renumbered(frame, after, change)) }
+  frames = @frames.map(frame => Frame { ..frame, area: renumbered(frame.area, after, change) })
+  Story { ..self, frames }
 }
 
 fn renumbered(area: Area, after: Page, change: Int) -> Area {

@@ -23,7 +23,7 @@ fn Issue.put(edit self, file: Str, frame: Area) {
 // Shows each story as its file's name, a colon and its frames' letters.
 fn Issue.outline(self) -> Text {
   stories = @stories.map(story => {
-    letters = story.frames.map(frame => ["a", "b", "c", "d", "?"][[a, b, c, d].find(frame) else 4])
+    letters = story.areas().map(frame => ["a", "b", "c", "d", "?"][[a, b, c, d].find(frame) else 4])
     "{story.article?.file else ""}:{letters.join("")}"
   })
 
@@ -95,6 +95,33 @@ test "frames stay with their pages when a page is added or removed" {
   expect issue.remove_page(3) fails :page_in_use
   issue.remove_page(2)
   expect issue == four_frames()
+}
+
+fn Issue.frames_in_columns(self) -> List<Area> {
+  @frames().filter(frame => @frame_at(frame).is_in_columns)
+}
+
+test "a frame stays in columns whatever is done to it, its chain or the pages" {
+  var issue = four_frames()
+  expect issue.frames_in_columns() == []
+  issue.switch_columns(d)
+  issue.link(c, d)
+  issue.link(a, c)
+  issue.put("x", a)
+  issue.remove_frame(c)
+  issue.break_after(a)
+  issue.put("x", d)
+  issue.unload("x")
+  issue.reshape_frame(d, c)
+  issue.insert_page_after(1)
+  expect issue.frames_in_columns() == [at(3, 0)]
+  issue.remove_page(2)
+  expect issue.frames_in_columns() == [c]
+
+  // A new frame in its place is wide.
+  issue.remove_frame(c)
+  issue.add_frame(c)
+  expect issue.frames_in_columns() == []
 }
 
 test "an issue has from 1 to 9,999 pages" {

@@ -23,7 +23,7 @@ pub type Layout {
 
   // Each article is flowed through its own frames, and around all of the issue's notices.
   claim every index, story in @issue.stories {
-    are_rooms_of(@rooms[index], story.frames, @issue.notices.map(notice => notice.area))
+    are_rooms_of(@rooms[index], story.areas(), @issue.notices.map(notice => notice.area))
   }
   claim every index, story in @issue.stories { is_laid_out(story, @rooms[index], @flows[index]) }
 
@@ -46,7 +46,7 @@ pub fn Layout.new(take issue: Issue) -> Layout {
   notices = issue.notices.map(notice => notice.area)
   var rooms = List<List<Room>>(), flows = List<Flow>()
   for story in issue.stories {
-    chain = rooms_of(story.frames, notices)
+    chain = rooms_of(story.areas(), notices)
     flows.push(match story.article {
       some(article) => flow.flow(article.pieces, chain)
       none => Flow { portions: [], overflow: 0 }

@@ -88,8 +88,8 @@ spec fn is_of_story(mark: Mark, page: Int, story: Story, flowed: Flow, notices: 
   story.article is some(article) and any portion in flowed.portions {
     is_of_portion(mark, portion, article.pieces)
       and portion.frame < story.frames.size
-      and story.frames[portion.frame].page == page
-      and is_free(mark.span, story.frames[portion.frame], notices)
+      and story.frames[portion.frame].area.page == page
+      and is_free(mark.span, story.frames[portion.frame].area, notices)
   }
 }
 
@@ -187,7 +187,7 @@ fn Layout.story_marks(self, index: Size, page: Page) -> List<Mark> {
     invariant never_overlap(marks)
     invariant every mark in marks {
       any earlier in portions[..done] {
-        earlier.page == page and is_inside(mark.span, frames[earlier.frame])
+        earlier.page == page and is_inside(mark.span, frames[earlier.frame].area)
       }
     }
 

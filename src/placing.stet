@@ -17,7 +17,7 @@ pub fn Editor.place_article(edit self, take article: Article) {
     issue.load(article)
     story = issue.story_of(file) else panic("it has just been loaded")
     if issue.stories[story].frames.last() is some(last) {
-      issue.link(last, frame)
+      issue.link(last.area, frame)
     } else {
       issue.pour_into(file, frame)
     }

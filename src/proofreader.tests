@@ -36,7 +36,7 @@ pub fn proofread(issue: Issue) -> List<Finding> {
   notices = issue.notices.map(notice => notice.area)
   var findings = List<Finding>()
   for story in issue.stories {
-    findings.push(check_story(edit pages, story.article else continue, story.frames, notices))
+    findings.push(check_story(edit pages, story.article else continue, story.areas(), notices))
   }
 
   warnings = findings

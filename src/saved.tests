@@ -17,6 +17,16 @@ test "an issue is written as it was read" {
   expect encode(issue) == json.pretty(json.encode(json.decode<SavedIssue>(example))) + "\n"
 }
 
+test "an older layout's frames are wide, and only a frame in columns is saved differently" {
+  var issue = decode(example)
+  expect issue.frames().all(frame => not issue.frame_at(frame).is_in_columns)
+  expect not encode(issue).contains("in_columns")
+
+  issue.switch_columns(issue.frames()[1])
+  expect issue == decode(example.replace(`"bottom":5`, `"bottom":5,"in_columns":true`))
+  expect decode(encode(issue)) == issue
+}
+
 test "a file that breaks a rule is refused" {
   (good, bad) = each(
     (`"pages":2`, `"pages":1`),
@@ -26,6 +36,8 @@ test "a file that breaks a rule is refused" {
     (`"bottom":9`, `"bottom":0`),
     (`"top":5`, `"top":4`),
     (`"right":20`, `"right":5`),
+    (`"bottom":9`, `"bottom":9,"in_columns":3`),
+    (`"bottom":9`, `"bottom":9,"later":1`),
     ("b.txt", "a.txt"),
     (`"notices"`, `"later":1,"notices"`),
   )

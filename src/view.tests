@@ -198,7 +198,7 @@ test "a folder with no articles says so" {
   expect after("a").message == "There are no .txt files in june"
 }
 
-fn Editor.chains(self) -> List<List<Area>> { @issue().stories.map(story => story.frames) }
+fn Editor.chains(self) -> List<List<Area>> { @issue().stories.map(story => story.areas()) }
 
 const short_fair = "a" + enter + up.repeat(6) + enter + home
 
@@ -524,7 +524,7 @@ fn Editor.has_notice_at(self, row: Int, across: Int) -> Bool {
 fn expect_right_corners(screen: [Cells], editor: Editor, findings: [Finding]) {
   for story in editor.issue().stories {
     overflows = findings.any(found => found.file == story.article?.file and found.missing > 0)
-    for position, frame in story.frames {
+    for position, frame in story.areas() {
       is_hidden = editor.has_notice_at(frame.bottom - 1, frame.right)
       if frame.page != editor.cursor.page or is_hidden { continue }
       corner = screen[frame.bottom][frame.right + 1]
