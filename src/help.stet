@@ -11,6 +11,7 @@ const entries: List<(Text, Text)> = [
   ("f", "draw an empty frame"),
   ("n", "add a notice; Enter rewords one"),
   ("m s", "move or size what's selected"),
+  ("c", "set a frame in columns, or wide again"),
   ("l b", "link a frame onward, or break after it"),
   ("x", "delete what's selected"),
   ("p P", "add a page, or remove an empty one"),

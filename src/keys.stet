@@ -71,6 +71,7 @@ fn press_while_browsing(edit editor: Editor, key: Key, has_shift: Bool) {
     :char('f') => editor.draw_frame()
     :char('m') => editor.use_tool(:move)
     :char('s') => editor.use_tool(:size)
+    :char('c') => editor.switch_columns()
     :char('l') => editor.start_link()
     :char('b') => editor.break_chain()
     :char('x') | :delete => editor.remove_selected()
@@ -84,6 +85,7 @@ fn press_while_shaping(edit editor: Editor, key: Key) {
   match key {
     :char('m') => editor.use_tool(:move)
     :char('s') => editor.use_tool(:size)
+    :char('c') => editor.switch_columns()
     :page_up | :char('[') => editor.carry_selected(-1)
     :page_down | :char(']') => editor.carry_selected(1)
     :enter => editor.finish()

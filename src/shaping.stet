@@ -165,6 +165,19 @@ pub fn Editor.resize_selected(edit self, across: Int, down: Int) {
   @show_shaped(issue, resized)
 }
 
+pub fn Editor.switch_columns(edit self) {
+  some(:frame(frame)) = @selected else fail Hint.no_frame_selected
+  @adjust((edit issue) => issue.switch_columns(frame))
+}
+
+// Makes a change that's a part of the shaping that's under way, or else a step to undo by itself.
+fn Editor.adjust<E>(edit self, apply: fn(edit Issue) fails E) {
+  if @mode is not :shaping(_, _) { return @change(apply) }
+  var issue = copy @issue()
+  apply(edit issue)
+  @show(issue)
+}
+
 pub fn Editor.finish(edit self) {
   if replace(edit @mode, :browsing) is :shaping(_, before) { @remember(before) }
 }

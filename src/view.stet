@@ -153,10 +153,11 @@ fn describe_frame(issue: Issue, frame: Area) -> Text {
   (index, position) = issue.locate(frame)
   story = issue.stories[index]
   place = if story.frames.size > 1 { " {position + 1} of {story.frames.size}" } else { "" }
+  setting = if story.frames[position].is_in_columns { " in columns" } else { "" }
   if story.article is some(article) {
-    "Frame{place} for {article.file}"
+    "Frame{place}{setting} for {article.file}"
   } else {
-    "Empty frame{place}"
+    "Empty frame{place}{setting}"
   }
 }
 

@@ -327,6 +327,40 @@ test "Tab reaches a frame that a notice hides" {
   expect after(hidden + "\t").selected == :frame(Area { ..first, bottom: 1 })
 }
 
+test "c puts a frame in columns and makes it wide again, each as a step to undo" {
+  var app = new_app()
+  (wide, in_columns) =
+    ("Empty frame: 2 columns, rows 1-10", "Empty frame in columns: 2 columns, rows 1-10")
+  expect press(edit app, "f" + right + enter)[22] == wide
+  expect press(edit app, "c")[22] == in_columns
+  expect press(edit app, "c")[22] == wide
+  expect press(edit app, "u")[22] == in_columns
+  expect press(edit app, "u")[22] == wide
+  expect press(edit app, "U")[22] == in_columns
+  expect press(edit app, "a" + enter + "lp" + enter + enter)[22]
+    == "Frame 2 of 2 for fair.txt: 1 column, rows 1-10"
+  expect press(edit app, "\t")[22] == "Frame 1 of 2 in columns for fair.txt: 2 columns, rows 1-10"
+}
+
+test "c is a part of the drawing, moving or sizing that's under way" {
+  expect after("fc" + escape).issue() == Issue.new()
+  expect after("fc" + enter + "u").issue() == Issue.new()
+
+  drawn = "p[f" + enter
+  changed = drawn + each("m", "s") + "c" + down + "]"
+  editor = after(changed + enter)
+  expect editor.issue().frame_at(editor.frames()[0]).is_in_columns
+  expect after(changed + escape).issue() == after(drawn).issue()
+  expect after(changed + enter + "u").issue() == after(drawn).issue()
+}
+
+test "with no frame selected, c only says so" {
+  typed = each("", lost_cat, "f" + enter + home + lost_cat + enter)
+  editor = after(typed + "c")
+  expect editor.message == "Put the cursor on a frame first."
+  expect editor.revision == after(typed).revision
+}
+
 fn exported() -> Text { Fs.files["june/export/issue.txt"].utf8_lossy() }
 
 test "e exports the pages, and says if words are left out" {
@@ -479,6 +513,8 @@ const moves: List<Text> = [
   "f",
   "m",
   "s",
+  "c",
+  "f" + right + "c",
   "l",
   "b",
   "x",
