@@ -1,41 +1,41 @@
-// Chooses the frames of a chain that get text, and fills them.
+// Chooses the rooms of a chain that get text, and fills them.
 part of flow
 
-// Whether a frame needs a note at its bottom depends on the frames after it. So one that has no
-// room for a note is passed over at first. It's filled later, if the text goes on to a frame on the
+// Whether a room needs a note at its bottom depends on the rooms after it. So one that has no
+// space for a note is passed over at first. It's filled later, if the text goes on to a room on the
 // same page or has nowhere better to go.
 fn fill_chain(pieces: [Piece], rooms: [Room]) -> List<Portion> {
   proved require are_all_in_reading_order(rooms)
   claim is_sound(result, pieces, rooms)
-  claim wastes_no_frame(result, pieces, rooms)
+  claim wastes_no_room(result, pieces, rooms)
 
-  // The frames from `passed` on are the ones that have been passed over.
+  // The rooms from `passed` on are the ones that have been passed over.
   var portions = List<Portion>(), passed: Size = 0
-  for frame in 0..rooms.size {
-    // The chain could end here, and has passed over no frame that's sure to have room.
+  for index in 0..rooms.size {
+    // The chain could end here, and has passed over no room that's sure to take the text.
     invariant is_sound(portions, pieces, rooms)
     invariant portions.size == 0 or can_lead_on(portions[portions.size - 1], pieces, rooms)
-    invariant every earlier in 0..frame {
+    invariant every earlier in 0..index {
       if is_roomy(rooms[earlier], pieces) { has_text(earlier, portions) }
     }
 
     if (portions.last()?.end() else 0) == pieces.size { return portions }
-    var run = fill_page(pieces, rooms, portions, passed, frame)
+    var run = fill_page(pieces, rooms, portions, passed, index)
 
-    // The frames that were passed over may have brought this one a heading that it can't hold.
-    if not leads_on(run, frame, pieces, rooms) {
-      run = fill_page(pieces, rooms, portions, frame, frame)
+    // The rooms that were passed over may have brought this one a heading that it can't hold.
+    if not leads_on(run, index, pieces, rooms) {
+      run = fill_page(pieces, rooms, portions, index, index)
     }
 
-    if leads_on(run, frame, pieces, rooms) {
+    if leads_on(run, index, pieces, rooms) {
       join(edit portions, run, pieces, rooms)
-      passed = frame + 1
+      passed = index + 1
     }
   }
 
   if (portions.last()?.end() else 0) == pieces.size { return portions }
-  for frame in reverse passed..rooms.size {
-    run = fill_page(pieces, rooms, portions, passed, frame)
+  for index in reverse passed..rooms.size {
+    run = fill_page(pieces, rooms, portions, passed, index)
     if not run.is_empty() {
       join(edit portions, run, pieces, rooms)
       return portions
@@ -45,12 +45,12 @@ fn fill_chain(pieces: [Piece], rooms: [Room]) -> List<Portion> {
   portions
 }
 
-// The portion could stop at `end`, above its frame's bottom row.
+// The portion could stop at `end`, above its room's bottom row.
 spec fn can_stop_at(end: Int, portion: Portion, pieces: [Piece], rooms: [Room]) -> Bool {
-  portion.frame < rooms.size
+  portion.room < rooms.size
     and portion.first < end <= next_piece(portion) <= pieces.size
     and ends_body_word(pieces[end - 1])
-    and rooms[portion.frame].slots.last() is some(bottom)
+    and rooms[portion.room].slots.last() is some(bottom)
     and every k in 0..end - portion.first { portion.spots[k].row < bottom.row }
 }
 
@@ -68,26 +68,26 @@ spec fn can_lead_on(portion: Portion, pieces: [Piece], rooms: [Room]) -> Bool {
   next_piece(portion) == pieces.size or has_room_for_note(portion, pieces, rooms)
 }
 
-// Whether the run reaches this frame, and there either ends the article or has room for a note.
-fn leads_on(run: [Portion], frame: Size, pieces: [Piece], rooms: [Room]) -> Bool {
+// Whether the run reaches this room, and there either ends the article or can take a note.
+fn leads_on(run: [Portion], index: Size, pieces: [Piece], rooms: [Room]) -> Bool {
   claim result
     == (run.size > 0
-      and run[run.size - 1].frame == frame
+      and run[run.size - 1].room == index
       and can_lead_on(run[run.size - 1], pieces, rooms))
 
   last = run.last() else return false
-  last.frame == frame
+  last.room == index
     and (last.end() == pieces.size or end_above_note(last, pieces, rooms) is not none)
 }
 
-// Returns where the portion would end if it gave up its frame's bottom row to a note, or none if
+// Returns where the portion would end if it gave up its room's bottom row to a note, or none if
 // that would leave it no text.
 fn end_above_note(portion: Portion, pieces: [Piece], rooms: [Room]) -> Size? {
-  require portion.frame < rooms.size and portion.end() <= pieces.size
+  require portion.room < rooms.size and portion.end() <= pieces.size
   claim (result is not none) == has_room_for_note(portion, pieces, rooms)
   claim if result is some(end) { is_last_stop(end, portion, pieces, rooms) }
 
-  bottom = try rooms[portion.frame].slots.last()
+  bottom = try rooms[portion.room].slots.last()
   above = portion.spots.find_where(spot => spot.row >= bottom.row) else portion.spots.size
   kept = try pieces[portion.first..portion.first + above].find_last_where(can_end_frame)
   portion.first + kept + 1
@@ -109,7 +109,7 @@ spec fn can_follow(run: [Portion], portions: [Portion], pieces: [Piece], rooms: 
 }
 
 spec fn continues_on_page(before: Portion, after: Portion) -> Bool {
-  after.frame > before.frame
+  after.room > before.room
     and after.page == before.page
     and after.first == next_piece(before)
     and after.came_from is none
@@ -121,14 +121,14 @@ spec fn continues_elsewhere(
   pieces: [Piece],
   rooms: [Room],
 ) -> Bool {
-  after.frame > before.frame
+  after.room > before.room
     and after.page != before.page
     and is_last_stop(after.first, before, pieces, rooms)
     and after.came_from?.page == before.page
 }
 
-// Pours the text that follows `portions` through the frames from `start` to `stop` that are on the
-// same page as `stop`. Such a run has no portion for a frame in which no text fits.
+// Pours the text that follows `portions` through the rooms from `start` to `stop` that are on the
+// same page as `stop`. Such a run has no portion for a room in which no text fits.
 fn fill_page(
   pieces: [Piece],
   rooms: [Room],
@@ -138,15 +138,15 @@ fn fill_page(
 ) -> List<Portion> {
   require start <= stop < rooms.size
   proved require are_all_in_reading_order(rooms) and is_sound(portions, pieces, rooms)
-  proved require portions.size == 0 or portions[portions.size - 1].frame < start
+  proved require portions.size == 0 or portions[portions.size - 1].room < start
   claim can_follow(result, portions, pieces, rooms)
 
-  // A roomy frame always takes the text.
+  // One that's roomy always takes the text.
   claim if start == stop
       and is_roomy(rooms[stop], pieces)
       and end_of(portions) < pieces.size
       and (portions.size == 0 or has_room_for_note(portions[portions.size - 1], pieces, rooms)) {
-    result.size == 1 and result[0].frame == stop and has_room_for_note(result[0], pieces, rooms)
+    result.size == 1 and result[0].room == stop and has_room_for_note(result[0], pieces, rooms)
   }
 
   page = rooms[stop].page
@@ -160,14 +160,14 @@ fn fill_page(
   }
 
   var run = List<Portion>()
-  for frame in start..stop + 1 {
-    invariant every portion in run { portion.frame < frame and portion.page == page }
+  for index in start..stop + 1 {
+    invariant every portion in run { portion.room < index and portion.page == page }
 
-    if rooms[frame].page != page { continue }
+    if rooms[index].page != page { continue }
     portion = if run.last() is some(last) {
-      fill(pieces, last.end(), rooms, frame, none)
+      fill(pieces, last.end(), rooms, index, none)
     } else {
-      fill(pieces, first, rooms, frame, from_page)
+      fill(pieces, first, rooms, index, from_page)
     }
 
     run.push(portion else continue)
@@ -182,7 +182,7 @@ fn join(edit portions: List<Portion>, take run: List<Portion>, pieces: [Piece], 
   proved require is_sound(portions, pieces, rooms) and can_follow(run, portions, pieces, rooms)
   claim is_sound(portions, pieces, rooms)
   claim portions.last() == (old run).last()
-  claim every portion in old portions { has_text(portion.frame, portions) }
+  claim every portion in old portions { has_text(portion.room, portions) }
 
   if edit portions.last() is some(last) and last.page != run[0].page {
     last.hand_on_to(run[0], pieces, rooms)
@@ -191,39 +191,39 @@ fn join(edit portions: List<Portion>, take run: List<Portion>, pieces: [Piece], 
   portions.append(run)
 }
 
-// Gives up the frame's bottom row to a note, and the text from there on to `next`.
+// Gives up the room's bottom row to a note, and the text from there on to `next`.
 fn Portion.hand_on_to(edit self, next: Portion, pieces: [Piece], rooms: [Room]) {
   proved require is_well_filled(self, pieces, rooms) and @goes_to is none
   proved require is_last_stop(next.first, self, pieces, rooms)
   claim is_well_filled(self, pieces, rooms)
   claim next_piece(self) == next.first and @goes_to?.page == next.page
 
-  bottom = rooms[@frame].slots.last() else panic("a frame that holds text has a slot")
+  bottom = rooms[@room].slots.last() else panic("a room that holds text has a slot")
   @spots.truncate(next.first - @first)
   @goes_to = Note { slot: bottom, page: next.page }
 }
 
-// Fills one frame, with a note in its top row if a page is given. Returns none if no text fits.
-fn fill(pieces: [Piece], first: Size, rooms: [Room], frame: Size, from_page: Page?) -> Portion? {
-  require first <= pieces.size and frame < rooms.size
-  proved require are_in_reading_order(rooms[frame].slots)
-  claim if has_room_at(first, pieces, rooms[frame].slots) {
+// Fills one room, with a note in its top row if a page is given. Returns none if no text fits.
+fn fill(pieces: [Piece], first: Size, rooms: [Room], index: Size, from_page: Page?) -> Portion? {
+  require first <= pieces.size and index < rooms.size
+  proved require are_in_reading_order(rooms[index].slots)
+  claim if has_room_at(first, pieces, rooms[index].slots) {
     result is some(portion) and has_room_for_note(portion, pieces, rooms)
   }
 
   claim if result is some(portion) {
     portion.first == first
-      and portion.frame == frame
+      and portion.room == index
       and portion.came_from?.page == from_page
       and portion.goes_to is none
       and is_well_filled(portion, pieces, rooms)
   }
 
-  room = rooms[frame]
+  room = rooms[index]
   top = try room.slots.first()
   text_slots = room.slots.filter(slot => from_page is none or top.row < slot.row)
   spots = pour.pour(pieces, first, text_slots)
   if spots.is_empty() { return none }
   came_from = from_page.map(page => Note { slot: top, page })
-  Portion { frame, page: room.page, first, spots, came_from, goes_to: none }
+  Portion { room: index, page: room.page, first, spots, came_from, goes_to: none }
 }

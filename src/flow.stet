@@ -1,4 +1,4 @@
-// Flows an article through a chain of frames, and writes the continuation lines between pages.
+// Flows an article through the rooms of a chain, and writes the continuation lines between pages.
 part filling
 
 import ./grid { Page, Span }
@@ -12,10 +12,10 @@ pub data Room { page: Page, slots: List<Span> }
 // A continuation line: the slot that it's in, and the page that it names.
 pub data Note { slot: Span, page: Page }
 
-// The part of an article that one frame holds.
+// The part of an article that one room holds.
 pub data Portion {
-  // The frame's position in its chain.
-  frame: Size,
+  // The room's position in its chain.
+  room: Size,
   page: Page,
   // The pieces from `first` on, and where each is printed.
   first: Size,
@@ -26,7 +26,7 @@ pub data Portion {
 
 pub fn Portion.end(self) -> Int { @first + @spots.size }
 
-// `overflow` counts the words that no frame holds.
+// `overflow` counts the words that no room holds.
 pub data Flow { portions: List<Portion>, overflow: Size }
 
 spec fn word_count(pieces: [Piece]) -> Int { pieces.count(piece => piece.ends_word) }
@@ -38,14 +38,14 @@ spec fn end_of(portions: [Portion]) -> Int {
   if portions.size == 0 { 0 } else { next_piece(portions[portions.size - 1]) }
 }
 
-// The portion holds some text, which is in its frame's slots and clear of its continuation lines.
-pub spec fn is_in_its_frame(portion: Portion, pieces: [Piece], rooms: [Room]) -> Bool {
-  portion.frame < rooms.size
-    and portion.page == rooms[portion.frame].page
+// The portion holds some text, which is in its room's slots and clear of its continuation lines.
+pub spec fn is_in_its_room(portion: Portion, pieces: [Piece], rooms: [Room]) -> Bool {
+  portion.room < rooms.size
+    and portion.page == rooms[portion.room].page
     and portion.spots.size > 0
-    and is_set(pieces, portion.first, portion.spots, rooms[portion.frame].slots)
-    and (if portion.came_from is some(note) { rooms[portion.frame].slots.first() == note.slot })
-    and (if portion.goes_to is some(note) { rooms[portion.frame].slots.last() == note.slot })
+    and is_set(pieces, portion.first, portion.spots, rooms[portion.room].slots)
+    and (if portion.came_from is some(note) { rooms[portion.room].slots.first() == note.slot })
+    and (if portion.goes_to is some(note) { rooms[portion.room].slots.last() == note.slot })
     and are_between_notes(portion.spots, portion)
 }
 
@@ -56,17 +56,17 @@ spec fn are_between_notes(spots: [Span], portion: Portion) -> Bool {
   }
 }
 
-// There's no way to fit more text between the frame's continuation lines.
+// There's no way to fit more text between the room's continuation lines.
 spec fn is_full(portion: Portion, pieces: [Piece], rooms: [Room]) -> Bool {
-  portion.frame < rooms.size and every other: List<Span> {
-    if is_whole_setting(pieces, portion.first, other, rooms[portion.frame].slots)
+  portion.room < rooms.size and every other: List<Span> {
+    if is_whole_setting(pieces, portion.first, other, rooms[portion.room].slots)
         and are_between_notes(other, portion) {
       is_as_tight(portion.spots, other)
     }
   }
 }
 
-// The text from `first` on can start in the frame, and leave its top and bottom rows for notes.
+// The text from `first` on can start in the room, and leave its top and bottom rows for notes.
 spec fn has_room_at(first: Int, pieces: [Piece], slots: [Span]) -> Bool {
   slots.size > 0 and any spots: List<Span> {
     is_whole_setting(pieces, first, spots, slots)
@@ -78,16 +78,16 @@ spec fn is_roomy(room: Room, pieces: [Piece]) -> Bool {
   every first in 0..pieces.size { has_room_at(first, pieces, room.slots) }
 }
 
-spec fn has_text(frame: Int, portions: [Portion]) -> Bool {
-  any portion in portions { portion.frame == frame }
+spec fn has_text(index: Int, portions: [Portion]) -> Bool {
+  any portion in portions { portion.room == index }
 }
 
-// A frame that has room wherever the article has got to is only empty if the article ends first.
-spec fn wastes_no_frame(portions: [Portion], pieces: [Piece], rooms: [Room]) -> Bool {
-  every frame, room in rooms {
-    if is_roomy(room, pieces) and not has_text(frame, portions) {
+// A room that could take the text wherever it has got to is only empty if the article ends first.
+spec fn wastes_no_room(portions: [Portion], pieces: [Piece], rooms: [Room]) -> Bool {
+  every index, room in rooms {
+    if is_roomy(room, pieces) and not has_text(index, portions) {
       end_of(portions) == pieces.size
-        and (portions.size == 0 or portions[portions.size - 1].frame < frame)
+        and (portions.size == 0 or portions[portions.size - 1].room < index)
     }
   }
 }
@@ -100,10 +100,10 @@ spec fn ends_in_body_text(portion: Portion, pieces: [Piece]) -> Bool {
   0 < next_piece(portion) <= pieces.size and ends_body_word(pieces[next_piece(portion) - 1])
 }
 
-// Each portion is in a later frame than the one before it, and starts where that one stopped.
+// Each portion is in a later room than the one before it, and starts where that one stopped.
 spec fn is_in_order(portions: [Portion]) -> Bool {
   (portions.size == 0 or portions[0].first == 0) and every k in 1..portions.size {
-    portions[k].first == next_piece(portions[k - 1]) and portions[k].frame > portions[k - 1].frame
+    portions[k].first == next_piece(portions[k - 1]) and portions[k].room > portions[k - 1].room
   }
 }
 
@@ -130,7 +130,7 @@ spec fn is_sound(portions: [Portion], pieces: [Piece], rooms: [Room]) -> Bool {
 }
 
 spec fn is_well_filled(portion: Portion, pieces: [Piece], rooms: [Room]) -> Bool {
-  is_in_its_frame(portion, pieces, rooms)
+  is_in_its_room(portion, pieces, rooms)
     and ends_in_body_text(portion, pieces)
     and is_full(portion, pieces, rooms)
 }
@@ -143,7 +143,7 @@ pub spec fn words_left(portions: [Portion], pieces: [Piece]) -> Int {
 // All that `flow` claims, for the types that keep a Flow.
 pub spec fn is_flow_of(flowed: Flow, pieces: [Piece], rooms: [Room]) -> Bool {
   is_sound(flowed.portions, pieces, rooms)
-    and wastes_no_frame(flowed.portions, pieces, rooms)
+    and wastes_no_room(flowed.portions, pieces, rooms)
     and flowed.overflow == words_left(flowed.portions, pieces)
 }
 
@@ -152,27 +152,27 @@ pub fn flow(pieces: [Piece], rooms: [Room]) -> Flow {
 
   // Every word appears once and in order, or is counted.
   claim is_in_order(result.portions)
-  claim every portion in result.portions { is_in_its_frame(portion, pieces, rooms) }
+  claim every portion in result.portions { is_in_its_room(portion, pieces, rooms) }
   claim word_count(pieces[..end_of(result.portions)]) + result.overflow == word_count(pieces)
 
-  // A heading is never left at the bottom of a frame.
+  // A heading is never left at the bottom of a room.
   claim every portion in result.portions { ends_in_body_text(portion, pieces) }
 
   // Continuation lines name the right page.
   claim has_right_notes(result.portions)
 
-  // A frame that has text is full, and a roomy one isn't passed over.
+  // A room that has text is full, and a roomy one isn't passed over.
   claim every portion in result.portions { is_full(portion, pieces, rooms) }
-  claim wastes_no_frame(result.portions, pieces, rooms)
+  claim wastes_no_room(result.portions, pieces, rooms)
 
   portions = fill_chain(pieces, rooms)
   end = portions.last()?.end() else 0
   Flow { portions, overflow: pieces[end..].count(piece => piece.ends_word) }
 }
 
-pub proof fn frames_go_forward(portions: [Portion]) {
+pub proof fn rooms_go_forward(portions: [Portion]) {
   require is_in_order(portions)
   claim every later in 0..portions.size {
-    every earlier in 0..later { portions[earlier].frame < portions[later].frame }
+    every earlier in 0..later { portions[earlier].room < portions[later].room }
   }
 }

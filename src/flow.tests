@@ -11,7 +11,7 @@ fn flowed(text: Str, rooms: [Room]) -> (List<Text>, Int) {
   outcome = flow(pieces, rooms)
   var frames = List.filled(rooms.size, Text())
   for portion in outcome.portions {
-    edit shown = frames[portion.frame]
+    edit shown = frames[portion.room]
     if portion.came_from is some(note) { shown.add("<{note.page}") }
     for piece in pieces[portion.first..portion.end()] { shown.add(piece.text) }
     if portion.goes_to is some(note) { shown.add(">{note.page}") }
@@ -79,13 +79,13 @@ test "a frame with no room for a note doesn't push a heading into one that's too
 fn expect_no_room_is_wasted(word_count: Int, rooms: [Room]) {
   portions = flow(words.of_article("a ".repeat(word_count), 2), rooms).portions
   for frame, tried in rooms {
-    before = portions.last_where(portion => portion.frame < frame)
-    after = portions.first_where(portion => portion.frame > frame)
+    before = portions.last_where(portion => portion.room < frame)
+    after = portions.first_where(portion => portion.room > frame)
     needs_top = before is some(earlier) and earlier.page != tried.page
     needs_bottom = after is some(later) and later.page != tried.page
     words_left = word_count - (before?.end() else 0)
     lines = tried.slots.size - Int(needs_top)
-    if portions.first_where(portion => portion.frame == frame) is some(portion) {
+    if portions.first_where(portion => portion.room == frame) is some(portion) {
       expect portion.spots.size == min(words_left, lines - Int(needs_bottom))
     } else if needs_top and before is some(earlier) and not has_line_to_spare(earlier, rooms) {
       // The frame before can't point here. It has to give way to one that can carry the text on.
@@ -97,7 +97,7 @@ fn expect_no_room_is_wasted(word_count: Int, rooms: [Room]) {
 }
 
 fn has_line_to_spare(portion: Portion, rooms: [Room]) -> Bool {
-  rooms[portion.frame].slots.size >= 2 + Int(portion.came_from is not none)
+  rooms[portion.room].slots.size >= 2 + Int(portion.came_from is not none)
 }
 
 test "in every chain of four small frames, one stays empty only if it has no room" {

@@ -2,7 +2,7 @@
 // both draw these marks, so they can't disagree.
 part marks
 
-import ./flow { Flow, Note, Portion, Room, is_flow_of, is_in_its_frame, words_left }
+import ./flow { Flow, Note, Portion, Room, is_flow_of, is_in_its_room, words_left }
 import ./grid { Area, Page, Span, share_no_cell }
 import ./issue { Issue, Story }
 import ./notice { Notice }

@@ -76,8 +76,8 @@ spec fn show_story(marks: [Mark], page: Int, story: Story, rooms: [Room], flowed
   if story.article is some(article) {
     every portion in flowed.portions {
       if portion.page == page {
-        portion.frame < rooms.size
-          and show_portion(marks, portion, article.pieces, rooms[portion.frame].slots)
+        portion.room < rooms.size
+          and show_portion(marks, portion, article.pieces, rooms[portion.room].slots)
       }
     }
   }
@@ -87,9 +87,9 @@ spec fn show_story(marks: [Mark], page: Int, story: Story, rooms: [Room], flowed
 spec fn is_of_story(mark: Mark, page: Int, story: Story, flowed: Flow, notices: [Area]) -> Bool {
   story.article is some(article) and any portion in flowed.portions {
     is_of_portion(mark, portion, article.pieces)
-      and portion.frame < story.frames.size
-      and story.frames[portion.frame].area.page == page
-      and is_free(mark.span, story.frames[portion.frame].area, notices)
+      and portion.room < story.frames.size
+      and story.frames[portion.room].area.page == page
+      and is_free(mark.span, story.frames[portion.room].area, notices)
   }
 }
 
@@ -182,12 +182,12 @@ fn Layout.story_marks(self, index: Size, page: Page) -> List<Mark> {
   var marks = List<Mark>()
   spec frames = @issue.stories[index].frames
   spec portions = @flows[index].portions
-  proof flow.frames_go_forward(portions)
+  proof flow.rooms_go_forward(portions)
   for done, portion in @flows[index].portions {
     invariant never_overlap(marks)
     invariant every mark in marks {
       any earlier in portions[..done] {
-        earlier.page == page and is_inside(mark.span, frames[earlier.frame].area)
+        earlier.page == page and is_inside(mark.span, frames[earlier.room].area)
       }
     }
 
@@ -200,17 +200,17 @@ fn Layout.story_marks(self, index: Size, page: Page) -> List<Mark> {
 }
 
 fn portion_marks(portion: Portion, pieces: [Piece], rooms: [Room]) -> List<Mark> {
-  proved require is_in_its_frame(portion, pieces, rooms)
-  proved require are_in_reading_order(rooms[portion.frame].slots)
+  proved require is_in_its_room(portion, pieces, rooms)
+  proved require are_in_reading_order(rooms[portion.room].slots)
   claim never_overlap(result)
-  claim show_portion(result, portion, pieces, rooms[portion.frame].slots)
+  claim show_portion(result, portion, pieces, rooms[portion.room].slots)
   claim every mark in result {
-    is_of_portion(mark, portion, pieces) and has_room_for(rooms[portion.frame].slots, mark.span)
+    is_of_portion(mark, portion, pieces) and has_room_for(rooms[portion.room].slots, mark.span)
   }
 
-  proof pour.set_text_goes_forward(pieces, portion.first, portion.spots, rooms[portion.frame].slots)
+  proof pour.set_text_goes_forward(pieces, portion.first, portion.spots, rooms[portion.room].slots)
   var marks = text_marks(portion, pieces)
-  marks.append(heading_rules(portion, pieces, rooms[portion.frame].slots))
+  marks.append(heading_rules(portion, pieces, rooms[portion.room].slots))
 
   if portion.came_from is some(note) { marks.push(came_from_mark(note)) }
   if portion.goes_to is some(note) { marks.push(goes_to_mark(note)) }
