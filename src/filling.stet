@@ -149,7 +149,7 @@ fn fill_page(
     result.size == 1 and result[0].room == stop and has_room_for_note(result[0], pieces, rooms)
   }
 
-  page = rooms[stop].page
+  page = rooms[stop].area.page
   var first: Size = 0, from_page: Page? = none
   if portions.last() is some(last) {
     first = last.end()
@@ -163,7 +163,7 @@ fn fill_page(
   for index in start..stop + 1 {
     invariant every portion in run { portion.room < index and portion.page == page }
 
-    if rooms[index].page != page { continue }
+    if rooms[index].area.page != page { continue }
     portion = if run.last() is some(last) {
       fill(pieces, last.end(), rooms, index, none)
     } else {
@@ -225,5 +225,5 @@ fn fill(pieces: [Piece], first: Size, rooms: [Room], index: Size, from_page: Pag
   spots = pour.pour(pieces, first, text_slots)
   if spots.is_empty() { return none }
   came_from = from_page.map(page => Note { slot: top, page })
-  Portion { room: index, page: room.page, first, spots, came_from, goes_to: none }
+  Portion { room: index, page: room.area.page, first, spots, came_from, goes_to: none }
 }

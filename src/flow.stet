@@ -1,13 +1,14 @@
 // Flows an article through the rooms of a chain, and writes the continuation lines between pages.
 part filling
 
-import ./grid { Page, Span }
+import ./grid { Area, Page, Span }
 import ./pour { can_end_frame, ends_body_word, is_as_tight, is_set, is_whole_setting }
 import ./slots { are_in_reading_order }
 import ./words { Piece }
 
-// A frame, as the text sees it.
-pub data Room { page: Page, slots: List<Span> }
+// A wide frame, or one column of a frame that's in columns, as the text sees it. `frame` is that
+// frame's position in its chain.
+pub data Room { frame: Size, area: Area, slots: List<Span> }
 
 // A continuation line: the slot that it's in, and the page that it names.
 pub data Note { slot: Span, page: Page }
@@ -41,7 +42,7 @@ spec fn end_of(portions: [Portion]) -> Int {
 // The portion holds some text, which is in its room's slots and clear of its continuation lines.
 pub spec fn is_in_its_room(portion: Portion, pieces: [Piece], rooms: [Room]) -> Bool {
   portion.room < rooms.size
-    and portion.page == rooms[portion.room].page
+    and portion.page == rooms[portion.room].area.page
     and portion.spots.size > 0
     and is_set(pieces, portion.first, portion.spots, rooms[portion.room].slots)
     and (if portion.came_from is some(note) { rooms[portion.room].slots.first() == note.slot })

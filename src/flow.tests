@@ -2,7 +2,8 @@ import random
 
 // A frame whose lines each hold one of the test's words.
 fn room(page: Page, lines: Int) -> Room {
-  Room { page, slots: List.filled_by(lines, row => Span { row, left: 0, right: 2 }) }
+  area = Area { page, left: 0, right: 2, top: 0, bottom: max(lines, 1) }
+  Room { frame: 0, area, slots: List.filled_by(lines, row => Span { row, left: 0, right: 2 }) }
 }
 
 // Shows what each frame holds, with <N for "from page N" and >N for "on page N", and the overflow.
@@ -81,8 +82,8 @@ fn expect_no_room_is_wasted(word_count: Int, rooms: [Room]) {
   for frame, tried in rooms {
     before = portions.last_where(portion => portion.room < frame)
     after = portions.first_where(portion => portion.room > frame)
-    needs_top = before is some(earlier) and earlier.page != tried.page
-    needs_bottom = after is some(later) and later.page != tried.page
+    needs_top = before is some(earlier) and earlier.page != tried.area.page
+    needs_bottom = after is some(later) and later.page != tried.area.page
     words_left = word_count - (before?.end() else 0)
     lines = tried.slots.size - Int(needs_top)
     if portions.first_where(portion => portion.room == frame) is some(portion) {

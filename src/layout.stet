@@ -2,12 +2,13 @@
 // both draw these marks, so they can't disagree.
 part marks
 
+import ./columns { are_rooms_of, rooms_of }
 import ./flow { Flow, Note, Portion, Room, is_flow_of, is_in_its_room, words_left }
 import ./grid { Area, Page, Span, share_no_cell }
 import ./issue { Issue, Story }
 import ./notice { Notice }
 import ./pour { is_set }
-import ./slots { are_in_reading_order, are_slots_of, has_room_for, is_free, is_inside }
+import ./slots { are_in_reading_order, has_room_for, is_free, is_inside }
 import ./words { Piece }
 
 // The number of an article's words that no frame holds.
@@ -23,15 +24,9 @@ pub type Layout {
 
   // Each article is flowed through its own frames, and around all of the issue's notices.
   claim every index, story in @issue.stories {
-    are_rooms_of(@rooms[index], story.areas(), @issue.notices.map(notice => notice.area))
+    are_rooms_of(@rooms[index], story.frames, @issue.notices.map(notice => notice.area))
   }
   claim every index, story in @issue.stories { is_laid_out(story, @rooms[index], @flows[index]) }
-
-spec fn are_rooms_of(rooms: [Room], frames: [Area], notices: [Area]) -> Bool {
-  rooms.size == frames.size and every position, frame in frames {
-    rooms[position].page == frame.page and are_slots_of(rooms[position].slots, frame, notices)
-  }
-}
 
 spec fn is_laid_out(story: Story, rooms: [Room], flowed: Flow) -> Bool {
   match story.article {
@@ -46,7 +41,7 @@ pub fn Layout.new(take issue: Issue) -> Layout {
   notices = issue.notices.map(notice => notice.area)
   var rooms = List<List<Room>>(), flows = List<Flow>()
   for story in issue.stories {
-    chain = rooms_of(story.areas(), notices)
+    chain = rooms_of(story.frames, notices)
     flows.push(match story.article {
       some(article) => flow.flow(article.pieces, chain)
       none => Flow { portions: [], overflow: 0 }
@@ -56,12 +51,6 @@ pub fn Layout.new(take issue: Issue) -> Layout {
   }
 
   Layout { issue, rooms, flows }
-}
-
-fn rooms_of(frames: [Area], notices: [Area]) -> List<Room> {
-  claim are_rooms_of(result, frames, notices)
-
-  frames.map(frame => Room { page: frame.page, slots: slots.of_frame(frame, notices) })
 }
 
 // The overflow has the story's file, and the number of its words that no frame holds.

@@ -84,12 +84,20 @@ spec fn show_story(marks: [Mark], page: Int, story: Story, rooms: [Room], flowed
 }
 
 // The mark is a part of the story's text, inside the frame that holds it and clear of the notices.
-spec fn is_of_story(mark: Mark, page: Int, story: Story, flowed: Flow, notices: [Area]) -> Bool {
+spec fn is_of_story(
+  mark: Mark,
+  page: Int,
+  story: Story,
+  rooms: [Room],
+  flowed: Flow,
+  notices: [Area],
+) -> Bool {
   story.article is some(article) and any portion in flowed.portions {
     is_of_portion(mark, portion, article.pieces)
-      and portion.room < story.frames.size
-      and story.frames[portion.room].area.page == page
-      and is_free(mark.span, story.frames[portion.room].area, notices)
+      and portion.room < rooms.size
+      and rooms[portion.room].frame < story.frames.size
+      and story.frames[rooms[portion.room].frame].area.page == page
+      and is_free(mark.span, story.frames[rooms[portion.room].frame].area, notices)
   }
 }
 
@@ -126,7 +134,14 @@ pub fn Layout.marks(self, page: Page) -> List<Mark> {
   // Nothing else is.
   claim every mark in result {
     (any index, story in @issue.stories {
-      is_of_story(mark, page, story, @flows[index], @issue.notices.map(notice => notice.area))
+      is_of_story(
+        mark,
+        page,
+        story,
+        @rooms[index],
+        @flows[index],
+        @issue.notices.map(notice => notice.area),
+      )
     }) or (any notice in @issue.notices { notice.area.page == page and is_of_notice(mark, notice) })
   }
 
@@ -143,7 +158,7 @@ pub fn Layout.marks(self, page: Page) -> List<Mark> {
 
     invariant every mark in marks {
       any done in 0..index {
-        is_of_story(mark, page, @issue.stories[done], @flows[done], notices)
+        is_of_story(mark, page, @issue.stories[done], @rooms[done], @flows[done], notices)
       }
     }
 
@@ -173,6 +188,7 @@ fn Layout.story_marks(self, index: Size, page: Page) -> List<Mark> {
       mark,
       page,
       @issue.stories[index],
+      @rooms[index],
       @flows[index],
       @issue.notices.map(notice => notice.area),
     )
@@ -180,14 +196,13 @@ fn Layout.story_marks(self, index: Size, page: Page) -> List<Mark> {
 
   article = @issue.stories[index].article else return []
   var marks = List<Mark>()
-  spec frames = @issue.stories[index].frames
   spec portions = @flows[index].portions
   proof flow.rooms_go_forward(portions)
   for done, portion in @flows[index].portions {
     invariant never_overlap(marks)
     invariant every mark in marks {
       any earlier in portions[..done] {
-        earlier.page == page and is_inside(mark.span, frames[earlier.room].area)
+        earlier.page == page and is_inside(mark.span, @rooms[index][earlier.room].area)
       }
     }
 

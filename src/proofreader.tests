@@ -2,7 +2,7 @@
 // text. It uses none of the code that splits, places or counts words.
 import unicode
 import ./grid { Area }
-import ./issue { Article, Issue }
+import ./issue { Article, Frame, Issue }
 import ./layout { Layout }
 import ./manuscript { Word }
 import ./notice { Notice }
@@ -36,7 +36,7 @@ pub fn proofread(issue: Issue) -> List<Finding> {
   notices = issue.notices.map(notice => notice.area)
   var findings = List<Finding>()
   for story in issue.stories {
-    findings.push(check_story(edit pages, story.article else continue, story.areas(), notices))
+    findings.push(check_story(edit pages, story.article else continue, story.frames, notices))
   }
 
   warnings = findings
@@ -100,18 +100,18 @@ fn check_notice(rows: [Cells], notice: Notice) {
   expect inside == manuscript.words_of(notice.text.trim_prefix("\u{feff}")).join("")
 }
 
-// A frame of a chain: its room, what it shows, and how many words the frames before it show.
+// A wide frame or a column: its room, what it shows, and how many words those before it show.
 type Link { room: List<Stretch>, shows: Clipping, first: Size }
 
 fn check_story(
   edit pages: List<List<Cells>>,
   article: Article,
-  frames: [Area],
+  frames: [Frame],
   notices: [Area],
 ) -> Finding {
   words = manuscript.words_of_article(article.text)
   var chain = List<Link>(), read = 0
-  for frame in frames {
+  for frame in frames.flat_map(typesetter.columns_of) {
     shows = read_frame(frame, cut_out(edit pages, frame))
     link = Link { room: typesetter.room_in(frame, notices), shows, first: read }
     if link.has_text() {

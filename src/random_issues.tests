@@ -31,6 +31,7 @@ fn random_notice(edit rng: random.Rng) -> Notice? {
 
 pub fn random_issue(edit rng: random.Rng, tallest: Int = 20) -> Issue {
   var issue = Issue.new(3)
+  thirds_in_columns = rng.below(4)
   for file in ["a.txt", "b.txt"] {
     word_count = rng.below(250)
     issue.load(Article(file, made_up_article(edit rng, word_count)))
@@ -38,6 +39,7 @@ pub fn random_issue(edit rng: random.Rng, tallest: Int = 20) -> Issue {
     for _ in 0..rng.below(14) {
       frame = random_frame(edit rng, tallest)
       issue.add_frame(frame) catch :frame_in_the_way { continue }
+      if rng.below(3) < thirds_in_columns { issue.switch_columns(frame) }
       if previous is some(before) {
         issue.link(before, frame)
       } else {

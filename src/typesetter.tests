@@ -1,6 +1,7 @@
 // A slow, plain model of how text fills one frame, written from NOTES.md.
 import unicode
 import ./grid { Area }
+import ./issue { Frame }
 import ./manuscript { Word, stays_with_next }
 
 // Some cells of one row of a page.
@@ -11,6 +12,14 @@ pub data Part { text: Text, row: Int, left: Int }
 
 // What a frame prints, and how many words that is.
 pub data Setting { parts: List<Part> = [], count: Int = 0 }
+
+// Returns the areas that text treats as frames of their own.
+pub fn columns_of(frame: Frame) -> List<Area> {
+  if not frame.is_in_columns { return [frame.area] }
+  [0, 27, 54]
+    .filter(left => frame.area.left <= left < frame.area.right)
+    .map(left => Area { ..frame.area, left, right: left + 24 })
+}
 
 // Returns the stretches of a frame that can hold text: those of at least 12 cells that are a cell
 // away from every notice.

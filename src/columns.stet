@@ -1,0 +1,69 @@
+// Divides a chain's frames into the rooms that its article flows through.
+import ./flow { Room }
+import ./grid { Area, column_count, column_step, column_width }
+import ./issue { Frame }
+import ./slots { are_slots_of }
+
+// The area is all of a wide frame, or one of the page's columns within a frame that's in columns.
+pub spec fn is_part_of(area: Area, frame: Frame) -> Bool {
+  if not frame.is_in_columns { return area == frame.area }
+  (area.page, area.top, area.bottom) == (frame.area.page, frame.area.top, frame.area.bottom)
+    and area.left is 0 | 27 | 54
+    and area.right == area.left + 24
+    and frame.area.left <= area.left
+    and area.right <= frame.area.right
+}
+
+spec fn is_room_of(room: Room, frame: Frame, notices: [Area]) -> Bool {
+  is_part_of(room.area, frame) and are_slots_of(room.slots, room.area, notices)
+}
+
+spec fn is_read_before(room: Room, later: Room) -> Bool {
+  room.frame < later.frame or (room.frame == later.frame and room.area.right < later.area.left)
+}
+
+// There's a room for each part of each frame, frame by frame and from left to right, and no other.
+pub spec fn are_rooms_of(rooms: [Room], frames: [Frame], notices: [Area]) -> Bool {
+  (every room in rooms {
+    room.frame < frames.size and is_room_of(room, frames[room.frame], notices)
+  })
+    and (every later in 0..rooms.size {
+      every earlier in 0..later { is_read_before(rooms[earlier], rooms[later]) }
+    })
+    and (every position, frame in frames {
+      every area: Area {
+        if is_part_of(area, frame) {
+          any room in rooms { room.frame == position and room.area == area }
+        }
+      }
+    })
+}
+
+pub fn rooms_of(frames: [Frame], notices: [Area]) -> List<Room> {
+  claim are_rooms_of(result, frames, notices)
+
+  var rooms = List<Room>()
+  for position, frame in frames {
+    for area in parts_of(frame) {
+      rooms.push(Room { frame: position, area, slots: slots.of_frame(area, notices) })
+    }
+  }
+
+  rooms
+}
+
+fn parts_of(frame: Frame) -> List<Area> {
+  claim every area: Area { result.has(area) == is_part_of(area, frame) }
+
+  if not frame.is_in_columns { return [frame.area] }
+  var parts = List<Area>()
+  for column in 0..column_count {
+    left = column * column_step
+    right = left + column_width
+    if frame.area.left <= left and right <= frame.area.right {
+      parts.push(Area { ..frame.area, left, right })
+    }
+  }
+
+  parts
+}
