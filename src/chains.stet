@@ -23,6 +23,10 @@ pub data Story { article: Frozen<Article>? = none, frames: List<Frame> = [] }
 
 pub fn Story.areas(self) -> List<Area> { @frames.map(frame => frame.area) }
 
+pub fn Story.pieces(self) -> [Piece] {
+  if @article is some(article) { article.pieces } else { [] }
+}
+
 // Returns the story that a frame is in, and its position in the chain.
 pub fn Issue.locate(self, frame: Area) -> (Size, Size) {
   // It's the one place where the issue has that frame.

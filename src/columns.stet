@@ -1,8 +1,10 @@
 // Divides a chain's frames into the rooms that its article flows through.
-import ./flow { Room }
+import ./flow { Headroom, Room }
 import ./grid { Area, column_count, column_step, column_width }
 import ./issue { Frame }
-import ./slots { are_slots_of }
+import ./pour
+import ./slots { are_in_reading_order, are_slots_of, is_free }
+import ./words { Piece }
 
 // The area is all of a wide frame, or one of the page's columns within a frame that's in columns.
 pub spec fn is_part_of(area: Area, frame: Frame) -> Bool {
@@ -15,11 +17,24 @@ pub spec fn is_part_of(area: Area, frame: Frame) -> Bool {
 }
 
 spec fn is_room_of(room: Room, frame: Frame, notices: [Area]) -> Bool {
-  is_part_of(room.area, frame) and are_slots_of(room.slots, room.area, notices)
+  is_part_of(room.area, frame)
+    and are_slots_of(room.slots, room.area, notices)
+    and is_headroom_of(room.headroom, frame, notices)
+}
+
+spec fn is_headroom_of(headroom: Headroom, frame: Frame, notices: [Area]) -> Bool {
+  (frame.is_in_columns or headroom.bottom == 0)
+    and are_in_reading_order(headroom.slots)
+    and every slot in headroom.slots {
+      slot.row < headroom.bottom and is_free(slot, frame.area, notices)
+    }
 }
 
 spec fn is_read_before(room: Room, later: Room) -> Bool {
-  room.frame < later.frame or (room.frame == later.frame and room.area.right < later.area.left)
+  room.frame < later.frame
+    or (room.frame == later.frame
+      and room.area.right < later.area.left
+      and room.headroom.bottom == later.headroom.bottom)
 }
 
 // There's a room for each part of each frame, frame by frame and from left to right, and no other.
@@ -39,13 +54,14 @@ pub spec fn are_rooms_of(rooms: [Room], frames: [Frame], notices: [Area]) -> Boo
     })
 }
 
-pub fn rooms_of(frames: [Frame], notices: [Area]) -> List<Room> {
+pub fn rooms_of(frames: [Frame], notices: [Area], pieces: [Piece]) -> List<Room> {
   claim are_rooms_of(result, frames, notices)
 
   var rooms = List<Room>()
   for position, frame in frames {
+    headroom = headroom_of(frame, notices, pieces)
     for area in parts_of(frame) {
-      rooms.push(Room { frame: position, area, slots: slots.of_frame(area, notices) })
+      rooms.push(Room { frame: position, area, slots: slots.of_frame(area, notices), headroom })
     }
   }
 
@@ -66,4 +82,27 @@ fn parts_of(frame: Frame) -> List<Area> {
   }
 
   parts
+}
+
+// The headline and its rule are set as they would be if the frame were wide.
+fn headroom_of(frame: Frame, notices: [Area], pieces: [Piece]) -> Headroom {
+  claim is_headroom_of(result, frame, notices)
+
+  count = headline_size(pieces)
+  if count == 0 or not frame.is_in_columns { return Headroom {} }
+  wide = slots.of_frame(frame.area, notices)
+
+  // If no text would fit below it even then, the headline leaves the columns no rows.
+  bottom = match pour.pour(pieces, 0, wide).get(count - 1) {
+    some(last) => last.row + 2
+    none => frame.area.bottom
+  }
+
+  Headroom { slots: wide.filter(slot => slot.row < bottom), bottom }
+}
+
+// Returns the number of pieces in the heading that opens an article, if one does.
+fn headline_size(pieces: [Piece]) -> Size {
+  if pieces.first()?.is_heading != true { return 0 }
+  1 + (pieces[1..].find_where(piece => piece.gap is :paragraph) else pieces.size - 1)
 }

@@ -78,8 +78,80 @@ fn as_linked_frames(issue: Issue) -> Issue {
   linked
 }
 
+// Each article opens with a word of plain text, so that none has a headline.
+fn without_headlines(issue: Issue) -> Issue {
+  var plain = copy issue
+  for article in issue.articles() { plain.load(Article(article.file, "News\n{article.text}")) }
+  plain
+}
+
 test "text treats each column as it treats a linked frame" (seed: u64) {
   var rng = random.new(seed)
-  issue = random_issue(edit rng, tallest: [3, 20][rng.below(2)])
+  issue = without_headlines(random_issue(edit rng, tallest: [3, 20][rng.below(2)]))
   expect printed(issue) == printed(as_linked_frames(issue))
+}
+
+test "a frame that's one column wide prints the same in columns, even with a headline" (seed: u64) {
+  var rng = random.new(seed)
+  issue = random_issue(edit rng, tallest: [3, 20][rng.below(2)])
+  var switched = copy issue
+  for frame in issue.frames().filter(area => area.width() == 24) { switched.switch_columns(frame) }
+  expect printed(switched) == printed(issue)
+}
+
+const headline = "The Spring Fair returns to Elm Street"
+const fair: Text = "# {headline}\n\n{items}"
+
+fn rule(width: Int) -> Text { "=".repeat(width) }
+
+test "the headline goes across the frame, and the columns start below its rule" {
+  issue = in_columns(fair, [at((1, 3), (1, 3))])
+  expect rows_of(issue) == [headline, rule(78), row("- cakes", "- plants", "- books")]
+  expect overflow(issue) == 8
+}
+
+test "if no column would hold text, the headline moves on with it" {
+  small = at((1, 3), (1, 2))
+  expect rows_of(in_columns(fair, [small])) == [] and overflow(in_columns(fair, [small])) == 21
+
+  rows = rows_of(in_columns(fair, [small, at((1, 2), (11, 16))]))
+  expect rows[..12] == List.filled(10, Text()) + [headline, rule(51)]
+  expect rows[12] == row("- cakes", "- music")
+}
+
+test "a frame with no room for a continuation line gives way only to one that holds the headline" {
+  first = at((1, 3), (1, 3))
+  expect rows_of(in_columns(fair, [first, at((1, 2), (1, 2), page: 2)]))[0] == headline
+
+  issue = in_columns(fair, [first, at((1, 2), (1, 4), page: 2)])
+  expect rows_of(issue) == []
+  expect rows_of(issue, 2)
+    == [headline, rule(51), row("- cakes", "- books"), row("- plants", "- games")]
+}
+
+test "a second heading straight after the headline stays within a column" {
+  rows = rows_of(in_columns("# Fair\n# Stalls\n{items}", [at((1, 2), (1, 5))]))
+  expect rows == [
+    "Fair",
+    rule(51),
+    row("Stalls", "- plants"),
+    row(rule(24), "- books"),
+    row("- cakes", "- games"),
+  ]
+}
+
+test "the headline and its rule step around a notice, and so does the first column" {
+  var issue = in_columns(fair, [at((1, 3), (1, 4))])
+  issue.put_notice(Notice.fit("Rain", at((1, 1), (1, 4))) else panic("it fits"))
+  expect rows_of(issue).map(line => "{line[24..]}") == [
+    " {headline}",
+    " {rule(53)}",
+    row("   - cakes", "   - books"),
+    row("   - plants", "   - games"),
+  ]
+}
+
+test "an article that's only a heading is plain text" {
+  expect rows_of(in_columns("# {headline}", [at((1, 2), (1, 1))]))
+    == [row("The Spring Fair returns", "to Elm Street")]
 }

@@ -5,7 +5,7 @@ part of flow
 // space for a note is passed over at first. It's filled later, if the text goes on to a room on the
 // same page or has nowhere better to go.
 fn fill_chain(pieces: [Piece], rooms: [Room]) -> List<Portion> {
-  proved require are_all_in_reading_order(rooms)
+  proved require are_well_formed(rooms)
   claim is_sound(result, pieces, rooms)
   claim wastes_no_room(result, pieces, rooms)
 
@@ -14,7 +14,7 @@ fn fill_chain(pieces: [Piece], rooms: [Room]) -> List<Portion> {
   for index in 0..rooms.size {
     // The chain could end here, and has passed over no room that's sure to take the text.
     invariant is_sound(portions, pieces, rooms)
-    invariant portions.size == 0 or can_lead_on(portions[portions.size - 1], pieces, rooms)
+    invariant portions.size == 0 or can_lead_on(portions[portions.size - 1], pieces)
     invariant every earlier in 0..index {
       if is_roomy(rooms[earlier], pieces) { has_text(earlier, portions) }
     }
@@ -23,11 +23,9 @@ fn fill_chain(pieces: [Piece], rooms: [Room]) -> List<Portion> {
     var run = fill_page(pieces, rooms, portions, passed, index)
 
     // The rooms that were passed over may have brought this one a heading that it can't hold.
-    if not leads_on(run, index, pieces, rooms) {
-      run = fill_page(pieces, rooms, portions, index, index)
-    }
+    if not leads_on(run, index, pieces) { run = fill_page(pieces, rooms, portions, index, index) }
 
-    if leads_on(run, index, pieces, rooms) {
+    if leads_on(run, index, pieces) {
       join(edit portions, run, pieces, rooms)
       passed = index + 1
     }
@@ -46,48 +44,43 @@ fn fill_chain(pieces: [Piece], rooms: [Room]) -> List<Portion> {
 }
 
 // The portion could stop at `end`, above its room's bottom row.
-spec fn can_stop_at(end: Int, portion: Portion, pieces: [Piece], rooms: [Room]) -> Bool {
-  portion.room < rooms.size
-    and portion.first < end <= next_piece(portion) <= pieces.size
+spec fn can_stop_at(end: Int, portion: Portion, pieces: [Piece]) -> Bool {
+  portion.first < end <= next_piece(portion) <= pieces.size
     and ends_body_word(pieces[end - 1])
-    and rooms[portion.room].slots.last() is some(bottom)
+    and portion.slots.last() is some(bottom)
     and every k in 0..end - portion.first { portion.spots[k].row < bottom.row }
 }
 
-spec fn is_last_stop(end: Int, portion: Portion, pieces: [Piece], rooms: [Room]) -> Bool {
-  can_stop_at(end, portion, pieces, rooms) and every later in end + 1..=next_piece(portion) {
-    not can_stop_at(later, portion, pieces, rooms)
-  }
+spec fn is_last_stop(end: Int, portion: Portion, pieces: [Piece]) -> Bool {
+  can_stop_at(end, portion, pieces)
+    and every later in end + 1..=next_piece(portion) { not can_stop_at(later, portion, pieces) }
 }
 
-spec fn has_room_for_note(portion: Portion, pieces: [Piece], rooms: [Room]) -> Bool {
-  any end in 0..=pieces.size { can_stop_at(end, portion, pieces, rooms) }
+spec fn has_room_for_note(portion: Portion, pieces: [Piece]) -> Bool {
+  any end in 0..=pieces.size { can_stop_at(end, portion, pieces) }
 }
 
-spec fn can_lead_on(portion: Portion, pieces: [Piece], rooms: [Room]) -> Bool {
-  next_piece(portion) == pieces.size or has_room_for_note(portion, pieces, rooms)
+spec fn can_lead_on(portion: Portion, pieces: [Piece]) -> Bool {
+  next_piece(portion) == pieces.size or has_room_for_note(portion, pieces)
 }
 
 // Whether the run reaches this room, and there either ends the article or can take a note.
-fn leads_on(run: [Portion], index: Size, pieces: [Piece], rooms: [Room]) -> Bool {
+fn leads_on(run: [Portion], index: Size, pieces: [Piece]) -> Bool {
   claim result
-    == (run.size > 0
-      and run[run.size - 1].room == index
-      and can_lead_on(run[run.size - 1], pieces, rooms))
+    == (run.size > 0 and run[run.size - 1].room == index and can_lead_on(run[run.size - 1], pieces))
 
   last = run.last() else return false
-  last.room == index
-    and (last.end() == pieces.size or end_above_note(last, pieces, rooms) is not none)
+  last.room == index and (last.end() == pieces.size or end_above_note(last, pieces) is not none)
 }
 
 // Returns where the portion would end if it gave up its room's bottom row to a note, or none if
 // that would leave it no text.
-fn end_above_note(portion: Portion, pieces: [Piece], rooms: [Room]) -> Size? {
-  require portion.room < rooms.size and portion.end() <= pieces.size
-  claim (result is not none) == has_room_for_note(portion, pieces, rooms)
-  claim if result is some(end) { is_last_stop(end, portion, pieces, rooms) }
+fn end_above_note(portion: Portion, pieces: [Piece]) -> Size? {
+  require portion.end() <= pieces.size
+  claim (result is not none) == has_room_for_note(portion, pieces)
+  claim if result is some(end) { is_last_stop(end, portion, pieces) }
 
-  bottom = try rooms[portion.room].slots.last()
+  bottom = try portion.slots.last()
   above = portion.spots.find_where(spot => spot.row >= bottom.row) else portion.spots.size
   kept = try pieces[portion.first..portion.first + above].find_last_where(can_end_frame)
   portion.first + kept + 1
@@ -98,13 +91,18 @@ spec fn can_follow(run: [Portion], portions: [Portion], pieces: [Piece], rooms: 
   (every portion in run {
     is_well_filled(portion, pieces, rooms) and portion.goes_to is none
   })
+    and have_right_slots(
+      run,
+      opening_frame(if portions.size == 0 { run } else { portions }, rooms),
+      rooms,
+    )
     and (every k in 1..run.size { continues_on_page(run[k - 1], run[k]) })
     and (run.size == 0
       or if portions.size == 0 {
         run[0].first == 0 and run[0].came_from is none
       } else {
         continues_on_page(portions[portions.size - 1], run[0])
-          or continues_elsewhere(portions[portions.size - 1], run[0], pieces, rooms)
+          or continues_elsewhere(portions[portions.size - 1], run[0], pieces)
       })
 }
 
@@ -115,15 +113,10 @@ spec fn continues_on_page(before: Portion, after: Portion) -> Bool {
     and after.came_from is none
 }
 
-spec fn continues_elsewhere(
-  before: Portion,
-  after: Portion,
-  pieces: [Piece],
-  rooms: [Room],
-) -> Bool {
+spec fn continues_elsewhere(before: Portion, after: Portion, pieces: [Piece]) -> Bool {
   after.room > before.room
     and after.page != before.page
-    and is_last_stop(after.first, before, pieces, rooms)
+    and is_last_stop(after.first, before, pieces)
     and after.came_from?.page == before.page
 }
 
@@ -137,7 +130,7 @@ fn fill_page(
   stop: Size,
 ) -> List<Portion> {
   require start <= stop < rooms.size
-  proved require are_all_in_reading_order(rooms) and is_sound(portions, pieces, rooms)
+  proved require are_well_formed(rooms) and is_sound(portions, pieces, rooms)
   proved require portions.size == 0 or portions[portions.size - 1].room < start
   claim can_follow(result, portions, pieces, rooms)
 
@@ -145,8 +138,8 @@ fn fill_page(
   claim if start == stop
       and is_roomy(rooms[stop], pieces)
       and end_of(portions) < pieces.size
-      and (portions.size == 0 or has_room_for_note(portions[portions.size - 1], pieces, rooms)) {
-    result.size == 1 and result[0].room == stop and has_room_for_note(result[0], pieces, rooms)
+      and (portions.size == 0 or has_room_for_note(portions[portions.size - 1], pieces)) {
+    result.size == 1 and result[0].room == stop and has_room_for_note(result[0], pieces)
   }
 
   page = rooms[stop].area.page
@@ -154,7 +147,7 @@ fn fill_page(
   if portions.last() is some(last) {
     first = last.end()
     if last.page != page {
-      first = end_above_note(last, pieces, rooms) else return []
+      first = end_above_note(last, pieces) else return []
       from_page = last.page
     }
   }
@@ -164,10 +157,11 @@ fn fill_page(
     invariant every portion in run { portion.room < index and portion.page == page }
 
     if rooms[index].area.page != page { continue }
+    opening = rooms[portions.first()?.room else run.first()?.room else index].frame
     portion = if run.last() is some(last) {
-      fill(pieces, last.end(), rooms, index, none)
+      fill(pieces, last.end(), rooms, index, opening, none)
     } else {
-      fill(pieces, first, rooms, index, from_page)
+      fill(pieces, first, rooms, index, opening, from_page)
     }
 
     run.push(portion else continue)
@@ -194,36 +188,46 @@ fn join(edit portions: List<Portion>, take run: List<Portion>, pieces: [Piece], 
 // Gives up the room's bottom row to a note, and the text from there on to `next`.
 fn Portion.hand_on_to(edit self, next: Portion, pieces: [Piece], rooms: [Room]) {
   proved require is_well_filled(self, pieces, rooms) and @goes_to is none
-  proved require is_last_stop(next.first, self, pieces, rooms)
+  proved require is_last_stop(next.first, self, pieces)
   claim is_well_filled(self, pieces, rooms)
   claim next_piece(self) == next.first and @goes_to?.page == next.page
 
-  bottom = rooms[@room].slots.last() else panic("a room that holds text has a slot")
+  bottom = @slots.last() else panic("a room that holds text has a slot")
   @spots.truncate(next.first - @first)
   @goes_to = Note { slot: bottom, page: next.page }
 }
 
-// Fills one room, with a note in its top row if a page is given. Returns none if no text fits.
-fn fill(pieces: [Piece], first: Size, rooms: [Room], index: Size, from_page: Page?) -> Portion? {
+// Fills one room, with a note in its top row if a page is given. The article starts in the frame
+// `opening`. Returns none if no text fits.
+fn fill(
+  pieces: [Piece],
+  first: Size,
+  rooms: [Room],
+  index: Size,
+  opening: Size,
+  from_page: Page?,
+) -> Portion? {
   require first <= pieces.size and index < rooms.size
-  proved require are_in_reading_order(rooms[index].slots)
-  claim if has_room_at(first, pieces, rooms[index].slots) {
-    result is some(portion) and has_room_for_note(portion, pieces, rooms)
+  proved require is_well_formed(rooms[index])
+  claim if has_room_at(first, pieces, open_slots(rooms[index], first, opening)) {
+    result is some(portion) and has_room_for_note(portion, pieces)
   }
 
   claim if result is some(portion) {
     portion.first == first
       and portion.room == index
+      and portion.slots == open_slots(rooms[index], first, opening)
       and portion.came_from?.page == from_page
       and portion.goes_to is none
       and is_well_filled(portion, pieces, rooms)
   }
 
   room = rooms[index]
-  top = try room.slots.first()
-  text_slots = room.slots.filter(slot => from_page is none or top.row < slot.row)
+  open = room.slots_for(first, opening)
+  top = try open.first()
+  text_slots = open.filter(slot => from_page is none or top.row < slot.row)
   spots = pour.pour(pieces, first, text_slots)
   if spots.is_empty() { return none }
   came_from = from_page.map(page => Note { slot: top, page })
-  Portion { room: index, page: room.area.page, first, spots, came_from, goes_to: none }
+  Portion { room: index, page: room.area.page, slots: open, first, spots, came_from, goes_to: none }
 }

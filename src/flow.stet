@@ -8,7 +8,22 @@ import ./words { Piece }
 
 // A wide frame, or one column of a frame that's in columns, as the text sees it. `frame` is that
 // frame's position in its chain.
-pub data Room { frame: Size, area: Area, slots: List<Span> }
+pub data Room { frame: Size, area: Area, slots: List<Span>, headroom: Headroom = Headroom {} }
+
+// What the headline and its rule take if the article starts in a frame: the rows above `bottom`,
+// whose slots go across all of its columns. A wide frame sets nothing aside.
+pub data Headroom { slots: List<Span> = [], bottom: Int = 0 }
+
+// Returns the slots for the text from `first` on, if the article starts in the frame `opening`. The
+// headline goes with whichever column opens the article, so it's never without text below it.
+fn Room.slots_for(self, first: Size, opening: Size) -> List<Span> {
+  proved require is_well_formed(self)
+  claim result == open_slots(self, first, opening) and are_in_reading_order(result)
+
+  if @frame != opening { return @slots }
+  below = @slots.filter(slot => slot.row >= @headroom.bottom)
+  if first == 0 { @headroom.slots + below } else { below }
+}
 
 // A continuation line: the slot that it's in, and the page that it names.
 pub data Note { slot: Span, page: Page }
@@ -18,6 +33,8 @@ pub data Portion {
   // The room's position in its chain.
   room: Size,
   page: Page,
+  // The room's slots, as the headline leaves them.
+  slots: List<Span>,
   // The pieces from `first` on, and where each is printed.
   first: Size,
   spots: List<Span>,
@@ -39,14 +56,42 @@ spec fn end_of(portions: [Portion]) -> Int {
   if portions.size == 0 { 0 } else { next_piece(portions[portions.size - 1]) }
 }
 
-// The portion holds some text, which is in its room's slots and clear of its continuation lines.
-pub spec fn is_in_its_room(portion: Portion, pieces: [Piece], rooms: [Room]) -> Bool {
+pub spec fn open_slots(room: Room, first: Int, opening: Int) -> [Span] {
+  if room.frame != opening { return room.slots }
+  below = room.slots.filter(slot => slot.row >= room.headroom.bottom)
+  if first == 0 { room.headroom.slots + below } else { below }
+}
+
+// Only the first portion has the headline's slots, and the rest of its frame is below them.
+pub spec fn have_right_slots(portions: [Portion], opening: Int, rooms: [Room]) -> Bool {
+  every portion in portions {
+    portion.room < rooms.size
+      and portion.slots == open_slots(rooms[portion.room], portion.first, opening)
+  }
+}
+
+// The frame that the article starts in.
+pub spec fn opening_frame(portions: [Portion], rooms: [Room]) -> Int {
+  if portions.size > 0 and portions[0].room < rooms.size {
+    rooms[portions[0].room].frame
+  } else {
+    -1
+  }
+}
+
+spec fn is_in_its_room(portion: Portion, pieces: [Piece], rooms: [Room]) -> Bool {
   portion.room < rooms.size
     and portion.page == rooms[portion.room].area.page
+    and is_in_its_slots(portion, pieces)
+}
+
+// The portion holds some text, which is in its slots and clear of its continuation lines.
+pub spec fn is_in_its_slots(portion: Portion, pieces: [Piece]) -> Bool {
+  are_in_reading_order(portion.slots)
     and portion.spots.size > 0
-    and is_set(pieces, portion.first, portion.spots, rooms[portion.room].slots)
-    and (if portion.came_from is some(note) { rooms[portion.room].slots.first() == note.slot })
-    and (if portion.goes_to is some(note) { rooms[portion.room].slots.last() == note.slot })
+    and is_set(pieces, portion.first, portion.spots, portion.slots)
+    and (if portion.came_from is some(note) { portion.slots.first() == note.slot })
+    and (if portion.goes_to is some(note) { portion.slots.last() == note.slot })
     and are_between_notes(portion.spots, portion)
 }
 
@@ -58,9 +103,9 @@ spec fn are_between_notes(spots: [Span], portion: Portion) -> Bool {
 }
 
 // There's no way to fit more text between the room's continuation lines.
-spec fn is_full(portion: Portion, pieces: [Piece], rooms: [Room]) -> Bool {
-  portion.room < rooms.size and every other: List<Span> {
-    if is_whole_setting(pieces, portion.first, other, rooms[portion.room].slots)
+spec fn is_full(portion: Portion, pieces: [Piece]) -> Bool {
+  every other: List<Span> {
+    if is_whole_setting(pieces, portion.first, other, portion.slots)
         and are_between_notes(other, portion) {
       is_as_tight(portion.spots, other)
     }
@@ -76,7 +121,10 @@ spec fn has_room_at(first: Int, pieces: [Piece], slots: [Span]) -> Bool {
 }
 
 spec fn is_roomy(room: Room, pieces: [Piece]) -> Bool {
-  every first in 0..pieces.size { has_room_at(first, pieces, room.slots) }
+  every first in 0..pieces.size {
+    has_room_at(first, pieces, room.slots)
+      and has_room_at(first, pieces, open_slots(room, first, room.frame))
+  }
 }
 
 spec fn has_text(index: Int, portions: [Portion]) -> Bool {
@@ -93,8 +141,14 @@ spec fn wastes_no_room(portions: [Portion], pieces: [Piece], rooms: [Room]) -> B
   }
 }
 
-spec fn are_all_in_reading_order(rooms: [Room]) -> Bool {
-  every room in rooms { are_in_reading_order(room.slots) }
+pub spec fn is_well_formed(room: Room) -> Bool {
+  are_in_reading_order(room.slots)
+    and are_in_reading_order(room.headroom.slots)
+    and every slot in room.headroom.slots { slot.row < room.headroom.bottom }
+}
+
+spec fn are_well_formed(rooms: [Room]) -> Bool {
+  every room in rooms { is_well_formed(room) }
 }
 
 spec fn ends_in_body_text(portion: Portion, pieces: [Piece]) -> Bool {
@@ -127,13 +181,14 @@ spec fn name_each_other(before: Portion, after: Portion) -> Bool {
 spec fn is_sound(portions: [Portion], pieces: [Piece], rooms: [Room]) -> Bool {
   is_in_order(portions)
     and has_right_notes(portions)
+    and have_right_slots(portions, opening_frame(portions, rooms), rooms)
     and every portion in portions { is_well_filled(portion, pieces, rooms) }
 }
 
 spec fn is_well_filled(portion: Portion, pieces: [Piece], rooms: [Room]) -> Bool {
   is_in_its_room(portion, pieces, rooms)
     and ends_in_body_text(portion, pieces)
-    and is_full(portion, pieces, rooms)
+    and is_full(portion, pieces)
 }
 
 // The number of words after the last one that the portions hold.
@@ -149,11 +204,12 @@ pub spec fn is_flow_of(flowed: Flow, pieces: [Piece], rooms: [Room]) -> Bool {
 }
 
 pub fn flow(pieces: [Piece], rooms: [Room]) -> Flow {
-  proved require are_all_in_reading_order(rooms)
+  proved require are_well_formed(rooms)
 
   // Every word appears once and in order, or is counted.
   claim is_in_order(result.portions)
   claim every portion in result.portions { is_in_its_room(portion, pieces, rooms) }
+  claim have_right_slots(result.portions, opening_frame(result.portions, rooms), rooms)
   claim word_count(pieces[..end_of(result.portions)]) + result.overflow == word_count(pieces)
 
   // A heading is never left at the bottom of a room.
@@ -163,7 +219,7 @@ pub fn flow(pieces: [Piece], rooms: [Room]) -> Flow {
   claim has_right_notes(result.portions)
 
   // A room that has text is full, and a roomy one isn't passed over.
-  claim every portion in result.portions { is_full(portion, pieces, rooms) }
+  claim every portion in result.portions { is_full(portion, pieces) }
   claim wastes_no_room(result.portions, pieces, rooms)
 
   portions = fill_chain(pieces, rooms)

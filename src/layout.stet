@@ -3,7 +3,7 @@
 part marks
 
 import ./columns { are_rooms_of, rooms_of }
-import ./flow { Flow, Note, Portion, Room, is_flow_of, is_in_its_room, words_left }
+import ./flow { Flow, Note, Portion, Room, is_flow_of, is_in_its_slots, words_left }
 import ./grid { Area, Page, Span, share_no_cell }
 import ./issue { Issue, Story }
 import ./notice { Notice }
@@ -41,7 +41,7 @@ pub fn Layout.new(take issue: Issue) -> Layout {
   notices = issue.notices.map(notice => notice.area)
   var rooms = List<List<Room>>(), flows = List<Flow>()
   for story in issue.stories {
-    chain = rooms_of(story.frames, notices)
+    chain = rooms_of(story.frames, notices, story.pieces())
     flows.push(match story.article {
       some(article) => flow.flow(article.pieces, chain)
       none => Flow { portions: [], overflow: 0 }

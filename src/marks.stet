@@ -54,9 +54,9 @@ spec fn is_rule(mark: Mark) -> Bool {
 }
 
 // The marks have all of the portion's words, rules and continuation lines.
-spec fn show_portion(marks: [Mark], portion: Portion, pieces: [Piece], slots: [Span]) -> Bool {
+spec fn show_portion(marks: [Mark], portion: Portion, pieces: [Piece]) -> Bool {
   print_all(marks, pieces, portion.first, portion.spots)
-    and (every slot in slots {
+    and (every slot in portion.slots {
       if is_below_heading(slot.row, portion, pieces) {
         any mark in marks { mark.span == slot and is_rule(mark) }
       }
@@ -72,13 +72,10 @@ spec fn is_of_portion(mark: Mark, portion: Portion, pieces: [Piece]) -> Bool {
     or says_goes_to(mark, portion.goes_to)
 }
 
-spec fn show_story(marks: [Mark], page: Int, story: Story, rooms: [Room], flowed: Flow) -> Bool {
+spec fn show_story(marks: [Mark], page: Int, story: Story, flowed: Flow) -> Bool {
   if story.article is some(article) {
     every portion in flowed.portions {
-      if portion.page == page {
-        portion.room < rooms.size
-          and show_portion(marks, portion, article.pieces, rooms[portion.room].slots)
-      }
+      if portion.page == page { show_portion(marks, portion, article.pieces) }
     }
   }
 }
@@ -123,9 +120,7 @@ spec fn never_overlap(marks: [Mark]) -> Bool {
 
 pub fn Layout.marks(self, page: Page) -> List<Mark> {
   // All that belongs on the page is there.
-  claim every index, story in @issue.stories {
-    show_story(result, page, story, @rooms[index], @flows[index])
-  }
+  claim every index, story in @issue.stories { show_story(result, page, story, @flows[index]) }
 
   claim every notice in @issue.notices {
     if notice.area.page == page { print_all(result, notice.pieces, 0, notice.spots) }
@@ -152,9 +147,7 @@ pub fn Layout.marks(self, page: Page) -> List<Mark> {
   var marks = List<Mark>()
   for index, story in @issue.stories {
     invariant never_overlap(marks)
-    invariant every done in 0..index {
-      show_story(marks, page, @issue.stories[done], @rooms[done], @flows[done])
-    }
+    invariant every done in 0..index { show_story(marks, page, @issue.stories[done], @flows[done]) }
 
     invariant every mark in marks {
       any done in 0..index {
@@ -182,7 +175,7 @@ pub fn Layout.marks(self, page: Page) -> List<Mark> {
 fn Layout.story_marks(self, index: Size, page: Page) -> List<Mark> {
   require index < @issue.stories.size
   claim never_overlap(result)
-  claim show_story(result, page, @issue.stories[index], @rooms[index], @flows[index])
+  claim show_story(result, page, @issue.stories[index], @flows[index])
   claim every mark in result {
     is_of_story(
       mark,
@@ -202,30 +195,27 @@ fn Layout.story_marks(self, index: Size, page: Page) -> List<Mark> {
     invariant never_overlap(marks)
     invariant every mark in marks {
       any earlier in portions[..done] {
-        earlier.page == page and is_inside(mark.span, @rooms[index][earlier.room].area)
+        earlier.page == page and has_room_for(earlier.slots, mark.span)
       }
     }
 
-    if portion.page == page {
-      marks.append(portion_marks(portion, article.pieces, @rooms[index]))
-    }
+    if portion.page == page { marks.append(portion_marks(portion, article.pieces)) }
   }
 
   marks
 }
 
-fn portion_marks(portion: Portion, pieces: [Piece], rooms: [Room]) -> List<Mark> {
-  proved require is_in_its_room(portion, pieces, rooms)
-  proved require are_in_reading_order(rooms[portion.room].slots)
+fn portion_marks(portion: Portion, pieces: [Piece]) -> List<Mark> {
+  proved require is_in_its_slots(portion, pieces)
   claim never_overlap(result)
-  claim show_portion(result, portion, pieces, rooms[portion.room].slots)
+  claim show_portion(result, portion, pieces)
   claim every mark in result {
-    is_of_portion(mark, portion, pieces) and has_room_for(rooms[portion.room].slots, mark.span)
+    is_of_portion(mark, portion, pieces) and has_room_for(portion.slots, mark.span)
   }
 
-  proof pour.set_text_goes_forward(pieces, portion.first, portion.spots, rooms[portion.room].slots)
+  proof pour.set_text_goes_forward(pieces, portion.first, portion.spots, portion.slots)
   var marks = text_marks(portion, pieces)
-  marks.append(heading_rules(portion, pieces, rooms[portion.room].slots))
+  marks.append(heading_rules(portion, pieces, portion.slots))
 
   if portion.came_from is some(note) { marks.push(came_from_mark(note)) }
   if portion.goes_to is some(note) { marks.push(goes_to_mark(note)) }

@@ -100,8 +100,46 @@ fn check_notice(rows: [Cells], notice: Notice) {
   expect inside == manuscript.words_of(notice.text.trim_prefix("\u{feff}")).join("")
 }
 
-// A wide frame or a column: its room, what it shows, and how many words those before it show.
-type Link { room: List<Stretch>, shows: Clipping, first: Size }
+// A wide frame or a column, what it shows, and how many words those before it show.
+type Link {
+  frame: Area,
+  plain_room: List<Stretch>,
+  // Its room if it opens the article, or else if the article starts in an earlier column of its
+  // frame.
+  opening_room: List<Stretch>,
+  lowered_room: List<Stretch>,
+  // The frame that the article starts in, if that's before this link.
+  starts_in: Area?,
+  shows: Clipping,
+  first: Size,
+}
+
+fn Link.room(self) -> [Stretch] {
+  start = @starts_in else return @opening_room
+  if start == @frame { @lowered_room } else { @plain_room }
+}
+
+// Returns what each column shows. The rows above `top` are read right across the frame, and go with
+// the first column that has text.
+fn read_columns(edit pages: List<List<Cells>>, frame: Frame, top: Int) -> List<Clipping> {
+  columns = typesetter.columns_of(frame)
+  if not frame.area.top < top < frame.area.bottom {
+    return columns.map(column => read_frame(edit pages, column))
+  }
+
+  headline = read_frame(edit pages, Area { ..frame.area, bottom: top })
+  var shown = columns.map(column => read_frame(edit pages, Area { ..column, top }))
+  expect headline.came_from is none and headline.goes_to is none
+  if edit shown.first_where(column => not column.parts.is_empty()) is some(opening) {
+    opening.parts = headline.parts + opening.parts
+    opening.rules = headline.rules + opening.rules
+  } else {
+    // No headline is without text below it in its frame.
+    expect headline.parts.is_empty() and headline.rules.is_empty()
+  }
+
+  shown
+}
 
 fn check_story(
   edit pages: List<List<Cells>>,
@@ -111,19 +149,31 @@ fn check_story(
 ) -> Finding {
   words = manuscript.words_of_article(article.text)
   var chain = List<Link>(), read = 0
-  for frame in frames.flat_map(typesetter.columns_of) {
-    shows = read_frame(frame, cut_out(edit pages, frame))
-    link = Link { room: typesetter.room_in(frame, notices), shows, first: read }
-    if link.has_text() {
-      read += check_words(link.shows, words[read..], link.room)
-      check_is_full(link, words)
-    } else {
-      expect link.shows.came_from is none
-        and link.shows.goes_to is none
-        and link.shows.rules.is_empty()
-    }
+  for frame in frames {
+    top = typesetter.top_of_columns(frame, words, notices)
+    above = typesetter.room_in(frame.area, notices).filter(stretch => stretch.row < top)
+    for column, shows in read_columns(edit pages, frame, if read == 0 { top } else { 0 }) {
+      plain_room = typesetter.room_in(typesetter.columns_of(frame)[column], notices)
+      lowered_room = plain_room.filter(stretch => stretch.row >= top)
+      link = Link {
+        frame: frame.area,
+        plain_room,
+        opening_room: above + lowered_room,
+        lowered_room,
+        starts_in: chain.first_where(Link.has_text)?.frame,
+        shows,
+        first: read,
+      }
 
-    chain.push(link)
+      if link.has_text() {
+        read += check_words(shows, words[read..], link.room())
+        check_is_full(link, words)
+      } else {
+        expect shows.came_from is none and shows.goes_to is none and shows.rules.is_empty()
+      }
+
+      chain.push(link)
+    }
   }
 
   for position, link in chain {
@@ -177,7 +227,7 @@ fn other_page(link: Link, neighbor: Link?) -> Int? {
 
 // What the frame would print, with a "Continued on" line or without one.
 fn Link.setting(self, words: [Word], goes_on: Bool) -> Setting {
-  typesetter.set(words[@first..], @room, @shows.came_from is not none, goes_on)
+  typesetter.set(words[@first..], @room(), @shows.came_from is not none, goes_on)
 }
 
 // Whether the frame could hold the end of the article, or some text and a "Continued on" line.
@@ -189,7 +239,8 @@ fn Link.leads_on(self, words: [Word]) -> Bool {
 fn Link.following(self, before: Link?, words: [Word]) -> Link {
   came_from = other_page(self, before)
   first = before.map(link => link.first + link.setting(words, came_from is not none).count) else 0
-  Link { room: @room, shows: Clipping { ..@shows, came_from }, first }
+  starts_in = before.map(link => link.starts_in else link.frame)
+  Link { ..self, starts_in, shows: Clipping { ..@shows, came_from }, first }
 }
 
 fn check_is_full(link: Link, words: [Word]) {
@@ -236,9 +287,9 @@ fn check_had_no_room(chain: [Link], position: Size, words: [Word]) {
   expect not chain[next].following(last, words).leads_on(words)
 }
 
-fn read_frame(frame: Area, rows: [Cells]) -> Clipping {
+fn read_frame(edit pages: List<List<Cells>>, frame: Area) -> Clipping {
   var parts = List<Part>(), rules = List<Stretch>()
-  for down, cells in rows {
+  for down, cells in cut_out(edit pages, frame) {
     var left: Int = frame.left
     for run in cells.split_where(cell => cell == " ") {
       (text, row) = (run.join(""), frame.top + down)

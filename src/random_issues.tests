@@ -29,12 +29,20 @@ fn random_notice(edit rng: random.Rng) -> Notice? {
   Notice.fit(made_up_article(edit rng, word_count), area)
 }
 
+// Half of these open with a headline, which may take several rows.
+fn random_article(edit rng: random.Rng) -> Text {
+  word_count = rng.below(250)
+  text = made_up_article(edit rng, word_count)
+  if rng.below(2) == 0 { return text }
+  headline = List.filled_by(rng.below(20), number => "h{number}xx ").join("")
+  "# {headline}{text.trim_prefix("\u{feff}")}"
+}
+
 pub fn random_issue(edit rng: random.Rng, tallest: Int = 20) -> Issue {
   var issue = Issue.new(3)
   thirds_in_columns = rng.below(4)
   for file in ["a.txt", "b.txt"] {
-    word_count = rng.below(250)
-    issue.load(Article(file, made_up_article(edit rng, word_count)))
+    issue.load(Article(file, random_article(edit rng)))
     var previous: Area? = none
     for _ in 0..rng.below(14) {
       frame = random_frame(edit rng, tallest)

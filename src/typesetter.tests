@@ -39,6 +39,19 @@ pub fn room_in(frame: Area, notices: [Area]) -> List<Stretch> {
   room
 }
 
+// Returns the row below the headline's rule, where a frame's columns start if the article starts in
+// it. That's the frame's top if it's wide or there's no headline.
+pub fn top_of_columns(frame: Frame, words: [Word], notices: [Area]) -> Int {
+  if columns_of(frame).size == 1 or words.first()?.is_heading != true { return frame.area.top }
+  var free = room_in(frame.area, notices), parts = List<Part>()
+  for index, word in words {
+    if index > 0 and word.opens is :paragraph { break }
+    if not set_word(word, edit free, edit parts) { return frame.area.bottom }
+  }
+
+  min(parts[parts.size - 1].row + 2, frame.area.bottom)
+}
+
 // Sets as many of the words as fit. Continuation lines take the room's top and bottom rows.
 pub fn set(words: [Word], room: [Stretch], has_top_line: Bool, has_bottom_line: Bool) -> Setting {
   var free = room.filter(stretch => {
