@@ -79,7 +79,7 @@ fn place(edit editor: Editor, home: Home, file: Str) {
 // Says where an article is, and how much of it doesn't fit.
 pub fn status(layout: Layout, file: Str) -> Text {
   story = layout.issue.story_of(file) else return "no"
-  flowed = layout.flows[story]
+  flowed = layout.settings[story].flow
   var pages = flowed.portions.map(portion => "{portion.page}")
   pages.dedup()
   place = match pages.size {

@@ -2,46 +2,11 @@ import random
 import ./issue { Article, Issue }
 import ./layout { Layout }
 import ./notice { Notice }
-import ./printing
 import ./random_issues { random_issue }
+import ./spring_fair {
+  at, fair, headline, in_columns, items, overflow, printed, row, rows_of, rule,
+}
 import ./typesetter
-
-// Columns and rows count from 1 here, and both ends are included.
-fn at(columns: (Int, Int), rows: (Int, Int), page: Int = 1) -> Area {
-  left = 27 * (columns.0 - 1)
-  Area { page, left, right: 27 * columns.1 - 3, top: rows.0 - 1, bottom: rows.1 }
-}
-
-// An issue of two pages, with one article in a chain of frames that are all in columns.
-fn in_columns(text: Str, chain: [Area]) -> Issue {
-  var issue = Issue.new(2)
-  for position, frame in chain {
-    issue.add_frame(frame)
-    issue.switch_columns(frame)
-    if position > 0 { issue.link(chain[position - 1], frame) }
-  }
-
-  issue.load(Article("fair.txt", text))
-  issue.pour_into("fair.txt", chain[0])
-  issue
-}
-
-fn printed(issue: Issue) -> Text { printing.issue_text(Layout(issue)) }
-
-// A page's rows, down to the last that has anything on it.
-fn rows_of(issue: Issue, page: Int = 1) -> List<Text> {
-  sheet = printed(issue).split('\x0c').map(part => "{part}")[page - 1]
-  sheet.lines()[..58].join("\n").trim_end().lines().map(line => "{line}")
-}
-
-// A row that has these in its columns.
-fn row(one: Str, two: Str = "", three: Str = "") -> Text {
-  "{one.pad_end(27)}{two.pad_end(27)}{three}".trim_end()
-}
-
-fn overflow(issue: Issue) -> Int { Layout(issue).overflows().sum(over => over.words) }
-
-const items = "- cakes\n- plants\n- books\n- games\n- music\n- raffle\n- ponies\n"
 
 test "text runs down each column in turn, and continues from the foot of the last" {
   issue = in_columns(items, [at((2, 3), (1, 2)), at((1, 2), (1, 2), page: 2)])
@@ -62,11 +27,14 @@ test "the continuation lines skip a column that a notice covers" {
   expect rows_of(issue, 2)[0].ends_with("+   (Continued from page 1)")
 }
 
-// The issue with a chain of wide frames in place of each frame that's in columns.
+// The issue with a chain of wide frames in place of each frame that's in columns. They have the
+// height at which that frame is set.
 fn as_linked_frames(issue: Issue) -> Issue {
   var linked = copy issue
-  for frame in issue.frames().filter(area => issue.frame_at(area).is_in_columns) {
-    parts = typesetter.columns_of(issue.frame_at(frame))
+  set_as = Layout(issue).settings.flat_map(setting => setting.frames)
+  for place, frame in issue.frames() {
+    if not set_as[place].is_in_columns { continue }
+    parts = typesetter.columns_of(set_as[place])
     linked.switch_columns(frame)
     linked.reshape_frame(frame, parts[0])
     for index in 1..parts.size {
@@ -98,11 +66,6 @@ test "a frame that's one column wide prints the same in columns, even with a hea
   for frame in issue.frames().filter(area => area.width() == 24) { switched.switch_columns(frame) }
   expect printed(switched) == printed(issue)
 }
-
-const headline = "The Spring Fair returns to Elm Street"
-const fair: Text = "# {headline}\n\n{items}"
-
-fn rule(width: Int) -> Text { "=".repeat(width) }
 
 test "the headline goes across the frame, and the columns start below its rule" {
   issue = in_columns(fair, [at((1, 3), (1, 3))])

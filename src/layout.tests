@@ -12,6 +12,11 @@ test "the printed pages keep every rule when most frames are too short for some 
   _ = proofread(random_issue(edit rng, tallest: 3))
 }
 
+test "the printed pages keep every rule when most articles end in a frame" (seed: u64) {
+  var rng = random.new(seed)
+  _ = proofread(random_issue(edit rng, tallest: 8, most_words: 40))
+}
+
 test "nothing overflows once the chain has a blank page to go on to" (seed: u64) {
   var rng = random.new(seed), issue = random_issue(edit rng)
   story = issue.stories[issue.story_of("a.txt") else panic("it was loaded")]

@@ -85,16 +85,15 @@ spec fn is_of_story(
   mark: Mark,
   page: Int,
   story: Story,
-  rooms: [Room],
-  flowed: Flow,
+  setting: Setting,
   notices: [Area],
 ) -> Bool {
-  story.article is some(article) and any portion in flowed.portions {
+  story.article is some(article) and any portion in setting.flow.portions {
     is_of_portion(mark, portion, article.pieces)
-      and portion.room < rooms.size
-      and rooms[portion.room].frame < story.frames.size
-      and story.frames[rooms[portion.room].frame].area.page == page
-      and is_free(mark.span, story.frames[rooms[portion.room].frame].area, notices)
+      and setting.rooms.get(portion.room) is some(room)
+      and room.frame < story.frames.size
+      and story.frames[room.frame].area.page == page
+      and is_free(mark.span, story.frames[room.frame].area, notices)
   }
 }
 
@@ -120,7 +119,9 @@ spec fn never_overlap(marks: [Mark]) -> Bool {
 
 pub fn Layout.marks(self, page: Page) -> List<Mark> {
   // All that belongs on the page is there.
-  claim every index, story in @issue.stories { show_story(result, page, story, @flows[index]) }
+  claim every index, story in @issue.stories {
+    show_story(result, page, story, @settings[index].flow)
+  }
 
   claim every notice in @issue.notices {
     if notice.area.page == page { print_all(result, notice.pieces, 0, notice.spots) }
@@ -129,14 +130,7 @@ pub fn Layout.marks(self, page: Page) -> List<Mark> {
   // Nothing else is.
   claim every mark in result {
     (any index, story in @issue.stories {
-      is_of_story(
-        mark,
-        page,
-        story,
-        @rooms[index],
-        @flows[index],
-        @issue.notices.map(notice => notice.area),
-      )
+      is_of_story(mark, page, story, @settings[index], @issue.notices.map(notice => notice.area))
     }) or (any notice in @issue.notices { notice.area.page == page and is_of_notice(mark, notice) })
   }
 
@@ -147,11 +141,13 @@ pub fn Layout.marks(self, page: Page) -> List<Mark> {
   var marks = List<Mark>()
   for index, story in @issue.stories {
     invariant never_overlap(marks)
-    invariant every done in 0..index { show_story(marks, page, @issue.stories[done], @flows[done]) }
+    invariant every done in 0..index {
+      show_story(marks, page, @issue.stories[done], @settings[done].flow)
+    }
 
     invariant every mark in marks {
       any done in 0..index {
-        is_of_story(mark, page, @issue.stories[done], @rooms[done], @flows[done], notices)
+        is_of_story(mark, page, @issue.stories[done], @settings[done], notices)
       }
     }
 
@@ -175,23 +171,22 @@ pub fn Layout.marks(self, page: Page) -> List<Mark> {
 fn Layout.story_marks(self, index: Size, page: Page) -> List<Mark> {
   require index < @issue.stories.size
   claim never_overlap(result)
-  claim show_story(result, page, @issue.stories[index], @flows[index])
+  claim show_story(result, page, @issue.stories[index], @settings[index].flow)
   claim every mark in result {
     is_of_story(
       mark,
       page,
       @issue.stories[index],
-      @rooms[index],
-      @flows[index],
+      @settings[index],
       @issue.notices.map(notice => notice.area),
     )
   }
 
   article = @issue.stories[index].article else return []
   var marks = List<Mark>()
-  spec portions = @flows[index].portions
+  spec portions = @settings[index].flow.portions
   proof flow.rooms_go_forward(portions)
-  for done, portion in @flows[index].portions {
+  for done, portion in @settings[index].flow.portions {
     invariant never_overlap(marks)
     invariant every mark in marks {
       any earlier in portions[..done] {

@@ -15,12 +15,14 @@ pub type Cells = List<Text>
 // What a frame shows. `rules` are the stretches that are filled with "=".
 type Clipping { page: Int, parts: List<Part>, rules: List<Stretch>, came_from: Int?, goes_to: Int? }
 
-// The pages that an article's frames print it on, in order, and how many words they leave out.
-pub data Finding { file: Text, pages: List<Int>, missing: Int }
+// The pages that an article's frames print it on, in order, and how many words they leave out. If
+// that's none, `ends_in` is as much of the last one's frame as was set.
+pub data Finding { file: Text, pages: List<Int>, missing: Int, ends_in: Area? }
 
 // Returns a finding for each article.
 pub fn proofread(issue: Issue) -> List<Finding> {
-  sheets = printing.issue_text(Layout(issue)).split('\x0c').map(sheet => "{sheet}")
+  layout = Layout(issue)
+  sheets = printing.issue_text(layout).split('\x0c').map(sheet => "{sheet}")
   var pages = List.filled_by(issue.page_count, index => rows_of(sheets[index], index + 1))
 
   for notice in issue.notices {
@@ -35,8 +37,19 @@ pub fn proofread(issue: Issue) -> List<Finding> {
 
   notices = issue.notices.map(notice => notice.area)
   var findings = List<Finding>()
-  for story in issue.stories {
-    findings.push(check_story(edit pages, story.article else continue, story.frames, notices))
+  for index, story in issue.stories {
+    // The layout says how tall it has set each frame. The tests of leveling check that it's the
+    // least.
+    set_as = layout.settings[index].frames
+    found = check_story(edit pages, story.article else continue, set_as, notices)
+    for position, frame in story.frames {
+      if set_as[position] == frame { continue }
+      expect frame.is_in_columns and found.ends_in == set_as[position].area
+      bottom = min(set_as[position].area.bottom, frame.area.bottom)
+      expect set_as[position] == Frame { ..frame, area: Area { ..frame.area, bottom } }
+    }
+
+    findings.push(found)
   }
 
   warnings = findings
@@ -188,7 +201,8 @@ fn check_story(
 
   var printed_on = chain.filter(Link.has_text).map(link => link.shows.page)
   printed_on.dedup()
-  Finding { file: article.file, pages: printed_on, missing: words.size - read }
+  ends_in = if read == words.size { chain.last_where(Link.has_text)?.frame } else { none }
+  Finding { file: article.file, pages: printed_on, missing: words.size - read, ends_in }
 }
 
 fn Link.has_text(self) -> Bool { not @shows.parts.is_empty() }

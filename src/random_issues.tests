@@ -30,19 +30,19 @@ fn random_notice(edit rng: random.Rng) -> Notice? {
 }
 
 // Half of these open with a headline, which may take several rows.
-fn random_article(edit rng: random.Rng) -> Text {
-  word_count = rng.below(250)
+fn random_article(edit rng: random.Rng, most_words: Int) -> Text {
+  word_count = rng.below(most_words)
   text = made_up_article(edit rng, word_count)
   if rng.below(2) == 0 { return text }
   headline = List.filled_by(rng.below(20), number => "h{number}xx ").join("")
   "# {headline}{text.trim_prefix("\u{feff}")}"
 }
 
-pub fn random_issue(edit rng: random.Rng, tallest: Int = 20) -> Issue {
+pub fn random_issue(edit rng: random.Rng, tallest: Int = 20, most_words: Int = 250) -> Issue {
   var issue = Issue.new(3)
   thirds_in_columns = rng.below(4)
   for file in ["a.txt", "b.txt"] {
-    issue.load(Article(file, random_article(edit rng)))
+    issue.load(Article(file, random_article(edit rng, most_words)))
     var previous: Area? = none
     for _ in 0..rng.below(14) {
       frame = random_frame(edit rng, tallest)

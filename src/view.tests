@@ -596,7 +596,7 @@ fn expect_right_warning(title: Str, findings: [Finding]) {
 // The list beside the page has a line with each article's file, and one that says where it is.
 fn expect_right_list(screen: [Cells], findings: [Finding]) {
   lines = screen.map(cells => "{cells[81..].join("").replace("│", "").trim()}")
-  for Finding { file, pages, missing } in findings {
+  for Finding { file, pages, missing, .. } in findings {
     over: Text = if missing > 0 { "{missing.with_noun("word", "words")} over, " } else { "" }
     numbers = pages.map(page => "{page}").join(", ")
     place: Text = match pages.size {
