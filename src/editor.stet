@@ -4,8 +4,9 @@
 part placing, shaping
 
 import ./grid {
-  Area, Column, Page, Row, column_count, column_step, column_width, page_rows, page_width,
+  Area, Column, Down, Page, Row, column_count, column_step, column_width, page_rows, page_width,
 }
+import ./heights
 import ./issue { Article, Issue, Refusal }
 import ./layout { Layout }
 import ./notice { Notice }
@@ -31,6 +32,10 @@ pub table Hint      | message: Str {
   nothing_selected  | "Put the cursor on a frame or a notice first."
   no_frame_selected | "Put the cursor on a frame first."
   smallest          | "It can't be any smaller."
+  no_article        | "This frame has no article to fit."
+  no_words          | "This frame's article has no words to fit."
+  ends_earlier      | "The article ends in an earlier frame."
+  too_much_text     | "The article wouldn't end here even at the foot of the page."
   first_page        | "This is the first page."
   last_page         | "This is the last page."
   no_room           | "No page that way has room for it."

@@ -2,7 +2,7 @@
 // what the frames before it hold, so each height is tried by flowing the whole chain.
 import ./columns { are_rooms_of, rooms_of }
 import ./flow { Flow, Portion, Room, is_flow_of }
-import ./grid { Area, Down }
+import ./grid { Area, Down, page_rows }
 import ./issue { Frame }
 import ./words { Piece }
 
@@ -110,4 +110,17 @@ pub fn level(pieces: [Piece], frames: [Frame], notices: [Area]) -> Setting {
   }
 
   full
+}
+
+// Returns the highest bottom edge with which the article ends in a frame, or none if none on the
+// page will do. Other frames may be in its way.
+pub fn fitting_bottom(pieces: [Piece], frames: [Frame], notices: [Area], position: Size) -> Down? {
+  require position < frames.size
+
+  for bottom in frames[position].area.top + 1..page_rows + 1 {
+    tried = set(pieces, with_bottom(frames, position, bottom), notices)
+    if tried.last_frame() == position { return bottom }
+  }
+
+  none
 }

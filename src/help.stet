@@ -12,6 +12,7 @@ const entries: List<(Text, Text)> = [
   ("n", "add a notice; Enter rewords one"),
   ("m s", "move or size what's selected"),
   ("c", "set a frame in columns, or wide again"),
+  ("t", "fit a frame's height to its text"),
   ("l b", "link a frame onward, or break after it"),
   ("x", "delete what's selected"),
   ("p P", "add a page, or remove an empty one"),

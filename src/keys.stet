@@ -72,6 +72,7 @@ fn press_while_browsing(edit editor: Editor, key: Key, has_shift: Bool) {
     :char('m') => editor.use_tool(:move)
     :char('s') => editor.use_tool(:size)
     :char('c') => editor.switch_columns()
+    :char('t') => editor.fit_selected()
     :char('l') => editor.start_link()
     :char('b') => editor.break_chain()
     :char('x') | :delete => editor.remove_selected()
@@ -86,6 +87,7 @@ fn press_while_shaping(edit editor: Editor, key: Key) {
     :char('m') => editor.use_tool(:move)
     :char('s') => editor.use_tool(:size)
     :char('c') => editor.switch_columns()
+    :char('t') => editor.fit_selected()
     :page_up | :char('[') => editor.carry_selected(-1)
     :page_down | :char(']') => editor.carry_selected(1)
     :enter => editor.finish()

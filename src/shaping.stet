@@ -170,6 +170,31 @@ pub fn Editor.switch_columns(edit self) {
   @adjust((edit issue) => issue.switch_columns(frame))
 }
 
+// Moves the selected frame's bottom edge to the least height at which its article ends there.
+pub fn Editor.fit_selected(edit self) {
+  some(:frame(frame)) = @selected else fail Hint.no_frame_selected
+  fitted = Area { ..frame, bottom: fitting_bottom(@layout, frame) }
+  if fitted == frame { return }
+  @adjust((edit issue) => issue.reshape_frame(frame, fitted))
+  @follow(:frame(fitted))
+}
+
+fn fitting_bottom(layout: Layout, frame: Area) -> Down {
+  (index, position) = layout.issue.locate(frame)
+  story = layout.issue.stories[index]
+  article = story.article else fail Hint.no_article
+  if article.pieces.is_empty() { fail Hint.no_words }
+
+  notices = layout.issue.notices.map(notice => notice.area)
+  heights.fitting_bottom(article.pieces, story.frames, notices, position) else {
+    if layout.settings[index].last_frame() is some(last) and last < position {
+      fail Hint.ends_earlier
+    }
+
+    fail Hint.too_much_text
+  }
+}
+
 // Makes a change that's a part of the shaping that's under way, or else a step to undo by itself.
 fn Editor.adjust<E>(edit self, apply: fn(edit Issue) fails E) {
   if @mode is not :shaping(_, _) { return @change(apply) }

@@ -10,6 +10,7 @@ import ./manuscript
 import ./printing
 import ./proofreader { Cells, Finding, cells_of, proofread }
 import ./random_issues { random_issue }
+import ./spring_fair as spring { at, headline, in_columns, row, rows_of, rule }
 
 const fair =
   "# Street fair\nThe fair returns to Elm Street on Saturday, with a band and a pie stall."
@@ -354,11 +355,117 @@ test "c is a part of the drawing, moving or sizing that's under way" {
   expect after(changed + enter + "u").issue() == after(drawn).issue()
 }
 
-test "with no frame selected, c only says so" {
+test "with no frame selected, c and t only say so" {
   typed = each("", lost_cat, "f" + enter + home + lost_cat + enter)
-  editor = after(typed + "c")
+  editor = after(typed + each("c", "t"))
   expect editor.message == "Put the cursor on a frame first."
   expect editor.revision == after(typed).revision
+}
+
+// The first frame is selected.
+fn app_in_columns(chain: [Area]) -> App {
+  io.save("june/fair.txt", spring.fair)
+  App(in_columns(spring.fair, chain), Home("june"))
+}
+
+fn app_with_wide_frame() -> App {
+  var issue = in_columns(spring.fair, [at((1, 3), (1, 20))])
+  issue.switch_columns(at((1, 3), (1, 20)))
+  App(issue, Home("june"))
+}
+
+const level_fair: List<Text> = [
+  headline,
+  rule(78),
+  row("- cakes", "- games", "- ponies"),
+  row("- plants", "- music"),
+  row("- books", "- raffle"),
+]
+
+test "c sets a story in level columns, and leaves its frame the size that it was" {
+  var app = app_with_wide_frame()
+  wide = rows_of(app.editor.issue())
+  expect wide[2..] == spring.items.lines().map(line => "{line}")
+
+  screen = press(edit app, "c")
+  expect rows_of(app.editor.issue()) == level_fair and screen[3].contains(level_fair[2])
+  expect screen[20].starts_with("┗") and screen[22].ends_with("rows 1-20")
+  _ = press(edit app, "u")
+  expect rows_of(app.editor.issue()) == wide
+  _ = press(edit app, "U")
+  expect rows_of(app.editor.issue()) == level_fair
+  expect_is_saved(edit app)
+}
+
+test "t grows a frame to hold its text, in columns or wide" {
+  var app = app_in_columns([at((1, 3), (1, 3))])
+  expect press(edit app, "")[0].contains("OVERFLOW: 8 words")
+  expect press(edit app, "t")[0].contains("Every word fits.")
+  expect app.editor.frames() == [at((1, 3), (1, 5))] and rows_of(app.editor.issue()) == level_fair
+  expect press(edit app, "ct")[22] == "Frame for fair.txt: 3 columns, rows 1-9"
+}
+
+test "t on a frame that fits already is no change" {
+  var app = app_in_columns([at((1, 3), (1, 5))])
+  _ = press(edit app, "t")
+  expect app.editor.message.is_empty() and not app.has_unsaved_changes()
+  expect press(edit app, "u")[22] == "There's nothing to undo."
+}
+
+test "t grows a frame under a notice" {
+  var app = app_in_columns([at((1, 1), (1, 4))])
+  _ = press(edit app, down.repeat(4) + lost_cat + enter + home + "t")
+  expect app.editor.frames() == [at((1, 1), (1, 13))] and app.editor.overflow() == 0
+}
+
+test "t leaves the later frames linked and empty" {
+  chain = [at((1, 2), (1, 4)), at((1, 2), (1, 10), page: 2)]
+  var app = app_in_columns(chain)
+  before = copy app.editor.issue()
+  _ = press(edit app, "t")
+  expect app.editor.chains() == [[at((1, 2), (1, 6)), chain[1]]]
+  expect rows_of(app.editor.issue(), 2) == []
+    and rows_of(app.editor.issue())[2..] == [
+      row("- cakes", "- music"),
+      row("- plants", "- raffle"),
+      row("- books", "- ponies"),
+      row("- games"),
+    ]
+
+  expect press(edit app, "]t")[22] == "The article ends in an earlier frame."
+  _ = press(edit app, "u")
+  expect app.editor.issue() == before
+}
+
+fn expect_fit_is_refused(take issue: Issue, reason: Str) {
+  var app = App(issue, Home("june"))
+  _ = press(edit app, "\t" + back_tab)
+  expect press(edit app, "t")[22] == reason
+  expect app.editor.issue() == issue and not app.has_unsaved_changes()
+  expect press(edit app, "u")[22] == "There's nothing to undo."
+}
+
+test "if no height will do, t says why and changes nothing" {
+  var blocked = in_columns(spring.fair, [at((1, 3), (1, 3))])
+  blocked.add_frame(at((2, 2), (5, 58)))
+  expect_fit_is_refused(blocked, "Another frame is in the way.")
+  expect_fit_is_refused(
+    in_columns(spring.fair, [at((1, 3), (55, 56))]),
+    "The article wouldn't end here even at the foot of the page.",
+  )
+
+  expect_fit_is_refused(in_columns("", [first]), "This frame's article has no words to fit.")
+  expect_fit_is_refused(after("f" + enter).issue(), "This frame has no article to fit.")
+}
+
+test "t is a part of the sizing that's under way" {
+  var app = app_with_wide_frame()
+  before = copy app.editor.issue()
+  expect press(edit app, "sct")[22] == "Frame in columns for fair.txt: 3 columns, rows 1-5"
+  expect press(edit app, escape)[22] == "Frame for fair.txt: 3 columns, rows 1-20"
+  expect press(edit app, "sct" + down + enter)[22].ends_with("rows 1-6")
+  _ = press(edit app, "u")
+  expect app.editor.issue() == before
 }
 
 fn exported() -> Text { Fs.files["june/export/issue.txt"].utf8_lossy() }
@@ -487,6 +594,14 @@ test "? lists the keys, and so does a wide screen" {
   expect wide.contains("link a frame onward") and wide.contains("6 words over, page 1")
 }
 
+test "the whole list of keys fits 80 by 24, clear of the top line and the status line" {
+  var app = new_app()
+  screen = press(edit app, "?")[1..22].join("\n")
+  expect screen.contains("Keys (Esc closes this)") and screen.contains("the layout saves itself")
+  expect screen.contains("c        set a frame in columns, or wide again")
+  expect screen.contains("t        fit a frame's height to its text")
+}
+
 test "a narrow screen still shows the files' names and the overflow" {
   var app = new_app()
   screen = render(edit app, short_fair + "a", (40, 12)).text()
@@ -515,6 +630,7 @@ const moves: List<Text> = [
   "s",
   "c",
   "f" + right + "c",
+  "t",
   "l",
   "b",
   "x",
@@ -629,6 +745,38 @@ test "the screen shows the printed page and every overflow, wherever the cursor 
   for _ in 1..frame.page { app.editor.turn_page(1) }
   app.editor.move_cursor(rng.below(3), frame.top + rng.below(frame.height()))
   expect_screen_matches_print(edit app)
+}
+
+// Whether the last word of the frame's article is printed in it.
+fn ends_article(issue: Issue, frame: Area) -> Bool {
+  (index, position) = issue.locate(frame)
+  setting = Layout(issue).settings[index]
+  last = setting.flow.portions.last() else return false
+  last.end() == issue.stories[index].pieces().size and setting.rooms[last.room].frame == position
+}
+
+test "t finds the least height at which the article ends in a frame, if there's one" (seed: u64) {
+  set_time_limit(120s)
+  var rng = random.new(seed)
+  issue = random_issue(edit rng, tallest: 6, most_words: 80)
+  var editor = Editor(issue)
+  for _ in 0..=rng.below(9) { editor.select_next(1) }
+  some(:frame(frame)) = editor.selected else return
+  editor.attempt((edit current) => current.fit_selected())
+
+  for bottom in frame.top + 1..=58 {
+    var resized = copy issue
+    fitted = Area { ..frame, bottom }
+    resized.reshape_frame(frame, fitted) catch :frame_in_the_way { break }
+    if ends_article(resized, fitted) {
+      expect editor.issue() == resized and editor.selected == :frame(fitted)
+      expect editor.message.is_empty()
+      expect proofread(resized).any(found => found.ends_in is some(area) and area.overlaps(fitted))
+      return
+    }
+  }
+
+  expect editor.issue() == issue and not editor.message.is_empty()
 }
 
 fn expect_is_saved(edit app: App) {
