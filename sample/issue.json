@@ -12,14 +12,16 @@
           "left": 0,
           "right": 51,
           "top": 5,
-          "bottom": 48
+          "bottom": 48,
+          "in_columns": true
         },
         {
           "page": 2,
           "left": 0,
           "right": 51,
           "top": 0,
-          "bottom": 14
+          "bottom": 14,
+          "in_columns": true
         }
       ]
     },

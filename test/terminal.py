@@ -6,7 +6,7 @@ import select
 import struct
 import termios
 
-DOWN, UP, ENTER = "\x1b[B", "\x1b[A", "\r"
+DOWN, UP, RIGHT, END, ENTER = "\x1b[B", "\x1b[A", "\x1b[C", "\x1b[F", "\r"
 
 
 def play(folder, keys, once_open=lambda: None):

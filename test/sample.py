@@ -1,0 +1,25 @@
+#!/usr/bin/env python3
+# Follows README.md's walk-through on a copy of the sample.
+import shutil
+from pathlib import Path
+
+from terminal import DOWN, END, ENTER, RIGHT, play
+
+shutil.copytree(Path(__file__).parent.parent / "sample", "echo")
+export = Path("echo/export/issue.txt")
+
+play("echo", "eq")
+assert "OVERFLOW" not in export.read_text()
+
+drawing = "]" + RIGHT * 2 + "a" + END + ENTER
+shutil.copytree("echo", "unfinished")
+play("unfinished", drawing + ENTER + "eq")
+assert "library.txt: " in Path("unfinished/export/issue.txt").read_text()
+
+play("echo", drawing + DOWN * 12 + ENTER + "eq")
+first, second = (page.split("\n") for page in export.read_text().split("\f"))
+assert first[5].startswith("Vacant lot on Alder Street to become a garden")
+assert first[6].startswith("=" * 51 + " ")
+assert first[7].startswith("After three years of       nothing but pumpkins.")
+assert first[47].endswith("(Continued on page 2)")
+assert second[0].startswith("(Continued from page 1)    paintbrushes and a") and second[0][54:]
