@@ -16,7 +16,7 @@ pub spec fn is_part_of(area: Area, frame: Frame) -> Bool {
     and area.right <= frame.area.right
 }
 
-spec fn is_room_of(room: Room, frame: Frame, notices: [Area]) -> Bool {
+pub spec fn is_room_of(room: Room, frame: Frame, notices: [Area]) -> Bool {
   is_part_of(room.area, frame)
     and are_slots_of(room.slots, room.area, notices)
     and is_headroom_of(room.headroom, frame, notices)
@@ -30,11 +30,25 @@ spec fn is_headroom_of(headroom: Headroom, frame: Frame, notices: [Area]) -> Boo
     }
 }
 
-spec fn is_read_before(room: Room, later: Room) -> Bool {
+pub spec fn is_read_before(room: Room, later: Room) -> Bool {
   room.frame < later.frame
     or (room.frame == later.frame
       and room.area.right < later.area.left
       and room.headroom.bottom == later.headroom.bottom)
+}
+
+spec fn are_in_chain_order(rooms: [Room]) -> Bool {
+  every later in 0..rooms.size {
+    every earlier in 0..later { is_read_before(rooms[earlier], rooms[later]) }
+  }
+}
+
+spec fn cover(rooms: [Room], position: Int, frame: Frame) -> Bool {
+  every area: Area {
+    if is_part_of(area, frame) {
+      any room in rooms { room.frame == position and room.area == area }
+    }
+  }
 }
 
 // There's a room for each part of each frame, frame by frame and from left to right, and no other.
@@ -42,16 +56,8 @@ pub spec fn are_rooms_of(rooms: [Room], frames: [Frame], notices: [Area]) -> Boo
   (every room in rooms {
     room.frame < frames.size and is_room_of(room, frames[room.frame], notices)
   })
-    and (every later in 0..rooms.size {
-      every earlier in 0..later { is_read_before(rooms[earlier], rooms[later]) }
-    })
-    and (every position, frame in frames {
-      every area: Area {
-        if is_part_of(area, frame) {
-          any room in rooms { room.frame == position and room.area == area }
-        }
-      }
-    })
+    and are_in_chain_order(rooms)
+    and every position, frame in frames { cover(rooms, position, frame) }
 }
 
 pub fn rooms_of(frames: [Frame], notices: [Area], pieces: [Piece]) -> List<Room> {
@@ -59,17 +65,33 @@ pub fn rooms_of(frames: [Frame], notices: [Area], pieces: [Piece]) -> List<Room>
 
   var rooms = List<Room>()
   for position, frame in frames {
-    headroom = headroom_of(frame, notices, pieces)
-    for area in parts_of(frame) {
-      rooms.push(Room { frame: position, area, slots: slots.of_frame(area, notices), headroom })
+    invariant every room in rooms {
+      room.frame < position and is_room_of(room, frames[room.frame], notices)
     }
+
+    invariant are_in_chain_order(rooms)
+    invariant every done in 0..position { cover(rooms, done, frames[done]) }
+
+    rooms.append(rooms_in(frame, position, notices, pieces))
   }
 
   rooms
 }
 
+fn rooms_in(frame: Frame, position: Size, notices: [Area], pieces: [Piece]) -> List<Room> {
+  claim every room in result { room.frame == position and is_room_of(room, frame, notices) }
+  claim are_in_chain_order(result) and cover(result, position, frame)
+
+  headroom = headroom_of(frame, notices, pieces)
+  parts_of(frame)
+    .map(area => Room { frame: position, area, slots: slots.of_frame(area, notices), headroom })
+}
+
 fn parts_of(frame: Frame) -> List<Area> {
   claim every area: Area { result.has(area) == is_part_of(area, frame) }
+  claim every later in 0..result.size {
+    every earlier in 0..later { result[earlier].right < result[later].left }
+  }
 
   if not frame.is_in_columns { return [frame.area] }
   var parts = List<Area>()

@@ -158,12 +158,9 @@ fn fill_page(
 
     if rooms[index].area.page != page { continue }
     opening = rooms[portions.first()?.room else run.first()?.room else index].frame
-    portion = if run.last() is some(last) {
-      fill(pieces, last.end(), rooms, index, opening, none)
-    } else {
-      fill(pieces, first, rooms, index, opening, from_page)
-    }
-
+    next = run.last()?.end() else first
+    open = rooms[index].slots_for(next, opening)
+    portion = fill(pieces, next, rooms, index, open, if run.is_empty() { from_page } else { none })
     run.push(portion else continue)
   }
 
@@ -197,37 +194,36 @@ fn Portion.hand_on_to(edit self, next: Portion, pieces: [Piece], rooms: [Room]) 
   @goes_to = Note { slot: bottom, page: next.page }
 }
 
-// Fills one room, with a note in its top row if a page is given. The article starts in the frame
-// `opening`. Returns none if no text fits.
+// Fills the slots that are open in one room, with a note in their top row if a page is given.
+// Returns none if no text fits.
 fn fill(
   pieces: [Piece],
   first: Size,
   rooms: [Room],
   index: Size,
-  opening: Size,
+  open: [Span],
   from_page: Page?,
 ) -> Portion? {
   require first <= pieces.size and index < rooms.size
-  proved require is_well_formed(rooms[index])
-  claim if has_room_at(first, pieces, open_slots(rooms[index], first, opening)) {
+  proved require are_in_reading_order(open)
+  claim if has_room_at(first, pieces, open) {
     result is some(portion) and has_room_for_note(portion, pieces)
   }
 
   claim if result is some(portion) {
     portion.first == first
       and portion.room == index
-      and portion.slots == open_slots(rooms[index], first, opening)
+      and portion.slots == open
       and portion.came_from?.page == from_page
       and portion.goes_to is none
       and is_well_filled(portion, pieces, rooms)
   }
 
-  room = rooms[index]
-  open = room.slots_for(first, opening)
+  page = rooms[index].area.page
   top = try open.first()
   text_slots = open.filter(slot => from_page is none or top.row < slot.row)
   spots = pour.pour(pieces, first, text_slots)
   if spots.is_empty() { return none }
-  came_from = from_page.map(page => Note { slot: top, page })
-  Portion { room: index, page: room.area.page, slots: open, first, spots, came_from, goes_to: none }
+  came_from = from_page.map(source => Note { slot: top, page: source })
+  Portion { room: index, page, slots: open, first, spots, came_from, goes_to: none }
 }

@@ -24,6 +24,14 @@ fn set(pieces: [Piece], frames: [Frame], notices: [Area]) -> Setting {
 
 fn with_bottom(frames: [Frame], position: Size, bottom: Down) -> List<Frame> {
   require position < frames.size and frames[position].area.top < bottom
+  claim result.size == frames.size and every index, frame in frames {
+    result[index]
+      == if index == position {
+        Frame { ..frame, area: Area { ..frame.area, bottom } }
+      } else {
+        frame
+      }
+  }
 
   var changed = copy frames
   changed[position].area = Area { ..frames[position].area, bottom }
@@ -98,6 +106,15 @@ pub fn level(pieces: [Piece], frames: [Frame], notices: [Area]) -> Setting {
 
   // Leveling never moves a word to another frame, or into the overflow.
   claim hold_the_same(result, set(pieces, frames, notices))
+  claim result.last_frame() == set(pieces, frames, notices).last_frame()
+
+  // At no lesser height would the frame hold the same words.
+  claim if result.last_frame() is some(last) and frames[last].is_in_columns {
+    every bottom in frames[last].area.top + 1..result.frames[last].area.bottom {
+      set(pieces, with_bottom(frames, last, bottom), notices).last_frame() != last
+        or not hold_the_same(set(pieces, with_bottom(frames, last, bottom), notices), result)
+    }
+  }
 
   full = set(pieces, frames, notices)
   position = full.last_frame() else return full
@@ -116,6 +133,13 @@ pub fn level(pieces: [Piece], frames: [Frame], notices: [Area]) -> Setting {
 // page will do. Other frames may be in its way.
 pub fn fitting_bottom(pieces: [Piece], frames: [Frame], notices: [Area], position: Size) -> Down? {
   require position < frames.size
+
+  // The article ends in the frame at that height, and at no lesser one.
+  claim if result is some(bottom) { frames[position].area.top < bottom }
+  claim every bottom in frames[position].area.top + 1..=(result else page_rows) {
+    ends_in(level(pieces, with_bottom(frames, position, bottom), notices), position)
+      == (result == bottom)
+  }
 
   for bottom in frames[position].area.top + 1..page_rows + 1 {
     tried = set(pieces, with_bottom(frames, position, bottom), notices)

@@ -185,7 +185,13 @@ fn Layout.story_marks(self, index: Size, page: Page) -> List<Mark> {
   article = @issue.stories[index].article else return []
   var marks = List<Mark>()
   spec portions = @settings[index].flow.portions
-  proof flow.rooms_go_forward(portions)
+  proof clearance.portions_keep_apart(
+    @settings[index],
+    article.pieces,
+    @issue.stories[index].frames,
+    @issue.notices.map(notice => notice.area),
+  )
+
   for done, portion in @settings[index].flow.portions {
     invariant never_overlap(marks)
     invariant every mark in marks {
