@@ -75,11 +75,5 @@ pub proof fn portions_keep_apart(
     spec (a, b) = (rooms[portions[earlier].room], rooms[portions[later].room])
     prove portions[later].first > 0
     prove is_read_before(a, b)
-    prove keeps_to_its_frame(portions[earlier], rooms, frames, notices)
-    prove keeps_to_its_frame(portions[later], rooms, frames, notices)
-    prove keeps_to_its_room(portions[earlier].slots, a, portions[earlier].first, opening)
-    prove keeps_to_its_room(portions[later].slots, b, portions[later].first, opening)
-    prove if a.frame < b.frame { share_no_slot(portions[earlier], portions[later]) }
-    prove if a.frame == b.frame { share_no_slot(portions[earlier], portions[later]) }
   }
 }

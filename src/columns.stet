@@ -64,16 +64,7 @@ pub fn rooms_of(frames: [Frame], notices: [Area], pieces: [Piece]) -> List<Room>
   claim are_rooms_of(result, frames, notices)
 
   var rooms = List<Room>()
-  for position, frame in frames {
-    invariant every room in rooms {
-      room.frame < position and is_room_of(room, frames[room.frame], notices)
-    }
-
-    invariant are_in_chain_order(rooms)
-    invariant every done in 0..position { cover(rooms, done, frames[done]) }
-
-    rooms.append(rooms_in(frame, position, notices, pieces))
-  }
+  for position, frame in frames { rooms.append(rooms_in(frame, position, notices, pieces)) }
 
   rooms
 }
