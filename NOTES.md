@@ -1,8 +1,9 @@
 # Notes
 
 ## Open questions
-- An article that's nothing but a heading can't have text below its headline. As in a wide frame, it's
-  printed as plain text, so it runs down the columns. Should it go across them, as a banner?
+- Beside a notice, a continuation line may have as few as 12 cells. Cutting it until it fits would then
+  eat into the page's number, and turn "(From page 12)" into "(From page 1)". Rule 3 comes first, so
+  such a line keeps its old wording, "From p. 12" or "To p. 123", with no name. Is that what you want?
 
 ## Rules that must always hold
 1. Every word of an article appears once and in order, or is counted in a visible overflow warning.
@@ -19,6 +20,8 @@
 9. Leveling never moves a word to another frame, or into the overflow.
 10. After a `t` that isn't refused, the article ends in that frame, and wouldn't if the frame were any
     shorter.
+11. The name in a continuation line is that of the article that it belongs to.
+12. What an article's file is called never changes where any article's words are printed.
 
 ## Other rules
 - A page is 78 characters by 60 lines, with three columns.
@@ -26,7 +29,8 @@
 - A heading with no text after it in its article is printed, and may end a frame. It's set as plain
   text, or as a heading if an ornament follows.
 - A heading is printed with a rule below it, and stays with at least one line of its text. So a frame
-  can't hold only a headline; use a notice for a banner.
+  can't hold only a headline; use a notice for a banner. An article that's only a heading is plain
+  text, and runs down the columns.
 - A heading's text starts at its first word with a letter or a digit, other than an item's number
   such as `1.` or `2)`. Bullets, rows of dashes and the like that come first move with the heading.
 - An item of a list may start with `*` or `•` as well as `-`. A frame never ends between an item's
@@ -41,10 +45,17 @@
   words that are wholly invisible, are left out. Invisible characters beside a `#`, a bullet or an
   item's number don't stop it from counting.
 - Text runs on both sides of a notice, a cell away from it, wherever at least 12 cells are left.
-- A continuation line takes a frame's top or bottom row, and is shortened where that's narrow. It
-  skips frames that hold no text. Text that just overflows gets none.
+- A continuation line takes the left of a frame's top row, as "(From page 1: GARDEN)", or the right of
+  its bottom row, as "(To page 2: GARDEN)". It skips frames that hold no text. Text that just
+  overflows gets none.
+- The name in it is the file's, in capitals and without its last ".txt", in either case. "ß" becomes
+  "SS". A control character, even a tab or a line break, is printed as a replacement mark, and marks
+  that set the direction of text are left out.
+- A line that's too wide loses characters from just before its closing bracket, with no mark: the
+  name's, then the space, then the colon. A letter goes with its accents, and an emoji goes whole. If
+  even "(From page 12)" or "(To page 123)" won't fit, it reads "From p. 12" or "To p. 123".
 - A frame stays empty if it has no room for both some text and the continuation lines that it needs.
-  One with no room for a "Continued on" line gives way to the next frame that has, unless that's on
+  One with no room for a "To page" line gives way to the next frame that has, unless that's on
   the same page and can still take the text that follows, such as a heading.
 - Text treats each column of a frame in columns as a linked frame, so the rules above hold for each.
 - Whether a frame is in columns stays with it, whatever is done to it, its chain or the pages. New
