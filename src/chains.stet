@@ -1,16 +1,18 @@
 // Articles, and the chains of frames that they flow through.
 part of issue
 
-// `file` is the name of the file that the text came from.
+// `file` is the name of the file that the text came from, and `name` is what continuation
+// lines call the article.
 pub type Article {
   pub readonly file: Text,
+  pub readonly name: Text,
   pub readonly text: Text,
   pub readonly pieces: List<Piece>,
 }
 
 // Long words are split for the narrowest frame, so that they can be set in any.
 pub fn Article.new(file: Str, text: Str) -> Article {
-  Article { file, text, pieces: words.of_article(text, column_width) }
+  Article { file, name: words.name_of(file), text, pieces: words.of_article(text, column_width) }
 }
 
 // Text runs across the whole of a wide frame, and down each of the page's columns in turn in a

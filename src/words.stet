@@ -136,14 +136,25 @@ fn visible(text: Str) -> Text {
 
 // A control character could move a printer or a terminal, so it's shown as a replacement mark. The
 // invisible marks that set the direction of text are left out.
+fn push_printable(edit text: Text, char: Char) {
+  if not char.is_unsafe_to_print() {
+    text.push_char(char)
+  } else if not unicode.is_default_ignorable(char) {
+    text.push_char('\u{fffd}')
+  }
+}
+
+// Returns the name that's printed for the article in a file, such as GARDEN for garden.txt.
+pub fn name_of(file: Str) -> Text {
+  var printable = Text()
+  for char in file.chars { push_printable(edit printable, char) }
+  unicode.upper(printable).trim_suffix(".TXT")
+}
+
 fn words_of(line: Str) -> List<Text> {
   var printable = Text()
   for char in line.chars {
-    if char.is_space() or not char.is_unsafe_to_print() {
-      printable.push_char(char)
-    } else if not unicode.is_default_ignorable(char) {
-      printable.push_char('\u{fffd}')
-    }
+    if char.is_space() { printable.push_char(char) } else { push_printable(edit printable, char) }
   }
 
   // Pasted text often has a line with only a zero-width space. If that were a word, it could be all
