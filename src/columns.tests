@@ -11,9 +11,8 @@ import ./typesetter
 test "text runs down each column in turn, and continues from the foot of the last" {
   issue = in_columns(items, [at((2, 3), (1, 2)), at((1, 2), (1, 2), page: 2)])
   expect rows_of(issue)
-    == [row("", "- cakes", "- books"), row("", "- plants", "   (Continued on page 2)")]
-  expect rows_of(issue, 2)
-    == [row("(Continued from page 1)", "- music"), row("- games", "- raffle")]
+    == [row("", "- cakes", "- books"), row("", "- plants", "       (To page 2: FAIR)")]
+  expect rows_of(issue, 2) == [row("(From page 1: FAIR)", "- music"), row("- games", "- raffle")]
   expect overflow(issue) == 2
 }
 
@@ -23,8 +22,8 @@ test "the continuation lines skip a column that a notice covers" {
     issue.put_notice(Notice.fit("", area) else panic("it fits"))
   }
 
-  expect rows_of(issue)[2].starts_with("   (Continued on page 2)")
-  expect rows_of(issue, 2)[0].ends_with("+   (Continued from page 1)")
+  expect rows_of(issue)[2].starts_with("       (To page 2: FAIR)")
+  expect rows_of(issue, 2)[0].ends_with("+   (From page 1: FAIR)")
 }
 
 // The issue with a chain of wide frames in place of each frame that's in columns. They have the

@@ -6,7 +6,7 @@ fn room(page: Page, lines: Int) -> Room {
   Room { frame: 0, area, slots: List.filled_by(lines, row => Span { row, left: 0, right: 2 }) }
 }
 
-// Shows what each frame holds, with <N for "from page N" and >N for "on page N", and the overflow.
+// Shows what each frame holds, with <N for "from page N" and >N for "to page N", and the overflow.
 fn flowed(text: Str, rooms: [Room]) -> (List<Text>, Int) {
   pieces = words.of_article(text, 2)
   outcome = flow(pieces, rooms)

@@ -28,9 +28,9 @@ test "the columns are level in the frame where the article ends" {
 test "an earlier frame uses its full height, and the last is leveled below its continuation line" {
   issue = in_columns(fair, [at((1, 2), (1, 4)), at((1, 2), (1, 10), page: 2)])
   expect rows_of(issue)
-    == [headline, rule(51), row("- cakes", "- books"), row("- plants", "   (Continued on page 2)")]
+    == [headline, rule(51), row("- cakes", "- books"), row("- plants", "       (To page 2: FAIR)")]
   expect rows_of(issue, 2)
-    == [row("(Continued from page 1)", "- raffle"), row("- games", "- ponies"), row("- music")]
+    == [row("(From page 1: FAIR)", "- raffle"), row("- games", "- ponies"), row("- music")]
 }
 
 test "leveling leaves no heading at the foot of a column" {

@@ -2,6 +2,7 @@
 // both draw these marks, so they can't disagree.
 part marks
 
+import unicode
 import ./clearance
 import ./flow { Flow, Note, Portion, is_in_its_slots, words_left }
 import ./grid { Area, Page, Span, share_no_cell }

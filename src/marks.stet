@@ -200,13 +200,15 @@ fn Layout.story_marks(self, index: Size, page: Page) -> List<Mark> {
       }
     }
 
-    if portion.page == page { marks.append(portion_marks(portion, article.pieces)) }
+    if portion.page == page {
+      marks.append(portion_marks(portion, article.pieces, article.name))
+    }
   }
 
   marks
 }
 
-fn portion_marks(portion: Portion, pieces: [Piece]) -> List<Mark> {
+fn portion_marks(portion: Portion, pieces: [Piece], name: Str) -> List<Mark> {
   proved require is_in_its_slots(portion, pieces)
   claim never_overlap(result)
   claim show_portion(result, portion, pieces)
@@ -218,8 +220,8 @@ fn portion_marks(portion: Portion, pieces: [Piece]) -> List<Mark> {
   var marks = text_marks(portion, pieces)
   marks.append(heading_rules(portion, pieces, portion.slots))
 
-  if portion.came_from is some(note) { marks.push(came_from_mark(note)) }
-  if portion.goes_to is some(note) { marks.push(goes_to_mark(note)) }
+  if portion.came_from is some(note) { marks.push(came_from_mark(note, name)) }
+  if portion.goes_to is some(note) { marks.push(goes_to_mark(note, name)) }
   marks
 }
 
@@ -278,29 +280,38 @@ fn heading_rules(portion: Portion, pieces: [Piece], frame_slots: [Span]) -> List
   rules
 }
 
-fn came_from_mark(note: Note) -> Mark {
+fn came_from_mark(note: Note, name: Str) -> Mark {
   claim says_came_from(result, note)
 
-  page = note.page
-  text = first_that_fits(
-    ["(Continued from page {page})", "(From page {page})", "From p. {page}"],
-    note.slot,
-  )
-  Mark { span: Span { ..note.slot, right: note.slot.left + text.size }, text, ink: :continuation }
+  text = continuation_line("From", note, name)
+  right = note.slot.left + unicode.display_width(text)
+  Mark { span: Span { ..note.slot, right }, text, ink: :continuation }
 }
 
-fn goes_to_mark(note: Note) -> Mark {
+fn goes_to_mark(note: Note, name: Str) -> Mark {
   claim says_goes_to(result, note)
 
-  page = note.page
-  text =
-    first_that_fits(["(Continued on page {page})", "(To page {page})", "To p. {page}"], note.slot)
-  Mark { span: Span { ..note.slot, left: note.slot.right - text.size }, text, ink: :continuation }
+  text = continuation_line("To", note, name)
+  left = note.slot.right - unicode.display_width(text)
+  Mark { span: Span { ..note.slot, left }, text, ink: :continuation }
 }
 
-fn first_that_fits(wordings: [Text], slot: Span) -> Text {
-  wordings.first_where(text => text.size <= slot.width())
-    else panic("the shortest wording fits the narrowest slot, for any page")
+// A line is cut from just before its closing bracket, but never into the page's number, since what
+// was left could name another page.
+fn continuation_line(way: Str, note: Note, name: Str) -> Text {
+  opening = "({way} page {note.page}"
+  spare = note.slot.width() - opening.size - 1
+  line: Text = if spare >= 0 {
+    "{opening}{unicode.truncate(": {name}", spare, ellipsis: "")})"
+  } else {
+    "{way} p. {note.page}"
+  }
+
+  if unicode.display_width(line) > note.slot.width() {
+    panic("the shortest wording fits the narrowest slot, for any page")
+  }
+
+  line
 }
 
 fn notice_marks(notice: Notice) -> List<Mark> {

@@ -47,10 +47,10 @@ test "an article continues on another page, and the lines follow when pages are 
     "========================",
     "The fair returns to Elm",
     "Street on Saturday, with",
-    "   (Continued on page 3)",
+    "       (To page 3: FAIR)",
   ]
   expect top_of(issue, 3, 4)
-    == ["(Continued from page 1)", "a band, a pie stall and", "races for the children.", ""]
+    == ["(From page 1: FAIR)", "a band, a pie stall and", "races for the children.", ""]
 }
 
 test "text and a heading's rule step around a notice" {
@@ -74,6 +74,30 @@ test "a continuation line is shortened to fit beside a notice, even for the last
   expect page_text(layout, 9998).lines()[0].starts_with("From p. 9999 +")
 }
 
+// The two ends of a jump between pages, each of which has this many cells beside a notice.
+fn narrow_lines(from: Page, to: Page, width: Int) -> (Text, Text) {
+  var issue = issue_with(fair, [column(from, 4), column(to, 9)])
+  issue.add_notice("", Area { page: from, left: width + 1, right: 40, top: 3, bottom: 4 })
+  issue.add_notice("", Area { page: to, left: width + 1, right: 40, top: 0, bottom: 1 })
+  layout = Layout(issue)
+  (page_text(layout, from).lines()[3][..width], page_text(layout, to).lines()[0][..width])
+}
+
+test "a narrow line loses the name, then the space, then the colon" {
+  expect narrow_lines(1, 2, 19) == ("  (To page 2: FAIR)", "(From page 1: FAIR)")
+  expect narrow_lines(1, 2, 18) == (" (To page 2: FAIR)", "(From page 1: FAI)")
+  expect narrow_lines(1, 2, 15) == ("(To page 2: FA)", "(From page 1: )")
+  expect narrow_lines(1, 2, 14) == ("(To page 2: F)", "(From page 1:)")
+  expect narrow_lines(1, 2, 13) == ("(To page 2: )", "(From page 1)")
+}
+
+test "a narrow line never loses a digit of its page's number" {
+  expect narrow_lines(1, 2, 12) == ("(To page 2:)", "From p. 1   ")
+  expect narrow_lines(12, 123, 14) == ("(To page 123:)", "(From page 12)")
+  expect narrow_lines(12, 123, 13) == ("(To page 123)", "From p. 12   ")
+  expect narrow_lines(12, 123, 12) == ("   To p. 123", "From p. 12  ")
+}
+
 test "a heading doesn't end a frame with only a number, a dash or an ornament below it" {
   text = each(
     "1. https://example.org/neighborhood/garden",
@@ -84,8 +108,8 @@ test "a heading doesn't end a frame with only a number, a dash or an ornament be
   )
 
   issue = issue_with("Intro.\n# Wanted\n{text}\n\nAsk Rosa.", [column(1, 6), column(2, 9)])
-  expect top_of(issue, 1, 6) == ["Intro.", "", "", "", "", "   (Continued on page 2)"]
-  expect top_of(issue, 2, 2) == ["(Continued from page 1)", "Wanted"]
+  expect top_of(issue, 1, 6) == ["Intro.", "", "", "", "", "       (To page 2: FAIR)"]
+  expect top_of(issue, 2, 2) == ["(From page 1: FAIR)", "Wanted"]
 }
 
 test "the items of a numbered list start lines, but a wrapped sentence runs on" {

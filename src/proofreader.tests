@@ -12,8 +12,16 @@ import ./typesetter { Part, Setting, Stretch }
 // What each cell of a row shows. The second cell of a wide character is empty.
 pub type Cells = List<Text>
 
-// What a frame shows. `rules` are the stretches that are filled with "=".
-type Clipping { page: Int, parts: List<Part>, rules: List<Stretch>, came_from: Int?, goes_to: Int? }
+// What a frame shows. `rules` are the stretches that are filled with "=", and `lines` are its
+// continuation lines.
+type Clipping {
+  page: Int,
+  parts: List<Part>,
+  rules: List<Stretch>,
+  lines: List<Part>,
+  came_from: Int?,
+  goes_to: Int?,
+}
 
 // The pages that an article's frames print it on, in order, and how many words they leave out. If
 // that's none, `ends_in` is as much of the last one's frame as was set.
@@ -181,6 +189,7 @@ fn check_story(
       if link.has_text() {
         read += check_words(shows, words[read..], link.room())
         check_is_full(link, words)
+        check_lines(shows, article.file, link.room())
       } else {
         expect shows.came_from is none and shows.goes_to is none and shows.rules.is_empty()
       }
@@ -234,17 +243,35 @@ fn check_words(clipping: Clipping, words: [Word], room: [Stretch]) -> Int {
   read
 }
 
+// Checks how each continuation line reads, and that it's in its corner of the room.
+fn check_lines(clipping: Clipping, file: Str, room: [Stretch]) {
+  var lines = List<Part>()
+  if clipping.came_from is some(page) {
+    Stretch { row, left, right } = room[0]
+    text = typesetter.continuation_line("From", page, file, right - left)
+    lines.push(Part { text, row, left })
+  }
+
+  if clipping.goes_to is some(page) {
+    Stretch { row, left, right } = room[room.size - 1]
+    text = typesetter.continuation_line("To", page, file, right - left)
+    lines.push(Part { text, row, left: right - unicode.display_width(text) })
+  }
+
+  expect clipping.lines == lines
+}
+
 fn other_page(link: Link, neighbor: Link?) -> Int? {
   page = (try neighbor).shows.page
   if page == link.shows.page { none } else { page }
 }
 
-// What the frame would print, with a "Continued on" line or without one.
+// What the frame would print, with a "To page" line or without one.
 fn Link.setting(self, words: [Word], goes_on: Bool) -> Setting {
   typesetter.set(words[@first..], @room(), @shows.came_from is not none, goes_on)
 }
 
-// Whether the frame could hold the end of the article, or some text and a "Continued on" line.
+// Whether the frame could hold the end of the article, or some text and a "To page" line.
 fn Link.leads_on(self, words: [Word]) -> Bool {
   @first + @setting(words, false).count == words.size or @setting(words, true).count > 0
 }
@@ -283,7 +310,7 @@ fn check_had_no_room(chain: [Link], position: Size, words: [Word]) {
   tried = empty.following(before, words)
   if tried.setting(words, false).count == 0 { return }
 
-  // It has room for text. So it has to lack room for a "Continued on" line, and to need one.
+  // It has room for text. So it has to lack room for a "To page" line, and to need one.
   after = chain[position..].find_where(Link.has_text).map(offset => position + offset)
   expect not tried.leads_on(words) and after is not none
   next = after else return
@@ -319,16 +346,19 @@ fn read_frame(edit pages: List<List<Cells>>, frame: Area) -> Clipping {
   }
 
   (top, bottom) = (parts.first()?.row, parts.last()?.row)
-  came_from = take_line(edit parts, top, ["(Continued from page ", "(From page ", "From p. "])
-  goes_to = take_line(edit parts, bottom, ["(Continued on page ", "(To page ", "To p. "])
-  Clipping { page: frame.page, parts, rules, came_from, goes_to }
+  var lines = List<Part>()
+  came_from = take_line(edit parts, edit lines, top, ["(From page ", "From p. "])
+  goes_to = take_line(edit parts, edit lines, bottom, ["(To page ", "To p. "])
+  Clipping { page: frame.page, parts, rules, lines, came_from, goes_to }
 }
 
-// If a row is a continuation line, this takes it out and returns the page that it names.
-fn take_line(edit parts: List<Part>, row: Int?, openings: [Str]) -> Int? {
-  line = parts.filter(part => part.row == row).map(part => part.text).join(" ")
+// If a row is a continuation line, this moves it to `lines` and returns the page that it names.
+fn take_line(edit parts: List<Part>, edit lines: List<Part>, row: Int?, openings: [Str]) -> Int? {
+  on_row = parts.filter(part => part.row == row)
+  line = on_row.map(part => part.text).join(" ")
   opening = try openings.first_where(wording => line.starts_with(wording))
-  page = try line[opening.size..].trim_suffix(")").to_int()
+  page = try line[opening.size..].cut(':').0.trim_suffix(")").to_int()
   parts.retain(part => part.row != row)
+  lines.push(Part { ..on_row[0], text: line })
   page
 }

@@ -69,6 +69,16 @@ pub fn set(words: [Word], room: [Stretch], has_top_line: Bool, has_bottom_line: 
   Setting { parts, count: kept_words }
 }
 
+// Returns a continuation line for this many cells. `way` is "From" or "To". Of the characters that
+// aren't printed as they are, this knows the ones that the tests use.
+pub fn continuation_line(way: Str, page: Int, file: Str, width: Int) -> Text {
+  name = unicode.upper(file[..file.size - 4]).replace("\u{202e}", "").replace("\x1b", "\u{fffd}")
+  var kept = unicode.graphemes("({way} page {page}: {name}").map(grapheme => "{grapheme}")
+  while unicode.display_width(kept.join("") + ")") > width { kept.remove(kept.size - 1) }
+  line = kept.join("") + ")"
+  if line.contains("page {page}") { line } else { "{way} p. {page}" }
+}
+
 // Returns false if the room runs out. The stretch that's being written on is the first in `free`.
 fn set_word(word: Word, edit free: List<Stretch>, edit parts: List<Part>) -> Bool {
   if parts.last() is some(last) {

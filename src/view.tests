@@ -170,7 +170,7 @@ test "an article is poured into a new frame, and the warning counts down as that
 test "a second frame for an article continues it" {
   var app = new_app()
   screen = press(edit app, "a" + enter + up.repeat(6) + enter + "pa" + enter + enter)
-  expect screen[1].contains("(Continued from page 1)") and app.editor.overflow() == 0
+  expect screen[1].contains("(From page 1: FAIR)") and app.editor.overflow() == 0
   expect screen[22] == "Frame 2 of 2 for fair.txt: 1 column, rows 1-10"
 }
 
@@ -230,7 +230,7 @@ test "one word too many is shown on the top line, at the end of the chain and in
 test "a link to a free place draws a frame there, even on a new page" {
   var app = new_app()
   expect press(edit app, short_fair + "lp" + enter + enter + "[" + home)[4]
-    .contains("(Continued on page 2)")
+    .contains("(To page 2: FAIR)")
   expect after(short_fair + "l" + right + enter + escape).chains() == after(short_fair).chains()
 }
 
@@ -478,8 +478,7 @@ test "e exports the pages, and says if words are left out" {
 
   expect after(short_fair + "lp" + enter + enter + "e").message
     == "Exported 2 pages to export/issue.txt."
-  expect exported().contains("\x0c(Continued from page 1)\n")
-    and not exported().contains("OVERFLOW")
+  expect exported().contains("\x0c(From page 1: FAIR)\n") and not exported().contains("OVERFLOW")
 }
 
 const spring_fair = "# Spring Fair\n\nThe fair is on May 3."

@@ -39,5 +39,5 @@ columns = [line[frame["left"] : frame["right"]] for frame in frames for line in 
 printed = re.findall(r"w\d+", "\n".join(columns))
 assert printed == words[: len(printed)]
 assert f"long.txt: {len(words) - len(printed):,} words left out" in warning
-assert "(Continued on page 9999)" in pages[498]
-assert pages[9998].startswith("(From page 499)")
+assert "(To page 9999: LONG)" in pages[498]
+assert pages[9998].startswith("(From page 499: LONG)")

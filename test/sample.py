@@ -21,5 +21,5 @@ first, second = (page.split("\n") for page in export.read_text().split("\f"))
 assert first[5].startswith("Vacant lot on Alder Street to become a garden")
 assert first[6].startswith("=" * 51 + " ")
 assert first[7].startswith("After three years of       nothing but pumpkins.")
-assert first[47].endswith("(Continued on page 2)")
-assert second[0].startswith("(Continued from page 1)    paintbrushes and a") and second[0][54:]
+assert first[47].endswith("(To page 2: GARDEN)")
+assert second[0].startswith("(From page 1: GARDEN)      paintbrushes and a") and second[0][54:]

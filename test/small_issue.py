@@ -15,5 +15,5 @@ play("june", "a" + ENTER + UP * 6 + ENTER + "lp" + ENTER + ENTER + "q")
 play("june", "a" + DOWN + ENTER + "eq")
 
 first, second = Path("june/export/issue.txt").read_text().split("\f")
-assert first.split("\n")[:4] == ["Street fair", "=" * 24, "The fair returns to Elm", "   (Continued on page 2)"]
-assert second.split("\n")[:3] == ["(Continued from page 1)", "Street on Saturday, with", "a band."]
+assert first.split("\n")[:4] == ["Street fair", "=" * 24, "The fair returns to Elm", "       (To page 2: FAIR)"]
+assert second.split("\n")[:3] == ["(From page 1: FAIR)", "Street on Saturday, with", "a band."]
