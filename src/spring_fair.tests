@@ -24,6 +24,28 @@ pub fn in_columns(text: Str, chain: [Area]) -> Issue {
   issue
 }
 
+// Adds a chain of wide frames, with the seven items as the article in this file.
+pub fn add_items(edit issue: Issue, file: Str, chain: [Area]) {
+  for position, frame in chain {
+    issue.add_frame(frame)
+    if position > 0 { issue.link(chain[position - 1], frame) }
+  }
+
+  issue.load(Article(file, items))
+  issue.pour_into(file, chain[0])
+}
+
+// An issue in which each file's items jump from page 1 to page 2, in a column of their own.
+pub fn with_jumps(files: [Str]) -> Issue {
+  var issue = Issue.new(2)
+  for index, file in files {
+    column = (index + 1, index + 1)
+    add_items(edit issue, file, [at(column, (1, 3)), at(column, (1, 10), page: 2)])
+  }
+
+  issue
+}
+
 pub fn printed(issue: Issue) -> Text { printing.issue_text(Layout(issue)) }
 
 // A page's rows, down to the last that has anything on it.

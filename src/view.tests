@@ -10,7 +10,7 @@ import ./manuscript
 import ./printing
 import ./proofreader { Cells, Finding, cells_of, proofread }
 import ./random_issues { random_issue }
-import ./spring_fair as spring { at, headline, in_columns, row, rows_of, rule }
+import ./spring_fair as spring { at, headline, in_columns, row, rows_of, rule, with_jumps }
 
 const fair =
   "# Street fair\nThe fair returns to Elm Street on Saturday, with a band and a pie stall."
@@ -733,6 +733,83 @@ fn expect_screen_matches_print(edit app: App) {
   expect_right_numbers(screen, app.editor)
   expect_right_warning(screen[0].join(""), findings)
   expect_right_list(screen, findings)
+}
+
+test "two stories that jump to the same page each have their name, on the screen and in the export" {
+  var app = App(with_jumps(["fair.txt", "garden.txt"]), Home("june"))
+  expect rows_of(app.editor.issue()) == [
+    row("- cakes", "- cakes"),
+    row("- plants", "- plants"),
+    row("(To page 2: FAIR)".pad_start(24), "(To page 2: GARDEN)".pad_start(24)),
+  ]
+  expect rows_of(app.editor.issue(), 2)
+    == [row("(From page 1: FAIR)", "(From page 1: GARDEN)")]
+      + spring.items.lines()[2..].map(item => row(item, item))
+
+  expect_screen_matches_print(edit app)
+  _ = press(edit app, "]e")
+  expect_screen_matches_print(edit app)
+  expect exported() == spring.printed(app.editor.issue())
+}
+
+// The continuation lines of an issue that has one article, in the order of its pages.
+fn App.continuation_lines(self) -> List<Text> {
+  rows = spring.printed(@editor.issue()).replace("\x0c", "").lines().map(line => "{line.trim()}")
+  rows.filter(line => line.starts_with("(")).map(line => "{line.cut(')').0})")
+}
+
+test "each end of a jump is cut to the room that it has" {
+  var app = App(with_jumps(["library-news-for-march.txt"]), Home("june"))
+  expect app.continuation_lines() == ["(To page 2: LIBRARY-NEW)", "(From page 1: LIBRARY-N)"]
+  page_one = rows_of(app.editor.issue())
+
+  _ = press(edit app, "]s" + right + enter)
+  expect rows_of(app.editor.issue(), 2)[0] == "(From page 1: LIBRARY-NEWS-FOR-MARCH)"
+  expect rows_of(app.editor.issue()) == page_one
+
+  _ = press(edit app, "c")
+  expect app.continuation_lines() == ["(To page 2: LIBRARY-NEW)", "(From page 1: LIBRARY-N)"]
+}
+
+test "a name keeps its accents, spaces and dots, and is cut by its cells" {
+  (file, to, from) = each(
+    ("Café 2.TXT", "     (To page 2: CAFÉ 2)", "(From page 1: CAFÉ 2)"),
+    ("fair.v2.txt", "    (To page 2: FAIR.V2)", "(From page 1: FAIR.V2)"),
+    ("町内会のお知らせ.txt", " (To page 2: 町内会のお)", "(From page 1: 町内会の)"),
+    ("mardi-cafe\u{301}s.txt", "(To page 2: MARDI-CAFE\u{301}S)", "(From page 1: MARDI-CAF)"),
+    (
+      "spring-👨\u{200d}👩\u{200d}👧👍🏽.txt",
+      "(To page 2: SPRING-👨\u{200d}👩\u{200d}👧👍🏽)",
+      "(From page 1: SPRING-👨\u{200d}👩\u{200d}👧)",
+    ),
+  )
+
+  var app = App(with_jumps([file]), Home("june"))
+  expect rows_of(app.editor.issue())[2] == to and rows_of(app.editor.issue(), 2)[0] == from
+  expect_screen_matches_print(edit app)
+}
+
+test "every line of a chain names the article that's poured into it, until that's undone" {
+  var issue = Issue.new(3)
+  spring.add_items(edit issue, "fair.txt", [1, 2, 3].map(page => at((1, 1), (1, 4), page)))
+  expect rows_of(issue) == ["- cakes", "- plants", "- books", "       (To page 2: FAIR)"]
+  expect rows_of(issue, 2)
+    == ["(From page 1: FAIR)", "- games", "- music", "       (To page 3: FAIR)"]
+  expect rows_of(issue, 3) == ["(From page 2: FAIR)", "- raffle", "- ponies"]
+
+  io.save("june/garden.txt", spring.items)
+  var app = App(issue, Home("june"))
+  _ = press(edit app, "a" + down + enter)
+  expect app.continuation_lines() == [
+    "(To page 2: GARDEN)",
+    "(From page 1: GARDEN)",
+    "(To page 3: GARDEN)",
+    "(From page 2: GARDEN)",
+  ]
+
+  _ = press(edit app, "u")
+  expect app.continuation_lines()
+    == ["(To page 2: FAIR)", "(From page 1: FAIR)", "(To page 3: FAIR)", "(From page 2: FAIR)"]
 }
 
 test "the screen shows the printed page and every overflow, wherever the cursor is" (seed: u64) {
