@@ -1,4 +1,5 @@
 import random
+import ./manuscript { made_up_file }
 import ./proofreader { proofread }
 import ./random_issues { random_issue }
 
@@ -15,6 +16,12 @@ test "the printed pages keep every rule when most frames are too short for some 
 test "the printed pages keep every rule when most articles end in a frame" (seed: u64) {
   var rng = random.new(seed)
   _ = proofread(random_issue(edit rng, tallest: 8, most_words: 40))
+}
+
+test "the printed pages keep every rule whatever the files are called" (seed: u64) {
+  var rng = random.new(seed)
+  files = [made_up_file(edit rng, "a"), made_up_file(edit rng, "b")]
+  _ = proofread(random_issue(edit rng, tallest: 8, files: files))
 }
 
 test "nothing overflows once the chain has a blank page to go on to" (seed: u64) {

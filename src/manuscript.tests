@@ -111,6 +111,17 @@ const letters = [
   "#",
 ]
 
+// Makes up a file's name, which may be too long for any continuation line.
+pub fn made_up_file(edit rng: random.Rng, initial: Str) -> Text {
+  var name: Text = initial
+  for _ in 0..rng.below([10, 70][rng.below(2)]) {
+    name.add(letters[rng.below(letters.size)])
+    name.add(["", "", "ß", " 2)", ".txt", ":"][rng.below(6)])
+  }
+
+  name + [".txt", ".TXT"][rng.below(2)]
+}
+
 // Lines that have something on them, but no text.
 const ornaments = ["-", "•", "##", "* * *", "\u{2800}", "1.", "------------------------------"]
 

@@ -63,6 +63,7 @@ pub fn proofread(issue: Issue) -> List<Finding> {
   warnings = findings
     .filter(found => found.missing > 0)
     .map(found => "{found.file}: {found.missing.with_noun("word", "words")} left out\n")
+    .map(line => line.replace("\x1b", "\u{fffd}").replace("\u{202e}", "\u{fffd}"))
   warning = "OVERFLOW: this issue isn't complete.\n\n{warnings.join("")}"
   expect sheets[issue.page_count..] == if warnings.is_empty() { [] } else { [warning] }
 

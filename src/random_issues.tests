@@ -1,4 +1,4 @@
-// Makes up issues of three pages, with the articles a.txt and b.txt.
+// Makes up issues of three pages, with the articles a.txt and b.txt unless others are named.
 import random
 import ./grid { Area }
 import ./issue { Article, Issue }
@@ -38,10 +38,17 @@ fn random_article(edit rng: random.Rng, most_words: Int) -> Text {
   "# {headline}{text.trim_prefix("\u{feff}")}"
 }
 
-pub fn random_issue(edit rng: random.Rng, tallest: Int = 20, most_words: Int = 250) -> Issue {
+const usual_files: List<Text> = ["a.txt", "b.txt"]
+
+pub fn random_issue(
+  edit rng: random.Rng,
+  tallest: Int = 20,
+  most_words: Int = 250,
+  files: [Text] = usual_files,
+) -> Issue {
   var issue = Issue.new(3)
   thirds_in_columns = rng.below(4)
-  for file in ["a.txt", "b.txt"] {
+  for file in files {
     issue.load(Article(file, random_article(edit rng, most_words)))
     var previous: Area? = none
     for _ in 0..rng.below(14) {

@@ -789,6 +789,42 @@ test "a name keeps its accents, spaces and dots, and is cut by its cells" {
   expect_screen_matches_print(edit app)
 }
 
+// Only the lines in the first column may differ, and they have to leave the second where it is.
+fn expect_name_moves_nothing(name: Str) {
+  var named = App(with_jumps(["{name}.txt", "garden.TXT"]), Home("june"))
+  var plain = App(with_jumps(["fair.txt", "garden.TXT"]), Home("june"))
+  for (page, line) in [(1, 2), (2, 0)] {
+    var rows = rows_of(named.editor.issue(), page), wanted = rows_of(plain.editor.issue(), page)
+    beside = wanted.remove(line)[24..]
+    expect rows.remove(line).strip_suffix(beside) is some(own) and unicode.display_width(own) == 24
+    expect rows == wanted
+
+    var screen = press(edit named, ""), usual = press(edit plain, "")
+    expect screen.remove(line + 1).contains(beside.trim())
+    usual.remove(line + 1)
+    expect screen[..20] == usual[..20]
+    _ = (press(edit named, "]"), press(edit plain, "]"))
+  }
+}
+
+test "no name moves a word" (name: Text) { expect_name_moves_nothing(name) }
+
+test "no name moves a word, even one that breaks lines or joins the characters around it" {
+  odd = each(
+    "\n",
+    "\x0c",
+    "\t",
+    "\u{301}",
+    "\u{200b}",
+    "\u{600}",
+    "\u{1f3fd}",
+    "👨\u{200d}",
+    "क्षि",
+    "🇫",
+  )
+  expect_name_moves_nothing(odd.repeat(each(1, 30)))
+}
+
 test "every line of a chain names the article that's poured into it, until that's undone" {
   var issue = Issue.new(3)
   spring.add_items(edit issue, "fair.txt", [1, 2, 3].map(page => at((1, 1), (1, 4), page)))
