@@ -22,23 +22,28 @@ spec fn prints_one_of(mark: Mark, pieces: [Piece], first: Int, spots: [Span]) ->
     and any k, spot in spots { prints(mark, pieces[first + k], spot) }
 }
 
-spec fn says_came_from(mark: Mark, note: Note?) -> Bool {
-  note is some(Note { slot, page })
-    and slot.contains(mark.span)
-    and mark.span.width() == mark.text.size
-    and (mark.text == "(Continued from page {page})"
-      or mark.text == "(From page {page})"
-      or mark.text == "From p. {page}")
+// The text is the whole line, or that with a cut before its closing bracket that spares the page's
+// number. It's only worded another way if there's no room for even that much.
+spec fn is_wording(text: Str, way: Str, note: Note, name: Str) -> Bool {
+  opening = "({way} page {note.page}"
+  if note.slot.width() <= opening.size { return text == "{way} p. {note.page}" }
+  text.size > opening.size
+    and text[text.size - 1] == ')'
+    and "{opening}: {name}".bytes.starts_with(text.bytes[..text.size - 1])
 }
 
-spec fn says_goes_to(mark: Mark, note: Note?) -> Bool {
-  note is some(Note { slot, page })
-    and slot.contains(mark.span)
-    and mark.span.width() == mark.text.size
-    and (mark.text == "(Continued on page {page})"
-      or mark.text == "(To page {page})"
-      or mark.text == "To p. {page}")
+spec fn is_line(mark: Mark, way: Str, note: Note?, name: Str) -> Bool {
+  note is some(found)
+    and found.slot.contains(mark.span)
+    and mark.span.width() == unicode.display_width(mark.text)
+    and is_wording(mark.text, way, found, name)
 }
+
+spec fn says_came_from(mark: Mark, note: Note?, name: Str) -> Bool {
+  is_line(mark, "From", note, name)
+}
+
+spec fn says_goes_to(mark: Mark, note: Note?, name: Str) -> Bool { is_line(mark, "To", note, name) }
 
 // Whether a row is the one below the last line of a heading.
 spec fn is_below_heading(row: Int, portion: Portion, pieces: [Piece]) -> Bool {
@@ -54,28 +59,29 @@ spec fn is_rule(mark: Mark) -> Bool {
 }
 
 // The marks have all of the portion's words, rules and continuation lines.
-spec fn show_portion(marks: [Mark], portion: Portion, pieces: [Piece]) -> Bool {
+spec fn show_portion(marks: [Mark], portion: Portion, pieces: [Piece], name: Str) -> Bool {
   print_all(marks, pieces, portion.first, portion.spots)
     and (every slot in portion.slots {
       if is_below_heading(slot.row, portion, pieces) {
         any mark in marks { mark.span == slot and is_rule(mark) }
       }
     })
-    and (portion.came_from is none or any mark in marks { says_came_from(mark, portion.came_from) })
-    and (portion.goes_to is none or any mark in marks { says_goes_to(mark, portion.goes_to) })
+    and (portion.came_from is none
+      or any mark in marks { says_came_from(mark, portion.came_from, name) })
+    and (portion.goes_to is none or any mark in marks { says_goes_to(mark, portion.goes_to, name) })
 }
 
-spec fn is_of_portion(mark: Mark, portion: Portion, pieces: [Piece]) -> Bool {
+spec fn is_of_portion(mark: Mark, portion: Portion, pieces: [Piece], name: Str) -> Bool {
   prints_one_of(mark, pieces, portion.first, portion.spots)
     or (is_rule(mark) and is_below_heading(mark.span.row, portion, pieces))
-    or says_came_from(mark, portion.came_from)
-    or says_goes_to(mark, portion.goes_to)
+    or says_came_from(mark, portion.came_from, name)
+    or says_goes_to(mark, portion.goes_to, name)
 }
 
 spec fn show_story(marks: [Mark], page: Int, story: Story, flowed: Flow) -> Bool {
   if story.article is some(article) {
     every portion in flowed.portions {
-      if portion.page == page { show_portion(marks, portion, article.pieces) }
+      if portion.page == page { show_portion(marks, portion, article.pieces, article.name) }
     }
   }
 }
@@ -89,7 +95,7 @@ spec fn is_of_story(
   notices: [Area],
 ) -> Bool {
   story.article is some(article) and any portion in setting.flow.portions {
-    is_of_portion(mark, portion, article.pieces)
+    is_of_portion(mark, portion, article.pieces, article.name)
       and setting.rooms.get(portion.room) is some(room)
       and room.frame < story.frames.size
       and story.frames[room.frame].area.page == page
@@ -211,9 +217,9 @@ fn Layout.story_marks(self, index: Size, page: Page) -> List<Mark> {
 fn portion_marks(portion: Portion, pieces: [Piece], name: Str) -> List<Mark> {
   proved require is_in_its_slots(portion, pieces)
   claim never_overlap(result)
-  claim show_portion(result, portion, pieces)
+  claim show_portion(result, portion, pieces, name)
   claim every mark in result {
-    is_of_portion(mark, portion, pieces) and has_room_for(portion.slots, mark.span)
+    is_of_portion(mark, portion, pieces, name) and has_room_for(portion.slots, mark.span)
   }
 
   proof pour.set_text_goes_forward(pieces, portion.first, portion.spots, portion.slots)
@@ -281,7 +287,7 @@ fn heading_rules(portion: Portion, pieces: [Piece], frame_slots: [Span]) -> List
 }
 
 fn came_from_mark(note: Note, name: Str) -> Mark {
-  claim says_came_from(result, note)
+  claim says_came_from(result, note, name)
 
   text = continuation_line("From", note, name)
   right = note.slot.left + unicode.display_width(text)
@@ -289,7 +295,7 @@ fn came_from_mark(note: Note, name: Str) -> Mark {
 }
 
 fn goes_to_mark(note: Note, name: Str) -> Mark {
-  claim says_goes_to(result, note)
+  claim says_goes_to(result, note, name)
 
   text = continuation_line("To", note, name)
   left = note.slot.right - unicode.display_width(text)
@@ -299,10 +305,22 @@ fn goes_to_mark(note: Note, name: Str) -> Mark {
 // A line is cut from just before its closing bracket, but never into the page's number, since what
 // was left could name another page.
 fn continuation_line(way: Str, note: Note, name: Str) -> Text {
+  claim is_wording(result, way, note, name)
+  claim unicode.display_width(result) <= note.slot.width()
+
+  // Nothing is cut from a line that has room.
+  claim if "({way} page {note.page})".size + unicode.display_width(": {name}")
+      <= note.slot.width() {
+    result == "({way} page {note.page}: {name})"
+  }
+
   opening = "({way} page {note.page}"
   spare = note.slot.width() - opening.size - 1
-  line: Text = if spare >= 0 {
-    "{opening}{unicode.truncate(": {name}", spare, ellipsis: "")})"
+  label = ": {name}"
+  line: Text = if unicode.display_width(label) <= spare {
+    "{opening}{label})"
+  } else if spare >= 0 {
+    "{opening}{unicode.truncate(label, spare, ellipsis: "")})"
   } else {
     "{way} p. {note.page}"
   }
