@@ -58,3 +58,54 @@ I saw each of these. They're written down as limits or follow from the rules, bu
   an empty frame of three columns and ten rows, since one column has to hold all of it.
 - **Should an article be allowed to be a link to export/issue.txt?** It can be placed, and `e` then
   overwrites its text, against rule 6. A link the other way is refused.
+
+## 2027-01-07, at 1b265ff
+
+The code is as it was in the review above, so that one's bugs and questions stand. I ran the built
+program on a terminal, and tried what it hadn't:
+- 600 random sessions with odd Unicode in articles and notices. Each export was the same after a
+  restart, and in the 200 that were then undone, it was the same as at the start. None panicked.
+- Ctrl-Z, function and control keys, a paste onto the page, and saving while a key repeats or a dialog
+  is open.
+- Ways of naming the folder, punctuation in file names, files in UTF-16 or Windows-1252, a renamed
+  article, and an issue.json that names files outside the folder, which aren't read.
+- A notice over or beside a headline, the cursor on wide characters, and 24 articles in the sidebar.
+- Size: 5,000 files, 336 notices, a paste of 1 MB, a word of 5 MB, and `t` on a chain of 300 frames that
+  can't hold its one word. None took 2 s.
+
+### Bugs
+
+I found none in how the text is set, and two minor ones elsewhere.
+
+**1. Minor: a change made just before Ctrl-Z isn't saved while the program is suspended.** Open the
+sample from a shell, press `p`, and press Ctrl-Z 0.3 s later.
+- Right: issue.json has three pages. NOTES.md says that the layout is saved within half a second of a
+  change, or else the screen says so.
+- Seen: it still has two pages 10 s later, with no warning. After `kill -9 %1`, the issue opens without
+  the new page. `fg`, or closing the terminal, does save it.
+
+**2. Minor: a folder's path is refused if it ends in "/.".** Run `tmp/main sample/.`, or `tmp/main ./.`
+from inside an issue.
+- Right: the issue opens, as it does with `.`, `sample/` and `sample/./`.
+- Seen: it exits with 1, and says `can't open the folder: "(an invalid path, such as one with a name
+  that's empty, . or .., or contains a slash)": the path or the operation is invalid`.
+
+### For the owner to decide
+
+I saw each of these. They follow from the rules, but could hurt a user.
+
+- **Should a renamed file keep its frames?** Renaming is the only way to change the name in a
+  continuation line. Rename the sample's crossing.txt to school.txt, draw a frame for that, and export.
+  The story is printed twice, once from the old copy. The top line says "Every word fits", and the only
+  hint is "Can't read crossing.txt."
+- **Should `e` end what can be redone?** Press `p` three times and `u` three times, correct garden.txt,
+  and press `e`. `U` then says "There's nothing to redo", though you made no change to the layout.
+- **Should one long word stop the text beside a notice?** A notice leaves 12 cells of a column's 20 rows.
+  "Come to the neighborhood, and bring a friend." prints "Come to the", leaves 19 rows blank, and counts
+  the rest as overflow, since "neighborhood," takes 13 cells. Nothing says which word is the cause.
+- **Should a long notice start wider?** On a blank page, a new notice of 231 words is refused with
+  "There's no room here for all of the notice's text", since it's only tried one column wide. It fits
+  across the page. The way round is to place a short one, widen it and reword it.
+- **Should leaving write issue.json if it has gone?** Make a change, let it save, delete issue.json, and
+  press `e` and `q`. The folder is left with no layout, and there's no message. This is the first
+  question of the review above, but here there's no other layout to protect.
