@@ -1,6 +1,7 @@
 import ./grid { Area }
 import ./issue { Article, Issue }
 import ./notice { Notice }
+import ./spring_fair { at, overflow, row, rows_of, rule }
 
 fn column(page: Page, bottom: Int) -> Area { Area { page, left: 0, right: 24, top: 0, bottom } }
 
@@ -110,6 +111,31 @@ test "a heading doesn't end a frame with only a number, a dash or an ornament be
   issue = issue_with("Intro.\n# Wanted\n{text}\n\nAsk Rosa.", [column(1, 6), column(2, 9)])
   expect top_of(issue, 1, 6) == ["Intro.", "", "", "", "", "       (To page 2: FAIR)"]
   expect top_of(issue, 2, 2) == ["(From page 1: FAIR)", "Wanted"]
+}
+
+test "a list of numbers with full stops is a heading's text" {
+  first = each(1040, 104)
+  tickets = List.filled_by(12, index => "- {first + index}.")
+  text = "# Winning tickets\n\n{tickets.join("\n")}\n\nCollect your prize.\n"
+  issue = issue_with(text, [1, 2, 3].map(across => at((across, across), (1, 10))))
+  expect overflow(issue) == 0
+  expect rows_of(issue)
+    == [
+      row("Winning tickets", tickets[8]),
+      row(rule(24), tickets[9]),
+      row(tickets[0], tickets[10]),
+      row(tickets[1], tickets[11]),
+      row(tickets[2]),
+      row(tickets[3], "Collect your prize."),
+    ] + tickets[4..8]
+}
+
+test "a heading moves on with a number that's its text, and with one that could be an item's" {
+  (lead_in, text) =
+    each(("-------", "555-0142."), ("-------", "$25."), ("-------", "(12)"), ("1.", "Ring twice."))
+  frames = [at((1, 1), (1, 5)), at((2, 2), (1, 10))]
+  expect rows_of(issue_with("Intro.\n\n# Call us\n{lead_in}\n\n{text}\n", frames))
+    == [row("Intro.", "Call us"), row("", rule(24)), row("", lead_in), "", row("", text)]
 }
 
 test "the items of a numbered list start lines, but a wrapped sentence runs on" {
