@@ -11,6 +11,8 @@ pub data Word {
   opens: Opening,
   is_heading: Bool,
   is_item_number: Bool,
+  // It starts its line and is written as an item's number is, whether or not it's one.
+  is_line_number: Bool,
   leads_in: Bool = false,
 }
 
@@ -42,7 +44,8 @@ pub fn words_of_article(text: Str) -> List<Word> {
     var opens: Opening = if first is "-" | "*" | "•" { :item } else { :nothing }
     if is_heading or is_after_break { opens = :paragraph }
 
-    number = if written.size > 1 { numbers.first_where(known => known.0 == first)?.1 } else { none }
+    line_number = numbers.first_where(known => known.0 == first)?.1
+    number = if written.size > 1 { line_number } else { none }
     paragraph = words[(words.find_last_where(word => word.opens is :paragraph) else 0)..]
     is_item = number is not none
       and (opens is :paragraph or number == 1 or paragraph.any(word => word.is_item_number))
@@ -56,6 +59,7 @@ pub fn words_of_article(text: Str) -> List<Word> {
         opens: replace(edit opens, :nothing),
         is_heading,
         is_item_number,
+        is_line_number: line_number is not none and index == 0,
       })
     }
 
@@ -78,8 +82,7 @@ pub fn words_of_article(text: Str) -> List<Word> {
 }
 
 fn says_nothing(word: Word) -> Bool {
-  numbers.any(known => known.0 == word.text)
-    or not word.text.bytes.any(byte => byte.is_letter() or byte.is_digit())
+  word.is_line_number or not word.text.bytes.any(byte => byte.is_letter() or byte.is_digit())
 }
 
 // Whether the first of these words is a heading's or leads in to its text, or is a number or a
@@ -125,14 +128,16 @@ pub fn made_up_file(edit rng: random.Rng, initial: Str) -> Text {
 // Lines that have something on them, but no text.
 const ornaments = ["-", "•", "##", "* * *", "\u{2800}", "1.", "------------------------------"]
 
-// Makes up an article in which no two words are alike, apart from bullets, ornaments and items'
-// numbers. It has every kind of line and of line ending, and some words that are too long for a
-// column.
+// Lines whose only text is a number.
+const figures = ["- 1040.", "- 104.", "2027.", "555-0142.", "$25.", "(12)", "1. 2)", "--- 1."]
+
+// Makes up an article in which no two words are alike, apart from bullets, ornaments and numbers.
+// It has every kind of line and of line ending, and some words that are too long for a column.
 pub fn made_up_article(edit rng: random.Rng, word_count: Int) -> Text {
   var text: Text = if rng.below(4) == 0 { "\u{feff}" } else { "" }
   for number in 0..word_count {
     ending = ["\n", "\n", "\r\n", "\r"][rng.below(4)]
-    text.add(match rng.below(56) {
+    text.add(match rng.below(59) {
       0 | 1 => "{ending}{["", " \t", "\u{200b}"][rng.below(3)]}{ending}"
       2..=5 => "{ending}{"#".repeat(1 + rng.below(3))} "
       6..=8 => "{ending}{["-", "*", "•", "  -"][rng.below(4)]} "
@@ -140,6 +145,7 @@ pub fn made_up_article(edit rng: random.Rng, word_count: Int) -> Text {
       19 => "{["\t", "\u{a0}", " \u{200b} ", "\x0c"][rng.below(4)]}"
       20..=22 => "{ending}{ornaments[rng.below(ornaments.size)]}{ending.repeat(1 + rng.below(2))}"
       23..=27 => "{ending}{["", "", " "][rng.below(3)]}{numbers[rng.below(numbers.size)].0} "
+      28..=30 => "{ending}{figures[rng.below(figures.size)]}{ending.repeat(1 + rng.below(2))}"
       else => " "
     })
 

@@ -236,7 +236,11 @@ fn check_words(clipping: Clipping, words: [Word], room: [Stretch]) -> Int {
 
   // Whatever the rule says, there's something to read below the frame's last heading.
   if words[..read].find_last_where(shown => shown.is_heading) is some(heading) {
-    expect words[heading + 1..read].any(shown => shown.text.bytes.any(byte => byte.is_letter()))
+    expect words[heading + 1..read].any(
+      shown => shown.text.bytes.any(
+        byte => byte.is_letter() or (byte.is_digit() and not shown.is_line_number)
+      )
+    )
   }
 
   expect not manuscript.stays_with_next(words[read - 1..])

@@ -1,4 +1,5 @@
 import random
+import ./manuscript
 
 // Shows the pieces with their gaps. A heading's pieces are in brackets.
 fn outline(text: Str, max_width: Size = 24) -> Text {
@@ -44,6 +45,47 @@ test "a heading's text starts at a word or a number, but not at an item's number
   )
   marked = of_article(text, 24).filter(piece => piece.is_lead_in)
   expect marked.map(piece => piece.text).join(" ") == lead_ins
+}
+
+// For each word, whether it has to stay in the frame of the next.
+fn ties(text: Str) -> List<Bool> {
+  endings = of_article(text, 24).filter(piece => piece.ends_word)
+  endings.map(piece => piece.is_heading or piece.is_lead_in)
+}
+
+test "a heading's text starts where the model's does, among numbers and ornaments" (seed: u64) {
+  gaps = [" ", " ", "\n", "\n", "\n ", "\n\n", "\n# "]
+  long = "-".repeat(24)
+  choices: List<Text> = [
+    "-",
+    "---",
+    ".",
+    "1.",
+    "12)",
+    "999.",
+    "0001.",
+    "1.)",
+    "(1)",
+    "7",
+    "a",
+    "{long}1.",
+    "1.{long}",
+  ]
+  var rng = random.new(seed), text = "# Heading"
+  for _ in 0..rng.below(12) {
+    text.add("{gaps[rng.below(gaps.size)]}{choices[rng.below(choices.size)]}")
+  }
+
+  read = manuscript.words_of_article(text)
+  expect ties(text) == List.filled_by(read.size, at => manuscript.stays_with_next(read[at..]))
+}
+
+test "a full stop or a bracket after a number only matters if that could be an item's" {
+  before = each("", " ", "\u{200b} ", "---\n", "- ", "--- ", "1. ", "# ", "$", "(", "555-")
+  digits = each("1", "٢", "12", "104", "1040")
+  closed = ties("# Heading\n{before}{digits}{each(".", ")")}\n\nText")
+  could_be_item = digits != "1040" and before is "" | " " | "\u{200b} " | "---\n"
+  expect closed == ties("# Heading\n{before}{if could_be_item { "---" } else { digits }}\n\nText")
 }
 
 test "each item of a list starts a line" {
