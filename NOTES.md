@@ -9,7 +9,8 @@
 1. Every word of an article appears once and in order, or is counted in a visible overflow warning.
    A frame in columns is read from its headline, and then down each column in turn.
 2. A heading is never left alone at the bottom of a frame or a column, unless its article has no text
-   after it. A headline always has text below it in its frame.
+   after it. A headline always has text below it in its frame. A full stop or a bracket after a number
+   doesn't change where a heading's text starts, but for the one exception below.
 3. Continuation lines always name the right page.
 4. Nothing is printed on top of anything else: text stays inside its frame, and clear of notices.
 5. Frames always sit on the columns, and on the page.
@@ -31,8 +32,10 @@
 - A heading is printed with a rule below it, and stays with at least one line of its text. So a frame
   can't hold only a headline; use a notice for a banner. An article that's only a heading is plain
   text, and runs down the columns.
-- A heading's text starts at its first word with a letter or a digit, other than an item's number
-  such as `1.` or `2)`. Bullets, rows of dashes and the like that come first move with the heading.
+- A heading's text starts at its first word with a letter or a digit. The one exception is a word of
+  one to three digits, in any script, and `.` or `)` that starts its line in the file, such as `1.` or
+  `12)`, even if it's no item's number. That moves with the heading, as do any bullets, rows of dashes
+  and the like that come first.
 - An item of a list may start with `*` or `•` as well as `-`. A frame never ends between an item's
   bullet or number and its first word.
 - An item's number has the digits 0 to 9, and `01.` counts as number 1. It's printed as typed, and

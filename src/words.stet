@@ -19,14 +19,18 @@ pub data Piece {
   word_width: Size,
   ends_word: Bool,
   is_heading: Bool,
+  // Its word could start a heading's text.
+  is_text: Bool,
   // The piece only leads in to text that follows it. It's an item's bullet or number, or it comes
   // between a heading and the start of that heading's text.
   is_lead_in: Bool,
 }
 
+type Word { text: Text, starts_line: Bool }
+
 // The words that share a paragraph, a heading or an item of a list. If it `is_numbered`, the first
 // is the item's number.
-type Block { gap: Gap, is_heading: Bool, is_numbered: Bool = false, words: List<Text> }
+type Block { gap: Gap, is_heading: Bool, is_numbered: Bool = false, words: List<Word> }
 
 // Returns the pieces of an article, of which none is wider than `max_width`.
 pub fn of_article(text: Str, max_width: Size) -> List<Piece> {
@@ -45,12 +49,12 @@ pub fn of_article(text: Str, max_width: Size) -> List<Piece> {
 
 // A heading would look just as alone with only a row of dashes or an item's number below it.
 fn mark_lead_ins(edit pieces: List<Piece>) {
-  last_text = pieces.find_last_where(piece => is_text(piece.text)) else return
+  last_text = pieces.find_last_where(piece => piece.is_text) else return
   var is_after_heading = false
   for edit piece in pieces[..last_text] {
     if piece.is_heading {
       is_after_heading = true
-    } else if is_after_heading and not is_text(piece.text) {
+    } else if is_after_heading and not piece.is_text {
       piece.is_lead_in = true
     } else {
       is_after_heading = false
@@ -58,11 +62,13 @@ fn mark_lead_ins(edit pieces: List<Piece>) {
   }
 }
 
-// Whether a word has a letter, or is a number that couldn't be an item's, as "1." and "2)" could.
-fn is_text(word: Str) -> Bool {
-  chars = visible(word).char_list()
-  chars.any(unicode.is_letter)
-    or (chars.any(unicode.is_digit) and chars.last() is not some('.' | ')'))
+// Whether the word has a letter or a digit, unless it starts its line as an item's number would.
+fn Word.is_text(self) -> Bool {
+  if @starts_line and digits_of_number(@text) is not none { return false }
+  @text.chars.any(
+    char => (unicode.is_letter(char) or unicode.is_digit(char))
+      and not unicode.is_default_ignorable(char)
+  )
 }
 
 // Returns the pieces of a notice, which has no headings, and keeps its lines as they were typed.
@@ -84,7 +90,7 @@ fn read_blocks(text: Str) -> List<Block> {
     number = leading_number(words)
     if words.is_empty() {
       is_in_paragraph = false
-    } else if words.size > 1 and marks_heading(words[0]) and visible(line).starts_with("#") {
+    } else if words.size > 1 and marks_heading(words[0].text) and visible(line).starts_with("#") {
       blocks.push(Block { gap: :paragraph, is_heading: true, words: copy words[1..] })
       is_in_paragraph = false
     } else if not is_in_paragraph {
@@ -101,7 +107,7 @@ fn read_blocks(text: Str) -> List<Block> {
       // Any other number may just be where a sentence was wrapped.
       blocks.push(Block { gap: :line, is_heading: false, is_numbered: true, words })
       has_numbered_item = true
-    } else if marks_item(words[0]) {
+    } else if marks_item(words[0].text) {
       blocks.push(Block { gap: :line, is_heading: false, words })
     } else {
       blocks[blocks.size - 1].words.append(words)
@@ -116,11 +122,17 @@ fn marks_heading(word: Str) -> Bool { visible(word).trim_chars("#").is_empty() }
 fn marks_item(word: Str) -> Bool { visible(word) is "-" | "*" | "•" }
 
 // Returns the number that a line starts with, as in "1. Mix" or "12) Eat", if a word follows it.
-fn leading_number(words: [Text]) -> Int? {
+fn leading_number(words: [Word]) -> Int? {
   if words.size < 2 { return none }
-  first = visible(words[0])
-  digits = try (first.strip_suffix(".") else first.strip_suffix(")"))
-  if digits.size <= 3 { digits.parse_digits(10) } else { none }
+  (try digits_of_number(words[0].text)).parse_digits(10)
+}
+
+// Returns the digits of a word that's one to three of them, in any script, and then "." or ")".
+fn digits_of_number(word: Str) -> Text? {
+  seen = visible(word)
+  digits = try (seen.strip_suffix(".") else seen.strip_suffix(")"))
+  chars = digits.char_list()
+  if 1 <= chars.size <= 3 and chars.all(unicode.is_digit) { digits } else { none }
 }
 
 // Pasted or joined text has characters that nobody can see, such as a byte-order mark. They mustn't
@@ -151,7 +163,7 @@ pub fn name_of(file: Str) -> Text {
   unicode.upper(printable).trim_suffix(".TXT")
 }
 
-fn words_of(line: Str) -> List<Text> {
+fn words_of(line: Str) -> List<Word> {
   var printable = Text()
   for char in line.chars {
     if char.is_space() { printable.push_char(char) } else { push_printable(edit printable, char) }
@@ -159,14 +171,16 @@ fn words_of(line: Str) -> List<Text> {
 
   // Pasted text often has a line with only a zero-width space. If that were a word, it could be all
   // that follows a heading.
-  unicode.words(printable).filter(word => not visible(word).is_empty()).map(word => "{word}")
+  texts = unicode.words(printable).filter(word => not visible(word).is_empty())
+  List.filled_by(texts.size, index => Word { text: texts[index], starts_line: index == 0 })
 }
 
 fn Block.pieces(self, max_width: Size) -> List<Piece> {
   var pieces = List<Piece>()
   for word in @words {
-    is_lead_in = pieces.is_empty() and @words.size > 1 and (@is_numbered or marks_item(word))
-    parts = split_word(word, max_width)
+    is_lead_in = pieces.is_empty() and @words.size > 1 and (@is_numbered or marks_item(word.text))
+    is_text = word.is_text()
+    parts = split_word(word.text, max_width)
     var word_width = parts.sum(part => unicode.display_width(part))
     for index, text in parts {
       width = unicode.display_width(text)
@@ -179,6 +193,7 @@ fn Block.pieces(self, max_width: Size) -> List<Piece> {
         word_width,
         ends_word,
         is_heading: @is_heading,
+        is_text,
         is_lead_in,
       })
 
