@@ -191,12 +191,7 @@ test "a copy that's made on leaving is named after the screen closes" with scena
     program = open("Page 1 of 1")
     write_file("june/issue.json", layout_of(4))
     press(program, "p", "Page 2 of 2")
-    match each("q", "\x03", "SIGTERM") {
-      "SIGTERM" => program.signal(:term)
-      key => program.type_text(key)
-    }
-
-    _ = program.wait_for_exit(5s)
+    _ = leave(program, each("q", "\x03", "SIGTERM"))
     expect has_saved(2) and read_file("june/issue-replaced-1.json") == layout_of(4)
     expect screen(program).contains("issue-replaced-1.json")
     expect not screen(program).contains("Page 2 of 2")
@@ -217,5 +212,54 @@ test "no copy is made of the same bytes, or of a missing issue.json" with scenar
     expect becomes_true(2s, () => has_saved(3))
     quit(program)
     expect read_file("june/issue-replaced-1.json") is none
+  })
+}
+
+// `way` is a key, or else a signal or the end of the input. Returns the exit code.
+fn leave(program: HostProcess, way: Str) -> Int? {
+  match way {
+    "SIGTERM" => program.signal(:term)
+    "SIGHUP" => program.signal(:hup)
+    "no input" => program.close_input()
+    key => program.type_text(key)
+  }
+
+  program.wait_for_exit(5s)
+}
+
+test "leaving puts back an issue.json that has been deleted" with scenarios {
+  in_june(() => {
+    write_file("june/issue.json", layout_of(2))
+    program = open("Page 1 of 2")
+    pages = each(3, 2)
+    if pages == 3 {
+      program.type_text("p")
+      expect becomes_true(2s, () => has_saved(3))
+    }
+
+    scenarios.remove_file("june/issue.json")
+    (key, exit_code) = each(("q", 0), ("\x03", 130))
+    expect leave(program, key) == exit_code
+    expect has_saved(pages) and read_file("june/issue-replaced-1.json") is none
+  })
+}
+
+test "if a deleted issue.json can't be put back, that's a failed save like any other"
+    with scenarios {
+  in_june(() => {
+    write_file("june/issue.json", layout_of(2))
+    program = open("Page 1 of 2")
+    scenarios.remove_file("june/issue.json")
+    set_disk_fault(:full)
+    press(program, "q", "Ctrl-C leaves anyway")
+    expect screen(program).contains("NOT SAVED")
+    if each(true, false) {
+      set_disk_fault(:ok)
+      expect becomes_true(2s, () => has_saved(2) and not screen(program).contains("NOT SAVED"))
+      quit(program)
+    } else {
+      expect leave(program, "\x03") == 1 and screen(program).contains(`"pages": 2`)
+      set_disk_fault(:ok)
+    }
   })
 }
