@@ -263,3 +263,39 @@ test "if a deleted issue.json can't be put back, that's a failed save like any o
     }
   })
 }
+
+test "however I leave, my layout is there next time unless another has replaced it" with scenarios {
+  set_time_limit(120s)
+  in_june(() => {
+    had_layout = each(true, false)
+    if had_layout { write_file("june/issue.json", layout_of(1)) }
+    program = open("Page 1 of 1")
+    change = each("none", "saved", "unsaved")
+    if change == "saved" {
+      program.type_text("p")
+      expect becomes_true(2s, () => has_saved(2))
+    }
+
+    match each("kept", "deleted", "replaced") {
+      "deleted" => if read_file("june/issue.json") is not none {
+        scenarios.remove_file("june/issue.json")
+      }
+      "replaced" => write_file("june/issue.json", layout_of(4))
+      else => {}
+    }
+
+    before = read_file("june/issue.json")
+    if change == "unsaved" { press(program, "p", "Page 2 of 2") }
+    expect leave(program, each("q", "\x03", "?\x03", "SIGTERM", "SIGHUP", "no input")) is not none
+
+    is_kept = change == "unsaved" and before == layout_of(4)
+    expect read_file("june/issue-replaced-1.json") == if is_kept { before } else { none }
+    if change != "unsaved" and before is not none {
+      expect read_file("june/issue.json") == before
+    } else if change != "none" or had_layout {
+      expect has_saved(if change == "none" { 1 } else { 2 })
+    } else {
+      expect read_file("june/issue.json") is none
+    }
+  })
+}

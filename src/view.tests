@@ -552,6 +552,29 @@ test "the layout isn't saved over another issue that has taken the folder's name
   expect io.read_text("june/issue.json") == "another layout"
 }
 
+test "leaving with no change writes nothing if the folder has been moved" {
+  var app = new_app()
+  _ = press(edit app, "p")
+  app.save()
+  if each(true, false) { io.remove("june/issue.json") }
+  io.rename("june", "summer")
+  if each(true, false) { io.make_folders("june") }
+  before = copy Fs.files
+  _ = press(edit app, "q")
+  expect Fs.files == before and app.save_error is none
+}
+
+test "leaving puts the layout back if issue.json is a link to a file that has been deleted" {
+  var app = new_app()
+  file_details.make_symlink("layout.json", "june/issue.json")
+  _ = press(edit app, "p")
+  app.save()
+  before = copy Fs.files
+  io.remove("june/layout.json")
+  _ = press(edit app, "q")
+  expect Fs.files == before
+}
+
 test "an export doesn't follow a link to an article" {
   Fs.files["june/issue.txt"] = copy fair.bytes
   if each(true, false) {
