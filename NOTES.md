@@ -14,8 +14,8 @@
 3. Continuation lines always name the right page.
 4. Nothing is printed on top of anything else: text stays inside its frame, and clear of notices.
 5. Frames always sit on the columns, and on the page.
-6. My layout is there when I come back, and my article files are never changed. The exception is that
-   leaving with no change to save writes nothing, even if issue.json has been replaced.
+6. My layout is there when I come back, unless someone else's has replaced it, and my article files
+   are never changed.
 7. An export has each article as its file then reads, or tells me that a file couldn't be read.
 8. Saving never destroys a layout that it finds someone else has put there.
 9. Leveling never moves a word to another frame, or into the overflow.
@@ -91,6 +91,9 @@
   the status line says so.
 - The layout is saved within half a second of a change, and on leaving. If it can't be, the screen
   says so and `q` stays. Ctrl-C then leaves, and prints the layout. Undo doesn't outlast a run.
+- Leaving saves the layout again if this run has read or written issue.json and that's now missing, or
+  is a link to nothing. If that fails, it's a failed save like any other. Otherwise, leaving with no
+  change writes nothing, even if issue.json has been replaced or the folder has been moved.
 - If issue.json is there but can't be read, it's left alone, and the screen says NOT SAVED.
 - The screen names the latest copy of a replaced issue.json for the rest of the run, on a line of its
   own. All of that run's copies are named after the screen closes.

@@ -13,7 +13,8 @@ pub type App {
   pub editor: Editor,
   pub readonly home: Home,
   pub dialog: Dialog? = none,
-  saved_revision: Int = 0,
+  // This is none once issue.json has been found missing, until it's saved again.
+  saved_revision: Int? = 0,
   // Why the last save failed, if it did.
   pub readonly save_error: Text? = none,
 }
@@ -31,6 +32,12 @@ pub fn App.save(edit self) {
   }
 
   (@saved_revision, @save_error) = (@editor.revision, none)
+}
+
+// If issue.json has been deleted, the layout needs saving even though it hasn't changed.
+pub fn App.save_to_leave(edit self) {
+  if folder.has_lost_layout(@home) { @saved_revision = none }
+  @save()
 }
 
 // The articles are read again first, so that the pages have any corrections.

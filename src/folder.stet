@@ -64,6 +64,14 @@ pub fn load_issue(edit home: Home) -> Issue {
   issue
 }
 
+// Whether this run has read or written an issue.json that's now missing. A folder that has moved or
+// can't be looked in may well still have it.
+pub fn has_lost_layout(home: Home) -> Bool {
+  if home.known is none { return false }
+  stat = io.stat("{home.path()}/issue.json") catch _ { return false }
+  stat is none
+}
+
 pub fn save_issue(edit home: Home, issue: Issue) {
   // Whatever issue.json is found to hold is the program's own, or has been saved in a new file.
   claim before io.save(_, _) {

@@ -75,7 +75,7 @@ fn run(path: Path) -> ui.Ending {
     fail Failure { message: "can't use the terminal: {e}" }
   }
 
-  app.save()
+  app.save_to_leave()
 
   // The screen may have closed too soon to name a copy, or for her to read it.
   for name in app.home.copies { io.print_error("newsletter: {reports.of_copy(name)}") }

@@ -78,7 +78,7 @@ fn app_keys(edit app: App) {
   if ui.is_pressed(:char('?')) { app.dialog = :help }
   if ui.is_pressed(:char('e')) { app.export() }
   if ui.is_pressed(:char('q')) {
-    app.save()
+    app.save_to_leave()
     if app.save_error is none {
       ui.quit()
     } else {
