@@ -589,6 +589,23 @@ test "an export doesn't follow a link to an article" {
   expect message.starts_with("Can't export: ")
 }
 
+test "an export is refused if an article is a link to it" {
+  Fs.files["june/export/issue.txt"] = copy "Hello there.".bytes
+  file_details.make_symlink("export/issue.txt", "june/a.txt")
+  message = after("a" + enter + enter + "e").message
+  expect exported() == "Hello there."
+  expect message == "Can't export: a.txt is linked to export/issue.txt."
+}
+
+test "other links don't stop an export, even one to it that isn't in the issue" {
+  Fs.files["june/export/issue.txt"] = copy "Hello there.".bytes
+  Fs.files["june/drafts/a.txt"] = copy fair.bytes
+  file_details.make_symlink("drafts/a.txt", "june/a.txt")
+  file_details.make_symlink("export/issue.txt", "june/latest.txt")
+  expect after("a" + enter + enter + "e").message == "Exported 1 page to export/issue.txt."
+  expect exported().starts_with("Street fair\n") and io.read_text("june/a.txt") == fair
+}
+
 test "an export that fails says so" {
   Fs.files["june/export"] = []
   expect after("e").message.starts_with("Can't export: ")
