@@ -606,6 +606,70 @@ test "other links don't stop an export, even one to it that isn't in the issue" 
   expect exported().starts_with("Street fair\n") and io.read_text("june/a.txt") == fair
 }
 
+// Some ways to the export, some to each other, and some elsewhere or nowhere. They're as seen from
+// a folder in the issue's, or beside it.
+const link_targets: List<Text> = [
+  "../june/export/issue.txt",
+  "/here/june/export/issue.txt",
+  "../june/drafts/../export/issue.txt",
+  "../june/latest/issue.txt",
+  "../june/a.txt",
+  "../june/b.txt",
+  "../june/drafts/c.txt",
+  "../elsewhere/d.txt",
+  "../june/export/other.txt",
+  "../june/fair.txt",
+  "../june/fair.txt/below",
+  "../june/nowhere/issue.txt",
+]
+
+fn text_in(file: Str) -> Text? {
+  path: Path = "june/{file}"
+  io.read_text(path.any_links()) catch _ { return none }
+}
+
+test "an export never changes what an article's file reads, and is refused only if it would" (
+  seed: u64,
+) {
+  set_time_limit(120s)
+  var rng = random.new(seed), issue = Issue.new()
+  has_export = rng.below(2) == 0
+  if has_export or rng.below(2) == 0 { io.make_folders("june/export") }
+  if has_export { io.save("june/export/issue.txt", "Hello there.") }
+  io.make_folders("june/drafts")
+  io.make_folders("elsewhere")
+  file_details.make_symlink("export", "june/latest")
+
+  links: List<Path> = ["june/a.txt", "june/b.txt", "june/drafts/c.txt", "elsewhere/d.txt"]
+  for index, link in links {
+    var target = copy link_targets[rng.below(link_targets.size)]
+    if index == 2 { target = target.replace("../june/", "../") }
+    if index < 2 and rng.below(3) > 0 { target = target.replace("../june/", "") }
+    if has_export and rng.below(6) == 0 {
+      file_details.make_hard_link("june/export/issue.txt", link)
+    } else {
+      file_details.make_symlink(system.any_path(target), link)
+    }
+  }
+
+  files = ["a.txt", "b.txt", "fair.txt"].filter(_ => rng.below(4) > 0)
+  for file in files { issue.load(Article(file, "Draft")) }
+  (texts, pages) = (files.map(file => text_in(file)), io.stat("june/export/issue.txt"))
+  var app = App(issue, Home("june"))
+  message = press(edit app, "e")[22]
+  expect files.map(file => text_in(file)) == texts
+  is_written = io.stat("june/export/issue.txt") != pages
+
+  // Writing to the export shows which files lead to it.
+  io.make_folders("june/export")
+  io.save("june/export/issue.txt", "Overwritten")
+  if files.first_where(file => text_in(file) == "Overwritten") is some(file) {
+    expect not is_written and message.starts_with("Can't export: {file} is linked")
+  } else {
+    expect is_written and message.starts_with("Exported 1 page")
+  }
+}
+
 test "an export that fails says so" {
   Fs.files["june/export"] = []
   expect after("e").message.starts_with("Can't export: ")
