@@ -15,7 +15,7 @@
 4. Nothing is printed on top of anything else: text stays inside its frame, and clear of notices.
 5. Frames always sit on the columns, and on the page.
 6. My layout is there when I come back, unless someone else's has replaced it, and my article files
-   are never changed.
+   are never changed. An export never changes what an article's file reads.
 7. An export has each article as its file then reads, or tells me that a file couldn't be read.
 8. Saving never destroys a layout that it finds someone else has put there.
 9. Leveling never moves a word to another frame, or into the overflow.
@@ -87,6 +87,12 @@
   changed files in place of naming them, and then those that couldn't be read.
 - An export with overflow goes ahead, and ends with an extra sheet that counts the missing words.
 - An export is refused if export or export/issue.txt is a link, since that could lead to an article.
+- An export is refused if the file of an article in the issue leads to export/issue.txt, through any
+  links, even if that file isn't there yet. No pages are written, though the export folder is made. The
+  message names the first such article, and leaves out all else before it cuts the name. A hard link
+  doesn't count, as it keeps its text.
+- An article that's a link to a file outside the folder can't be read. An export goes ahead, and a line
+  about that link is printed after the screen closes.
 - Articles are read again at each start. If a file can't be read, the copy in issue.json is used, and
   the status line says so.
 - The layout is saved within half a second of a change, and on leaving. If it can't be, the screen

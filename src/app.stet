@@ -1,4 +1,5 @@
 // The editor together with its folder, and the dialog that's open over it.
+import io
 import ./article_dialog
 import ./editor { Editor }
 import ./folder { Home }
@@ -43,8 +44,12 @@ pub fn App.save_to_leave(edit self) {
 // The articles are read again first, so that the pages have any corrections.
 pub fn App.export(edit self) {
   reading = @reread_articles()
-  folder.save_pages(@home, printing.issue_text(@editor.layout)) catch e {
-    @editor.message = reports.of_failed_export(e.unquoted(), reading)
+  folder.save_pages(@home, @editor.issue(), printing.issue_text(@editor.layout)) catch e {
+    @editor.message = match e {
+      io.Error(problem) => reports.of_failed_export(problem.unquoted(), reading)
+      folder.LinkedArticle(linked) => reports.of_linked_article(linked.file, reading)
+    }
+
     return
   }
 

@@ -1,5 +1,6 @@
 // The issue's folder, which holds the articles as text files, the layout in issue.json, and the
 // finished pages in export/.
+import file_details
 import io
 import ./issue { Article, Issue }
 import ./saved
@@ -115,10 +116,34 @@ fn keep_copy(folder: Path, bytes: [u8]) -> Text {
 
 pub const export_name = "export/issue.txt"
 
+// This article's file leads to the export, so the pages would replace its text.
+pub data LinkedArticle { file: Text }
+
 // The pages have a folder of their own, so that they can't replace an article or be taken for one.
 // A link could lead back to an article, so this uses a Folder, which follows none.
-pub fn save_pages(home: Home, pages: Str) {
-  folder = io.Folder.open_to_edit(home.path())
+pub fn save_pages(home: Home, issue: Issue, pages: Str) {
+  path = home.path()
+  folder = io.Folder.open_to_edit(path)
+
+  // This comes first, since a link into a folder that's missing can't be followed.
   folder.make_folders("export")
+  for article in issue.articles() {
+    if leads_to_export(path, article.file) { fail LinkedArticle { file: article.file } }
+  }
+
   folder.save(export_name, pages)
+}
+
+// A link counts even if there's no export yet, or if it goes out of the folder and back in. The two
+// opt-outs are for those, and what they find is only compared, and never opened. A hard link
+// doesn't count, as it keeps its text when the export is replaced.
+fn leads_to_export(folder: Path, file: Str) -> Bool {
+  named: Path = "{folder}/{file}"
+  link = named.any_links()
+  {
+    target = if io.stat(link) is none { file_details.resolve_link(link) } else { link }
+    io.is_within(target, "{folder}/export/issue.txt")
+  } catch io.Error { reason: :missing | :not_folder | :invalid | :denied, .. } {
+    false  // It ends outside the folder, or nowhere.
+  }
 }

@@ -43,6 +43,16 @@ pub fn of_failed_export(reason: Str, reading: Reading) -> Text {
   "Can't export: {unicode.truncate_start(reason, room_beside("Can't export: .{files}"))}.{files}"
 }
 
+// The article's name matters most, so it's only cut if there's no room for it alone.
+pub fn of_linked_article(file: Str, reading: Reading) -> Text {
+  name = printf.replace_control_chars(file)
+  brief = "Can't export over {unicode.truncate(name, room_beside("Can't export over ."))}."
+  full = "Can't export: {name} is linked to {export_name}."
+  files = reading.files_within(room_beside(brief))
+  if room_beside(full + files) >= 0 { return full + files }
+  if room_beside(brief + files) >= 0 { brief + files } else { brief }
+}
+
 // Names the files, or counts them where their names need more room. It matters more which couldn't
 // be read.
 fn Reading.files_within(self, room: Int) -> Text {

@@ -24,3 +24,14 @@ test "an export that fails still tells of the files, and keeps the end of its re
   report = of_failed_export("{"long/".repeat(20)}export: denied", reading)
   expect report.ends_with("/export: denied. Changed: 1 file.") and report.char_count() == 80
 }
+
+test "an export that's refused leaves out all else before it cuts the article's name" {
+  reading = Reading { changed: ["fair.txt"] }
+  expect of_linked_article("a\n.txt", reading)
+    == "Can't export: a\u{fffd}.txt is linked to export/issue.txt. Changed: fair.txt."
+
+  (long, longer) = ("{"a".repeat(38)}.txt", "{"a".repeat(57)}.txt")
+  expect of_linked_article(long, reading) == "Can't export over {long}. Changed: fair.txt."
+  expect of_linked_article(longer, reading) == "Can't export over {longer}."
+  expect of_linked_article("a{longer}", reading) == "Can't export over a{longer[..59]}…."
+}
