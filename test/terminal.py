@@ -9,15 +9,27 @@ import termios
 DOWN, UP, RIGHT, END, ENTER = "\x1b[B", "\x1b[A", "\x1b[C", "\x1b[F", "\r"
 
 
+def start(*command):
+    """Returns the command's process id, and its terminal."""
+    pid, terminal = pty.fork()
+    if pid == 0:
+        fcntl.ioctl(0, termios.TIOCSWINSZ, struct.pack("HHHH", 24, 80, 0, 0))
+        os.execvp(command[0], command)
+    return pid, terminal
+
+
+def read_until(terminal, text):
+    drawn = b""
+    while text.encode() not in drawn:
+        assert select.select([terminal], [], [], 120)[0], f"no {text!r} after {drawn[-500:]}"
+        drawn += os.read(terminal, 65536)
+
+
 def play(folder, keys, once_open=lambda: None):
     """Types the keys, which have to end by quitting, and returns all that the program drew.
 
     It calls `once_open` just before it types."""
-    pid, terminal = pty.fork()
-    if pid == 0:
-        fcntl.ioctl(0, termios.TIOCSWINSZ, struct.pack("HHHH", 24, 80, 0, 0))
-        os.execv(os.environ["PROGRAM"], ["newsletter", folder])
-
+    pid, terminal = start(os.environ["PROGRAM"], folder)
     drawn = b""
     while True:
         if not select.select([terminal], [], [], 120)[0]:
