@@ -299,3 +299,23 @@ test "however I leave, my layout is there next time unless another has replaced 
     }
   })
 }
+
+test "if Ctrl-Z can't save, it suspends anyway, and the screen says so until a save works"
+    with scenarios {
+  in_june(() => {
+    program = open("Page 1 of 1")
+    set_disk_fault(:full)
+    program.type_text("p{each("", "a", "n", "?")}\x1a")
+
+    // A simulated program gives the screen up, and soon resumes by itself.
+    expect becomes_true(2s, () => program.terminal_output().count("\x1b[?1049h") == 2)
+    expect becomes_true(2s, () => screen(program).contains("NOT SAVED"))
+
+    // It's on the first frame that's drawn, which comes too soon for the timer.
+    on_return = program.terminal_output().split_text("\x1b[?1049h").map(part => "{part}")[2]
+    expect on_return.cut_text("\x1b[?2026l").0.contains("NOT SAVED")
+    set_disk_fault(:ok)
+    expect becomes_true(2s, () => has_saved(2) and not screen(program).contains("NOT SAVED"))
+    expect leave(program, "\x03") == 130
+  })
+}

@@ -1031,6 +1031,21 @@ test "the rules hold whatever keys are pressed, and all of it can be undone" (se
   expect_is_saved(edit app)
 }
 
+test "Ctrl-Z saves whatever keys came before it, and changes nothing else" (seed: u64) {
+  set_time_limit(120s)
+  var rng = random.new(seed), app = new_app(), typed = "p"
+  for _ in 0..rng.below(8) { typed.add(moves[rng.below(moves.size)]) }
+  typed.add(["", "a", "nLost", "?", "f", "m", "l"][rng.below(7)])
+  var unsuspended = copy app
+  screen = press(edit unsuspended, typed)
+
+  // No time passes here, so the timer can't save it.
+  expect press(edit app, typed + "\x1a") == screen
+  expect app.editor == unsuspended.editor and app.dialog == unsuspended.dialog
+  var next_run = Home("june")
+  expect folder.load_issue(edit next_run) == app.editor.issue()
+}
+
 test "whatever takes the open folder's name is neither read nor written" (seed: u64) {
   set_time_limit(120s)
   var rng = random.new(seed), app = new_app()
