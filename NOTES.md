@@ -97,6 +97,9 @@
   the status line says so.
 - The layout is saved within half a second of a change, and on leaving. If it can't be, the screen
   says so and `q` stays. Ctrl-C then leaves, and prints the layout. Undo doesn't outlast a run.
+- Ctrl-Z saves any change before it suspends the program, even with a dialog open. If it can't, it
+  suspends anyway, and the screen says NOT SAVED on return, until a save works. Suspending isn't
+  leaving, so with no change it writes nothing.
 - Leaving saves the layout again if this run has read or written issue.json and that's now missing, or
   is a link to nothing. If that fails, it's a failed save like any other. Otherwise, leaving with no
   change writes nothing, even if issue.json has been replaced or the folder has been moved.

@@ -37,6 +37,12 @@ pub fn show(edit app: App) {
   status_line(app.editor)
   ui.label(keys.hints(app.editor.mode), style: Style { dim: true })
 
+  // No timer runs while the program is suspended. The key is passed on, for `ui.run` to suspend it.
+  ui.intercept_keys(event => {
+    if event is :key(:char('z'), :ctrl) { app.save() }
+    false
+  })
+
   if app.editor.mode is :browsing { app_keys(edit app) }
   ui.on_event(event => page_key(edit app, event))
   show_dialog(edit app)
