@@ -319,3 +319,17 @@ test "if Ctrl-Z can't save, it suspends anyway, and the screen says so until a s
     expect leave(program, "\x03") == 130
   })
 }
+
+test "a folder's path may end in a dot" with scenarios {
+  in_june(() => {
+    write_file("june/issue.json", layout_of(2))
+    first = start_command(each("june/.", "june/./."), has_terminal: true)
+    expect becomes_true(2s, () => screen(first).contains("Page 1 of 2"))
+    second = run_command("june")
+    expect second.exit_code == 1 and second.stderr.contains("open in another window")
+    quit(first)
+
+    missing = run_command("nowhere/.")
+    expect missing.exit_code == 1 and missing.stderr.contains("no such file or folder")
+  })
+}

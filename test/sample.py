@@ -1,5 +1,6 @@
 #!/usr/bin/env python3
 # Follows README.md's walk-through on a copy of the sample.
+import os
 import shutil
 from pathlib import Path
 
@@ -23,3 +24,6 @@ assert first[6].startswith("=" * 51 + " ")
 assert first[7].startswith("After three years of       nothing but pumpkins.")
 assert first[47].endswith("(To page 2: GARDEN)")
 assert second[0].startswith("(From page 1: GARDEN)      paintbrushes and a") and second[0][54:]
+
+os.chdir("echo")
+assert "Page 1 of 2" in play("./.", "q")
