@@ -1,4 +1,5 @@
 // These tests run the real main on a simulated machine, with a terminal.
+import file_details
 import extra/tui
 import server/scenarios {
   HostProcess, becomes_true, read_file, run_command, set_disk_fault, start_command, wait,
@@ -331,5 +332,21 @@ test "a folder's path may end in a dot" with scenarios {
 
     missing = run_command("nowhere/.")
     expect missing.exit_code == 1 and missing.stderr.contains("no such file or folder")
+  })
+}
+
+test "however its path is spelled, a folder is read, saved and exported the same" with scenarios {
+  set_time_limit(120s)
+  in_june(() => {
+    write_file("june/drafts/layout.json", layout_of(2))
+    file_details.make_symlink("drafts/layout.json", "june/issue.json")
+    start = each("june", "./june", "june/drafts/..")
+    program = start_command("{start}{each("", "/", "/.")}{each("", "/", "/.")}", has_terminal: true)
+    expect becomes_true(2s, () => screen(program).contains("Page 1 of 2"))
+    expect run_command("june").stderr.contains("open in another window")
+    press(program, "a\r\rpe", "Exported 3 pages")
+    quit(program)
+    expect read_file("june/drafts/layout.json") is some(layout) and layout.contains(`"pages": 3`)
+    expect read_file("june/export/issue.txt") is some(pages) and pages.starts_with("Street fair")
   })
 }
