@@ -90,9 +90,17 @@ fn run(path: Path) -> ui.Ending {
   ending
 }
 
+// In a Path, "/./" marks the names that come from data, so nothing can be joined to one that ends
+// in "/.". A Setting's "/./" is dropped as it becomes a Path.
+fn path_of(given: cli.File) -> Path {
+  if not given.text().ends_with("/.") { return given.path() }
+  with_slash: system.Setting = "{given.setting()}/"
+  "{with_slash}"
+}
+
 fn main() -> u8 {
   options = cli.read<Options>("newsletter") catch e { return cli.report(e) }
-  ending = run(options.folder.path()) catch e { return io.report(1, "newsletter: {e.message}") }
+  ending = run(path_of(options.folder)) catch e { return io.report(1, "newsletter: {e.message}") }
   match ending {
     :quit => 0
     :interrupted => 130  // as a shell reports Ctrl-C
