@@ -1,9 +1,9 @@
 # Notes
 
 ## Open questions
-- Beside a notice, a continuation line may have as few as 12 cells. Cutting it until it fits would then
-  eat into the page's number, and turn "(From page 12)" into "(From page 1)". Rule 3 comes first, so
-  such a line keeps its old wording, "From p. 12" or "To p. 123", with no name. Is that what you want?
+- An article's file could be a link to issue.json, and then each save changes what it reads, against
+  rule 6. Refusing the save would lose the layout, so it goes ahead. Should such a file be refused when
+  it's placed?
 
 ## Rules that must always hold
 1. Every word of an article appears once and in order, or is counted in a visible overflow warning.
@@ -56,7 +56,8 @@
   that set the direction of text are left out.
 - A line that's too wide loses characters from just before its closing bracket, with no mark: the
   name's, then the space, then the colon. A letter goes with its accents, and an emoji goes whole. If
-  even "(From page 12)" or "(To page 123)" won't fit, it reads "From p. 12" or "To p. 123".
+  even "(From page 12)" or "(To page 123)" won't fit, it reads "From p. 12" or "To p. 123", with no
+  name.
 - A frame stays empty if it has no room for both some text and the continuation lines that it needs.
   One with no room for a "To page" line gives way to the next frame that has, unless that's on
   the same page and can still take the text that follows, such as a heading.

@@ -109,3 +109,9 @@ I saw each of these. They follow from the rules, but could hurt a user.
 - **Should leaving write issue.json if it has gone?** Make a change, let it save, delete issue.json, and
   press `e` and `q`. The folder is left with no layout, and there's no message. This is the first
   question of the review above, but here there's no other layout to protect.
+
+## Since those reviews
+
+Their bugs are fixed, apart from the first review's bug 2, the status line that outlasts a failed save.
+The owner has settled their questions. An export is refused if an article is a link to it, and leaving
+writes issue.json if it has gone. The rest stay as the program behaved then.
