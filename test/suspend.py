@@ -11,7 +11,8 @@ from terminal import ENTER, read_until, start
 CTRL_Z = "\x1a"
 
 for keys, shown, closing in [("p", "Page 2 of 3", ""), ("pnLost", "Lost", ENTER * 2)]:
-    folder = f"echo-{keys}"
+    # The shell's `fg` prints the folder's name, which mustn't be taken for the program's screen.
+    folder = f"echo-{len(keys)}"
     shutil.copytree(Path(__file__).parent.parent / "sample", folder)
     pid, terminal = start("bash", "-mc", f'"$PROGRAM" {folder}; echo suspended; read; fg')
     try:
