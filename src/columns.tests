@@ -2,11 +2,11 @@ import random
 import ./issue { Article, Issue }
 import ./layout { Layout }
 import ./notice { Notice }
-import ./random_issues { random_issue }
-import ./spring_fair {
+import ./helpers/random_issues { random_issue }
+import ./helpers/spring_fair {
   at, fair, headline, in_columns, items, overflow, printed, row, rows_of, rule,
 }
-import ./typesetter
+import ./helpers/typesetter
 
 test "text runs down each column in turn, and continues from the foot of the last" {
   issue = in_columns(items, [at((2, 3), (1, 2)), at((1, 2), (1, 2), page: 2)])

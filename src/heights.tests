@@ -1,8 +1,8 @@
 import random
 import ./issue { Issue }
 import ./notice { Notice }
-import ./random_issues { random_issue }
-import ./spring_fair { at, fair, headline, in_columns, row, rows_of, rule }
+import ./helpers/random_issues { random_issue }
+import ./helpers/spring_fair { at, fair, headline, in_columns, row, rows_of, rule }
 
 test "the columns are level in the frame where the article ends" {
   expect rows_of(in_columns(fair, [at((1, 3), (1, 20))])) == [

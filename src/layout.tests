@@ -1,9 +1,9 @@
 import random
-import ./manuscript { made_up_file }
-import ./proofreader { proofread }
-import ./random_issues { random_issue }
-import ./typesetter
 import ./words
+import ./helpers/manuscript { made_up_file }
+import ./helpers/proofreader { proofread }
+import ./helpers/random_issues { random_issue }
+import ./helpers/typesetter
 
 test "the printed pages keep every rule" (seed: u64) {
   var rng = random.new(seed)

@@ -1,7 +1,7 @@
 import ./grid { Area }
 import ./issue { Article, Issue }
 import ./notice { Notice }
-import ./spring_fair { at, overflow, row, rows_of, rule }
+import ./helpers/spring_fair { at, overflow, row, rows_of, rule }
 
 fn column(page: Page, bottom: Int) -> Area { Area { page, left: 0, right: 24, top: 0, bottom } }
 

@@ -1,5 +1,5 @@
 import random
-import ./random_issues { random_issue }
+import ./helpers/random_issues { random_issue }
 
 const example = """
   \{"pages":2,"stories":[

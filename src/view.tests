@@ -6,11 +6,11 @@ import system { FakeDisk }
 import unicode
 import ./folder { Home }
 import ./issue { Article }
-import ./manuscript
 import ./printing
-import ./proofreader { Cells, Finding, cells_of, proofread }
-import ./random_issues { random_issue }
-import ./spring_fair as spring { at, headline, in_columns, row, rows_of, rule, with_jumps }
+import ./helpers/manuscript
+import ./helpers/proofreader { Cells, Finding, cells_of, proofread }
+import ./helpers/random_issues { random_issue }
+import ./helpers/spring_fair as spring { at, headline, in_columns, row, rows_of, rule, with_jumps }
 
 const fair =
   "# Street fair\nThe fair returns to Elm Street on Saturday, with a band and a pie stall."

@@ -1,5 +1,5 @@
 import random
-import ./manuscript
+import ./helpers/manuscript
 
 // Shows the pieces with their gaps. A heading's pieces are in brackets.
 fn outline(text: Str, max_width: Size = 24) -> Text {

@@ -1,7 +1,7 @@
 // A slow, plain model of how text fills one frame, written from NOTES.md.
 import unicode
-import ./grid { Area }
-import ./issue { Frame }
+import ../grid { Area }
+import ../issue { Frame }
 import ./manuscript { Word, stays_with_next }
 
 // Some cells of one row of a page.

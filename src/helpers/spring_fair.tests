@@ -1,8 +1,8 @@
 // A small article, and ways to lay it out in columns and read it back.
-import ./grid { Area }
-import ./issue { Article, Issue }
-import ./layout { Layout }
-import ./printing
+import ../grid { Area }
+import ../issue { Article, Issue }
+import ../layout { Layout }
+import ../printing
 
 // Columns and rows count from 1 here, and both ends are included.
 pub fn at(columns: (Int, Int), rows: (Int, Int), page: Int = 1) -> Area {

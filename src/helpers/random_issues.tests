@@ -1,9 +1,9 @@
 // Makes up issues of three pages, with the articles a.txt and b.txt unless others are named.
 import random
-import ./grid { Area }
-import ./issue { Article, Issue }
+import ../grid { Area }
+import ../issue { Article, Issue }
+import ../notice { Notice }
 import ./manuscript { made_up_article }
-import ./notice { Notice }
 
 // Most of these are short, since that's where headings and continuation lines compete for room.
 fn random_frame(edit rng: random.Rng, tallest: Int) -> Area {

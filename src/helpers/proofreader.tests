@@ -1,12 +1,12 @@
 // Checks an issue's rules as a proofreader would, from the printed pages and the articles' own
 // text. It uses none of the code that splits, places or counts words.
 import unicode
-import ./grid { Area }
-import ./issue { Article, Frame, Issue }
-import ./layout { Layout }
+import ../grid { Area }
+import ../issue { Article, Frame, Issue }
+import ../layout { Layout }
+import ../notice { Notice }
+import ../printing
 import ./manuscript { Word }
-import ./notice { Notice }
-import ./printing
 import ./typesetter { Part, Setting, Stretch }
 
 // What each cell of a row shows. The second cell of a wide character is empty.
