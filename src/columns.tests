@@ -1,11 +1,10 @@
 import random
 import ./issue { Article, Issue }
 import ./layout { Layout }
-import ./notice { Notice }
+import ./helpers/articles { headline, headline_and_items, items }
+import ./helpers/building { at, in_columns, notice_of }
+import ./helpers/printout { overflow, printed, row, rows_of, rule }
 import ./helpers/random_issues { random_issue }
-import ./helpers/spring_fair {
-  at, fair, headline, in_columns, items, overflow, printed, row, rows_of, rule,
-}
 import ./helpers/typesetter
 
 test "text runs down each column in turn, and continues from the foot of the last" {
@@ -13,13 +12,13 @@ test "text runs down each column in turn, and continues from the foot of the las
   expect rows_of(issue)
     == [row("", "- cakes", "- books"), row("", "- plants", "       (To page 2: FAIR)")]
   expect rows_of(issue, 2) == [row("(From page 1: FAIR)", "- music"), row("- games", "- raffle")]
-  expect overflow(issue) == 2
+  expect overflow(Layout(issue)) == 2
 }
 
 test "the continuation lines skip a column that a notice covers" {
   var issue = in_columns(items, [at((1, 2), (1, 3)), at((1, 2), (1, 3), page: 2)])
   for area in [at((2, 2), (1, 3)), at((1, 1), (1, 3), page: 2)] {
-    issue.put_notice(Notice.fit("", area) else panic("it fits"))
+    issue.put_notice(notice_of("", area))
   }
 
   expect rows_of(issue)[2].starts_with("       (To page 2: FAIR)")
@@ -67,25 +66,27 @@ test "a frame that's one column wide prints the same in columns, even with a hea
 }
 
 test "the headline goes across the frame, and the columns start below its rule" {
-  issue = in_columns(fair, [at((1, 3), (1, 3))])
+  issue = in_columns(headline_and_items, [at((1, 3), (1, 3))])
   expect rows_of(issue) == [headline, rule(78), row("- cakes", "- plants", "- books")]
-  expect overflow(issue) == 8
+  expect overflow(Layout(issue)) == 8
 }
 
 test "if no column would hold text, the headline moves on with it" {
   small = at((1, 3), (1, 2))
-  expect rows_of(in_columns(fair, [small])) == [] and overflow(in_columns(fair, [small])) == 21
+  expect rows_of(in_columns(headline_and_items, [small])) == []
+  expect overflow(Layout(in_columns(headline_and_items, [small]))) == 21
 
-  rows = rows_of(in_columns(fair, [small, at((1, 2), (11, 16))]))
+  rows = rows_of(in_columns(headline_and_items, [small, at((1, 2), (11, 16))]))
   expect rows[..12] == List.filled(10, Text()) + [headline, rule(51)]
   expect rows[12] == row("- cakes", "- music")
 }
 
 test "a frame with no room for a continuation line gives way only to one that holds the headline" {
   first = at((1, 3), (1, 3))
-  expect rows_of(in_columns(fair, [first, at((1, 2), (1, 2), page: 2)]))[0] == headline
+  expect rows_of(in_columns(headline_and_items, [first, at((1, 2), (1, 2), page: 2)]))[0]
+    == headline
 
-  issue = in_columns(fair, [first, at((1, 2), (1, 4), page: 2)])
+  issue = in_columns(headline_and_items, [first, at((1, 2), (1, 4), page: 2)])
   expect rows_of(issue) == []
   expect rows_of(issue, 2)
     == [headline, rule(51), row("- cakes", "- books"), row("- plants", "- games")]
@@ -103,8 +104,8 @@ test "a second heading straight after the headline stays within a column" {
 }
 
 test "the headline and its rule step around a notice, and so does the first column" {
-  var issue = in_columns(fair, [at((1, 3), (1, 4))])
-  issue.put_notice(Notice.fit("Rain", at((1, 1), (1, 4))) else panic("it fits"))
+  var issue = in_columns(headline_and_items, [at((1, 3), (1, 4))])
+  issue.put_notice(notice_of("Rain", at((1, 1), (1, 4))))
   expect rows_of(issue).map(line => "{line[24..]}") == [
     " {headline}",
     " {rule(53)}",

@@ -1,11 +1,12 @@
 import random
 import ./issue { Issue }
-import ./notice { Notice }
+import ./helpers/articles { headline, headline_and_items }
+import ./helpers/building { at, in_columns, notice_of }
+import ./helpers/printout { row, rows_of, rule }
 import ./helpers/random_issues { random_issue }
-import ./helpers/spring_fair { at, fair, headline, in_columns, row, rows_of, rule }
 
 test "the columns are level in the frame where the article ends" {
-  expect rows_of(in_columns(fair, [at((1, 3), (1, 20))])) == [
+  expect rows_of(in_columns(headline_and_items, [at((1, 3), (1, 20))])) == [
     headline,
     rule(78),
     row("- cakes", "- games", "- ponies"),
@@ -13,7 +14,7 @@ test "the columns are level in the frame where the article ends" {
     row("- books", "- raffle"),
   ]
 
-  rows = rows_of(in_columns(fair, [at((1, 3), (1, 2)), at((1, 2), (11, 30))]))
+  rows = rows_of(in_columns(headline_and_items, [at((1, 3), (1, 2)), at((1, 2), (11, 30))]))
   expect rows[..10].all(line => line.is_empty())
     and rows[10..] == [
       headline,
@@ -26,7 +27,7 @@ test "the columns are level in the frame where the article ends" {
 }
 
 test "an earlier frame uses its full height, and the last is leveled below its continuation line" {
-  issue = in_columns(fair, [at((1, 2), (1, 4)), at((1, 2), (1, 10), page: 2)])
+  issue = in_columns(headline_and_items, [at((1, 2), (1, 4)), at((1, 2), (1, 10), page: 2)])
   expect rows_of(issue)
     == [headline, rule(51), row("- cakes", "- books"), row("- plants", "       (To page 2: FAIR)")]
   expect rows_of(issue, 2)
@@ -46,8 +47,8 @@ test "leveling leaves no heading at the foot of a column" {
 }
 
 test "leveling allows for a notice" {
-  var issue = in_columns(fair, [at((1, 3), (1, 20))])
-  issue.put_notice(Notice.fit("Rain or shine", at((2, 2), (3, 5))) else panic("it fits"))
+  var issue = in_columns(headline_and_items, [at((1, 3), (1, 20))])
+  issue.put_notice(notice_of("Rain or shine", at((2, 2), (3, 5))))
   expect rows_of(issue)[2..] == [
     row("- cakes", "+----------------------+", "- raffle"),
     row("- plants", "|    Rain or shine     |", "- ponies"),

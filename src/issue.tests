@@ -1,13 +1,9 @@
-// A frame that's one column wide and ten rows tall.
-fn at(page: Page, column: grid.Column, top: grid.Row = 0) -> Area {
-  left = column * column_step
-  Area { page, left, right: left + column_width, top, bottom: top + 10 }
-}
+import ./helpers/building { at, notice_of }
 
-const a = at(1, 0)
-const b = at(1, 1)
-const c = at(2, 0)
-const d = at(2, 1)
+const a = at((1, 1), (1, 10))
+const b = at((2, 2), (1, 10))
+const c = at((1, 1), (1, 10), page: 2)
+const d = at((2, 2), (1, 10), page: 2)
 
 fn four_frames() -> Issue {
   var issue = Issue.new(2)
@@ -32,14 +28,14 @@ fn Issue.outline(self) -> Text {
 
 test "a frame has to be on the columns, on a page, and clear of other frames" {
   var issue = four_frames()
-  expect issue.add_frame(Area { ..at(1, 2), left: 55 }) fails :off_the_columns
-  expect issue.add_frame(Area { ..at(1, 2), right: 77 }) fails :off_the_columns
-  expect issue.add_frame(at(3, 0)) fails :off_the_page
-  expect issue.add_frame(at(1, 0, 9)) fails :frame_in_the_way
+  expect issue.add_frame(Area { ..at((3, 3), (1, 10)), left: 55 }) fails :off_the_columns
+  expect issue.add_frame(Area { ..at((3, 3), (1, 10)), right: 77 }) fails :off_the_columns
+  expect issue.add_frame(at((1, 1), (1, 10), page: 3)) fails :off_the_page
+  expect issue.add_frame(at((1, 1), (10, 19))) fails :frame_in_the_way
   expect issue.reshape_frame(a, Area { ..a, right: b.right }) fails :frame_in_the_way
   expect issue == four_frames()
-  expect issue.add_frame(at(1, 0, 10)) succeeds
-  expect issue.reshape_frame(b, at(1, 1, 1)) succeeds
+  expect issue.add_frame(at((1, 1), (11, 20))) succeeds
+  expect issue.reshape_frame(b, at((2, 2), (2, 11))) succeeds
 }
 
 test "a link puts a whole chain straight after a frame" {
@@ -114,7 +110,7 @@ test "a frame stays in columns whatever is done to it, its chain or the pages" {
   issue.unload("x")
   issue.reshape_frame(d, c)
   issue.insert_page_after(1)
-  expect issue.frames_in_columns() == [at(3, 0)]
+  expect issue.frames_in_columns() == [at((1, 1), (1, 10), page: 3)]
   issue.remove_page(2)
   expect issue.frames_in_columns() == [c]
 
@@ -130,25 +126,24 @@ test "an issue has from 1 to 9,999 pages" {
   expect thick.insert_page_after(1) fails :too_many_pages
 }
 
-fn notice_on(area: Area) -> Notice { Notice.fit("Lost cat", area) else panic("it fits") }
-
 test "a notice can cover a frame, but not another notice" {
   var issue = four_frames()
-  issue.put_notice(notice_on(a))
-  expect issue.put_notice(notice_on(at(1, 0, 9))) fails :notice_in_the_way
-  expect issue.put_notice(notice_on(at(3, 0))) fails :off_the_page
-  issue.put_notice(notice_on(at(1, 0, 9)), replacing: a)
-  expect issue.notices == [notice_on(at(1, 0, 9))]
-  issue.remove_notice(at(1, 0, 9))
+  lower = at((1, 1), (10, 19))
+  issue.put_notice(notice_of("Lost cat", a))
+  expect issue.put_notice(notice_of("Lost cat", lower)) fails :notice_in_the_way
+  expect issue.put_notice(notice_of("Lost cat", at((1, 1), (1, 10), page: 3))) fails :off_the_page
+  issue.put_notice(notice_of("Lost cat", lower), replacing: a)
+  expect issue.notices == [notice_of("Lost cat", lower)]
+  issue.remove_notice(lower)
   expect issue == four_frames()
 }
 
 test "a notice stays with its page" {
   var issue = Issue.new(2)
-  issue.put_notice(notice_on(c))
+  issue.put_notice(notice_of("Lost cat", c))
   expect issue.remove_page(2) fails :page_in_use
   issue.insert_page_after(1)
-  expect issue.notice_at(at(3, 0)).text == "Lost cat"
+  expect issue.notice_at(at((1, 1), (1, 10), page: 3)).text == "Lost cat"
   issue.remove_page(1)
-  expect issue.notices == [notice_on(c)]
+  expect issue.notices == [notice_of("Lost cat", c)]
 }

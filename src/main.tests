@@ -5,11 +5,10 @@ import server/scenarios {
   HostProcess, becomes_true, read_file, run_command, set_disk_fault, start_command, wait,
   write_file,
 }
-
-const fair = "# Street fair\nThe fair returns to Elm Street on Saturday."
+import ./helpers/articles { street_fair }
 
 fn in_june(story: fn()) {
-  scenarios.run(main, autostart: false, files: [("june/fair.txt", fair)], story)
+  scenarios.run(main, autostart: false, files: [("june/fair.txt", street_fair)], story)
 }
 
 fn screen(program: HostProcess) -> Text {
@@ -44,7 +43,7 @@ test "the layout is there the next time, and the article's file is untouched" wi
     second = open("Page 1 of 2")
     expect screen(second).contains("Lost cat") and screen(second).contains("Street fair")
     quit(second)
-    expect read_file("june/fair.txt") == fair
+    expect read_file("june/fair.txt") == street_fair
   })
 }
 

@@ -1,18 +1,18 @@
-const small = Area { page: 1, left: 10, right: 24, top: 5, bottom: 6 }
+import ./helpers/building { notice_of }
 
-fn fitted(text: Str, area: Area) -> Notice { Notice.fit(text, area) else panic("it fits") }
+const small = Area { page: 1, left: 10, right: 24, top: 5, bottom: 6 }
 
 fn Notice.corners(self) -> List<(Int, Int)> { @spots.map(spot => (Int(spot.row), Int(spot.left))) }
 
 test "the box grows to hold the text, which is centered" {
-  notice = fitted("Bake sale on Sunday\n10am", small)
+  notice = notice_of("Bake sale on Sunday\n10am", small)
   expect notice.area == Area { ..small, bottom: 10 }
   expect notice.corners() == [(6, 12), (6, 17), (7, 12), (7, 15), (8, 15)]
-  expect fitted("Hi", Area { ..small, bottom: 12 }).corners() == [(8, 16)]
+  expect notice_of("Hi", Area { ..small, bottom: 12 }).corners() == [(8, 16)]
 }
 
 test "a notice keeps its blank lines and its hashes" {
-  expect fitted("# 4\n\nElm", small).corners() == [(6, 15), (6, 17), (8, 15)]
+  expect notice_of("# 4\n\nElm", small).corners() == [(6, 15), (6, 17), (8, 15)]
 }
 
 test "a notice has to fit on the page" {
@@ -24,7 +24,7 @@ test "a notice has to fit on the page" {
 
 test "a snug box follows its text, and a roomy one keeps its height" {
   text = "Bake sale on Sunday"
-  snug = fitted(text, small)
+  snug = notice_of(text, small)
   expect snug.changed(text, Area { ..snug.area, right: 40 })?.area.bottom == 8
   expect snug.changed("Off", snug.area)?.area.bottom == 8
   expect snug.changed(text, Area { ..snug.area, bottom: 8 }) == snug

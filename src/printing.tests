@@ -1,36 +1,12 @@
 import ./grid { Area }
 import ./issue { Article, Issue }
-import ./notice { Notice }
-import ./helpers/spring_fair { at, overflow, row, rows_of, rule }
+import ./helpers/building { at, issue_with, notice_of }
+import ./helpers/printout { overflow, row, rows_of, rule }
 
-fn column(page: Page, bottom: Int) -> Area { Area { page, left: 0, right: 24, top: 0, bottom } }
+// The top rows of a page's first column.
+fn column(page: Page, rows: Int) -> Area { at((1, 1), (1, rows), page) }
 
-fn issue_with(text: Str, frames: [Area]) -> Issue {
-  var issue = Issue.new(frames.map(frame => frame.page).max() else 1)
-  issue.load(Article("fair.txt", text))
-  for index, frame in frames {
-    issue.add_frame(frame)
-    if index == 0 {
-      issue.pour_into("fair.txt", frame)
-    } else {
-      issue.link(frames[index - 1], frame)
-    }
-  }
-
-  issue
-}
-
-fn Issue.add_notice(edit self, text: Str, area: Area) {
-  @put_notice(Notice.fit(text, area) else panic("it fits"))
-}
-
-// The top of one page, or of the sheet after the last.
-fn top_of(issue: Issue, sheet: Int, rows: Int) -> List<Text> {
-  text = issue_text(Layout(issue))
-  text.split_text(form_feed).list()[sheet - 1].lines().first_items(rows).map(line => "{line}")
-}
-
-const fair = """
+const fair_with_races = """
   # Street fair
   The fair returns to Elm Street on Saturday, with a band, a pie stall and races for the children.
   """
@@ -41,23 +17,23 @@ test "every page has sixty lines, and its number at the foot" {
 }
 
 test "an article continues on another page, and the lines follow when pages are added" {
-  var issue = issue_with(fair, [column(1, 5), column(2, 9)])
+  var issue = issue_with(fair_with_races, [column(1, 5), column(2, 9)])
   issue.insert_page_after(1)
-  expect top_of(issue, 1, 5) == [
+  expect rows_of(issue) == [
     "Street fair",
     "========================",
     "The fair returns to Elm",
     "Street on Saturday, with",
     "       (To page 3: FAIR)",
   ]
-  expect top_of(issue, 3, 4)
-    == ["(From page 1: FAIR)", "a band, a pie stall and", "races for the children.", ""]
+  expect rows_of(issue, 3)
+    == ["(From page 1: FAIR)", "a band, a pie stall and", "races for the children."]
 }
 
 test "text and a heading's rule step around a notice" {
-  var issue = issue_with(fair, [Area { ..column(1, 9), right: 51 }])
-  issue.add_notice("Lost cat", Area { page: 1, left: 19, right: 32, top: 1, bottom: 2 })
-  expect top_of(issue, 1, 5) == [
+  var issue = issue_with(fair_with_races, [Area { ..column(1, 9), right: 51 }])
+  issue.put_notice(notice_of("Lost cat", Area { page: 1, left: 19, right: 32, top: 1, bottom: 2 }))
+  expect rows_of(issue) == [
     "Street fair",
     "================== +-----------+ ==================",
     "The fair returns   | Lost cat  | to Elm Street on",
@@ -67,9 +43,9 @@ test "text and a heading's rule step around a notice" {
 }
 
 test "a continuation line is shortened to fit beside a notice, even for the last page" {
-  var issue = issue_with(fair, [column(9999, 4), column(9998, 4), column(1, 9)])
-  issue.add_notice("", Area { page: 9999, left: 13, right: 30, top: 3, bottom: 4 })
-  issue.add_notice("", Area { page: 9998, left: 13, right: 30, top: 0, bottom: 1 })
+  var issue = issue_with(fair_with_races, [column(9999, 4), column(9998, 4), column(1, 9)])
+  issue.put_notice(notice_of("", Area { page: 9999, left: 13, right: 30, top: 3, bottom: 4 }))
+  issue.put_notice(notice_of("", Area { page: 9998, left: 13, right: 30, top: 0, bottom: 1 }))
   layout = Layout(issue)
   expect page_text(layout, 9999).lines()[3].starts_with("  To p. 9998 +")
   expect page_text(layout, 9998).lines()[0].starts_with("From p. 9999 +")
@@ -77,9 +53,16 @@ test "a continuation line is shortened to fit beside a notice, even for the last
 
 // The two ends of a jump between pages, each of which has this many cells beside a notice.
 fn narrow_lines(from: Page, to: Page, width: Int) -> (Text, Text) {
-  var issue = issue_with(fair, [column(from, 4), column(to, 9)])
-  issue.add_notice("", Area { page: from, left: width + 1, right: 40, top: 3, bottom: 4 })
-  issue.add_notice("", Area { page: to, left: width + 1, right: 40, top: 0, bottom: 1 })
+  var issue = issue_with(fair_with_races, [column(from, 4), column(to, 9)])
+  issue.put_notice(notice_of("", Area {
+    page: from,
+    left: width + 1,
+    right: 40,
+    top: 3,
+    bottom: 4,
+  }))
+
+  issue.put_notice(notice_of("", Area { page: to, left: width + 1, right: 40, top: 0, bottom: 1 }))
   layout = Layout(issue)
   (page_text(layout, from).lines()[3][..width], page_text(layout, to).lines()[0][..width])
 }
@@ -109,8 +92,8 @@ test "a heading doesn't end a frame with only a number, a dash or an ornament be
   )
 
   issue = issue_with("Intro.\n# Wanted\n{text}\n\nAsk Rosa.", [column(1, 6), column(2, 9)])
-  expect top_of(issue, 1, 6) == ["Intro.", "", "", "", "", "       (To page 2: FAIR)"]
-  expect top_of(issue, 2, 2) == ["(From page 1: FAIR)", "Wanted"]
+  expect rows_of(issue) == ["Intro.", "", "", "", "", "       (To page 2: FAIR)"]
+  expect rows_of(issue, 2)[..2] == ["(From page 1: FAIR)", "Wanted"]
 }
 
 test "a list of numbers with full stops is a heading's text" {
@@ -118,7 +101,7 @@ test "a list of numbers with full stops is a heading's text" {
   tickets = List.filled_by(12, index => "- {first + index}.")
   text = "# Winning tickets\n\n{tickets.join("\n")}\n\nCollect your prize.\n"
   issue = issue_with(text, [1, 2, 3].map(across => at((across, across), (1, 10))))
-  expect overflow(issue) == 0
+  expect overflow(Layout(issue)) == 0
   expect rows_of(issue)
     == [
       row("Winning tickets", tickets[8]),
@@ -140,39 +123,39 @@ test "a heading moves on with a number that's its text, and with one that could 
 
 test "the items of a numbered list start lines, but a wrapped sentence runs on" {
   steps: List<Text> = ["Steps:", "1. Mix", "2. Bake", "3) Eat"]
-  expect top_of(issue_with(steps.join("\n"), [column(1, 12)]), 1, 5) == steps + [""]
-  expect top_of(issue_with("The fair is on May\n10. Bring a chair.", [column(1, 12)]), 1, 2)
+  expect rows_of(issue_with(steps.join("\n"), [column(1, 12)])) == steps
+  expect rows_of(issue_with("The fair is on May\n10. Bring a chair.", [column(1, 12)]))
     == ["The fair is on May 10.", "Bring a chair."]
 }
 
 test "an item's number stays in the frame of its first word" {
   frames = [column(1, 2), Area { ..column(1, 15), top: 5 }]
-  rows = top_of(issue_with("Steps:\n1. https://example.org/a/very/long/address", frames), 1, 9)
+  rows = rows_of(issue_with("Steps:\n1. https://example.org/a/very/long/address", frames))
   expect rows[..2] == ["Steps:", ""]
-  expect rows[5..] == ["1.", "https://example.org/a/ve", "ry/long/address", ""]
+  expect rows[5..] == ["1.", "https://example.org/a/ve", "ry/long/address"]
 }
 
 test "a heading with no text after it is printed, and may end a frame" {
-  expect top_of(issue_with("Intro.\n# The end", [column(1, 3)]), 1, 3) == ["Intro.", "", "The end"]
+  expect rows_of(issue_with("Intro.\n# The end", [column(1, 3)])) == ["Intro.", "", "The end"]
 }
 
 test "text with no spaces is one word, which needs one frame that holds it" {
   text = "日本語".repeat(10)
-  expect top_of(issue_with(text, [column(1, 3)]), 1, 3).join("") == text
+  expect rows_of(issue_with(text, [column(1, 3)])).join("") == text
   linked = issue_with(text, [column(1, 2), Area { ..column(1, 4), top: 2 }])
-  expect top_of(linked, 2, 3)[2] == "fair.txt: 1 word left out"
+  expect rows_of(linked, 2)[2] == "fair.txt: 1 word left out"
 }
 
 test "wide characters keep the columns straight" {
   var issue = issue_with("日本語 cafe\u{301}", [column(1, 2)])
-  issue.add_notice("", Area { page: 1, left: 27, right: 39, top: 0, bottom: 1 })
-  expect top_of(issue, 1, 1) == ["日本語 cafe\u{301}{" ".repeat(16)}+----------+"]
+  issue.put_notice(notice_of("", Area { page: 1, left: 27, right: 39, top: 0, bottom: 1 }))
+  expect rows_of(issue)[..1] == ["日本語 cafe\u{301}{" ".repeat(16)}+----------+"]
 }
 
 test "words that don't fit are counted on a last sheet" {
-  var issue = issue_with(fair, [column(1, 3)])
+  var issue = issue_with(fair_with_races, [column(1, 3)])
   issue.load(Article("note\x0c.txt", "Unplaced"))
-  expect top_of(issue, 2, 9) == [
+  expect rows_of(issue, 2) == [
     "OVERFLOW: this issue isn't complete.",
     "",
     "fair.txt: 14 words left out",

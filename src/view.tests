@@ -7,17 +7,16 @@ import unicode
 import ./folder { Home }
 import ./issue { Article }
 import ./printing
+import ./helpers/articles { headline, headline_and_items, items, street_fair }
+import ./helpers/building { add_story, at, in_columns, issue_with }
 import ./helpers/manuscript
+import ./helpers/printout { overflow, printed, row, rows_of, rule }
 import ./helpers/proofreader { Cells, Finding, cells_of, proofread }
 import ./helpers/random_issues { random_issue }
-import ./helpers/spring_fair as spring { at, headline, in_columns, row, rows_of, rule, with_jumps }
-
-const fair =
-  "# Street fair\nThe fair returns to Elm Street on Saturday, with a band and a pie stall."
 
 fn june_folder() -> FakeDisk {
   var disk = FakeDisk.new()
-  disk.files["june/fair.txt"] = copy fair.bytes
+  disk.files["june/fair.txt"] = copy street_fair.bytes
   disk.files["june/hedges.TXT"] = copy "Please trim your hedges.".bytes
   disk.files["june/photo.png"] = [0x89]
   disk.files["june/word.txt"] = [0xff, 0xfe]
@@ -149,8 +148,6 @@ test "a new change ends what can be redone, and one that changes nothing doesn't
   expect after("f" + enter + "xum" + enter + "U").frames() == []
 }
 
-fn Editor.overflow(self) -> Int { @layout.overflows().sum(overflow => overflow.words) }
-
 test "an article is poured into a new frame, and the warning counts down as that grows" {
   var app = new_app()
   listed = press(edit app, "a").join("\n")
@@ -170,16 +167,16 @@ test "an article is poured into a new frame, and the warning counts down as that
 test "a second frame for an article continues it" {
   var app = new_app()
   screen = press(edit app, "a" + enter + up.repeat(6) + enter + "pa" + enter + enter)
-  expect screen[1].contains("(From page 1: FAIR)") and app.editor.overflow() == 0
+  expect screen[1].contains("(From page 1: FAIR)") and overflow(app.editor.layout) == 0
   expect screen[22] == "Frame 2 of 2 for fair.txt: 1 column, rows 1-10"
 }
 
 test "an article that loses its frames is counted, until it's taken out of the issue" {
   placed = "f" + enter + "a" + enter
-  expect after(placed).overflow() == 0
-  expect after(placed + "x").overflow() == 17
-  expect after(placed + "a" + down + enter).overflow() == 17
-  expect after(placed + "xax" + escape).overflow() == 0
+  expect overflow(after(placed).layout) == 0
+  expect overflow(after(placed + "x").layout) == 17
+  expect overflow(after(placed + "a" + down + enter).layout) == 17
+  expect overflow(after(placed + "xax" + escape).layout) == 0
 }
 
 test "the warning stays in sight while a dialog is open" {
@@ -210,7 +207,7 @@ test "text pours into a frame as soon as it's linked, and back when the chain is
 
   linked = press(edit app, "l\t" + enter)
   expect linked[1].starts_with("1Street fair             ┐ 2a band and a pie stall. ┓")
-  expect linked[4].starts_with("└Street on Saturday, with»") and app.editor.overflow() == 0
+  expect linked[4].starts_with("└Street on Saturday, with»") and overflow(app.editor.layout) == 0
   expect press(edit app, left + "b")[0].contains("OVERFLOW: 6 words")
 }
 
@@ -364,17 +361,15 @@ test "with no frame selected, c and t only say so" {
 
 // The first frame is selected.
 fn app_in_columns(chain: [Area]) -> App {
-  io.save("june/fair.txt", spring.fair)
-  App(in_columns(spring.fair, chain), Home("june"))
+  io.save("june/fair.txt", headline_and_items)
+  App(in_columns(headline_and_items, chain), Home("june"))
 }
 
 fn app_with_wide_frame() -> App {
-  var issue = in_columns(spring.fair, [at((1, 3), (1, 20))])
-  issue.switch_columns(at((1, 3), (1, 20)))
-  App(issue, Home("june"))
+  App(issue_with(headline_and_items, [at((1, 3), (1, 20))]), Home("june"))
 }
 
-const level_fair: List<Text> = [
+const level_rows: List<Text> = [
   headline,
   rule(78),
   row("- cakes", "- games", "- ponies"),
@@ -385,15 +380,15 @@ const level_fair: List<Text> = [
 test "c sets a story in level columns, and leaves its frame the size that it was" {
   var app = app_with_wide_frame()
   wide = rows_of(app.editor.issue())
-  expect wide[2..] == spring.items.lines().map(line => "{line}")
+  expect wide[2..] == items.lines().map(line => "{line}")
 
   screen = press(edit app, "c")
-  expect rows_of(app.editor.issue()) == level_fair and screen[3].contains(level_fair[2])
+  expect rows_of(app.editor.issue()) == level_rows and screen[3].contains(level_rows[2])
   expect screen[20].starts_with("┗") and screen[22].ends_with("rows 1-20")
   _ = press(edit app, "u")
   expect rows_of(app.editor.issue()) == wide
   _ = press(edit app, "U")
-  expect rows_of(app.editor.issue()) == level_fair
+  expect rows_of(app.editor.issue()) == level_rows
   expect_is_saved(edit app)
 }
 
@@ -401,7 +396,7 @@ test "t grows a frame to hold its text, in columns or wide" {
   var app = app_in_columns([at((1, 3), (1, 3))])
   expect press(edit app, "")[0].contains("OVERFLOW: 8 words")
   expect press(edit app, "t")[0].contains("Every word fits.")
-  expect app.editor.frames() == [at((1, 3), (1, 5))] and rows_of(app.editor.issue()) == level_fair
+  expect app.editor.frames() == [at((1, 3), (1, 5))] and rows_of(app.editor.issue()) == level_rows
   expect press(edit app, "ct")[22] == "Frame for fair.txt: 3 columns, rows 1-9"
 }
 
@@ -415,7 +410,7 @@ test "t on a frame that fits already is no change" {
 test "t grows a frame under a notice" {
   var app = app_in_columns([at((1, 1), (1, 4))])
   _ = press(edit app, down.repeat(4) + lost_cat + enter + home + "t")
-  expect app.editor.frames() == [at((1, 1), (1, 13))] and app.editor.overflow() == 0
+  expect app.editor.frames() == [at((1, 1), (1, 13))] and overflow(app.editor.layout) == 0
 }
 
 test "t leaves the later frames linked and empty" {
@@ -446,11 +441,11 @@ fn expect_fit_is_refused(take issue: Issue, reason: Str) {
 }
 
 test "if no height will do, t says why and changes nothing" {
-  var blocked = in_columns(spring.fair, [at((1, 3), (1, 3))])
+  var blocked = in_columns(headline_and_items, [at((1, 3), (1, 3))])
   blocked.add_frame(at((2, 2), (5, 58)))
   expect_fit_is_refused(blocked, "Another frame is in the way.")
   expect_fit_is_refused(
-    in_columns(spring.fair, [at((1, 3), (55, 56))]),
+    in_columns(headline_and_items, [at((1, 3), (55, 56))]),
     "The article wouldn't end here even at the foot of the page.",
   )
 
@@ -481,19 +476,19 @@ test "e exports the pages, and says if words are left out" {
   expect exported().contains("\x0c(From page 1: FAIR)\n") and not exported().contains("OVERFLOW")
 }
 
-const spring_fair = "# Spring Fair\n\nThe fair is on May 3."
+const fair_date = "# Spring Fair\n\nThe fair is on May 3."
 
 // The article just fills its frame of three rows.
-fn app_with_spring_fair() -> App {
-  io.save("june/fair.txt", spring_fair)
+fn app_with_fair_date() -> App {
+  io.save("june/fair.txt", fair_date)
   var app = new_app()
   _ = press(edit app, "a" + enter + up.repeat(7) + enter)
   app
 }
 
 test "e takes up a correction, as one step to undo" {
-  var app = app_with_spring_fair()
-  io.save("june/fair.txt", spring_fair.replace("May 3", "May 10"))
+  var app = app_with_fair_date()
+  io.save("june/fair.txt", fair_date.replace("May 3", "May 10"))
   screen = press(edit app, "e")
   expect screen[3].contains("The fair is on May 10.")
   expect exported().contains("The fair is on May 10.")
@@ -506,8 +501,8 @@ test "e takes up a correction, as one step to undo" {
 }
 
 test "e tells of an edit and of the overflow that it makes" {
-  var app = app_with_spring_fair()
-  io.save("june/fair.txt", spring_fair + "\n\nBring a chair.")
+  var app = app_with_fair_date()
+  io.save("june/fair.txt", fair_date + "\n\nBring a chair.")
   screen = press(edit app, "e")
   expect screen[0].contains("OVERFLOW: 3 words")
   expect exported().ends_with("fair.txt: 3 words left out\n")
@@ -515,14 +510,14 @@ test "e tells of an edit and of the overflow that it makes" {
 }
 
 test "e exports the earlier text of a file that can't be read, and says so" {
-  var app = app_with_spring_fair()
+  var app = app_with_fair_date()
   io.remove("june/fair.txt")
   expect press(edit app, "e")[22] == "Exported 1 page to export/issue.txt. Can't read fair.txt."
   expect exported().contains("The fair is on May 3.")
 }
 
 test "saving and exporting write their two files and no other, whatever an article is called" {
-  for file in ["export.txt", "issue.txt"] { Fs.files["june/{file}"] = copy fair.bytes }
+  for file in ["export.txt", "issue.txt"] { Fs.files["june/{file}"] = copy street_fair.bytes }
   before = copy Fs.files
   var app = new_app()
   _ = press(edit app, "a" + enter + enter + "pa" + down.repeat(3) + enter + enter + "reax" + escape)
@@ -576,7 +571,7 @@ test "leaving puts the layout back if issue.json is a link to a file that has be
 }
 
 test "an export doesn't follow a link to an article" {
-  Fs.files["june/issue.txt"] = copy fair.bytes
+  Fs.files["june/issue.txt"] = copy street_fair.bytes
   if each(true, false) {
     file_details.make_symlink(".", "june/export")
   } else {
@@ -585,7 +580,7 @@ test "an export doesn't follow a link to an article" {
   }
 
   message = after("e").message
-  expect io.read_text("june/issue.txt") == fair
+  expect io.read_text("june/issue.txt") == street_fair
   expect message.starts_with("Can't export: ")
 }
 
@@ -599,11 +594,11 @@ test "an export is refused if an article is a link to it" {
 
 test "other links don't stop an export, even one to it that isn't in the issue" {
   Fs.files["june/export/issue.txt"] = copy "Hello there.".bytes
-  Fs.files["june/drafts/a.txt"] = copy fair.bytes
+  Fs.files["june/drafts/a.txt"] = copy street_fair.bytes
   file_details.make_symlink("drafts/a.txt", "june/a.txt")
   file_details.make_symlink("export/issue.txt", "june/latest.txt")
   expect after("a" + enter + enter + "e").message == "Exported 1 page to export/issue.txt."
-  expect exported().starts_with("Street fair\n") and io.read_text("june/a.txt") == fair
+  expect exported().starts_with("Street fair\n") and io.read_text("june/a.txt") == street_fair
 }
 
 // Some ways to the export, some to each other, and some elsewhere or nowhere. They're as seen from
@@ -688,7 +683,7 @@ test "r takes up edits to the files, and that can be undone" {
   expect press(edit app, "u")[1].contains("Street fair")
 
   // This edit leaves the file the same size.
-  Fs.files["june/fair.txt"] = fair.replace("Street fair", "Street fete").into_bytes()
+  Fs.files["june/fair.txt"] = street_fair.replace("Street fair", "Street fete").into_bytes()
   expect press(edit app, "r")[1].contains("Street fete")
 }
 
@@ -843,6 +838,17 @@ fn expect_screen_matches_print(edit app: App) {
   expect_right_list(screen, findings)
 }
 
+// An issue in which each file's items jump from page 1 to page 2, in a column of their own.
+fn with_jumps(files: [Str]) -> Issue {
+  var issue = Issue.new(2)
+  for index, file in files {
+    column = (index + 1, index + 1)
+    add_story(edit issue, file, items, [at(column, (1, 3)), at(column, (1, 10), page: 2)])
+  }
+
+  issue
+}
+
 test "two stories that jump to the same page each have their name, on the screen and in the export" {
   var app = App(with_jumps(["fair.txt", "garden.txt"]), Home("june"))
   expect rows_of(app.editor.issue()) == [
@@ -852,17 +858,17 @@ test "two stories that jump to the same page each have their name, on the screen
   ]
   expect rows_of(app.editor.issue(), 2)
     == [row("(From page 1: FAIR)", "(From page 1: GARDEN)")]
-      + spring.items.lines()[2..].map(item => row(item, item))
+      + items.lines()[2..].map(item => row(item, item))
 
   expect_screen_matches_print(edit app)
   _ = press(edit app, "]e")
   expect_screen_matches_print(edit app)
-  expect exported() == spring.printed(app.editor.issue())
+  expect exported() == printed(app.editor.issue())
 }
 
 // The continuation lines of an issue that has one article, in the order of its pages.
 fn App.continuation_lines(self) -> List<Text> {
-  rows = spring.printed(@editor.issue()).replace("\x0c", "").lines().map(line => "{line.trim()}")
+  rows = printed(@editor.issue()).replace("\x0c", "").lines().map(line => "{line.trim()}")
   rows.filter(line => line.starts_with("(")).map(line => "{line.cut(')').0})")
 }
 
@@ -934,14 +940,13 @@ test "no name moves a word, even one that breaks lines or joins the characters a
 }
 
 test "every line of a chain names the article that's poured into it, until that's undone" {
-  var issue = Issue.new(3)
-  spring.add_items(edit issue, "fair.txt", [1, 2, 3].map(page => at((1, 1), (1, 4), page)))
+  issue = issue_with(items, [1, 2, 3].map(page => at((1, 1), (1, 4), page)))
   expect rows_of(issue) == ["- cakes", "- plants", "- books", "       (To page 2: FAIR)"]
   expect rows_of(issue, 2)
     == ["(From page 1: FAIR)", "- games", "- music", "       (To page 3: FAIR)"]
   expect rows_of(issue, 3) == ["(From page 2: FAIR)", "- raffle", "- ponies"]
 
-  io.save("june/garden.txt", spring.items)
+  io.save("june/garden.txt", items)
   var app = App(issue, Home("june"))
   _ = press(edit app, "a" + down + enter)
   expect app.continuation_lines() == [
@@ -1094,10 +1099,7 @@ test "an export has each article as its file reads, or says that it couldn't be 
   var rng = random.new(seed), issue = Issue.new([1, 12][rng.below(2)])
   for column in 0..3 {
     file = "{column}{["x", "日", "\t"][rng.below(3)].repeat(rng.below(20))}.txt"
-    frame = Area { ..first, left: 27 * column, right: 27 * column + 24 }
-    issue.load(Article(file, "Draft"))
-    issue.add_frame(frame)
-    issue.pour_into(file, frame)
+    add_story(edit issue, file, "Draft", [at((column + 1, column + 1), (1, 10))])
     io.save("june/{file}", "Draft")
   }
 
@@ -1217,11 +1219,11 @@ test "a copy's name isn't free if a folder or a link has it" {
   _ = press(edit app, "p")
   expect_is_saved(edit app)
   expect io.read_text("june/issue-replaced-4.json") == "another layout"
-  expect io.read_text("june/fair.txt") == fair
+  expect io.read_text("june/fair.txt") == street_fair
 }
 
 test "the screen goes on naming the copy, beside any other message" {
-  var app = app_with_spring_fair()
+  var app = app_with_fair_date()
   io.save("june/issue.json", "another layout")
   _ = press(edit app, "pe")
   app.save()
