@@ -2,61 +2,29 @@
 import file_details
 import io
 import random
-import system { FakeDisk }
+import system
 import unicode
 import ./folder { Home }
 import ./issue { Article }
 import ./printing
 import ./helpers/articles { headline, headline_and_items, items, street_fair }
 import ./helpers/building { add_story, at, in_columns, issue_with }
+import ./helpers/keyboard {
+  add_lost_cat, back_tab, down, end, enter, escape, home, left, moves, place_fair, right,
+  shift_down, up,
+}
 import ./helpers/manuscript
 import ./helpers/printout { overflow, printed, row, rows_of, rule }
-import ./helpers/proofreader { Cells, Finding, cells_of, proofread }
+import ./helpers/proofreader { proofread }
 import ./helpers/random_issues { random_issue }
-
-fn june_folder() -> FakeDisk {
-  var disk = FakeDisk.new()
-  disk.files["june/fair.txt"] = copy street_fair.bytes
-  disk.files["june/hedges.TXT"] = copy "Please trim your hedges.".bytes
-  disk.files["june/photo.png"] = [0x89]
-  disk.files["june/word.txt"] = [0xff, 0xfe]
-  disk
+import ./helpers/screen_check { expect_screen_matches_print }
+import ./helpers/session {
+  after, expect_is_saved, exported, first_frame, june_folder, new_app, press, render,
 }
 
 with Fs, Disk, FileInfo, FileControl = june_folder()
 
-const up = "\x1b[A"
-const down = "\x1b[B"
-const right = "\x1b[C"
-const left = "\x1b[D"
-const shift_down = "\x1b[1;2B"
-const home = "\x1b[H"
-const end = "\x1b[F"
-const enter = "\r"
-const escape = "\x1b"
-
-fn new_app() -> App { App(Issue.new(), Home("june")) }
-
-fn render(edit app: App, typed: Str, size: (Int, Int)) -> tui.Frame {
-  var session = ui.Session.new(size)
-  session.send_keys(typed, uses_alt: false)
-  session.render((edit provider) => with ui.View = edit provider { show(edit app) })
-}
-
-// Types the keys, and returns the lines on the screen.
-fn press(edit app: App, typed: Str) -> List<Text> {
-  render(edit app, typed, (80, 24)).text().lines().map(line => "{line}")
-}
-
-fn after(typed: Str) -> Editor {
-  var app = new_app()
-  _ = press(edit app, typed)
-  app.editor
-}
-
 fn Editor.frames(self) -> List<Area> { @issue().frames() }
-
-const first = Area { page: 1, left: 0, right: 24, top: 0, bottom: 10 }
 
 test "the cursor moves by rows and columns, and stops at the edges" {
   editor = after(up + down + right.repeat(5))
@@ -73,39 +41,37 @@ test "the page scrolls to keep the cursor on a small screen" {
 test "a frame is drawn from the cursor, and stretches by whole columns" {
   var app = new_app()
   screen = press(edit app, "f" + right + up.repeat(7) + enter)
-  expect app.editor.frames() == [Area { ..first, right: 51, bottom: 3 }]
+  expect app.editor.frames() == [Area { ..first_frame, right: 51, bottom: 3 }]
   expect screen[1].starts_with("┏{" ".repeat(51)}┓") and screen[3].starts_with("┗")
   expect screen[22] == "Empty frame: 2 columns, rows 1-3"
 }
 
 test "a frame stretches only as far as the page or the next frame" {
-  expect after("f" + end).frames() == [Area { ..first, bottom: 58 }]
+  expect after("f" + end).frames() == [Area { ..first_frame, bottom: 58 }]
   expect after("f" + end + down).message == "That would go off the page."
   expect after("f" + left).message == "It can't be any smaller."
   expect after(shift_down + "f" + enter + home + "f" + down).message
     == "Another frame is in the way."
-  expect after("f" + enter + "f").frames() == [first]
+  expect after("f" + enter + "f").frames() == [first_frame]
 }
 
 test "a frame moves by columns, and jumps over another" {
   expect after("fm" + right + down).frames()
-    == [Area { ..first, left: 27, right: 51, top: 1, bottom: 11 }]
+    == [Area { ..first_frame, left: 27, right: 51, top: 1, bottom: 11 }]
   two = right + "f" + enter + home + left + "fm"
-  expect after(two + right).frames()[1] == Area { ..first, left: 54, right: 78 }
+  expect after(two + right).frames()[1] == Area { ..first_frame, left: 54, right: 78 }
   expect after(two + left).message == "That would go off the page."
 }
 
 test "Esc cancels all of a drawing or a move" {
   expect after("f" + down + escape).frames() == []
-  expect after("f" + enter + "m" + right + "s" + down + escape).frames() == [first]
+  expect after("f" + enter + "m" + right + "s" + down + escape).frames() == [first_frame]
 }
 
 test "x deletes the frame at the cursor" {
   expect after("f" + enter + "x").frames() == []
-  expect after("f" + enter + down + "x").frames() == [first]
+  expect after("f" + enter + down + "x").frames() == [first_frame]
 }
-
-const back_tab = "\x1b[Z"
 
 test "pages are added, turned and removed" {
   var app = new_app()
@@ -117,27 +83,27 @@ test "pages are added, turned and removed" {
 }
 
 test "a frame is carried to the nearest free place on a page that has room" {
-  expect after("p[fm]").frames() == [Area { ..first, page: 2 }]
+  expect after("p[fm]").frames() == [Area { ..first_frame, page: 2 }]
   expect after("pf" + enter + "[" + home + "fm]").frames()[1]
-    == Area { ..first, page: 2, top: 10, bottom: 20 }
+    == Area { ..first_frame, page: 2, top: 10, bottom: 20 }
 
   full = "pf" + right + right + end + enter
-  expect after(full + "p[[fm]").frames()[1] == Area { ..first, page: 3 }
+  expect after(full + "p[[fm]").frames()[1] == Area { ..first_frame, page: 3 }
   expect after(full + "[fm]").message == "No page that way has room for it."
 }
 
 test "Tab goes round the frames of every page" {
   expect after("\t").selected is none
   two = "f" + enter + "pf" + enter
-  expect after(two + "\t").selected == :frame(first)
+  expect after(two + "\t").selected == :frame(first_frame)
   expect after(two + "\t\t").cursor.page == 2
   expect after(two + "[" + end + "\t").cursor.page == 2
-  expect after(two + "[" + end + back_tab).selected == :frame(first)
+  expect after(two + "[" + end + back_tab).selected == :frame(first_frame)
 }
 
 test "undo takes back a whole move, and returns to its page" {
   moved = "f" + enter + "p[m" + right + down + "]" + enter
-  expect after(moved + "u").frames() == [first] and after(moved + "u").cursor.page == 1
+  expect after(moved + "u").frames() == [first_frame] and after(moved + "u").cursor.page == 1
   expect after(moved + "uuu").issue() == Issue.new()
   expect after(moved + "uuuu").message == "There's nothing to undo."
   expect after(moved + "uuuUUU").issue() == after(moved).issue()
@@ -198,11 +164,9 @@ test "a folder with no articles says so" {
 
 fn Editor.chains(self) -> List<List<Area>> { @issue().stories.map(story => story.areas()) }
 
-const short_fair = "a" + enter + up.repeat(6) + enter + home
-
 test "text pours into a frame as soon as it's linked, and back when the chain is broken" {
   var app = new_app()
-  screen = press(edit app, short_fair + right + "f" + enter + home + left)
+  screen = press(edit app, place_fair + right + "f" + enter + home + left)
   expect screen[4].starts_with("┗Street on Saturday, with+")
 
   linked = press(edit app, "l\t" + enter)
@@ -226,18 +190,18 @@ test "one word too many is shown on the top line, at the end of the chain and in
 
 test "a link to a free place draws a frame there, even on a new page" {
   var app = new_app()
-  expect press(edit app, short_fair + "lp" + enter + enter + "[" + home)[4]
+  expect press(edit app, place_fair + "lp" + enter + enter + "[" + home)[4]
     .contains("(To page 2: FAIR)")
-  expect after(short_fair + "l" + right + enter + escape).chains() == after(short_fair).chains()
+  expect after(place_fair + "l" + right + enter + escape).chains() == after(place_fair).chains()
 }
 
 test "a link survives a page that's added ahead of its first frame" {
   expect after("pf" + enter + "l[p" + enter + enter).chains()
-    == [[Area { ..first, page: 3 }, Area { ..first, page: 2 }]]
+    == [[Area { ..first_frame, page: 3 }, Area { ..first_frame, page: 2 }]]
 }
 
 test "a link that's refused says why, and another frame can be chosen" {
-  editor = after(short_fair + "l" + enter)
+  editor = after(place_fair + "l" + enter)
   expect editor.message == "Those frames are in the same chain already."
     and editor.mode is :linking(_)
   expect after("l").message == "Put the cursor on a frame first."
@@ -245,24 +209,25 @@ test "a link that's refused says why, and another frame can be chosen" {
 
 fn Editor.notices(self) -> List<Area> { @issue().notices.map(notice => notice.area) }
 
-const cat = Area { ..first, bottom: 3 }
-const lost_cat = "nLost cat" + enter
+const cat = Area { ..first_frame, bottom: 3 }
 
 test "text steps around a notice as that's moved" {
   var app = new_app()
-  screen = press(edit app, "a" + enter + enter + home + lost_cat + right.repeat(16) + down + down)
+  screen =
+    press(edit app, "a" + enter + enter + home + add_lost_cat + right.repeat(16) + down + down)
   expect screen[3].starts_with("│The fair        +----------------------+")
   expect screen[4].starts_with("│returns to Elm  |       Lost cat       |")
   expect press(edit app, escape)[3].starts_with("┃The fair returns to Elm ┃")
 }
 
 test "a new notice goes to the nearest free place" {
-  expect after(end + lost_cat).notices() == [Area { ..cat, top: 55, bottom: 58 }]
-  expect after(lost_cat + enter + lost_cat).notices() == [cat, Area { ..cat, top: 3, bottom: 6 }]
+  expect after(end + add_lost_cat).notices() == [Area { ..cat, top: 55, bottom: 58 }]
+  expect after(add_lost_cat + enter + add_lost_cat).notices()
+    == [cat, Area { ..cat, top: 3, bottom: 6 }]
 }
 
 test "a notice can't be made smaller than its text" {
-  expect after(lost_cat + "s" + up).message == "It can't be any smaller."
+  expect after(add_lost_cat + "s" + up).message == "It can't be any smaller."
   narrow = after("nLost tabby cat" + enter + "s" + left.repeat(13))
   expect narrow.notices() == [Area { ..cat, right: 12, bottom: 5 }]
   expect narrow.message == "It can't be any smaller."
@@ -270,10 +235,10 @@ test "a notice can't be made smaller than its text" {
 
 test "a notice is reworded, carried and deleted" {
   var app = new_app()
-  screen = press(edit app, lost_cat + enter + enter + "\nReward" + enter)
+  screen = press(edit app, add_lost_cat + enter + enter + "\nReward" + enter)
   expect screen[3].contains("Reward") and app.editor.notices() == [Area { ..cat, bottom: 4 }]
-  expect after("p[" + lost_cat + "]").notices() == [Area { ..cat, page: 2 }]
-  expect after("f" + enter + home + lost_cat + enter + "x").issue() == after("f").issue()
+  expect after("p[" + add_lost_cat + "]").notices() == [Area { ..cat, page: 2 }]
+  expect after("f" + enter + home + add_lost_cat + enter + "x").issue() == after("f").issue()
 }
 
 test "a notice that's too long stays in its dialog" {
@@ -304,25 +269,25 @@ test "Esc while a new notice is being placed goes back to its text" {
 
 test "Esc while an existing notice is being moved just puts it back" {
   var app = new_app()
-  _ = press(edit app, lost_cat + enter + each("m", "s") + down + escape)
+  _ = press(edit app, add_lost_cat + enter + each("m", "s") + down + escape)
   expect app.dialog is none and app.editor.notices() == [cat]
 }
 
 test "an article can't be poured into a notice" {
-  editor = after(lost_cat + enter + "a" + enter)
+  editor = after(add_lost_cat + enter + "a" + enter)
   expect editor.message == "Put the cursor on a frame first."
-    and editor.issue() == after(lost_cat).issue()
+    and editor.issue() == after(add_lost_cat).issue()
 }
 
 test "the top line still warns when a notice hides the red +" {
   var app = new_app()
-  screen = press(edit app, short_fair + lost_cat + right.repeat(16) + down + down + enter)
+  screen = press(edit app, place_fair + add_lost_cat + right.repeat(16) + down + down + enter)
   expect screen[0].contains("OVERFLOW") and screen[4].contains("|       Lost cat       |")
 }
 
 test "Tab reaches a frame that a notice hides" {
-  hidden = "f" + home + enter + lost_cat + enter
-  expect after(hidden + "\t").selected == :frame(Area { ..first, bottom: 1 })
+  hidden = "f" + home + enter + add_lost_cat + enter
+  expect after(hidden + "\t").selected == :frame(Area { ..first_frame, bottom: 1 })
 }
 
 test "c puts a frame in columns and makes it wide again, each as a step to undo" {
@@ -353,7 +318,7 @@ test "c is a part of the drawing, moving or sizing that's under way" {
 }
 
 test "with no frame selected, c and t only say so" {
-  typed = each("", lost_cat, "f" + enter + home + lost_cat + enter)
+  typed = each("", add_lost_cat, "f" + enter + home + add_lost_cat + enter)
   editor = after(typed + each("c", "t"))
   expect editor.message == "Put the cursor on a frame first."
   expect editor.revision == after(typed).revision
@@ -409,7 +374,7 @@ test "t on a frame that fits already is no change" {
 
 test "t grows a frame under a notice" {
   var app = app_in_columns([at((1, 1), (1, 4))])
-  _ = press(edit app, down.repeat(4) + lost_cat + enter + home + "t")
+  _ = press(edit app, down.repeat(4) + add_lost_cat + enter + home + "t")
   expect app.editor.frames() == [at((1, 1), (1, 13))] and overflow(app.editor.layout) == 0
 }
 
@@ -449,7 +414,7 @@ test "if no height will do, t says why and changes nothing" {
     "The article wouldn't end here even at the foot of the page.",
   )
 
-  expect_fit_is_refused(in_columns("", [first]), "This frame's article has no words to fit.")
+  expect_fit_is_refused(in_columns("", [first_frame]), "This frame's article has no words to fit.")
   expect_fit_is_refused(after("f" + enter).issue(), "This frame has no article to fit.")
 }
 
@@ -463,15 +428,13 @@ test "t is a part of the sizing that's under way" {
   expect app.editor.issue() == before
 }
 
-fn exported() -> Text { Fs.files["june/export/issue.txt"].utf8_lossy() }
-
 test "e exports the pages, and says if words are left out" {
-  expect after(short_fair + "e").message
+  expect after(place_fair + "e").message
     == "Exported 1 page to export/issue.txt, with an overflow warning."
   expect exported().starts_with("Street fair\n")
     and exported().ends_with("fair.txt: 6 words left out\n")
 
-  expect after(short_fair + "lp" + enter + enter + "e").message
+  expect after(place_fair + "lp" + enter + enter + "e").message
     == "Exported 2 pages to export/issue.txt."
   expect exported().contains("\x0c(From page 1: FAIR)\n") and not exported().contains("OVERFLOW")
 }
@@ -676,7 +639,7 @@ test "an export that fails says so" {
 
 test "r takes up edits to the files, and that can be undone" {
   var app = new_app()
-  expect press(edit app, short_fair + "r")[22] == "No article's file has changed."
+  expect press(edit app, place_fair + "r")[22] == "No article's file has changed."
   Fs.files["june/fair.txt"] = copy "The fair is off.".bytes
   screen = press(edit app, "r")
   expect screen[1].contains("The fair is off.") and screen[22] == "Took up the edits to fair.txt."
@@ -692,7 +655,7 @@ test "? lists the keys, and so does a wide screen" {
   expect press(edit app, "?").any(line => line.contains("link a frame onward, or break after it"))
   expect not press(edit app, escape).any(line => line.contains("link a frame"))
 
-  wide = render(edit app, short_fair, (132, 40)).text()
+  wide = render(edit app, place_fair, (132, 40)).text()
   expect wide.contains("link a frame onward") and wide.contains("6 words over, page 1")
 }
 
@@ -706,136 +669,8 @@ test "the whole list of keys fits 80 by 24, clear of the top line and the status
 
 test "a narrow screen still shows the files' names and the overflow" {
   var app = new_app()
-  screen = render(edit app, short_fair + "a", (40, 12)).text()
+  screen = render(edit app, place_fair + "a", (40, 12)).text()
   expect screen.contains("hedges.TXT") and screen.contains("OVERFLOW: 6 words")
-}
-
-// Whole commands, so that random play gets somewhere, and single keys, so that it also goes astray.
-const moves: List<Text> = [
-  up,
-  down,
-  left,
-  right,
-  shift_down,
-  shift_down + shift_down,
-  home,
-  end,
-  enter,
-  enter,
-  escape,
-  "\t",
-  back_tab,
-  "[",
-  "]",
-  "f",
-  "m",
-  "s",
-  "c",
-  "f" + right + "c",
-  "t",
-  "l",
-  "b",
-  "x",
-  "p",
-  "P",
-  "u",
-  "U",
-  "?",
-  "a" + enter,
-  "a" + down + enter,
-  "a" + enter + up.repeat(7) + enter + down,
-  "ax" + escape,
-  "l" + right + enter,
-  "lp" + enter,
-  "l\t" + enter,
-  "nJumble sale at noon" + enter,
-]
-
-// The page on the screen has to have every character of the printed one, in the same place, and
-// no other text in its frames.
-fn expect_page_matches_print(screen: [Cells], editor: Editor) {
-  sheets = printing.issue_text(editor.layout).split('\x0c').map(sheet => "{sheet}")
-  for row, line in sheets[editor.cursor.page - 1].lines() {
-    frames = editor.frames()
-      .filter(frame => frame.page == editor.cursor.page and frame.top <= row < frame.bottom)
-    for across, cell in cells_of(line, 78) {
-      if cell != " " or frames.any(frame => frame.left <= across < frame.right) {
-        expect screen[row + 1][across + 1] == cell
-      }
-    }
-  }
-}
-
-fn Editor.has_notice_at(self, row: Int, across: Int) -> Bool {
-  @notices().any(
-    area => area.page == @cursor.page
-      and area.top <= row < area.bottom
-      and area.left <= across < area.right
-  )
-}
-
-// At a frame's bottom right, "»" means that another follows, and "+" that words are left over.
-fn expect_right_corners(screen: [Cells], editor: Editor, findings: [Finding]) {
-  for story in editor.issue().stories {
-    overflows = findings.any(found => found.file == story.article?.file and found.missing > 0)
-    for position, frame in story.areas() {
-      is_hidden = editor.has_notice_at(frame.bottom - 1, frame.right)
-      if frame.page != editor.cursor.page or is_hidden { continue }
-      corner = screen[frame.bottom][frame.right + 1]
-      is_last = position == story.frames.size - 1
-      expect (corner == "»") == not is_last
-      expect (corner == "+") == (is_last and overflows)
-    }
-  }
-}
-
-// A frame in a chain has its number down its left edge, if it's tall enough.
-fn expect_right_numbers(screen: [Cells], editor: Editor) {
-  for chain in editor.chains().filter(frames => frames.size > 1) {
-    for position, frame in chain {
-      digits = cells_of("{position + 1}", "{position + 1}".size)
-      if frame.page != editor.cursor.page or digits.size > frame.height() { continue }
-      for offset, digit in digits {
-        row = frame.top + offset
-        expect screen[row + 1][frame.left] == digit or editor.has_notice_at(row, frame.left - 1)
-      }
-    }
-  }
-}
-
-fn expect_right_warning(title: Str, findings: [Finding]) {
-  missing = findings.sum(found => found.missing)
-  files = findings.filter(found => found.missing > 0).map(found => "{found.file} {found.missing}")
-  warning = "OVERFLOW: {missing.with_noun("word", "words")} ({files.join(", ")})"
-  expect if missing > 0 { title.contains(warning) } else { not title.contains("OVERFLOW") }
-  expect title.contains("Every word fits.") == (missing == 0 and not findings.is_empty())
-}
-
-// The list beside the page has a line with each article's file, and one that says where it is.
-fn expect_right_list(screen: [Cells], findings: [Finding]) {
-  lines = screen.map(cells => "{cells[81..].join("").replace("│", "").trim()}")
-  for Finding { file, pages, missing, .. } in findings {
-    over: Text = if missing > 0 { "{missing.with_noun("word", "words")} over, " } else { "" }
-    numbers = pages.map(page => "{page}").join(", ")
-    place: Text = match pages.size {
-      0 => "not on a page"
-      1 => "page {numbers}"
-      else => "pages {numbers}"
-    }
-
-    expect lines.find(file) is some(row) and lines[row + 1] == over + place
-  }
-}
-
-// Proofreads the issue, and compares the screen with what that finds.
-fn expect_screen_matches_print(edit app: App) {
-  findings = proofread(app.editor.issue())
-  screen = render(edit app, "", (150, 63)).text().lines().map(line => cells_of(line, 150))
-  expect_page_matches_print(screen, app.editor)
-  expect_right_corners(screen, app.editor, findings)
-  expect_right_numbers(screen, app.editor)
-  expect_right_warning(screen[0].join(""), findings)
-  expect_right_list(screen, findings)
 }
 
 // An issue in which each file's items jump from page 1 to page 2, in a column of their own.
@@ -1004,12 +839,6 @@ test "t finds the least height at which the article ends in a frame, if there's 
   expect editor.issue() == issue and not editor.message.is_empty()
 }
 
-fn expect_is_saved(edit app: App) {
-  app.save()
-  var next_run = Home("june")
-  expect folder.load_issue(edit next_run) == app.editor.issue()
-}
-
 test "the rules hold whatever keys are pressed, and all of it can be undone" (seed: u64) {
   set_time_limit(120s)
   var rng = random.new(seed), app = new_app()
@@ -1054,7 +883,7 @@ test "Ctrl-Z saves whatever keys came before it, and changes nothing else" (seed
 test "whatever takes the open folder's name is neither read nor written" (seed: u64) {
   set_time_limit(120s)
   var rng = random.new(seed), app = new_app()
-  _ = press(edit app, short_fair)
+  _ = press(edit app, place_fair)
   io.rename("june", "summer")
 
   // In its place there's nothing, an empty folder, or a folder with some of the same files.
