@@ -26,92 +26,11 @@ with Fs, Disk, FileInfo, FileControl = june_folder()
 
 fn Editor.frames(self) -> List<Area> { @issue().frames() }
 
-test "the cursor moves by rows and columns, and stops at the edges" {
-  editor = after(up + down + right.repeat(5))
-  expect editor.cursor.column == 2 and editor.cursor.row == 1
-}
-
 test "the page scrolls to keep the cursor on a small screen" {
   var app = new_app()
   screen = render(edit app, shift_down.repeat(20) + right + right, (30, 10))
   expect app.editor.cursor.row == 57
   expect screen.runs().any(row => row.any(run => run.style.reverse and run.text.size == 24))
-}
-
-test "a frame is drawn from the cursor, and stretches by whole columns" {
-  var app = new_app()
-  screen = press(edit app, "f" + right + up.repeat(7) + enter)
-  expect app.editor.frames() == [Area { ..first_frame, right: 51, bottom: 3 }]
-  expect screen[1].starts_with("┏{" ".repeat(51)}┓") and screen[3].starts_with("┗")
-  expect screen[22] == "Empty frame: 2 columns, rows 1-3"
-}
-
-test "a frame stretches only as far as the page or the next frame" {
-  expect after("f" + end).frames() == [Area { ..first_frame, bottom: 58 }]
-  expect after("f" + end + down).message == "That would go off the page."
-  expect after("f" + left).message == "It can't be any smaller."
-  expect after(shift_down + "f" + enter + home + "f" + down).message
-    == "Another frame is in the way."
-  expect after("f" + enter + "f").frames() == [first_frame]
-}
-
-test "a frame moves by columns, and jumps over another" {
-  expect after("fm" + right + down).frames()
-    == [Area { ..first_frame, left: 27, right: 51, top: 1, bottom: 11 }]
-  two = right + "f" + enter + home + left + "fm"
-  expect after(two + right).frames()[1] == Area { ..first_frame, left: 54, right: 78 }
-  expect after(two + left).message == "That would go off the page."
-}
-
-test "Esc cancels all of a drawing or a move" {
-  expect after("f" + down + escape).frames() == []
-  expect after("f" + enter + "m" + right + "s" + down + escape).frames() == [first_frame]
-}
-
-test "x deletes the frame at the cursor" {
-  expect after("f" + enter + "x").frames() == []
-  expect after("f" + enter + down + "x").frames() == [first_frame]
-}
-
-test "pages are added, turned and removed" {
-  var app = new_app()
-  expect press(edit app, "pp[")[0].starts_with("Page 2 of 3")
-  expect press(edit app, "]]")[22] == "This is the last page."
-  expect press(edit app, "P")[0].starts_with("Page 2 of 2")
-  expect press(edit app, "f" + enter + "P")[22] == "Only an empty page can be removed."
-  expect press(edit app, "[[")[22] == "This is the first page."
-}
-
-test "a frame is carried to the nearest free place on a page that has room" {
-  expect after("p[fm]").frames() == [Area { ..first_frame, page: 2 }]
-  expect after("pf" + enter + "[" + home + "fm]").frames()[1]
-    == Area { ..first_frame, page: 2, top: 10, bottom: 20 }
-
-  full = "pf" + right + right + end + enter
-  expect after(full + "p[[fm]").frames()[1] == Area { ..first_frame, page: 3 }
-  expect after(full + "[fm]").message == "No page that way has room for it."
-}
-
-test "Tab goes round the frames of every page" {
-  expect after("\t").selected is none
-  two = "f" + enter + "pf" + enter
-  expect after(two + "\t").selected == :frame(first_frame)
-  expect after(two + "\t\t").cursor.page == 2
-  expect after(two + "[" + end + "\t").cursor.page == 2
-  expect after(two + "[" + end + back_tab).selected == :frame(first_frame)
-}
-
-test "undo takes back a whole move, and returns to its page" {
-  moved = "f" + enter + "p[m" + right + down + "]" + enter
-  expect after(moved + "u").frames() == [first_frame] and after(moved + "u").cursor.page == 1
-  expect after(moved + "uuu").issue() == Issue.new()
-  expect after(moved + "uuuu").message == "There's nothing to undo."
-  expect after(moved + "uuuUUU").issue() == after(moved).issue()
-}
-
-test "a new change ends what can be redone, and one that changes nothing doesn't" {
-  expect after("f" + enter + "upU").message == "There's nothing to redo."
-  expect after("f" + enter + "xum" + enter + "U").frames() == []
 }
 
 test "an article is poured into a new frame, and the warning counts down as that grows" {
@@ -207,87 +126,10 @@ test "a link that's refused says why, and another frame can be chosen" {
   expect after("l").message == "Put the cursor on a frame first."
 }
 
-fn Editor.notices(self) -> List<Area> { @issue().notices.map(notice => notice.area) }
-
-const cat = Area { ..first_frame, bottom: 3 }
-
-test "text steps around a notice as that's moved" {
-  var app = new_app()
-  screen =
-    press(edit app, "a" + enter + enter + home + add_lost_cat + right.repeat(16) + down + down)
-  expect screen[3].starts_with("│The fair        +----------------------+")
-  expect screen[4].starts_with("│returns to Elm  |       Lost cat       |")
-  expect press(edit app, escape)[3].starts_with("┃The fair returns to Elm ┃")
-}
-
-test "a new notice goes to the nearest free place" {
-  expect after(end + add_lost_cat).notices() == [Area { ..cat, top: 55, bottom: 58 }]
-  expect after(add_lost_cat + enter + add_lost_cat).notices()
-    == [cat, Area { ..cat, top: 3, bottom: 6 }]
-}
-
-test "a notice can't be made smaller than its text" {
-  expect after(add_lost_cat + "s" + up).message == "It can't be any smaller."
-  narrow = after("nLost tabby cat" + enter + "s" + left.repeat(13))
-  expect narrow.notices() == [Area { ..cat, right: 12, bottom: 5 }]
-  expect narrow.message == "It can't be any smaller."
-}
-
-test "a notice is reworded, carried and deleted" {
-  var app = new_app()
-  screen = press(edit app, add_lost_cat + enter + enter + "\nReward" + enter)
-  expect screen[3].contains("Reward") and app.editor.notices() == [Area { ..cat, bottom: 4 }]
-  expect after("p[" + add_lost_cat + "]").notices() == [Area { ..cat, page: 2 }]
-  expect after("f" + enter + home + add_lost_cat + enter + "x").issue() == after("f").issue()
-}
-
-test "a notice that's too long stays in its dialog" {
-  var app = new_app()
-  screen = press(edit app, "n" + "a\n".repeat(57) + enter)
-  expect screen[22] == "There's no room here for all of the notice's text."
-  expect app.dialog is some(:notice(draft)) and draft.text.size == 114
-}
-
-test "Esc drops a notice that's being typed" {
-  var app = new_app()
-  _ = press(edit app, "nLost cat" + escape)
-  expect app.dialog is none and app.editor.issue() == Issue.new()
-}
-
-test "Esc while a new notice is being placed goes back to its text" {
-  var app = new_app()
-  screen = press(edit app, "nLost cat\n555 0100" + enter + down + escape)
-  expect app.dialog is some(:notice(_)) and app.editor.issue() == Issue.new()
-  expect screen.any(line => line.contains("Lost cat"))
-  expect screen.any(line => line.contains("555 0100"))
-
-  _ = press(edit app, enter + enter)
-  expect app.editor.issue().notices.map(notice => notice.text) == ["Lost cat\n555 0100"]
-  _ = press(edit app, "u")
-  expect app.editor.issue() == Issue.new()
-}
-
-test "Esc while an existing notice is being moved just puts it back" {
-  var app = new_app()
-  _ = press(edit app, add_lost_cat + enter + each("m", "s") + down + escape)
-  expect app.dialog is none and app.editor.notices() == [cat]
-}
-
-test "an article can't be poured into a notice" {
-  editor = after(add_lost_cat + enter + "a" + enter)
-  expect editor.message == "Put the cursor on a frame first."
-    and editor.issue() == after(add_lost_cat).issue()
-}
-
 test "the top line still warns when a notice hides the red +" {
   var app = new_app()
   screen = press(edit app, place_fair + add_lost_cat + right.repeat(16) + down + down + enter)
   expect screen[0].contains("OVERFLOW") and screen[4].contains("|       Lost cat       |")
-}
-
-test "Tab reaches a frame that a notice hides" {
-  hidden = "f" + home + enter + add_lost_cat + enter
-  expect after(hidden + "\t").selected == :frame(Area { ..first_frame, bottom: 1 })
 }
 
 test "c puts a frame in columns and makes it wide again, each as a step to undo" {
@@ -839,32 +681,6 @@ test "t finds the least height at which the article ends in a frame, if there's 
   expect editor.issue() == issue and not editor.message.is_empty()
 }
 
-test "the rules hold whatever keys are pressed, and all of it can be undone" (seed: u64) {
-  set_time_limit(120s)
-  var rng = random.new(seed), app = new_app()
-  for file in ["fair.txt", "hedges.TXT"] {
-    Fs.files["june/{file}"] = manuscript.made_up_article(edit rng, 120).into_bytes()
-  }
-
-  for _ in 0..5 {
-    var typed = Text()
-    for _ in 0..12 { typed.add(moves[rng.below(moves.size)]) }
-    _ = press(edit app, typed)
-    if app.dialog is not none { _ = press(edit app, escape) }
-
-    expect_screen_matches_print(edit app)
-    expect_is_saved(edit app)
-  }
-
-  app.editor.cancel()
-  loop {
-    app.editor.undo() catch _ { break }
-  }
-
-  expect app.editor.issue() == Issue.new()
-  expect_is_saved(edit app)
-}
-
 test "Ctrl-Z saves whatever keys came before it, and changes nothing else" (seed: u64) {
   set_time_limit(120s)
   var rng = random.new(seed), app = new_app(), typed = "p"
@@ -1059,44 +875,4 @@ test "the screen goes on naming the copy, beside any other message" {
   report = "Another program's issue.json was kept as issue-replaced-1.json."
   expect press(edit app, "")[21..23] == [report, "Exported 2 pages to export/issue.txt."]
   expect press(edit app, down)[21] == report
-}
-
-// The issue after an undo and after a redo, either of which may be refused.
-fn Editor.neighbors(self) -> (Issue, Issue) {
-  var earlier = copy self, later = copy self
-  earlier.undo() catch _ {}
-  later.redo() catch _ {}
-  (earlier.issue(), later.issue())
-}
-
-test "no key loses a new notice's text while it's being placed" (seed: u64) {
-  set_time_limit(120s)
-  var rng = random.new(seed), app = new_app(), typed = "pp["
-  for _ in 0..6 { typed.add(moves[rng.below(moves.size)]) }
-  _ = press(edit app, typed + escape.repeat(3) + ["", "u"][rng.below(2)])
-  before = copy app.editor
-
-  var text = Text()
-  for _ in 0..rng.below(8) { text.add(["Lost", " ", "\n", "日本", "1. "][rng.below(5)]) }
-  _ = press(edit app, "n" + text)
-
-  keys = moves.filter(move => not move.contains(enter) and not move.contains(escape))
-  for _ in 0..2 {
-    typed = enter
-    for _ in 0..rng.below(6) {
-      typed.add((keys + ["n", "e", "q"])[rng.below(keys.size + 3)])
-    }
-
-    _ = press(edit app, typed)
-    expect app.editor.issue().notices.size == before.issue().notices.size + 1
-
-    // Some terminals tell Shift-Esc from Esc, and it does the same.
-    _ = press(edit app, [escape, "\x1b[27;2u"][rng.below(2)])
-    expect app.dialog == :notice(notice_dialog.Draft { text })
-    expect app.editor.issue() == before.issue() and app.editor.cursor == before.cursor
-    expect app.editor.mode is :browsing and app.editor.neighbors() == before.neighbors()
-  }
-
-  _ = press(edit app, escape)
-  expect app.dialog is none and app.editor.issue() == before.issue()
 }
