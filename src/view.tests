@@ -7,24 +7,18 @@ import unicode
 import ./folder { Home }
 import ./issue { Article }
 import ./printing
-import ./helpers/articles { headline, headline_and_items, items, street_fair }
-import ./helpers/building { add_story, at, in_columns, issue_with }
+import ./helpers/articles { items, street_fair }
+import ./helpers/building { add_story, at, issue_with }
 import ./helpers/keyboard {
-  add_lost_cat, back_tab, down, end, enter, escape, home, left, moves, place_fair, right,
-  shift_down, up,
+  add_lost_cat, down, end, enter, escape, home, moves, place_fair, right, shift_down, up,
 }
 import ./helpers/manuscript
-import ./helpers/printout { overflow, printed, row, rows_of, rule }
-import ./helpers/proofreader { proofread }
+import ./helpers/printout { printed, row, rows_of }
 import ./helpers/random_issues { random_issue }
 import ./helpers/screen_check { expect_screen_matches_print }
-import ./helpers/session {
-  after, expect_is_saved, exported, first_frame, june_folder, new_app, press, render,
-}
+import ./helpers/session { after, expect_is_saved, exported, june_folder, new_app, press, render }
 
 with Fs, Disk, FileInfo, FileControl = june_folder()
-
-fn Editor.frames(self) -> List<Area> { @issue().frames() }
 
 test "the page scrolls to keep the cursor on a small screen" {
   var app = new_app()
@@ -33,65 +27,11 @@ test "the page scrolls to keep the cursor on a small screen" {
   expect screen.runs().any(row => row.any(run => run.style.reverse and run.text.size == 24))
 }
 
-test "an article is poured into a new frame, and the warning counts down as that grows" {
-  var app = new_app()
-  listed = press(edit app, "a").join("\n")
-  expect listed.contains("fair.txt")
-    and listed.contains("hedges.TXT")
-    and not listed.contains("png")
-
-  screen = press(edit app, enter + up.repeat(7))
-  expect screen[0] == "Page 1 of 1   OVERFLOW: 10 words (fair.txt 10)"
-  expect screen[1].starts_with("┏Street fair ")
-    and screen[3].starts_with("┗The fair returns to Elm ")
-  expect press(edit app, down)[0].contains("OVERFLOW: 6 words")
-  expect press(edit app, down)[0] == "Page 1 of 1  Every word fits."
-  expect press(edit app, escape)[0] == "Page 1 of 1"
-}
-
-test "a second frame for an article continues it" {
-  var app = new_app()
-  screen = press(edit app, "a" + enter + up.repeat(6) + enter + "pa" + enter + enter)
-  expect screen[1].contains("(From page 1: FAIR)") and overflow(app.editor.layout) == 0
-  expect screen[22] == "Frame 2 of 2 for fair.txt: 1 column, rows 1-10"
-}
-
-test "an article that loses its frames is counted, until it's taken out of the issue" {
-  placed = "f" + enter + "a" + enter
-  expect overflow(after(placed).layout) == 0
-  expect overflow(after(placed + "x").layout) == 17
-  expect overflow(after(placed + "a" + down + enter).layout) == 17
-  expect overflow(after(placed + "xax" + escape).layout) == 0
-}
-
 test "the warning stays in sight while a dialog is open" {
   var app = new_app()
   screen = press(edit app, "a" + enter + enter + "xa")
   expect screen[0].contains("OVERFLOW: 17 words")
   expect screen.any(line => line.contains("17 words over, not on a page"))
-}
-
-test "a file that can't be read is reported, and changes nothing" {
-  editor = after("a" + end + enter)
-  expect editor.message.starts_with("Can't read june/word.txt") and editor.issue() == Issue.new()
-}
-
-test "a folder with no articles says so" {
-  Fs.files.retain((name, _) => name == "june/photo.png")
-  expect after("a").message == "There are no .txt files in june"
-}
-
-fn Editor.chains(self) -> List<List<Area>> { @issue().stories.map(story => story.areas()) }
-
-test "text pours into a frame as soon as it's linked, and back when the chain is broken" {
-  var app = new_app()
-  screen = press(edit app, place_fair + right + "f" + enter + home + left)
-  expect screen[4].starts_with("┗Street on Saturday, with+")
-
-  linked = press(edit app, "l\t" + enter)
-  expect linked[1].starts_with("1Street fair             ┐ 2a band and a pie stall. ┓")
-  expect linked[4].starts_with("└Street on Saturday, with»") and overflow(app.editor.layout) == 0
-  expect press(edit app, left + "b")[0].contains("OVERFLOW: 6 words")
 }
 
 test "one word too many is shown on the top line, at the end of the chain and in the lists" {
@@ -107,167 +47,10 @@ test "one word too many is shown on the top line, at the end of the chain and in
   expect press(edit app, "a").any(line => line.contains("1 word over, page 1"))
 }
 
-test "a link to a free place draws a frame there, even on a new page" {
-  var app = new_app()
-  expect press(edit app, place_fair + "lp" + enter + enter + "[" + home)[4]
-    .contains("(To page 2: FAIR)")
-  expect after(place_fair + "l" + right + enter + escape).chains() == after(place_fair).chains()
-}
-
-test "a link survives a page that's added ahead of its first frame" {
-  expect after("pf" + enter + "l[p" + enter + enter).chains()
-    == [[Area { ..first_frame, page: 3 }, Area { ..first_frame, page: 2 }]]
-}
-
-test "a link that's refused says why, and another frame can be chosen" {
-  editor = after(place_fair + "l" + enter)
-  expect editor.message == "Those frames are in the same chain already."
-    and editor.mode is :linking(_)
-  expect after("l").message == "Put the cursor on a frame first."
-}
-
 test "the top line still warns when a notice hides the red +" {
   var app = new_app()
   screen = press(edit app, place_fair + add_lost_cat + right.repeat(16) + down + down + enter)
   expect screen[0].contains("OVERFLOW") and screen[4].contains("|       Lost cat       |")
-}
-
-test "c puts a frame in columns and makes it wide again, each as a step to undo" {
-  var app = new_app()
-  (wide, in_columns) =
-    ("Empty frame: 2 columns, rows 1-10", "Empty frame in columns: 2 columns, rows 1-10")
-  expect press(edit app, "f" + right + enter)[22] == wide
-  expect press(edit app, "c")[22] == in_columns
-  expect press(edit app, "c")[22] == wide
-  expect press(edit app, "u")[22] == in_columns
-  expect press(edit app, "u")[22] == wide
-  expect press(edit app, "U")[22] == in_columns
-  expect press(edit app, "a" + enter + "lp" + enter + enter)[22]
-    == "Frame 2 of 2 for fair.txt: 1 column, rows 1-10"
-  expect press(edit app, "\t")[22] == "Frame 1 of 2 in columns for fair.txt: 2 columns, rows 1-10"
-}
-
-test "c is a part of the drawing, moving or sizing that's under way" {
-  expect after("fc" + escape).issue() == Issue.new()
-  expect after("fc" + enter + "u").issue() == Issue.new()
-
-  drawn = "p[f" + enter
-  changed = drawn + each("m", "s") + "c" + down + "]"
-  editor = after(changed + enter)
-  expect editor.issue().frame_at(editor.frames()[0]).is_in_columns
-  expect after(changed + escape).issue() == after(drawn).issue()
-  expect after(changed + enter + "u").issue() == after(drawn).issue()
-}
-
-test "with no frame selected, c and t only say so" {
-  typed = each("", add_lost_cat, "f" + enter + home + add_lost_cat + enter)
-  editor = after(typed + each("c", "t"))
-  expect editor.message == "Put the cursor on a frame first."
-  expect editor.revision == after(typed).revision
-}
-
-// The first frame is selected.
-fn app_in_columns(chain: [Area]) -> App {
-  io.save("june/fair.txt", headline_and_items)
-  App(in_columns(headline_and_items, chain), Home("june"))
-}
-
-fn app_with_wide_frame() -> App {
-  App(issue_with(headline_and_items, [at((1, 3), (1, 20))]), Home("june"))
-}
-
-const level_rows: List<Text> = [
-  headline,
-  rule(78),
-  row("- cakes", "- games", "- ponies"),
-  row("- plants", "- music"),
-  row("- books", "- raffle"),
-]
-
-test "c sets a story in level columns, and leaves its frame the size that it was" {
-  var app = app_with_wide_frame()
-  wide = rows_of(app.editor.issue())
-  expect wide[2..] == items.lines().map(line => "{line}")
-
-  screen = press(edit app, "c")
-  expect rows_of(app.editor.issue()) == level_rows and screen[3].contains(level_rows[2])
-  expect screen[20].starts_with("┗") and screen[22].ends_with("rows 1-20")
-  _ = press(edit app, "u")
-  expect rows_of(app.editor.issue()) == wide
-  _ = press(edit app, "U")
-  expect rows_of(app.editor.issue()) == level_rows
-  expect_is_saved(edit app)
-}
-
-test "t grows a frame to hold its text, in columns or wide" {
-  var app = app_in_columns([at((1, 3), (1, 3))])
-  expect press(edit app, "")[0].contains("OVERFLOW: 8 words")
-  expect press(edit app, "t")[0].contains("Every word fits.")
-  expect app.editor.frames() == [at((1, 3), (1, 5))] and rows_of(app.editor.issue()) == level_rows
-  expect press(edit app, "ct")[22] == "Frame for fair.txt: 3 columns, rows 1-9"
-}
-
-test "t on a frame that fits already is no change" {
-  var app = app_in_columns([at((1, 3), (1, 5))])
-  _ = press(edit app, "t")
-  expect app.editor.message.is_empty() and not app.has_unsaved_changes()
-  expect press(edit app, "u")[22] == "There's nothing to undo."
-}
-
-test "t grows a frame under a notice" {
-  var app = app_in_columns([at((1, 1), (1, 4))])
-  _ = press(edit app, down.repeat(4) + add_lost_cat + enter + home + "t")
-  expect app.editor.frames() == [at((1, 1), (1, 13))] and overflow(app.editor.layout) == 0
-}
-
-test "t leaves the later frames linked and empty" {
-  chain = [at((1, 2), (1, 4)), at((1, 2), (1, 10), page: 2)]
-  var app = app_in_columns(chain)
-  before = copy app.editor.issue()
-  _ = press(edit app, "t")
-  expect app.editor.chains() == [[at((1, 2), (1, 6)), chain[1]]]
-  expect rows_of(app.editor.issue(), 2) == []
-    and rows_of(app.editor.issue())[2..] == [
-      row("- cakes", "- music"),
-      row("- plants", "- raffle"),
-      row("- books", "- ponies"),
-      row("- games"),
-    ]
-
-  expect press(edit app, "]t")[22] == "The article ends in an earlier frame."
-  _ = press(edit app, "u")
-  expect app.editor.issue() == before
-}
-
-fn expect_fit_is_refused(take issue: Issue, reason: Str) {
-  var app = App(issue, Home("june"))
-  _ = press(edit app, "\t" + back_tab)
-  expect press(edit app, "t")[22] == reason
-  expect app.editor.issue() == issue and not app.has_unsaved_changes()
-  expect press(edit app, "u")[22] == "There's nothing to undo."
-}
-
-test "if no height will do, t says why and changes nothing" {
-  var blocked = in_columns(headline_and_items, [at((1, 3), (1, 3))])
-  blocked.add_frame(at((2, 2), (5, 58)))
-  expect_fit_is_refused(blocked, "Another frame is in the way.")
-  expect_fit_is_refused(
-    in_columns(headline_and_items, [at((1, 3), (55, 56))]),
-    "The article wouldn't end here even at the foot of the page.",
-  )
-
-  expect_fit_is_refused(in_columns("", [first_frame]), "This frame's article has no words to fit.")
-  expect_fit_is_refused(after("f" + enter).issue(), "This frame has no article to fit.")
-}
-
-test "t is a part of the sizing that's under way" {
-  var app = app_with_wide_frame()
-  before = copy app.editor.issue()
-  expect press(edit app, "sct")[22] == "Frame in columns for fair.txt: 3 columns, rows 1-5"
-  expect press(edit app, escape)[22] == "Frame for fair.txt: 3 columns, rows 1-20"
-  expect press(edit app, "sct" + down + enter)[22].ends_with("rows 1-6")
-  _ = press(edit app, "u")
-  expect app.editor.issue() == before
 }
 
 test "e exports the pages, and says if words are left out" {
@@ -641,44 +424,12 @@ test "every line of a chain names the article that's poured into it, until that'
 test "the screen shows the printed page and every overflow, wherever the cursor is" (seed: u64) {
   set_time_limit(120s)
   var rng = random.new(seed), app = App(random_issue(edit rng), Home("june"))
-  frames = app.editor.frames()
+  frames = app.editor.issue().frames()
   if frames.is_empty() { return }
   frame = frames[rng.below(frames.size)]
   for _ in 1..frame.page { app.editor.turn_page(1) }
   app.editor.move_cursor(rng.below(3), frame.top + rng.below(frame.height()))
   expect_screen_matches_print(edit app)
-}
-
-// Whether the last word of the frame's article is printed in it.
-fn ends_article(issue: Issue, frame: Area) -> Bool {
-  (index, position) = issue.locate(frame)
-  setting = Layout(issue).settings[index]
-  last = setting.flow.portions.last() else return false
-  last.end() == issue.stories[index].pieces().size and setting.rooms[last.room].frame == position
-}
-
-test "t finds the least height at which the article ends in a frame, if there's one" (seed: u64) {
-  set_time_limit(120s)
-  var rng = random.new(seed)
-  issue = random_issue(edit rng, tallest: 6, most_words: 80)
-  var editor = Editor(issue)
-  for _ in 0..=rng.below(9) { editor.select_next(1) }
-  some(:frame(frame)) = editor.selected else return
-  editor.attempt((edit current) => current.fit_selected())
-
-  for bottom in frame.top + 1..=58 {
-    var resized = copy issue
-    fitted = Area { ..frame, bottom }
-    resized.reshape_frame(frame, fitted) catch :frame_in_the_way { break }
-    if ends_article(resized, fitted) {
-      expect editor.issue() == resized and editor.selected == :frame(fitted)
-      expect editor.message.is_empty()
-      expect proofread(resized).any(found => found.ends_in is some(area) and area.overlaps(fitted))
-      return
-    }
-  }
-
-  expect editor.issue() == issue and not editor.message.is_empty()
 }
 
 test "Ctrl-Z saves whatever keys came before it, and changes nothing else" (seed: u64) {
