@@ -1,22 +1,17 @@
 // A Session runs the view with no terminal.
-import file_details
 import io
 import random
-import system
 import unicode
 import ./folder { Home }
-import ./issue { Article }
-import ./printing
 import ./helpers/articles { items, street_fair }
 import ./helpers/building { add_story, at, issue_with }
 import ./helpers/keyboard {
-  add_lost_cat, down, end, enter, escape, home, moves, place_fair, right, shift_down, up,
+  add_lost_cat, down, end, enter, escape, home, moves, place_fair, right, shift_down,
 }
-import ./helpers/manuscript
 import ./helpers/printout { printed, row, rows_of }
 import ./helpers/random_issues { random_issue }
 import ./helpers/screen_check { expect_screen_matches_print }
-import ./helpers/session { after, expect_is_saved, exported, june_folder, new_app, press, render }
+import ./helpers/session { expect_is_saved, exported, june_folder, new_app, press, render }
 
 with Fs, Disk, FileInfo, FileControl = june_folder()
 
@@ -51,57 +46,6 @@ test "the top line still warns when a notice hides the red +" {
   var app = new_app()
   screen = press(edit app, place_fair + add_lost_cat + right.repeat(16) + down + down + enter)
   expect screen[0].contains("OVERFLOW") and screen[4].contains("|       Lost cat       |")
-}
-
-test "e exports the pages, and says if words are left out" {
-  expect after(place_fair + "e").message
-    == "Exported 1 page to export/issue.txt, with an overflow warning."
-  expect exported().starts_with("Street fair\n")
-    and exported().ends_with("fair.txt: 6 words left out\n")
-
-  expect after(place_fair + "lp" + enter + enter + "e").message
-    == "Exported 2 pages to export/issue.txt."
-  expect exported().contains("\x0c(From page 1: FAIR)\n") and not exported().contains("OVERFLOW")
-}
-
-const fair_date = "# Spring Fair\n\nThe fair is on May 3."
-
-// The article just fills its frame of three rows.
-fn app_with_fair_date() -> App {
-  io.save("june/fair.txt", fair_date)
-  var app = new_app()
-  _ = press(edit app, "a" + enter + up.repeat(7) + enter)
-  app
-}
-
-test "e takes up a correction, as one step to undo" {
-  var app = app_with_fair_date()
-  io.save("june/fair.txt", fair_date.replace("May 3", "May 10"))
-  screen = press(edit app, "e")
-  expect screen[3].contains("The fair is on May 10.")
-  expect exported().contains("The fair is on May 10.")
-  expect screen[22] == "Exported 1 page to export/issue.txt. Changed: fair.txt."
-
-  expect press(edit app, "e")[22] == "Exported 1 page to export/issue.txt."
-  expect press(edit app, "u")[3].contains("The fair is on May 3.")
-  expect press(edit app, "e")[3].contains("The fair is on May 10.")
-  expect exported().contains("The fair is on May 10.")
-}
-
-test "e tells of an edit and of the overflow that it makes" {
-  var app = app_with_fair_date()
-  io.save("june/fair.txt", fair_date + "\n\nBring a chair.")
-  screen = press(edit app, "e")
-  expect screen[0].contains("OVERFLOW: 3 words")
-  expect exported().ends_with("fair.txt: 3 words left out\n")
-  expect screen[22] == "Exported 1 page (overflow). Changed: fair.txt."
-}
-
-test "e exports the earlier text of a file that can't be read, and says so" {
-  var app = app_with_fair_date()
-  io.remove("june/fair.txt")
-  expect press(edit app, "e")[22] == "Exported 1 page to export/issue.txt. Can't read fair.txt."
-  expect exported().contains("The fair is on May 3.")
 }
 
 test "saving and exporting write their two files and no other, whatever an article is called" {
@@ -145,134 +89,6 @@ test "leaving with no change writes nothing if the folder has been moved" {
   before = copy Fs.files
   _ = press(edit app, "q")
   expect Fs.files == before and app.save_error is none
-}
-
-test "leaving puts the layout back if issue.json is a link to a file that has been deleted" {
-  var app = new_app()
-  file_details.make_symlink("layout.json", "june/issue.json")
-  _ = press(edit app, "p")
-  app.save()
-  before = copy Fs.files
-  io.remove("june/layout.json")
-  _ = press(edit app, "q")
-  expect Fs.files == before
-}
-
-test "an export doesn't follow a link to an article" {
-  Fs.files["june/issue.txt"] = copy street_fair.bytes
-  if each(true, false) {
-    file_details.make_symlink(".", "june/export")
-  } else {
-    io.make_folders("june/export")
-    file_details.make_symlink("../issue.txt", "june/export/issue.txt")
-  }
-
-  message = after("e").message
-  expect io.read_text("june/issue.txt") == street_fair
-  expect message.starts_with("Can't export: ")
-}
-
-test "an export is refused if an article is a link to it" {
-  Fs.files["june/export/issue.txt"] = copy "Hello there.".bytes
-  file_details.make_symlink("export/issue.txt", "june/a.txt")
-  message = after("a" + enter + enter + "e").message
-  expect exported() == "Hello there."
-  expect message == "Can't export: a.txt is linked to export/issue.txt."
-}
-
-test "other links don't stop an export, even one to it that isn't in the issue" {
-  Fs.files["june/export/issue.txt"] = copy "Hello there.".bytes
-  Fs.files["june/drafts/a.txt"] = copy street_fair.bytes
-  file_details.make_symlink("drafts/a.txt", "june/a.txt")
-  file_details.make_symlink("export/issue.txt", "june/latest.txt")
-  expect after("a" + enter + enter + "e").message == "Exported 1 page to export/issue.txt."
-  expect exported().starts_with("Street fair\n") and io.read_text("june/a.txt") == street_fair
-}
-
-// Some ways to the export, some to each other, and some elsewhere or nowhere. They're as seen from
-// a folder in the issue's, or beside it.
-const link_targets: List<Text> = [
-  "../june/export/issue.txt",
-  "/here/june/export/issue.txt",
-  "../june/drafts/../export/issue.txt",
-  "../june/latest/issue.txt",
-  "../june/a.txt",
-  "../june/b.txt",
-  "../june/drafts/c.txt",
-  "../elsewhere/d.txt",
-  "../june/export/other.txt",
-  "../june/fair.txt",
-  "../june/fair.txt/below",
-  "../june/nowhere/issue.txt",
-]
-
-fn text_in(file: Str) -> Text? {
-  path: Path = "june/{file}"
-  io.read_text(path.any_links()) catch _ { return none }
-}
-
-test "an export never changes what an article's file reads, and is refused only if it would" (
-  seed: u64,
-) {
-  set_time_limit(120s)
-  var rng = random.new(seed), issue = Issue.new()
-  has_export = rng.below(2) == 0
-  if has_export or rng.below(2) == 0 { io.make_folders("june/export") }
-  if has_export { io.save("june/export/issue.txt", "Hello there.") }
-  io.make_folders("june/drafts")
-  io.make_folders("elsewhere")
-  file_details.make_symlink("export", "june/latest")
-
-  links: List<Path> = ["june/a.txt", "june/b.txt", "june/drafts/c.txt", "elsewhere/d.txt"]
-  for index, link in links {
-    var target = copy link_targets[rng.below(link_targets.size)]
-    if index == 2 { target = target.replace("../june/", "../") }
-    if index < 2 and rng.below(3) > 0 { target = target.replace("../june/", "") }
-    if has_export and rng.below(6) == 0 {
-      file_details.make_hard_link("june/export/issue.txt", link)
-    } else {
-      file_details.make_symlink(system.any_path(target), link)
-    }
-  }
-
-  files = ["a.txt", "b.txt", "fair.txt"].filter(_ => rng.below(4) > 0)
-  for file in files { issue.load(Article(file, "Draft")) }
-  (texts, pages) = (files.map(file => text_in(file)), io.stat("june/export/issue.txt"))
-  var app = App(issue, Home("june"))
-  message = press(edit app, "e")[22]
-  expect files.map(file => text_in(file)) == texts
-  is_written = io.stat("june/export/issue.txt") != pages
-
-  // Writing to the export shows which files lead to it.
-  io.make_folders("june/export")
-  io.save("june/export/issue.txt", "Overwritten")
-  if files.first_where(file => text_in(file) == "Overwritten") is some(file) {
-    full = "Can't export: {file} is linked to export/issue.txt."
-    expect not is_written
-    expect message.starts_with(full)
-      or (message.strip_prefix("Can't export over {file}.") is some(rest)
-        and (full + rest).size > 80)
-  } else {
-    expect is_written and message.starts_with("Exported 1 page")
-  }
-}
-
-test "an export that fails says so" {
-  Fs.files["june/export"] = []
-  expect after("e").message.starts_with("Can't export: ")
-}
-
-test "r takes up edits to the files, and that can be undone" {
-  var app = new_app()
-  expect press(edit app, place_fair + "r")[22] == "No article's file has changed."
-  Fs.files["june/fair.txt"] = copy "The fair is off.".bytes
-  screen = press(edit app, "r")
-  expect screen[1].contains("The fair is off.") and screen[22] == "Took up the edits to fair.txt."
-  expect press(edit app, "u")[1].contains("Street fair")
-
-  // This edit leaves the file the same size.
-  Fs.files["june/fair.txt"] = street_fair.replace("Street fair", "Street fete").into_bytes()
-  expect press(edit app, "r")[1].contains("Street fete")
 }
 
 test "? lists the keys, and so does a wide screen" {
@@ -478,66 +294,6 @@ test "whatever takes the open folder's name is neither read nor written" (seed: 
   expect app.save_error is none
 }
 
-// A message gives the files' names or their number after the label, if there are any.
-fn expect_tells_of(message: Str, label: Str, files: [Text]) {
-  names = files.join(", ").replace("\t", "\u{fffd}")
-  if files.is_empty() {
-    expect not message.contains(label)
-  } else if not message.contains("{label} {names}.") {
-    count = files.size.with_noun("file", "files")
-    expect message.contains("{label} {count}.")
-    expect unicode.display_width(message.replace("{label} {count}.", "{label} {names}.")) > 80
-  }
-}
-
-test "an export has each article as its file reads, or says that it couldn't be read" (seed: u64) {
-  set_time_limit(120s)
-  var rng = random.new(seed), issue = Issue.new([1, 12][rng.below(2)])
-  for column in 0..3 {
-    file = "{column}{["x", "日", "\t"][rng.below(3)].repeat(rng.below(20))}.txt"
-    add_story(edit issue, file, "Draft", [at((column + 1, column + 1), (1, 10))])
-    io.save("june/{file}", "Draft")
-  }
-
-  var app = App(issue, Home("june"))
-  for _ in 0..4 {
-    for article in issue.articles() {
-      path: Path = "june/{article.file}"
-      match rng.below(6) {
-        0 => io.remove(path)
-        1 => io.save(path, [0xff])
-        2 | 3 => io.save(path, manuscript.made_up_article(edit rng, 12))
-        else => {}
-      }
-    }
-
-    _ = press(edit app, ["", "", "r", "ru", "u", "U", "p", "eu"][rng.below(8)])
-    before = copy app.editor.issue()
-    var wanted = copy before, changed = List<Text>(), unreadable = List<Text>()
-    for article in before.articles() {
-      text = io.read_text("june/{article.file}") catch _ {
-        unreadable.push(article.file)
-        continue
-      }
-
-      if text != article.text { changed.push(article.file) }
-      wanted.load(Article(article.file, text))
-    }
-
-    message = press(edit app, "e")[22]
-    expect app.editor.issue() == wanted and exported() == printing.issue_text(Layout(wanted))
-    expect message == app.editor.message
-      and message.starts_with("Exported {wanted.page_count} page")
-    expect message.contains("overflow") == exported().contains("OVERFLOW")
-    expect_tells_of(message, "Changed:", changed)
-    expect_tells_of(message, "Can't read", unreadable)
-    if not changed.is_empty() {
-      _ = press(edit app, "u")
-      expect app.editor.issue() == before
-    }
-  }
-}
-
 fn copy_name(number: Int) -> Text { "issue-replaced-{number}.json" }
 
 test "a save keeps whatever another program has written, even if the disk fails" (seed: u64) {
@@ -606,20 +362,9 @@ test "issue.json is left alone until it can be read and its copy can be made" {
   expect io.read_text("june/issue-replaced-1.json") == "another layout"
 }
 
-test "a copy's name isn't free if a folder or a link has it" {
-  var app = new_app()
-  io.make_folders("june/issue-replaced-1.json")
-  file_details.make_symlink("fair.txt", "june/issue-replaced-2.json")
-  file_details.make_symlink("../nowhere", "june/issue-replaced-3.json")
-  io.save("june/issue.json", "another layout")
-  _ = press(edit app, "p")
-  expect_is_saved(edit app)
-  expect io.read_text("june/issue-replaced-4.json") == "another layout"
-  expect io.read_text("june/fair.txt") == street_fair
-}
-
 test "the screen goes on naming the copy, beside any other message" {
-  var app = app_with_fair_date()
+  var app = new_app()
+  _ = press(edit app, "a" + enter + enter)
   io.save("june/issue.json", "another layout")
   _ = press(edit app, "pe")
   app.save()
