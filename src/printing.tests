@@ -1,33 +1,15 @@
 import ./grid { Area }
 import ./issue { Article, Issue }
+import ./helpers/articles { fair_with_races }
 import ./helpers/building { at, issue_with, notice_of }
 import ./helpers/printout { overflow, row, rows_of, rule }
 
 // The top rows of a page's first column.
 fn column(page: Page, rows: Int) -> Area { at((1, 1), (1, rows), page) }
 
-const fair_with_races = """
-  # Street fair
-  The fair returns to Elm Street on Saturday, with a band, a pie stall and races for the children.
-  """
-
 test "every page has sixty lines, and its number at the foot" {
   blank = "\n".repeat(59) + " ".repeat(36)
   expect issue_text(Layout(Issue.new(2))) == "{blank}- 1 -\n\x0c{blank}- 2 -\n"
-}
-
-test "an article continues on another page, and the lines follow when pages are added" {
-  var issue = issue_with(fair_with_races, [column(1, 5), column(2, 9)])
-  issue.insert_page_after(1)
-  expect rows_of(issue) == [
-    "Street fair",
-    "========================",
-    "The fair returns to Elm",
-    "Street on Saturday, with",
-    "       (To page 3: FAIR)",
-  ]
-  expect rows_of(issue, 3)
-    == ["(From page 1: FAIR)", "a band, a pie stall and", "races for the children."]
 }
 
 test "text and a heading's rule step around a notice" {
@@ -40,46 +22,6 @@ test "text and a heading's rule step around a notice" {
     "Saturday, with a   +-----------+ band, a pie stall",
     "and races for the children.",
   ]
-}
-
-test "a continuation line is shortened to fit beside a notice, even for the last page" {
-  var issue = issue_with(fair_with_races, [column(9999, 4), column(9998, 4), column(1, 9)])
-  issue.put_notice(notice_of("", Area { page: 9999, left: 13, right: 30, top: 3, bottom: 4 }))
-  issue.put_notice(notice_of("", Area { page: 9998, left: 13, right: 30, top: 0, bottom: 1 }))
-  layout = Layout(issue)
-  expect page_text(layout, 9999).lines()[3].starts_with("  To p. 9998 +")
-  expect page_text(layout, 9998).lines()[0].starts_with("From p. 9999 +")
-}
-
-// The two ends of a jump between pages, each of which has this many cells beside a notice.
-fn narrow_lines(from: Page, to: Page, width: Int) -> (Text, Text) {
-  var issue = issue_with(fair_with_races, [column(from, 4), column(to, 9)])
-  issue.put_notice(notice_of("", Area {
-    page: from,
-    left: width + 1,
-    right: 40,
-    top: 3,
-    bottom: 4,
-  }))
-
-  issue.put_notice(notice_of("", Area { page: to, left: width + 1, right: 40, top: 0, bottom: 1 }))
-  layout = Layout(issue)
-  (page_text(layout, from).lines()[3][..width], page_text(layout, to).lines()[0][..width])
-}
-
-test "a narrow line loses the name, then the space, then the colon" {
-  expect narrow_lines(1, 2, 19) == ("  (To page 2: FAIR)", "(From page 1: FAIR)")
-  expect narrow_lines(1, 2, 18) == (" (To page 2: FAIR)", "(From page 1: FAI)")
-  expect narrow_lines(1, 2, 15) == ("(To page 2: FA)", "(From page 1: )")
-  expect narrow_lines(1, 2, 14) == ("(To page 2: F)", "(From page 1:)")
-  expect narrow_lines(1, 2, 13) == ("(To page 2: )", "(From page 1)")
-}
-
-test "a narrow line never loses a digit of its page's number" {
-  expect narrow_lines(1, 2, 12) == ("(To page 2:)", "From p. 1   ")
-  expect narrow_lines(12, 123, 14) == ("(To page 123:)", "(From page 12)")
-  expect narrow_lines(12, 123, 13) == ("(To page 123)", "From p. 12   ")
-  expect narrow_lines(12, 123, 12) == ("   To p. 123", "From p. 12  ")
 }
 
 test "a heading doesn't end a frame with only a number, a dash or an ornament below it" {
