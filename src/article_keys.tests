@@ -1,10 +1,11 @@
 // The keys that place articles, and link the frames that they flow through.
+import io
 import ./editor { Editor }
 import ./grid { Area }
 import ./issue { Issue }
-import ./helpers/keyboard { down, end, enter, escape, home, left, place_fair, right, up }
+import ./helpers/keyboard { delete, down, end, enter, escape, home, left, place_fair, right, up }
 import ./helpers/printout { overflow }
-import ./helpers/session { after, first_frame, june_folder, new_app, press }
+import ./helpers/session { after, app_in_empty_folder, first_frame, june_folder, new_app, press }
 
 with Fs, Disk, FileInfo, FileControl = june_folder()
 
@@ -44,6 +45,14 @@ test "a file that can't be read is reported, and changes nothing" {
   expect editor.message.starts_with("Can't read june/word.txt") and editor.issue() == Issue.new()
 }
 
+test "the list of articles leaves out hidden files and folders" {
+  var app = app_in_empty_folder()
+  io.make_folders("empty/old.txt")
+  for path in ["empty/a.txt", "empty/.draft.txt", "empty/old.txt/b.txt"] { Fs.files[path] = [] }
+  _ = press(edit app, "a")
+  expect app.dialog is some(:articles(picker)) and picker.files == ["a.txt"]
+}
+
 test "a folder with no articles says so" {
   Fs.files.retain((name, _) => name == "june/photo.png")
   expect after("a").message == "There are no .txt files in june"
@@ -60,6 +69,15 @@ test "text pours into a frame as soon as it's linked, and back when the chain is
   expect linked[1].starts_with("1Street fair             ┐ 2a band and a pie stall. ┓")
   expect linked[4].starts_with("└Street on Saturday, with»") and overflow(app.editor.layout) == 0
   expect press(edit app, left + "b")[0].contains("OVERFLOW: 6 words")
+}
+
+test "a second l makes the link, and Delete takes a frame out of its chain" {
+  var app = app_in_empty_folder()
+  expect press(edit app, "x")[22] == "Put the cursor on a frame or a notice first."
+  _ = press(edit app, "f" + enter + home + right + "f" + enter)
+  expect press(edit app, "\tl\tl")[22] == "Empty frame 2 of 2: 1 column, rows 1-10"
+  expect press(edit app, "b")[22] == "Nothing follows this frame."
+  expect press(edit app, delete + "\t")[22] == "Empty frame: 1 column, rows 1-10"
 }
 
 test "a link to a free place draws a frame there, even on a new page" {

@@ -1,6 +1,6 @@
 // The keys that move the cursor, and that add, turn and remove pages.
-import ./helpers/keyboard { back_tab, down, end, enter, right, up }
-import ./helpers/session { after, first_frame, june_folder, new_app, press }
+import ./helpers/keyboard { back_tab, down, end, enter, page_down, page_up, right, shift_up, up }
+import ./helpers/session { after, app_in_empty_folder, first_frame, june_folder, new_app, press }
 
 with Fs, Disk, FileInfo, FileControl = june_folder()
 
@@ -16,6 +16,16 @@ test "pages are added, turned and removed" {
   expect press(edit app, "P")[0].starts_with("Page 2 of 2")
   expect press(edit app, "f" + enter + "P")[22] == "Only an empty page can be removed."
   expect press(edit app, "[[")[22] == "This is the first page."
+}
+
+test "the only page stays, PgUp and PgDn turn pages, and Shift-Up goes five rows" {
+  var app = app_in_empty_folder()
+  expect press(edit app, "P")[22] == "An issue needs at least one page."
+  expect press(edit app, "pp" + page_up)[0] == "Page 2 of 3"
+
+  screen = press(edit app, page_down + page_down)
+  expect screen[0] == "Page 3 of 3" and screen[22] == "This is the last page."
+  expect press(edit app, end + shift_up)[22] == "Column 1, row 53"
 }
 
 test "Tab goes round the frames of every page" {

@@ -11,7 +11,7 @@ import ./helpers/articles { street_fair }
 import ./helpers/building { add_story, at }
 import ./helpers/keyboard { enter, place_fair, up }
 import ./helpers/manuscript
-import ./helpers/session { after, exported, june_folder, new_app, press }
+import ./helpers/session { after, exported, june_folder, new_app, press, render }
 
 with Fs, Disk, FileInfo, FileControl = june_folder()
 
@@ -82,6 +82,36 @@ test "e exports the earlier text of a file that can't be read, and says so" {
   io.remove("june/fair.txt")
   expect press(edit app, "e")[22] == "Exported 1 page to export/issue.txt. Can't read fair.txt."
   expect exported().contains("The fair is on May 3.")
+}
+
+const sample_layout: [u8] = embed "../sample/issue.json"
+
+// The sample's layout has a copy of each article that's in it.
+fn app_with_sample() -> App {
+  Fs.files["sample/issue.json"] = copy sample_layout
+  var opened = Home("sample")
+  issue = folder.load_issue(edit opened)
+  for article in issue.articles() { io.save("sample/{article.file}", article.text) }
+  App(issue, opened)
+}
+
+test "r tells of a file that can't be read, and then of one that has changed" {
+  var app = app_with_sample()
+  io.remove("sample/crossing.txt")
+  io.save("sample/garden.txt", "The garden is off.")
+  expect render(edit app, "r", (100, 24)).text().lines()[22]
+    == "Can't read crossing.txt, so the earlier text is kept. Took up the edits to garden.txt."
+}
+
+test "an export that fails still takes up the edits, as one step to undo" {
+  var app = app_with_sample()
+  io.save("sample/export", "")
+  io.save("sample/garden.txt", "The garden is off.")
+  screen = press(edit app, "e")
+  expect screen[22].starts_with("Can't export: ")
+  expect screen.any(line => line.contains("The garden is off."))
+  expect press(edit app, "u").any(line => line.contains("Vacant lot"))
+  expect press(edit app, "u")[22] == "There's nothing to undo."
 }
 
 // A message gives the files' names or their number after the label, if there are any.

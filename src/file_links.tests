@@ -35,6 +35,17 @@ test "a copy's name isn't free if a folder or a link has it" {
   expect io.read_text("june/fair.txt") == street_fair
 }
 
+test "an article that's a link to issue.json can be placed, and saves go ahead" {
+  var app = new_app()
+  _ = press(edit app, "p")
+  app.save()
+  file_details.make_symlink("issue.json", "june/a.txt")
+  _ = press(edit app, "a" + enter + enter)
+  expect app.editor.issue().articles().map(article => article.file) == ["a.txt"]
+  expect_is_saved(edit app)
+  expect io.read("june/a.txt") == io.read("june/issue.json") and app.home.copies.is_empty()
+}
+
 test "an export doesn't follow a link to an article" {
   Fs.files["june/issue.txt"] = copy street_fair.bytes
   if each(true, false) {

@@ -77,6 +77,13 @@ test "an item's number stays in the frame of its first word" {
   expect rows[5..] == ["1.", "https://example.org/a/ve", "ry/long/address"]
 }
 
+test "only an item's own bullet or number has to move on with the word after it" {
+  (start, is_item) = each(("Go -", false), ("-", true), ("2.", true), ("٢.", false))
+  address = "example.org/garden/plans"
+  rows = rows_of(issue_with("{start} {address}", [column(1, 1), at((2, 2), (1, 10))]))
+  expect rows == if is_item { [row("", start), row("", address)] } else { [row(start, address)] }
+}
+
 test "a heading with no text after it is printed, and may end a frame" {
   expect rows_of(issue_with("Intro.\n# The end", [column(1, 3)])) == ["Intro.", "", "The end"]
 }

@@ -4,7 +4,7 @@ import ./folder { Home }
 import ./helpers/keyboard { add_lost_cat, down, enter, escape, home, place_fair, right, shift_down }
 import ./helpers/random_issues { random_issue }
 import ./helpers/screen_check { expect_screen_matches_print }
-import ./helpers/session { june_folder, new_app, press, render }
+import ./helpers/session { app_in_empty_folder, june_folder, new_app, press, render }
 
 with Fs, Disk, FileInfo, FileControl = june_folder()
 
@@ -48,6 +48,14 @@ test "? lists the keys, and so does a wide screen" {
 
   wide = render(edit app, place_fair, (132, 40)).text()
   expect wide.contains("link a frame onward") and wide.contains("6 words over, page 1")
+}
+
+test "? or Enter closes the list of keys, and that Enter doesn't reword the selected notice" {
+  var app = app_in_empty_folder()
+  screen = press(edit app, add_lost_cat + enter)
+  expect screen[22] == "Notice: 24 wide, rows 1-3"
+  expect press(edit app, "?").any(line => line.contains("Keys (Esc closes this)"))
+  expect press(edit app, each("?", enter)) == screen and app.dialog is none
 }
 
 test "the whole list of keys fits 80 by 24, clear of the top line and the status line" {

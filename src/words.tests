@@ -35,6 +35,10 @@ test "headings with nothing below them are plain text" {
   expect outline("# Top\ntext\n# The\n# End\n\n") == "[Top] // text // The // End"
 }
 
+fn lead_ins_of(text: Str) -> Text {
+  of_article(text, 24).filter(piece => piece.is_lead_in).map(piece => piece.text).join(" ")
+}
+
 test "a heading's text starts at a word or a number, but not at an item's number" {
   (text, lead_ins) = each(
     ("# H\n* * *\n\n1. go - now", "* * * 1."),
@@ -43,8 +47,7 @@ test "a heading's text starts at a word or a number, but not at an item's number
     ("No heading\n\n1.\ngo", ""),
     ("# Nothing else follows\n---", ""),
   )
-  marked = of_article(text, 24).filter(piece => piece.is_lead_in)
-  expect marked.map(piece => piece.text).join(" ") == lead_ins
+  expect lead_ins_of(text) == lead_ins
 }
 
 // For each word, whether it has to stay in the frame of the next.
@@ -105,8 +108,18 @@ test "a numbered line is an item if it opens a paragraph, is number 1 or follows
     ("1. a\n2027. b\n+2. c\n. d\n2.e f\n2 g\n٢. h", "1. a 2027. b +2. c . d 2.e f 2 g ٢. h", "1."),
   )
   expect outline(text) == shown
-  marked = of_article(text, 24).filter(piece => piece.is_lead_in)
-  expect marked.map(piece => piece.text).join(" ") == numbers
+  expect lead_ins_of(text) == numbers
+}
+
+test "a bullet leads in to any word that runs on from it, but a number only to one on its line" {
+  (text, lead_ins) = each(
+    ("-\ngo", "-"),
+    ("-\n- go\n-\n\ngo", "-"),
+    ("1.\ngo", ""),
+    ("a\n# - End", "-"),
+    ("a\n# 1. End", ""),
+  )
+  expect lead_ins_of(text) == lead_ins
 }
 
 test "a notice has no numbered items" {

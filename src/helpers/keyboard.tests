@@ -4,9 +4,13 @@ pub const up = "\x1b[A"
 pub const down = "\x1b[B"
 pub const right = "\x1b[C"
 pub const left = "\x1b[D"
+pub const shift_up = "\x1b[1;2A"
 pub const shift_down = "\x1b[1;2B"
 pub const home = "\x1b[H"
 pub const end = "\x1b[F"
+pub const page_up = "\x1b[5~"
+pub const page_down = "\x1b[6~"
+pub const delete = "\x1b[3~"
 pub const enter = "\r"
 pub const escape = "\x1b"
 pub const back_tab = "\x1b[Z"

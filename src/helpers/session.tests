@@ -23,6 +23,11 @@ pub fn june_folder() -> FakeDisk {
 
 pub fn new_app() -> App { App(Issue.new(), Home("june")) }
 
+pub fn app_in_empty_folder() -> App {
+  io.make_folders("empty")
+  App(Issue.new(), Home("empty"))
+}
+
 // The frame that `f` draws in a new app.
 pub const first_frame = at((1, 1), (1, 10))
 
