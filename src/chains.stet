@@ -12,7 +12,14 @@ pub type Article {
 
 // Long words are split for the narrowest frame, so that they can be set in any.
 pub fn Article.new(file: Str, text: Str) -> Article {
-  Article { file, name: words.name_of(file), text, pieces: words.of_article(text, column_width) }
+  Article { file, name: name_of(file), text, pieces: words.of_article(text, column_width) }
+}
+
+// Returns the name that's printed for the article in a file, such as GARDEN for garden.txt.
+fn name_of(file: Str) -> Text {
+  var printable = Text()
+  for char in file.chars { push_printable(edit printable, char) }
+  unicode.upper(printable).trim_suffix(".TXT")
 }
 
 // Text runs across the whole of a wide frame, and down each of the page's columns in turn in a

@@ -2,6 +2,8 @@
 // no two notices do, so each is known by its area.
 part chains
 
+import unicode
+import ./characters { push_printable }
 import ./grid { Area, Page, are_apart, column_step, column_width, max_pages }
 import ./notice { Notice }
 import ./words { Piece }

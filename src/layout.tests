@@ -1,5 +1,5 @@
 import random
-import ./words
+import ./issue { Article }
 import ./helpers/manuscript { made_up_file }
 import ./helpers/proofreader { proofread }
 import ./helpers/random_issues { random_issue }
@@ -52,7 +52,7 @@ test "a line is cut as the model's is at every width, whatever joins in the name
   (way, page) = (["From", "To"][rng.below(2)], [1, 12, 123, 9999][rng.below(4)])
   for width in 12..=40 {
     note = Note { slot: Span { row: 0, left: 0, right: width }, page }
-    expect continuation_line(way, note, words.name_of(file))
+    expect continuation_line(way, note, Article(file, "").name)
       == typesetter.continuation_line(way, page, file, width)
   }
 }

@@ -1,6 +1,7 @@
 // Turns text into the pieces that are set on a page. A piece is a word, or a part of a word that's
 // too long for a line.
 import unicode
+import ./characters { push_printable, visible }
 
 // What comes between a piece and the one before it.
 pub table Gap | spaces: Int | rows: Int {
@@ -133,34 +134,6 @@ fn digits_of_number(word: Str) -> Text? {
   digits = try (seen.strip_suffix(".") else seen.strip_suffix(")"))
   chars = digits.char_list()
   if 1 <= chars.size <= 3 and chars.all(unicode.is_digit) { digits } else { none }
-}
-
-// Pasted or joined text has characters that nobody can see, such as a byte-order mark. They mustn't
-// change how it's read.
-fn visible(text: Str) -> Text {
-  var seen = Text()
-  for char in text.chars {
-    if not unicode.is_default_ignorable(char) { seen.push_char(char) }
-  }
-
-  seen
-}
-
-// A control character could move a printer or a terminal, so it's shown as a replacement mark. The
-// invisible marks that set the direction of text are left out.
-fn push_printable(edit text: Text, char: Char) {
-  if not char.is_unsafe_to_print() {
-    text.push_char(char)
-  } else if not unicode.is_default_ignorable(char) {
-    text.push_char('\u{fffd}')
-  }
-}
-
-// Returns the name that's printed for the article in a file, such as GARDEN for garden.txt.
-pub fn name_of(file: Str) -> Text {
-  var printable = Text()
-  for char in file.chars { push_printable(edit printable, char) }
-  unicode.upper(printable).trim_suffix(".TXT")
 }
 
 fn words_of(line: Str) -> List<Word> {
