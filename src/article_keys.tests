@@ -58,7 +58,7 @@ test "a folder with no articles says so" {
   expect after("a").message == "There are no .txt files in june"
 }
 
-fn Editor.chains(self) -> List<List<Area>> { @issue().stories.map(story => story.areas()) }
+fn Editor.chains(self) -> List<List<Area>> { @issue().stories.map(story => story.frame_areas()) }
 
 test "text pours into a frame as soon as it's linked, and back when the chain is broken" {
   var app = new_app()

@@ -30,7 +30,7 @@ pub data Frame { area: Area, is_in_columns: Bool = false }
 // list, it can't loop or fork. The article is shared with the versions that are kept for undo.
 pub data Story { article: Frozen<Article>? = none, frames: List<Frame> = [] }
 
-pub fn Story.areas(self) -> List<Area> { @frames.map(frame => frame.area) }
+pub fn Story.frame_areas(self) -> List<Area> { @frames.map(frame => frame.area) }
 
 pub fn Story.pieces(self) -> [Piece] {
   if @article is some(article) { article.pieces } else { [] }

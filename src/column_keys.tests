@@ -57,7 +57,7 @@ test "c is a part of the drawing, moving or sizing that's under way" {
   drawn = "p[f" + enter
   changed = drawn + each("m", "s") + "c" + down + "]"
   editor = after(changed + enter)
-  expect editor.issue().frame_at(editor.issue().frames()[0]).is_in_columns
+  expect editor.issue().frame_at(editor.issue().frame_areas()[0]).is_in_columns
   expect after(changed + escape).issue() == after(drawn).issue()
   expect after(changed + enter + "u").issue() == after(drawn).issue()
 }
@@ -88,7 +88,7 @@ test "t grows a frame to hold its text, in columns or wide" {
   var app = app_in_columns([at((1, 3), (1, 3))])
   expect press(edit app, "")[0].contains("OVERFLOW: 8 words")
   expect press(edit app, "t")[0].contains("Every word fits.")
-  expect app.editor.issue().frames() == [at((1, 3), (1, 5))]
+  expect app.editor.issue().frame_areas() == [at((1, 3), (1, 5))]
     and rows_of(app.editor.issue()) == level_rows
   expect press(edit app, "ct")[22] == "Frame for fair.txt: 3 columns, rows 1-9"
 }
@@ -103,7 +103,8 @@ test "t on a frame that fits already is no change" {
 test "t grows a frame under a notice" {
   var app = app_in_columns([at((1, 1), (1, 4))])
   _ = press(edit app, down.repeat(4) + add_lost_cat + enter + home + "t")
-  expect app.editor.issue().frames() == [at((1, 1), (1, 13))] and overflow(app.editor.layout) == 0
+  expect app.editor.issue().frame_areas() == [at((1, 1), (1, 13))]
+    and overflow(app.editor.layout) == 0
 }
 
 test "t leaves the later frames linked and empty" {
@@ -111,7 +112,8 @@ test "t leaves the later frames linked and empty" {
   var app = app_in_columns(chain)
   before = copy app.editor.issue()
   _ = press(edit app, "t")
-  expect app.editor.issue().stories.map(story => story.areas()) == [[at((1, 2), (1, 6)), chain[1]]]
+  expect app.editor.issue().stories.map(story => story.frame_areas())
+    == [[at((1, 2), (1, 6)), chain[1]]]
   expect rows_of(app.editor.issue(), 2) == []
     and rows_of(app.editor.issue())[2..] == [
       row("- cakes", "- music"),

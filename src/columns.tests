@@ -30,7 +30,7 @@ test "the continuation lines skip a column that a notice covers" {
 fn as_linked_frames(issue: Issue) -> Issue {
   var linked = copy issue
   set_as = Layout(issue).settings.flat_map(setting => setting.frames)
-  for place, frame in issue.frames() {
+  for place, frame in issue.frame_areas() {
     if not set_as[place].is_in_columns { continue }
     parts = typesetter.columns_of(set_as[place])
     linked.switch_columns(frame)
@@ -61,7 +61,10 @@ test "a frame that's one column wide prints the same in columns, even with a hea
   var rng = random.new(seed)
   issue = random_issue(edit rng, tallest: [3, 20][rng.below(2)])
   var switched = copy issue
-  for frame in issue.frames().filter(area => area.width() == 24) { switched.switch_columns(frame) }
+  for frame in issue.frame_areas().filter(area => area.width() == 24) {
+    switched.switch_columns(frame)
+  }
+
   expect printed(switched) == printed(issue)
 }
 

@@ -96,12 +96,12 @@ fn Editor.snapshot(self) -> Snapshot {
 }
 
 fn Editor.restore(edit self, snapshot: Snapshot) {
-  @show(snapshot.issue.value)
+  @set_issue(snapshot.issue.value)
   (@cursor, @selected) = (snapshot.cursor, snapshot.selected)
 }
 
 // Every change to the issue comes through here, so the text is always flowed afresh.
-fn Editor.show(edit self, take issue: Issue) {
+fn Editor.set_issue(edit self, take issue: Issue) {
   @layout = Frozen.of(Layout(issue))
   @revision += 1
 }
@@ -111,7 +111,7 @@ fn Editor.change<E>(edit self, apply: fn(edit Issue) fails E) {
   var issue = copy @issue()
   apply(edit issue)
   before = @snapshot()
-  @show(issue)
+  @set_issue(issue)
   @remember(before)
 }
 
@@ -165,7 +165,7 @@ fn Editor.select(edit self, item: Item) {
 
 // Everything that can be selected, page by page and column by column. Only frames can be linked.
 fn Editor.items(self) -> List<Item> {
-  frames = @issue().frames().map(frame => Item.frame(frame))
+  frames = @issue().frame_areas().map(frame => Item.frame(frame))
   notices = @issue().notices.map(notice => Item.notice(notice.area))
   items = if @mode is :linking(_) { frames } else { frames + notices }
   items.sorted_by(item => reading_position(item.area()))

@@ -95,7 +95,7 @@ pub fn is_on_columns(area: Area) -> Bool {
 
 pub fn Issue.new(page_count: Page = 1) -> Issue { Issue { page_count } }
 
-pub fn Issue.frames(self) -> List<Area> { @stories.flat_map(story => story.areas()) }
+pub fn Issue.frame_areas(self) -> List<Area> { @stories.flat_map(story => story.frame_areas()) }
 
 // Says why a frame can't be at `area`. The frame that's `moving` there isn't in its own way.
 fn Issue.frame_refusal(self, area: Area, moving: Area?) -> Refusal? {

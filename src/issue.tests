@@ -19,7 +19,8 @@ fn Issue.put(edit self, file: Str, frame: Area) {
 // Shows each story as its file's name, a colon and its frames' letters.
 fn Issue.outline(self) -> Text {
   stories = @stories.map(story => {
-    letters = story.areas().map(frame => ["a", "b", "c", "d", "?"][[a, b, c, d].find(frame) else 4])
+    letters =
+      story.frame_areas().map(frame => ["a", "b", "c", "d", "?"][[a, b, c, d].find(frame) else 4])
     "{story.article?.file else ""}:{letters.join("")}"
   })
 
@@ -87,14 +88,14 @@ test "a chain closes up when a frame is removed" {
 test "frames stay with their pages when a page is added or removed" {
   var issue = four_frames()
   issue.insert_page_after(1)
-  expect issue.page_count == 3 and issue.frames().map(frame => Int(frame.page)) == [1, 1, 3, 3]
+  expect issue.page_count == 3 and issue.frame_areas().map(frame => Int(frame.page)) == [1, 1, 3, 3]
   expect issue.remove_page(3) fails :page_in_use
   issue.remove_page(2)
   expect issue == four_frames()
 }
 
 fn Issue.frames_in_columns(self) -> List<Area> {
-  @frames().filter(frame => @frame_at(frame).is_in_columns)
+  @frame_areas().filter(frame => @frame_at(frame).is_in_columns)
 }
 
 test "a frame stays in columns whatever is done to it, its chain or the pages" {

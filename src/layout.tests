@@ -29,7 +29,7 @@ test "the printed pages keep every rule whatever the files are called" (seed: u6
 test "nothing overflows once the chain has a blank page to go on to" (seed: u64) {
   var rng = random.new(seed), issue = random_issue(edit rng)
   story = issue.stories[issue.story_of("a.txt") else panic("it was loaded")]
-  var last = story.areas().last() else return
+  var last = story.frame_areas().last() else return
   for page in 4..=8 {
     whole_page = Area { page, left: 0, right: 78, top: 0, bottom: 58 }
     issue.insert_page_after(page - 1)

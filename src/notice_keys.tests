@@ -9,7 +9,7 @@ import ./helpers/session { after, first_frame, june_folder, new_app, press }
 
 with Fs, Disk, FileInfo, FileControl = june_folder()
 
-fn Editor.notices(self) -> List<Area> { @issue().notices.map(notice => notice.area) }
+fn Editor.notice_areas(self) -> List<Area> { @issue().notices.map(notice => notice.area) }
 
 const cat = Area { ..first_frame, bottom: 3 }
 
@@ -23,23 +23,23 @@ test "text steps around a notice as that's moved" {
 }
 
 test "a new notice goes to the nearest free place" {
-  expect after(end + add_lost_cat).notices() == [Area { ..cat, top: 55, bottom: 58 }]
-  expect after(add_lost_cat + enter + add_lost_cat).notices()
+  expect after(end + add_lost_cat).notice_areas() == [Area { ..cat, top: 55, bottom: 58 }]
+  expect after(add_lost_cat + enter + add_lost_cat).notice_areas()
     == [cat, Area { ..cat, top: 3, bottom: 6 }]
 }
 
 test "a notice can't be made smaller than its text" {
   expect after(add_lost_cat + "s" + up).message == "It can't be any smaller."
   narrow = after("nLost tabby cat" + enter + "s" + left.repeat(13))
-  expect narrow.notices() == [Area { ..cat, right: 12, bottom: 5 }]
+  expect narrow.notice_areas() == [Area { ..cat, right: 12, bottom: 5 }]
   expect narrow.message == "It can't be any smaller."
 }
 
 test "a notice is reworded, carried and deleted" {
   var app = new_app()
   screen = press(edit app, add_lost_cat + enter + enter + "\nReward" + enter)
-  expect screen[3].contains("Reward") and app.editor.notices() == [Area { ..cat, bottom: 4 }]
-  expect after("p[" + add_lost_cat + "]").notices() == [Area { ..cat, page: 2 }]
+  expect screen[3].contains("Reward") and app.editor.notice_areas() == [Area { ..cat, bottom: 4 }]
+  expect after("p[" + add_lost_cat + "]").notice_areas() == [Area { ..cat, page: 2 }]
   expect after("f" + enter + home + add_lost_cat + enter + "x").issue() == after("f").issue()
 }
 
@@ -72,7 +72,7 @@ test "Esc while a new notice is being placed goes back to its text" {
 test "Esc while an existing notice is being moved just puts it back" {
   var app = new_app()
   _ = press(edit app, add_lost_cat + enter + each("m", "s") + down + escape)
-  expect app.dialog is none and app.editor.notices() == [cat]
+  expect app.dialog is none and app.editor.notice_areas() == [cat]
 }
 
 test "an article can't be poured into a notice" {

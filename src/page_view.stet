@@ -52,7 +52,7 @@ fn sheet_of(editor: Editor) -> Sheet {
   var sheet = Sheet { cells: tui.Frame.new((view_width, view_rows)) }
   sheet.draw_columns()
   for index, story in editor.issue().stories {
-    sheet.draw_chain(story.areas(), editor.layout.settings[index].flow.overflow > 0, editor)
+    sheet.draw_chain(story.frame_areas(), editor.layout.settings[index].flow.overflow > 0, editor)
   }
 
   for notice in editor.issue().notices {

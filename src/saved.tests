@@ -19,10 +19,10 @@ test "an issue is written as it was read" {
 
 test "an older layout's frames are wide, and only a frame in columns is saved differently" {
   var issue = decode(example)
-  expect issue.frames().all(frame => not issue.frame_at(frame).is_in_columns)
+  expect issue.frame_areas().all(frame => not issue.frame_at(frame).is_in_columns)
   expect not encode(issue).contains("in_columns")
 
-  issue.switch_columns(issue.frames()[1])
+  issue.switch_columns(issue.frame_areas()[1])
   expect issue == decode(example.replace(`"bottom":5`, `"bottom":5,"in_columns":true`))
   expect decode(encode(issue)) == issue
 }

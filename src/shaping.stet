@@ -43,7 +43,7 @@ pub fn Editor.add_notice(edit self, text: Str) {
     placed = Notice.fit(text, area) else panic("it fitted an area of this size")
     issue.put_notice(placed) catch _ { continue }
     @mode = :shaping(:move, @snapshot())
-    return @show_shaped(issue, :notice(area))
+    return @set_shaped(issue, :notice(area))
   }
 
   fail Refusal.notice_too_big
@@ -81,7 +81,7 @@ fn Editor.draw_frame_and<E>(edit self, connect: fn(edit Issue, Area) fails E) {
 
   connect(edit issue, frame)
   @mode = :shaping(:size, @snapshot())
-  @show_shaped(issue, :frame(frame))
+  @set_shaped(issue, :frame(frame))
 }
 
 // Starts to move or resize the selected item, or changes from one to the other.
@@ -98,8 +98,8 @@ fn Editor.follow(edit self, item: Item) {
   if @mode is :shaping(:size, _) { @cursor.row = item.area().bottom - 1 }
 }
 
-fn Editor.show_shaped(edit self, take issue: Issue, item: Item) {
-  @show(issue)
+fn Editor.set_shaped(edit self, take issue: Issue, item: Item) {
+  @set_issue(issue)
   @follow(item)
 }
 
@@ -116,7 +116,7 @@ pub fn Editor.move_selected(edit self, across: Int, down: Int) {
       continue
     }
 
-    return @show_shaped(issue, moved)
+    return @set_shaped(issue, moved)
   }
 }
 
@@ -127,7 +127,7 @@ pub fn Editor.carry_selected(edit self, way: Way) {
   while 1 <= page <= issue.page_count {
     for area in places_near(Area { ..item.area(), page }, item.step()) {
       moved = reshape(edit issue, item, area) catch _ { continue }
-      return @show_shaped(issue, moved)
+      return @set_shaped(issue, moved)
     }
 
     page += way
@@ -162,7 +162,7 @@ pub fn Editor.resize_selected(edit self, across: Int, down: Int) {
   var issue = copy @issue()
   resized = reshape(edit issue, item, area)
   if resized == item { fail Hint.smallest }
-  @show_shaped(issue, resized)
+  @set_shaped(issue, resized)
 }
 
 pub fn Editor.switch_columns(edit self) {
@@ -200,7 +200,7 @@ fn Editor.adjust<E>(edit self, apply: fn(edit Issue) fails E) {
   if @mode is not :shaping(_, _) { return @change(apply) }
   var issue = copy @issue()
   apply(edit issue)
-  @show(issue)
+  @set_issue(issue)
 }
 
 pub fn Editor.finish(edit self) {

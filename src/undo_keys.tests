@@ -10,7 +10,7 @@ with Fs, Disk, FileInfo, FileControl = june_folder()
 
 test "undo takes back a whole move, and returns to its page" {
   moved = "f" + enter + "p[m" + right + down + "]" + enter
-  expect after(moved + "u").issue().frames() == [first_frame]
+  expect after(moved + "u").issue().frame_areas() == [first_frame]
     and after(moved + "u").cursor.page == 1
   expect after(moved + "uuu").issue() == Issue.new()
   expect after(moved + "uuuu").message == "There's nothing to undo."
@@ -19,7 +19,7 @@ test "undo takes back a whole move, and returns to its page" {
 
 test "a new change ends what can be redone, and one that changes nothing doesn't" {
   expect after("f" + enter + "upU").message == "There's nothing to redo."
-  expect after("f" + enter + "xum" + enter + "U").issue().frames() == []
+  expect after("f" + enter + "xum" + enter + "U").issue().frame_areas() == []
 }
 
 test "the rules hold whatever keys are pressed, and all of it can be undone" (seed: u64) {

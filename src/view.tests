@@ -75,7 +75,7 @@ test "a narrow screen still shows the files' names and the overflow" {
 test "the screen shows the printed page and every overflow, wherever the cursor is" (seed: u64) {
   set_time_limit(120s)
   var rng = random.new(seed), app = App(random_issue(edit rng), Home("june"))
-  frames = app.editor.issue().frames()
+  frames = app.editor.issue().frame_areas()
   if frames.is_empty() { return }
   frame = frames[rng.below(frames.size)]
   for _ in 1..frame.page { app.editor.turn_page(1) }

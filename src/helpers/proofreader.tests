@@ -38,8 +38,8 @@ pub fn proofread(issue: Issue) -> List<Finding> {
     check_notice(cut_out(edit pages, notice.area), notice)
   }
 
-  for frame in issue.frames() {
-    expect issue.frames().count(other => share_a_cell(other, frame)) == 1
+  for frame in issue.frame_areas() {
+    expect issue.frame_areas().count(other => share_a_cell(other, frame)) == 1
     expect [0, 27, 54].has(frame.left) and [24, 51, 78].has(frame.right)
   }
 

@@ -22,7 +22,7 @@ fn expect_page_matches_print(screen: [Cells], editor: Editor) {
   sheets = printing.issue_text(editor.layout).split('\x0c').map(sheet => "{sheet}")
   for row, line in sheets[editor.cursor.page - 1].lines() {
     frames = editor.issue()
-      .frames()
+      .frame_areas()
       .filter(frame => frame.page == editor.cursor.page and frame.top <= row < frame.bottom)
     for across, cell in cells_of(line, 78) {
       if cell != " " or frames.any(frame => frame.left <= across < frame.right) {
@@ -44,7 +44,7 @@ fn Editor.has_notice_at(self, row: Int, across: Int) -> Bool {
 fn expect_right_corners(screen: [Cells], editor: Editor, findings: [Finding]) {
   for story in editor.issue().stories {
     overflows = findings.any(found => found.file == story.article?.file and found.missing > 0)
-    for position, frame in story.areas() {
+    for position, frame in story.frame_areas() {
       is_hidden = editor.has_notice_at(frame.bottom - 1, frame.right)
       if frame.page != editor.cursor.page or is_hidden { continue }
       corner = screen[frame.bottom][frame.right + 1]
@@ -58,7 +58,7 @@ fn expect_right_corners(screen: [Cells], editor: Editor, findings: [Finding]) {
 // A frame in a chain has its number down its left edge, if it's tall enough.
 fn expect_right_numbers(screen: [Cells], editor: Editor) {
   for story in editor.issue().stories.filter(linked => linked.frames.size > 1) {
-    for position, frame in story.areas() {
+    for position, frame in story.frame_areas() {
       digits = cells_of("{position + 1}", "{position + 1}".size)
       if frame.page != editor.cursor.page or digits.size > frame.height() { continue }
       for offset, digit in digits {
