@@ -75,7 +75,7 @@ fn rooms_in(frame: Frame, position: Size, notices: [Area], pieces: [Piece]) -> L
 
   headroom = headroom_of(frame, notices, pieces)
   parts_of(frame)
-    .map(area => Room { frame: position, area, slots: slots.of_frame(area, notices), headroom })
+    .map(area => Room { frame: position, area, slots: slots.of_area(area, notices), headroom })
 }
 
 fn parts_of(frame: Frame) -> List<Area> {
@@ -103,7 +103,7 @@ fn headroom_of(frame: Frame, notices: [Area], pieces: [Piece]) -> Headroom {
 
   count = headline_size(pieces)
   if count == 0 or not frame.is_in_columns { return Headroom {} }
-  wide = slots.of_frame(frame.area, notices)
+  wide = slots.of_area(frame.area, notices)
 
   // If no text would fit below it even then, the headline leaves the columns no rows.
   bottom = match pour.pour(pieces, 0, wide).get(count - 1) {

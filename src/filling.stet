@@ -82,7 +82,7 @@ fn end_above_note(portion: Portion, pieces: [Piece]) -> Size? {
 
   bottom = try portion.slots.last()
   above = portion.spots.find_where(spot => spot.row >= bottom.row) else portion.spots.size
-  kept = try pieces[portion.first..portion.first + above].find_last_where(can_end_frame)
+  kept = try pieces[portion.first..portion.first + above].find_last_where(can_end_room)
   portion.first + kept + 1
 }
 

@@ -2,7 +2,7 @@
 part filling
 
 import ./grid { Area, Page, Span }
-import ./pour { can_end_frame, ends_body_word, is_as_tight, is_set, is_whole_setting }
+import ./pour { can_end_room, ends_body_word, is_as_tight, is_set, is_whole_setting }
 import ./slots { are_in_reading_order }
 import ./words { Piece }
 

@@ -244,12 +244,12 @@ fn text_marks(portion: Portion, pieces: [Piece]) -> List<Mark> {
 }
 
 // Plain text has no bold, so a rule fills the blank row below each heading.
-fn heading_rules(portion: Portion, pieces: [Piece], frame_slots: [Span]) -> List<Mark> {
+fn heading_rules(portion: Portion, pieces: [Piece], room_slots: [Span]) -> List<Mark> {
   require portion.end() <= pieces.size
-  proved require are_in_reading_order(frame_slots)
-    and is_set(pieces, portion.first, portion.spots, frame_slots)
+  proved require are_in_reading_order(room_slots)
+    and is_set(pieces, portion.first, portion.spots, room_slots)
   claim never_overlap(result)
-  claim every slot in frame_slots {
+  claim every slot in room_slots {
     if is_below_heading(slot.row, portion, pieces) {
       any rule in result { rule.span == slot }
     }
@@ -260,21 +260,19 @@ fn heading_rules(portion: Portion, pieces: [Piece], frame_slots: [Span]) -> List
   }
 
   claim every rule in result {
-    is_rule(rule)
-      and frame_slots.has(rule.span)
-      and is_below_heading(rule.span.row, portion, pieces)
+    is_rule(rule) and room_slots.has(rule.span) and is_below_heading(rule.span.row, portion, pieces)
   }
 
-  proof pour.set_text_goes_forward(pieces, portion.first, portion.spots, frame_slots)
+  proof pour.set_text_goes_forward(pieces, portion.first, portion.spots, room_slots)
   var rules = List<Mark>()
   for index in 1..portion.spots.size {
     at = portion.first + index
     if not (pieces[at - 1].is_heading and pieces[at].gap is :paragraph) { continue }
-    for done, slot in frame_slots {
+    for done, slot in room_slots {
       invariant every rule in rules {
         rule.span.row < portion.spots[index - 1].row
           or (rule.span.row == portion.spots[index - 1].row + 1
-            and frame_slots[..done].has(rule.span))
+            and room_slots[..done].has(rule.span))
       }
 
       if slot.row == portion.spots[index - 1].row + 1 {

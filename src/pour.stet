@@ -1,4 +1,5 @@
-// Sets as much text as fits in one frame. A piece's spot is the cells that it's printed in.
+// Sets as much text as fits in one room, which is a wide frame or one column of a frame. A piece's
+// spot is the cells that it's printed in.
 import ./grid { Span }
 import ./slots { are_in_reading_order, comes_before }
 import ./words { Piece }
@@ -47,7 +48,7 @@ pub spec fn reads_after(before: Span, spot: Span, piece: Piece) -> Bool {
   }
 }
 
-// Whether a frame could hold just this: some text, which ends with a whole word that's not a
+// Whether a room could hold just this: some text, which ends with a whole word that's not a
 // heading.
 pub spec fn is_whole_setting(pieces: [Piece], first: Int, spots: [Span], slots: [Span]) -> Bool {
   is_set(pieces, first, spots, slots)
@@ -81,7 +82,7 @@ pub fn pour(pieces: [Piece], first: Size, slots: [Span]) -> List<Span> {
   proved require are_in_reading_order(slots)
   claim is_set(pieces, first, result, slots)
 
-  // A frame never ends in a heading or a lead-in, or in the middle of a word.
+  // A room never ends in a heading or a lead-in, or in the middle of a word.
   claim if result.size > 0 { ends_body_word(pieces[first + result.size - 1]) }
 
   // There's no way to fit more in.
@@ -101,12 +102,12 @@ pub fn pour(pieces: [Piece], first: Size, slots: [Span]) -> List<Span> {
     }
   }
 
-  kept = pieces[first..first + spots.size].find_last_where(can_end_frame) else return []
+  kept = pieces[first..first + spots.size].find_last_where(can_end_room) else return []
   spots.truncate(kept + 1)
   spots
 }
 
-pub fn can_end_frame(piece: Piece) -> Bool {
+pub fn can_end_room(piece: Piece) -> Bool {
   piece.ends_word and not piece.is_heading and not piece.is_lead_in
 }
 

@@ -1,4 +1,4 @@
-// Pours text into a picture of a frame, in which dots are slots, and returns the picture filled in.
+// Pours text into a picture of a room, in which dots are slots, and returns the picture filled in.
 fn poured(text: Str, picture: [Str], max_width: Size = 8) -> List<Text> {
   var slots = List<Span>()
   for row, line in picture {

@@ -1,4 +1,5 @@
-// Finds the room that notices leave in a frame. A slot is a stretch of one row that can hold text.
+// Finds the space that notices leave in a frame or a column. A slot is a stretch of one row that
+// can hold text.
 import ./grid { Area, Span }
 
 // Anything narrower would be a trickle of short words.
@@ -7,8 +8,8 @@ pub const min_width = 12
 // The blank cells between a notice and the text on each side of it.
 const margin = 1
 
-pub spec fn is_inside(span: Span, frame: Area) -> Bool {
-  frame.top <= span.row < frame.bottom and frame.left <= span.left and span.right <= frame.right
+pub spec fn is_inside(span: Span, area: Area) -> Bool {
+  area.top <= span.row < area.bottom and area.left <= span.left and span.right <= area.right
 }
 
 pub spec fn is_clear_of(span: Span, page: Int, notice: Area) -> Bool {
@@ -19,8 +20,8 @@ pub spec fn is_clear_of(span: Span, page: Int, notice: Area) -> Bool {
 }
 
 // Text can go in these cells.
-pub spec fn is_free(span: Span, frame: Area, notices: [Area]) -> Bool {
-  is_inside(span, frame) and every notice in notices { is_clear_of(span, frame.page, notice) }
+pub spec fn is_free(span: Span, area: Area, notices: [Area]) -> Bool {
+  is_inside(span, area) and every notice in notices { is_clear_of(span, area.page, notice) }
 }
 
 pub spec fn comes_before(span: Span, later: Span) -> Bool {
@@ -37,26 +38,24 @@ pub spec fn has_room_for(slots: [Span], span: Span) -> Bool {
   any slot in slots { slot.contains(span) }
 }
 
-// The slots are all of the frame's free stretches that are wide enough, and nothing else.
-pub spec fn are_slots_of(slots: [Span], frame: Area, notices: [Area]) -> Bool {
+// The slots are all of the area's free stretches that are wide enough, and nothing else.
+pub spec fn are_slots_of(slots: [Span], area: Area, notices: [Area]) -> Bool {
   are_in_reading_order(slots)
-    and (every slot in slots { is_free(slot, frame, notices) and slot.width() >= min_width })
+    and (every slot in slots { is_free(slot, area, notices) and slot.width() >= min_width })
     and (every span: Span {
-      if is_free(span, frame, notices) and span.width() >= min_width { has_room_for(slots, span) }
+      if is_free(span, area, notices) and span.width() >= min_width { has_room_for(slots, span) }
     })
 }
 
-pub fn of_frame(frame: Area, notices: [Area]) -> List<Span> {
-  claim are_slots_of(result, frame, notices)
+pub fn of_area(area: Area, notices: [Area]) -> List<Span> {
+  claim are_slots_of(result, area, notices)
 
   var slots = List<Span>()
-  for row in frame.top..frame.bottom {
-    slots.push(Span { row, left: frame.left, right: frame.right })
-  }
+  for row in area.top..area.bottom { slots.push(Span { row, left: area.left, right: area.right }) }
 
   slots.retain(slot => slot.width() >= min_width)
   for notice in notices {
-    if notice.page == frame.page { slots = cut_out(slots, notice) }
+    if notice.page == area.page { slots = cut_out(slots, notice) }
   }
 
   slots

@@ -1,7 +1,7 @@
 const frame = Area { page: 1, left: 0, right: 51, top: 2, bottom: 5 }
 
 fn around(notices: [Area]) -> List<(Int, Int, Int)> {
-  of_frame(frame, notices).map(slot => (Int(slot.row), Int(slot.left), Int(slot.right)))
+  of_area(frame, notices).map(slot => (Int(slot.row), Int(slot.left), Int(slot.right)))
 }
 
 test "each row is one slot when nothing is in the way" {
