@@ -1,9 +1,9 @@
 // Chooses the rooms of a chain that get text, and fills them.
 part of flow
 
-// Whether a room needs a note at its bottom depends on the rooms after it. So one that has no
-// space for a note is passed over at first. It's filled later, if the text goes on to a room on the
-// same page or has nowhere better to go.
+// Whether a room needs a continuation line at its bottom depends on the rooms after it. So one that
+// has no space for one is passed over at first. It's filled later, if the text goes on to a room on
+// the same page or has nowhere better to go.
 fn fill_chain(pieces: [Piece], rooms: [Room]) -> List<Portion> {
   proved require are_well_formed(rooms)
   claim is_sound(result, pieces, rooms)
@@ -56,28 +56,30 @@ spec fn is_last_stop(end: Int, portion: Portion, pieces: [Piece]) -> Bool {
     and every later in end + 1..=next_piece(portion) { not can_stop_at(later, portion, pieces) }
 }
 
-spec fn has_room_for_note(portion: Portion, pieces: [Piece]) -> Bool {
+spec fn has_room_for_continuation(portion: Portion, pieces: [Piece]) -> Bool {
   any end in 0..=pieces.size { can_stop_at(end, portion, pieces) }
 }
 
 spec fn can_lead_on(portion: Portion, pieces: [Piece]) -> Bool {
-  next_piece(portion) == pieces.size or has_room_for_note(portion, pieces)
+  next_piece(portion) == pieces.size or has_room_for_continuation(portion, pieces)
 }
 
-// Whether the run reaches this room, and there either ends the article or can take a note.
+// Whether the run reaches this room, and there either ends the article or can take a continuation
+// line.
 fn leads_on(run: [Portion], index: Size, pieces: [Piece]) -> Bool {
   claim result
     == (run.size > 0 and run[run.size - 1].room == index and can_lead_on(run[run.size - 1], pieces))
 
   last = run.last() else return false
-  last.room == index and (last.end() == pieces.size or end_above_note(last, pieces) is not none)
+  last.room == index
+    and (last.end() == pieces.size or end_above_continuation(last, pieces) is not none)
 }
 
-// Returns where the portion would end if it gave up its room's bottom row to a note, or none if
-// that would leave it no text.
-fn end_above_note(portion: Portion, pieces: [Piece]) -> Size? {
+// Returns where the portion would end if it gave up its room's bottom row to a continuation line,
+// or none if that would leave it no text.
+fn end_above_continuation(portion: Portion, pieces: [Piece]) -> Size? {
   require portion.end() <= pieces.size
-  claim (result is not none) == has_room_for_note(portion, pieces)
+  claim (result is not none) == has_room_for_continuation(portion, pieces)
   claim if result is some(end) { is_last_stop(end, portion, pieces) }
 
   bottom = try portion.slots.last()
@@ -138,8 +140,8 @@ fn fill_page(
   claim if start == stop
       and is_roomy(rooms[stop], pieces)
       and end_of(portions) < pieces.size
-      and (portions.size == 0 or has_room_for_note(portions[portions.size - 1], pieces)) {
-    result.size == 1 and result[0].room == stop and has_room_for_note(result[0], pieces)
+      and (portions.size == 0 or has_room_for_continuation(portions[portions.size - 1], pieces)) {
+    result.size == 1 and result[0].room == stop and has_room_for_continuation(result[0], pieces)
   }
 
   page = rooms[stop].area.page
@@ -147,7 +149,7 @@ fn fill_page(
   if portions.last() is some(last) {
     first = last.end()
     if last.page != page {
-      first = end_above_note(last, pieces) else return []
+      first = end_above_continuation(last, pieces) else return []
       from_page = last.page
     }
   }
@@ -167,7 +169,8 @@ fn fill_page(
   run
 }
 
-// Adds a run to the portions. A note is only written here, together with the one that answers it.
+// Adds a run to the portions. A continuation line is only written here, together with the one that
+// answers it.
 fn join(edit portions: List<Portion>, take run: List<Portion>, pieces: [Piece], rooms: [Room]) {
   require not run.is_empty()
   proved require is_sound(portions, pieces, rooms) and can_follow(run, portions, pieces, rooms)
@@ -182,7 +185,7 @@ fn join(edit portions: List<Portion>, take run: List<Portion>, pieces: [Piece], 
   portions.append(run)
 }
 
-// Gives up the room's bottom row to a note, and the text from there on to `next`.
+// Gives up the room's bottom row to a continuation line, and the text from there on to `next`.
 fn Portion.hand_on_to(edit self, next: Portion, pieces: [Piece], rooms: [Room]) {
   proved require is_well_filled(self, pieces, rooms) and @goes_to is none
   proved require is_last_stop(next.first, self, pieces)
@@ -191,11 +194,11 @@ fn Portion.hand_on_to(edit self, next: Portion, pieces: [Piece], rooms: [Room]) 
 
   bottom = @slots.last() else panic("a room that holds text has a slot")
   @spots.truncate(next.first - @first)
-  @goes_to = Note { slot: bottom, page: next.page }
+  @goes_to = Continuation { slot: bottom, page: next.page }
 }
 
-// Fills the slots that are open in one room, with a note in their top row if a page is given.
-// Returns none if no text fits.
+// Fills the slots that are open in one room, with a continuation line in their top row if a page is
+// given. Returns none if no text fits.
 fn fill(
   pieces: [Piece],
   first: Size,
@@ -207,7 +210,7 @@ fn fill(
   require first <= pieces.size and index < rooms.size
   proved require are_in_reading_order(open)
   claim if has_room_at(first, pieces, open) {
-    result is some(portion) and has_room_for_note(portion, pieces)
+    result is some(portion) and has_room_for_continuation(portion, pieces)
   }
 
   claim if result is some(portion) {
@@ -224,6 +227,6 @@ fn fill(
   text_slots = open.filter(slot => from_page is none or top.row < slot.row)
   spots = pour.pour(pieces, first, text_slots)
   if spots.is_empty() { return none }
-  came_from = from_page.map(source => Note { slot: top, page: source })
+  came_from = from_page.map(source => Continuation { slot: top, page: source })
   Portion { room: index, page, slots: open, first, spots, came_from, goes_to: none }
 }

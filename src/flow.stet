@@ -26,7 +26,7 @@ fn Room.slots_for(self, first: Size, opening: Size) -> List<Span> {
 }
 
 // A continuation line: the slot that it's in, and the page that it names.
-pub data Note { slot: Span, page: Page }
+pub data Continuation { slot: Span, page: Page }
 
 // The part of an article that one room holds.
 pub data Portion {
@@ -38,8 +38,8 @@ pub data Portion {
   // The pieces from `first` on, and where each is printed.
   first: Size,
   spots: List<Span>,
-  came_from: Note?,
-  goes_to: Note?,
+  came_from: Continuation?,
+  goes_to: Continuation?,
 }
 
 pub fn Portion.end(self) -> Int { @first + @spots.size }
@@ -90,15 +90,15 @@ pub spec fn is_in_its_slots(portion: Portion, pieces: [Piece]) -> Bool {
   are_in_reading_order(portion.slots)
     and portion.spots.size > 0
     and is_set(pieces, portion.first, portion.spots, portion.slots)
-    and (if portion.came_from is some(note) { portion.slots.first() == note.slot })
-    and (if portion.goes_to is some(note) { portion.slots.last() == note.slot })
-    and are_between_notes(portion.spots, portion)
+    and (if portion.came_from is some(line) { portion.slots.first() == line.slot })
+    and (if portion.goes_to is some(line) { portion.slots.last() == line.slot })
+    and are_between_continuations(portion.spots, portion)
 }
 
-spec fn are_between_notes(spots: [Span], portion: Portion) -> Bool {
+spec fn are_between_continuations(spots: [Span], portion: Portion) -> Bool {
   every spot in spots {
-    (if portion.came_from is some(note) { note.slot.row < spot.row })
-      and (if portion.goes_to is some(note) { spot.row < note.slot.row })
+    (if portion.came_from is some(line) { line.slot.row < spot.row })
+      and (if portion.goes_to is some(line) { spot.row < line.slot.row })
   }
 }
 
@@ -106,13 +106,14 @@ spec fn are_between_notes(spots: [Span], portion: Portion) -> Bool {
 spec fn is_full(portion: Portion, pieces: [Piece]) -> Bool {
   every other: List<Span> {
     if is_whole_setting(pieces, portion.first, other, portion.slots)
-        and are_between_notes(other, portion) {
+        and are_between_continuations(other, portion) {
       is_as_tight(portion.spots, other)
     }
   }
 }
 
-// The text from `first` on can start in the room, and leave its top and bottom rows for notes.
+// The text from `first` on can start in the room, and leave its top and bottom rows for
+// continuation lines.
 spec fn has_room_at(first: Int, pieces: [Piece], slots: [Span]) -> Bool {
   slots.size > 0 and any spots: List<Span> {
     is_whole_setting(pieces, first, spots, slots)
@@ -162,8 +163,9 @@ spec fn is_in_order(portions: [Portion]) -> Bool {
   }
 }
 
-// Where the text moves to another page, each side names the other. There are no other notes.
-spec fn has_right_notes(portions: [Portion]) -> Bool {
+// Where the text moves to another page, each side names the other. There are no other continuation
+// lines.
+spec fn has_right_continuations(portions: [Portion]) -> Bool {
   (portions.size == 0 or portions[0].came_from is none)
     and (portions.size == 0 or portions[portions.size - 1].goes_to is none)
     and every k in 1..portions.size { name_each_other(portions[k - 1], portions[k]) }
@@ -180,7 +182,7 @@ spec fn name_each_other(before: Portion, after: Portion) -> Bool {
 // The portions would be right if the chain ended with them.
 spec fn is_sound(portions: [Portion], pieces: [Piece], rooms: [Room]) -> Bool {
   is_in_order(portions)
-    and has_right_notes(portions)
+    and has_right_continuations(portions)
     and have_right_slots(portions, opening_frame(portions, rooms), rooms)
     and every portion in portions { is_well_filled(portion, pieces, rooms) }
 }
@@ -216,7 +218,7 @@ pub fn flow(pieces: [Piece], rooms: [Room]) -> Flow {
   claim every portion in result.portions { ends_in_body_text(portion, pieces) }
 
   // Continuation lines name the right page.
-  claim has_right_notes(result.portions)
+  claim has_right_continuations(result.portions)
 
   // A room that has text is full, and a roomy one isn't passed over.
   claim every portion in result.portions { is_full(portion, pieces) }

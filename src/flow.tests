@@ -13,9 +13,9 @@ fn flowed(text: Str, rooms: [Room]) -> (List<Text>, Int) {
   var frames = List.filled(rooms.size, Text())
   for portion in outcome.portions {
     edit shown = frames[portion.room]
-    if portion.came_from is some(note) { shown.add("<{note.page}") }
+    if portion.came_from is some(line) { shown.add("<{line.page}") }
     for piece in pieces[portion.first..portion.end()] { shown.add(piece.text) }
-    if portion.goes_to is some(note) { shown.add(">{note.page}") }
+    if portion.goes_to is some(line) { shown.add(">{line.page}") }
   }
 
   (frames, outcome.overflow)
@@ -37,19 +37,19 @@ test "an article that ends exactly at the bottom doesn't continue" {
   expect flowed(letters, [room(1, 6), room(2, 9)]) == (["abcdef", ""], 0)
 }
 
-test "a note names the page where the text is, and not that of a frame that's too small" {
+test "a continuation line names the page with the text, not that of a frame that's too small" {
   expect flowed(letters, [room(1, 3), room(2, 1), room(3, 9)]) == (["ab>3", "", "<1cdef"], 0)
   expect flowed(letters, [room(1, 3), room(2, 0), room(1, 9)]) == (["abc", "", "def"], 0)
   expect flowed(letters, [room(1, 3), room(2, 1)]) == (["abc", ""], 3)
 }
 
-test "a frame with no room for its note stays empty" {
+test "a frame with no room for its continuation line stays empty" {
   expect flowed(letters, [room(1, 3), room(2, 2), room(3, 9)]) == (["ab>3", "", "<1cdef"], 0)
   expect flowed(letters, [room(1, 3), room(1, 1), room(2, 9)]) == (["ab>2", "", "<1cdef"], 0)
   expect flowed(letters, [room(1, 1), room(1, 3), room(2, 9)]) == (["a", "bc>2", "<1def"], 0)
 }
 
-test "a heading moves on when the note takes the line below it" {
+test "a heading moves on when the continuation line takes the line below it" {
   text = "a\n# H\nb c"
   expect flowed(text, [room(1, 5), room(1, 9)]) == (["aHb", "c"], 0)
   expect flowed(text, [room(1, 5), room(2, 9)]) == (["a>2", "<1Hbc"], 0)
@@ -64,14 +64,14 @@ test "a long word is wholly in one frame, or counted once" {
   expect flowed("a bbccd e", [room(1, 3)]) == (["a"], 2)
 }
 
-test "a frame isn't left empty for a note that it turns out not to need" {
+test "a frame isn't left empty for a continuation line that it turns out not to need" {
   expect flowed(letters, [room(1, 1), room(2, 0)]) == (["a", ""], 5)
   expect flowed(letters, [room(1, 3), room(1, 1), room(2, 1)]) == (["abc", "d", ""], 2)
   expect flowed(letters, [room(1, 3), room(1, 1), room(2, 2), room(1, 9)])
     == (["abc", "d", "", "ef"], 0)
 }
 
-test "a frame with no room for a note doesn't push a heading into one that's too small for it" {
+test "a frame with no room for a To line doesn't push a heading into one that's too small for it" {
   expect flowed("a\n# H\nb", [room(1, 1), room(1, 2), room(2, 9)]) == (["", "a>2", "<1Hb"], 0)
 }
 

@@ -4,7 +4,7 @@ part marks
 
 import unicode
 import ./clearance
-import ./flow { Flow, Note, Portion, is_in_its_slots, words_left }
+import ./flow { Continuation, Flow, Portion, is_in_its_slots, words_left }
 import ./grid { Area, Page, Span, share_no_cell }
 import ./heights { Setting, is_set_in, is_setting_of }
 import ./issue { Issue, Story }

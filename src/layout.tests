@@ -51,8 +51,8 @@ test "a line is cut as the model's is at every width, whatever joins in the name
   file.add(".txt")
   (way, page) = (["From", "To"][rng.below(2)], [1, 12, 123, 9999][rng.below(4)])
   for width in 12..=40 {
-    note = Note { slot: Span { row: 0, left: 0, right: width }, page }
-    expect continuation_line(way, note, Article(file, "").name)
+    continuation = Continuation { slot: Span { row: 0, left: 0, right: width }, page }
+    expect continuation_line(way, continuation, Article(file, "").name)
       == typesetter.continuation_line(way, page, file, width)
   }
 }

@@ -24,26 +24,28 @@ spec fn prints_one_of(mark: Mark, pieces: [Piece], first: Int, spots: [Span]) ->
 
 // The text is the whole line, or that with a cut before its closing bracket that spares the page's
 // number. It's only worded another way if there's no room for even that much.
-spec fn is_wording(text: Str, way: Str, note: Note, name: Str) -> Bool {
-  opening = "({way} page {note.page}"
-  if note.slot.width() <= opening.size { return text == "{way} p. {note.page}" }
+spec fn is_wording(text: Str, way: Str, continuation: Continuation, name: Str) -> Bool {
+  opening = "({way} page {continuation.page}"
+  if continuation.slot.width() <= opening.size { return text == "{way} p. {continuation.page}" }
   text.size > opening.size
     and text[text.size - 1] == ')'
     and "{opening}: {name}".bytes.starts_with(text.bytes[..text.size - 1])
 }
 
-spec fn is_line(mark: Mark, way: Str, note: Note?, name: Str) -> Bool {
-  note is some(found)
+spec fn is_line(mark: Mark, way: Str, continuation: Continuation?, name: Str) -> Bool {
+  continuation is some(found)
     and found.slot.contains(mark.span)
     and mark.span.width() == unicode.display_width(mark.text)
     and is_wording(mark.text, way, found, name)
 }
 
-spec fn says_came_from(mark: Mark, note: Note?, name: Str) -> Bool {
-  is_line(mark, "From", note, name)
+spec fn says_came_from(mark: Mark, continuation: Continuation?, name: Str) -> Bool {
+  is_line(mark, "From", continuation, name)
 }
 
-spec fn says_goes_to(mark: Mark, note: Note?, name: Str) -> Bool { is_line(mark, "To", note, name) }
+spec fn says_goes_to(mark: Mark, continuation: Continuation?, name: Str) -> Bool {
+  is_line(mark, "To", continuation, name)
+}
 
 // Whether a row is the one below the last line of a heading.
 spec fn is_below_heading(row: Int, portion: Portion, pieces: [Piece]) -> Bool {
@@ -226,8 +228,8 @@ fn portion_marks(portion: Portion, pieces: [Piece], name: Str) -> List<Mark> {
   var marks = text_marks(portion, pieces)
   marks.append(heading_rules(portion, pieces, portion.slots))
 
-  if portion.came_from is some(note) { marks.push(came_from_mark(note, name)) }
-  if portion.goes_to is some(note) { marks.push(goes_to_mark(note, name)) }
+  if portion.came_from is some(continuation) { marks.push(came_from_mark(continuation, name)) }
+  if portion.goes_to is some(continuation) { marks.push(goes_to_mark(continuation, name)) }
   marks
 }
 
@@ -284,46 +286,46 @@ fn heading_rules(portion: Portion, pieces: [Piece], room_slots: [Span]) -> List<
   rules
 }
 
-fn came_from_mark(note: Note, name: Str) -> Mark {
-  claim says_came_from(result, note, name)
+fn came_from_mark(continuation: Continuation, name: Str) -> Mark {
+  claim says_came_from(result, continuation, name)
 
-  text = continuation_line("From", note, name)
-  right = note.slot.left + unicode.display_width(text)
-  Mark { span: Span { ..note.slot, right }, text, ink: :continuation }
+  text = continuation_line("From", continuation, name)
+  right = continuation.slot.left + unicode.display_width(text)
+  Mark { span: Span { ..continuation.slot, right }, text, ink: :continuation }
 }
 
-fn goes_to_mark(note: Note, name: Str) -> Mark {
-  claim says_goes_to(result, note, name)
+fn goes_to_mark(continuation: Continuation, name: Str) -> Mark {
+  claim says_goes_to(result, continuation, name)
 
-  text = continuation_line("To", note, name)
-  left = note.slot.right - unicode.display_width(text)
-  Mark { span: Span { ..note.slot, left }, text, ink: :continuation }
+  text = continuation_line("To", continuation, name)
+  left = continuation.slot.right - unicode.display_width(text)
+  Mark { span: Span { ..continuation.slot, left }, text, ink: :continuation }
 }
 
 // A line is cut from just before its closing bracket, but never into the page's number, since what
 // was left could name another page.
-fn continuation_line(way: Str, note: Note, name: Str) -> Text {
-  claim is_wording(result, way, note, name)
-  claim unicode.display_width(result) <= note.slot.width()
+fn continuation_line(way: Str, continuation: Continuation, name: Str) -> Text {
+  claim is_wording(result, way, continuation, name)
+  claim unicode.display_width(result) <= continuation.slot.width()
 
   // Nothing is cut from a line that has room.
-  claim if "({way} page {note.page})".size + unicode.display_width(": {name}")
-      <= note.slot.width() {
-    result == "({way} page {note.page}: {name})"
+  claim if "({way} page {continuation.page})".size + unicode.display_width(": {name}")
+      <= continuation.slot.width() {
+    result == "({way} page {continuation.page}: {name})"
   }
 
-  opening = "({way} page {note.page}"
-  spare = note.slot.width() - opening.size - 1
+  opening = "({way} page {continuation.page}"
+  spare = continuation.slot.width() - opening.size - 1
   label = ": {name}"
   line: Text = if unicode.display_width(label) <= spare {
     "{opening}{label})"
   } else if spare >= 0 {
     "{opening}{unicode.truncate(label, spare, ellipsis: "")})"
   } else {
-    "{way} p. {note.page}"
+    "{way} p. {continuation.page}"
   }
 
-  if unicode.display_width(line) > note.slot.width() {
+  if unicode.display_width(line) > continuation.slot.width() {
     panic("the shortest wording fits the narrowest slot, for any page")
   }
 
