@@ -1,16 +1,15 @@
 import io
-import unicode
+import random
 import ./app { App }
 import ./folder { Home }
-import ./grid { Area, Page }
-import ./issue { Issue }
-import ./notice { Notice }
+import ./issue { Article }
 import ./helpers/articles { fair_with_races, items }
 import ./helpers/building { add_story, at, issue_with, notice_of }
 import ./helpers/keyboard { down, enter, right }
 import ./helpers/printout { printed, row, rows_of }
 import ./helpers/screen_check { expect_screen_matches_print }
 import ./helpers/session { exported, june_folder, press }
+import ./helpers/typesetter
 
 with Fs, Disk, FileInfo, FileControl = june_folder()
 
@@ -186,4 +185,20 @@ test "no name moves a word, even one that breaks lines or joins the characters a
     "🇫",
   )
   expect_name_moves_nothing(odd.repeat(each(1, 30)))
+}
+
+// These join their neighbors, or change how wide those are.
+const joiners = "a #1\u{301}\u{200d}\u{fe0f}\u{fe0e}\u{20e3}\u{600}\u{d4e}\u{1f3fd}👨❤🇫क\u{94d}\u{93f}日\u{1100}\u{1161}"
+
+test "a line is cut as the model's is at every width, whatever joins in the name" (seed: u64) {
+  var rng = random.new(seed), file = Text()
+  chars = joiners.char_list()
+  for _ in 0..rng.below(20) { file.push_char(chars[rng.below(chars.size)]) }
+  file.add(".txt")
+  (way, page) = (["From", "To"][rng.below(2)], [1, 12, 123, 9999][rng.below(4)])
+  for width in 12..=40 {
+    continuation = Continuation { slot: Span { row: 0, left: 0, right: width }, page }
+    expect continuation_line(way, continuation, Article(file, "").name)
+      == typesetter.continuation_line(way, page, file, width)
+  }
 }

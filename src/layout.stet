@@ -1,6 +1,6 @@
 // An issue with its articles flowed, and what that puts on each page. The screen and the export
 // both draw these marks, so they can't disagree.
-part marks
+part continuation, marks
 
 import unicode
 import ./clearance

@@ -1,9 +1,7 @@
 import random
-import ./issue { Article }
 import ./helpers/manuscript { made_up_file }
 import ./helpers/proofreader { proofread }
 import ./helpers/random_issues { random_issue }
-import ./helpers/typesetter
 
 test "the printed pages keep every rule" (seed: u64) {
   var rng = random.new(seed)
@@ -39,20 +37,4 @@ test "nothing overflows once the chain has a blank page to go on to" (seed: u64)
   }
 
   expect Layout(issue).overflows().all(overflow => overflow.file != "a.txt")
-}
-
-// These join their neighbors, or change how wide those are.
-const joiners = "a #1\u{301}\u{200d}\u{fe0f}\u{fe0e}\u{20e3}\u{600}\u{d4e}\u{1f3fd}👨❤🇫क\u{94d}\u{93f}日\u{1100}\u{1161}"
-
-test "a line is cut as the model's is at every width, whatever joins in the name" (seed: u64) {
-  var rng = random.new(seed), file = Text()
-  chars = joiners.char_list()
-  for _ in 0..rng.below(20) { file.push_char(chars[rng.below(chars.size)]) }
-  file.add(".txt")
-  (way, page) = (["From", "To"][rng.below(2)], [1, 12, 123, 9999][rng.below(4)])
-  for width in 12..=40 {
-    continuation = Continuation { slot: Span { row: 0, left: 0, right: width }, page }
-    expect continuation_line(way, continuation, Article(file, "").name)
-      == typesetter.continuation_line(way, page, file, width)
-  }
 }

@@ -1,4 +1,4 @@
-// What a layout puts on each page.
+// What a layout puts on each page: words, rules, notices and the lines from continuation.stet.
 part of layout
 
 pub type Ink = body | heading | continuation | notice
@@ -20,31 +20,6 @@ spec fn print_all(marks: [Mark], pieces: [Piece], first: Int, spots: [Span]) -> 
 spec fn prints_one_of(mark: Mark, pieces: [Piece], first: Int, spots: [Span]) -> Bool {
   0 <= first <= pieces.size - spots.size
     and any k, spot in spots { prints(mark, pieces[first + k], spot) }
-}
-
-// The text is the whole line, or that with a cut before its closing bracket that spares the page's
-// number. It's only worded another way if there's no room for even that much.
-spec fn is_wording(text: Str, way: Str, continuation: Continuation, name: Str) -> Bool {
-  opening = "({way} page {continuation.page}"
-  if continuation.slot.width() <= opening.size { return text == "{way} p. {continuation.page}" }
-  text.size > opening.size
-    and text[text.size - 1] == ')'
-    and "{opening}: {name}".bytes.starts_with(text.bytes[..text.size - 1])
-}
-
-spec fn is_line(mark: Mark, way: Str, continuation: Continuation?, name: Str) -> Bool {
-  continuation is some(found)
-    and found.slot.contains(mark.span)
-    and mark.span.width() == unicode.display_width(mark.text)
-    and is_wording(mark.text, way, found, name)
-}
-
-spec fn says_came_from(mark: Mark, continuation: Continuation?, name: Str) -> Bool {
-  is_line(mark, "From", continuation, name)
-}
-
-spec fn says_goes_to(mark: Mark, continuation: Continuation?, name: Str) -> Bool {
-  is_line(mark, "To", continuation, name)
 }
 
 // Whether a row is the one below the last line of a heading.
@@ -284,52 +259,6 @@ fn heading_rules(portion: Portion, pieces: [Piece], room_slots: [Span]) -> List<
   }
 
   rules
-}
-
-fn came_from_mark(continuation: Continuation, name: Str) -> Mark {
-  claim says_came_from(result, continuation, name)
-
-  text = continuation_line("From", continuation, name)
-  right = continuation.slot.left + unicode.display_width(text)
-  Mark { span: Span { ..continuation.slot, right }, text, ink: :continuation }
-}
-
-fn goes_to_mark(continuation: Continuation, name: Str) -> Mark {
-  claim says_goes_to(result, continuation, name)
-
-  text = continuation_line("To", continuation, name)
-  left = continuation.slot.right - unicode.display_width(text)
-  Mark { span: Span { ..continuation.slot, left }, text, ink: :continuation }
-}
-
-// A line is cut from just before its closing bracket, but never into the page's number, since what
-// was left could name another page.
-fn continuation_line(way: Str, continuation: Continuation, name: Str) -> Text {
-  claim is_wording(result, way, continuation, name)
-  claim unicode.display_width(result) <= continuation.slot.width()
-
-  // Nothing is cut from a line that has room.
-  claim if "({way} page {continuation.page})".size + unicode.display_width(": {name}")
-      <= continuation.slot.width() {
-    result == "({way} page {continuation.page}: {name})"
-  }
-
-  opening = "({way} page {continuation.page}"
-  spare = continuation.slot.width() - opening.size - 1
-  label = ": {name}"
-  line: Text = if unicode.display_width(label) <= spare {
-    "{opening}{label})"
-  } else if spare >= 0 {
-    "{opening}{unicode.truncate(label, spare, ellipsis: "")})"
-  } else {
-    "{way} p. {continuation.page}"
-  }
-
-  if unicode.display_width(line) > continuation.slot.width() {
-    panic("the shortest wording fits the narrowest slot, for any page")
-  }
-
-  line
 }
 
 fn notice_marks(notice: Notice) -> List<Mark> {
