@@ -1,5 +1,8 @@
 // The editor together with its folder, and the dialog that's open over it.
+part saving
+
 import io
+import extra/term_ui as ui
 import ./article_dialog
 import ./editor { Editor }
 import ./folder { Home }
@@ -14,32 +17,16 @@ pub type App {
   pub editor: Editor,
   pub readonly home: Home,
   pub dialog: Dialog? = none,
-  // This is none once issue.json has been found missing, until it's saved again.
-  saved_revision: Int? = 0,
+  // The editor's revision when the layout was last read or saved.
+  saved_revision: Int = 0,
+  // issue.json was found to be missing on leaving, and hasn't been saved since.
+  has_lost_layout: Bool = false,
   // Why the last save failed, if it did.
   pub readonly save_error: Text? = none,
 }
 
 // `issue` is the one that the folder holds.
 pub fn App.new(take issue: Issue, take home: Home) -> App { App { editor: Editor(issue), home } }
-
-pub fn App.has_unsaved_changes(self) -> Bool { @editor.revision != @saved_revision }
-
-pub fn App.save(edit self) {
-  if not @has_unsaved_changes() { return }
-  folder.save_issue(edit @home, @editor.issue()) catch e {
-    @save_error = "{e.unquoted()}"
-    return
-  }
-
-  (@saved_revision, @save_error) = (@editor.revision, none)
-}
-
-// If issue.json has been deleted, the layout needs saving even though it hasn't changed.
-pub fn App.save_to_leave(edit self) {
-  if folder.has_lost_layout(@home) { @saved_revision = none }
-  @save()
-}
 
 // The articles are read again first, so that the pages have any corrections.
 pub fn App.export(edit self) {

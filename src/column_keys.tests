@@ -96,7 +96,7 @@ test "t grows a frame to hold its text, in columns or wide" {
 test "t on a frame that fits already is no change" {
   var app = app_in_columns([at((1, 3), (1, 5))])
   _ = press(edit app, "t")
-  expect app.editor.message.is_empty() and not app.has_unsaved_changes()
+  expect app.editor.message.is_empty() and not app.needs_saving()
   expect press(edit app, "u")[22] == "There's nothing to undo."
 }
 
@@ -131,7 +131,7 @@ fn expect_fit_is_refused(take issue: Issue, reason: Str) {
   var app = App(issue, Home("june"))
   _ = press(edit app, "\t" + back_tab)
   expect press(edit app, "t")[22] == reason
-  expect app.editor.issue() == issue and not app.has_unsaved_changes()
+  expect app.editor.issue() == issue and not app.needs_saving()
   expect press(edit app, "u")[22] == "There's nothing to undo."
 }
 

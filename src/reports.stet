@@ -1,4 +1,5 @@
-// What the user is told once the articles have been read again, a copy made or the pages exported.
+// What the user is told about reading the articles again, saving the layout and exporting the
+// pages.
 import printf
 import unicode
 import ./folder { export_name }
@@ -19,6 +20,17 @@ pub fn of_reading(reading: Reading) -> Text {
   }
 
   sentences.join(" ")
+}
+
+// `r` always gets an answer.
+pub fn of_requested_reading(reading: Reading) -> Text {
+  if reading == Reading {} { "No article's file has changed." } else { of_reading(reading) }
+}
+
+pub fn of_failed_save(reason: Str) -> Text { " NOT SAVED: {reason} " }
+
+pub fn of_refused_quit() -> Text {
+  "The layout isn't saved. Ctrl-C leaves anyway, and prints it."
 }
 
 pub fn of_copy(name: Str) -> Text { "Another program's issue.json was kept as {name}." }

@@ -1,7 +1,6 @@
 // Saving the layout. main.tests has the tests that need a whole run, such as the ways of leaving.
 import io
 import random
-import ./folder { Home }
 import ./helpers/articles { street_fair }
 import ./helpers/keyboard { down, end, enter, escape, moves, place_fair }
 import ./helpers/session { expect_is_saved, june_folder, new_app, press }
@@ -126,7 +125,7 @@ test "a save keeps whatever another program has written, even if the disk fails"
     app.save()
     Fs.failing_changes = []
     if is_replaced { expect Fs.files.any((_, bytes) => bytes == theirs) }
-    expect press(edit app, "").any(line => line.contains("NOT SAVED")) == app.has_unsaved_changes()
+    expect press(edit app, "").any(line => line.contains("NOT SAVED")) == app.needs_saving()
     _ = press(edit app, ["", "p"][rng.below(2)])
     expect_is_saved(edit app)
 

@@ -13,11 +13,18 @@ import ./notice_dialog
 import ./page_view
 import ./reports
 
-const save_interval = 500ms
 const min_sidebar_width = 28
 
 // This runs again after every event, so it changes the state only inside a handler.
 pub fn show(edit app: App) {
+  draw(app)
+  if app.editor.mode is :browsing { app_keys(edit app) }
+  ui.on_event(event => page_key(edit app, event))
+  show_dialog(edit app)
+  app.autosave()
+}
+
+fn draw(app: App) {
   title_bar(app.editor)
   ui.with_size((columns, _) => ui.row(height: :fill, gap: 1, () => {
     width = min(columns, page_view.view_width)
@@ -31,24 +38,11 @@ pub fn show(edit app: App) {
   }
 
   if app.save_error is some(reason) {
-    ui.label(" NOT SAVED: {reason} ", style: page_view.warning_style)
+    ui.label(reports.of_failed_save(reason), style: page_view.warning_style)
   }
 
   status_line(app.editor)
   ui.label(keys.hints(app.editor.mode), style: Style { dim: true })
-
-  // No timer runs while the program is suspended. The key is passed on, for `ui.run` to suspend it.
-  ui.intercept_keys(event => {
-    if event is :key(:char('z'), :ctrl) { app.save() }
-    false
-  })
-
-  if app.editor.mode is :browsing { app_keys(edit app) }
-  ui.on_event(event => page_key(edit app, event))
-  show_dialog(edit app)
-
-  // A save that fails is tried again at the next beat.
-  if app.has_unsaved_changes() and ui.every("save", save_interval) { app.save() }
 }
 
 // Esc takes a new notice off the page, so its text goes back to the dialog.
@@ -77,19 +71,14 @@ fn app_keys(edit app: App) {
 
   if ui.is_pressed(:char('r')) {
     reading = app.reread_articles()
-    app.editor.message = reports.of_reading(reading)
-    if app.editor.message.is_empty() { app.editor.message = "No article's file has changed." }
+    app.editor.message = reports.of_requested_reading(reading)
   }
 
   if ui.is_pressed(:char('?')) { app.dialog = :help }
   if ui.is_pressed(:char('e')) { app.export() }
   if ui.is_pressed(:char('q')) {
     app.save_to_leave()
-    if app.save_error is none {
-      ui.quit()
-    } else {
-      app.editor.message = "The layout isn't saved. Ctrl-C leaves anyway, and prints it."
-    }
+    if app.save_error is none { ui.quit() } else { app.editor.message = reports.of_refused_quit() }
   }
 }
 
