@@ -50,9 +50,11 @@ pub fn read_article(home: Home, file: Str) -> Article {
   Article(file, io.read_text(path))
 }
 
+fn layout_path(folder: Path) -> Path { "{folder}/issue.json" }
+
 // Returns none if there's no issue.json.
 fn read_layout(folder: Path) -> List<u8>? {
-  path: Path = "{folder}/issue.json"
+  path = layout_path(folder)
   refuse_unless_file(path)
   io.read(path) catch io.Error { reason: :missing, .. } { return none }
 }
@@ -69,7 +71,7 @@ pub fn load_issue(edit home: Home) -> Issue {
 // can't be looked in may well still have it.
 pub fn has_lost_layout(home: Home) -> Bool {
   if home.known is none { return false }
-  stat = io.stat("{home.path()}/issue.json") catch _ { return false }
+  stat = io.stat(layout_path(home.path())) catch _ { return false }
   stat is none
 }
 
@@ -90,7 +92,7 @@ pub fn save_issue(edit home: Home, issue: Issue) {
   }
 
   home.attempted = mine
-  io.save("{folder}/issue.json", mine.value)
+  io.save(layout_path(folder), mine.value)
   home.known = mine
 }
 
@@ -134,15 +136,16 @@ pub fn save_pages(home: Home, issue: Issue, pages: Str) {
   folder.save(export_name, pages)
 }
 
-// A link counts even if there's no export yet, or if it goes out of the folder and back in. The two
+// A link counts even if there's no export yet, or if it goes out of the folder and back in. The
 // opt-outs are for those, and what they find is only compared, and never opened. A hard link
 // doesn't count, as it keeps its text when the export is replaced.
 fn leads_to_export(folder: Path, file: Str) -> Bool {
   named: Path = "{folder}/{file}"
   link = named.any_links()
+  export = (folder.inside(export_name) else panic("that's a valid name")).any_links()
   {
     target = if io.stat(link) is none { file_details.resolve_link(link) } else { link }
-    io.is_within(target, "{folder}/export/issue.txt")
+    io.is_within(target, export)
   } catch io.Error { reason: :missing | :not_folder | :invalid | :denied, .. } {
     false  // It ends outside the folder, or nowhere.
   }

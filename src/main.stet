@@ -90,8 +90,10 @@ fn run(path: Path) -> ui.Ending {
   ending
 }
 
-// In a Path, "/./" marks the names that come from data, so nothing can be joined to one that ends
-// in "/.". A Setting's "/./" is dropped as it becomes a Path.
+// Returns the path of the folder that the command line names, in a form that files' names can be
+// joined to. Only one that ends in "/.", such as "sample/.", needs any work: a Path keeps "/./" as
+// a mark of its own, so "sample/./issue.json" would be invalid. Adding a slash to the Setting
+// first avoids that, since a Setting's "/./" is dropped as it becomes a Path.
 fn path_of(given: cli.File) -> Path {
   if not given.text().ends_with("/.") { return given.path() }
   with_slash: system.Setting = "{given.setting()}/"
