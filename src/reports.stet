@@ -35,24 +35,21 @@ pub fn of_refused_quit() -> Text {
 
 pub fn of_copy(name: Str) -> Text { "Another program's issue.json was kept as {name}." }
 
-// All of an export's report has to show on a screen this wide.
-const screen_width = 80
-
-fn room_beside(text: Str) -> Int { screen_width - unicode.display_width(text) }
-
 pub fn of_export(page_count: Page, has_overflow: Bool, reading: Reading) -> Text {
   exported = "Exported {Int(page_count).with_noun("page", "pages")}"
   brief = "{exported}{if has_overflow { " (overflow)" } else { "" }}."
   full =
     "{exported} to {export_name}{if has_overflow { ", with an overflow warning" } else { "" }}."
-  files = reading.files_within(room_beside(brief))
-  if room_beside(full + files) >= 0 { full + files } else { brief + files }
+  fit([full, brief], reading) else (brief + reading.counts())
 }
 
 // A reason starts with a path, so that's the end that is cut.
 pub fn of_failed_export(reason: Str, reading: Reading) -> Text {
-  files = reading.files_within(room_beside("Can't export: {reason}."))
-  "Can't export: {unicode.truncate_start(reason, room_beside("Can't export: .{files}"))}.{files}"
+  fit(["Can't export: {reason}."], reading) else {
+    counts = reading.counts()
+    cut = unicode.truncate_start(reason, room_beside("Can't export: .{counts}"))
+    "Can't export: {cut}.{counts}"
+  }
 }
 
 // The article's name matters most, so it's only cut if there's no room for it alone.
@@ -60,24 +57,36 @@ pub fn of_linked_article(file: Str, reading: Reading) -> Text {
   name = printf.replace_control_chars(file)
   brief = "Can't export over {unicode.truncate(name, room_beside("Can't export over ."))}."
   full = "Can't export: {name} is linked to {export_name}."
-  files = reading.files_within(room_beside(brief))
-  if room_beside(full + files) >= 0 { return full + files }
-  if room_beside(brief + files) >= 0 { brief + files } else { brief }
+  fit([full, brief], reading) else brief
 }
 
-// Names the files, or counts them where their names need more room. It matters more which couldn't
-// be read.
-fn Reading.files_within(self, room: Int) -> Text {
-  var files = Text()
-  for unreadable in wordings("Can't read", @unreadable) {
-    for changed in wordings("Changed:", @changed) {
-      files = unreadable + changed
-      if unicode.display_width(files) <= room { return files }
+// All of an export's report has to show on a screen this wide.
+const screen_width = 80
+
+fn room_beside(text: Str) -> Int { screen_width - unicode.display_width(text) }
+
+// Returns an opening and then a summary of the files, or none if no pair fits the screen. It tries
+// every opening before it settles for a later summary.
+fn fit(openings: [Text], reading: Reading) -> Text? {
+  for files in reading.summaries() {
+    width = unicode.display_width(files)
+    if openings.first_where(text => width <= room_beside(text)) is some(opening) {
+      return opening + files
     }
   }
 
-  files
+  none
 }
+
+// Returns the ways to tell of the files, from naming them all to only counting them. Those that
+// couldn't be read matter more, so they keep their names longer.
+fn Reading.summaries(self) -> List<Text> {
+  changes = wordings("Changed:", @changed)
+  wordings("Can't read", @unreadable)
+    .flat_map(unreadable => changes.map(changed => unreadable + changed))
+}
+
+fn Reading.counts(self) -> Text { @summaries().last() else panic("there's always a wording") }
 
 // Returns a sentence that names the files, and then one that counts them.
 fn wordings(label: Str, files: [Text]) -> List<Text> {
